@@ -1,0 +1,37 @@
+// A chain is a piece of work that a director has assigned, with every part that has been handed
+// down from it. A part is known by its number, which is its position in `parts`.
+import time
+
+// A form shows the message that follows each `where`.
+pub type Title = Text
+  where not it.is_blank() and it.char_count() <= 120, "Enter a title of up to 120 characters."
+
+// It's never 0, so that each deadline is earlier than the one above it.
+pub type ReviewDays = Int where 1 <= it <= 60, "Reserve from 1 to 60 days."
+
+pub type FinalDate = time.Date where 2000 <= it.year <= 2099, "Choose a date in this century."
+
+// When the director needs the work, and how many days they reserve to review it.
+pub data Plan { needed_by: FinalDate, review_days: ReviewDays }
+
+pub data Part {
+  parent: Size?,  // This is none for part 0, which is the work that the director assigned.
+  title: Title,
+  holder_id: Text,
+  handed_on: time.DayNumber,
+  review_days: ReviewDays = 2,  // What its holder reserves, if they hand parts of it down.
+}
+
+pub data Chain { director_id: Text, plan: Plan, parts: List<Part> } where is_tree(parts)
+
+// Each part comes after its parent, so there can't be a cycle.
+fn is_tree(parts: [Part]) -> Bool {
+  parts.size > 0 and every number, part in parts {
+    if part.parent is some(parent) { parent < number } else { number == 0 }
+  }
+}
+
+// The person who handed this part down.
+pub fn Chain.asker_id(self, number: Size) -> Str {
+  if @parts[number].parent is some(parent) { @parts[parent].holder_id } else { @director_id }
+}
