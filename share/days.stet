@@ -4,12 +4,19 @@ import zone
 
 pub type Day = Int
 
+// The day that it is in the office's time zone.
+pub fn at(now: Moment, office: zone.Zone) -> time.DayNumber {
+  office.to_local(now).date.day_number()
+}
+
 // Such as "Mon, Mar 1". The year is added unless it's this one.
 pub fn label(day: Day, today: Day) -> Text {
   is_this_year = date_of(day).year == date_of(today).year
   pattern = if is_this_year { "%a, %b %-d" } else { "%a, %b %-d, %Y" }
   zone.format(pattern, date_of(day).start_of_day())
 }
+
+pub fn count(days: Int) -> Text { days.with_noun("day", "days") }
 
 pub fn date_of(day: Day) -> time.Date { time.Date.from_day_number(day) }
 

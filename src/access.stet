@@ -1,9 +1,49 @@
 // Who may see and do what. Queries and mutations get their rows from these functions, and don't
 // test the user themselves.
 import calls
-import server/backend { Tx }
+import server/backend { Tx, User }
+import ./chains { Chain, Place }
 import ./roles { Role }
+import ./state { State }
+
+pub type Action = open | hand_down
+
+// Where someone stands in relation to a part. A bystander is elsewhere in the same chain.
+type Standing = holder | asker | further_up | bystander
+
+fn standing(chain: Chain, number: Size, user: User) -> Standing {
+  if chain.parts[number].holder_id == user.id { return :holder }
+  if chain.asker_id(number) == user.id { return :asker }
+  if chain.is_above(number, user.id) { :further_up } else { :bystander }
+}
+
+// The first row that matches wins.
+table refusal_by_standing(action: Action, who: Standing) -> Str? {
+  :open      | :bystander => "Only its holder and the people above them can open that part."
+  :open      | _          => none
+  :hand_down | :holder    => none
+  :hand_down | _          => "Only the person who holds this work can do that."
+}
+
+// Returns why `user` may not do `action` to this part, or none if they may. The screens ask this
+// too, so they offer only what the server would allow.
+pub fn refusal(chain: Chain, number: Size, user: User, action: Action) -> Str? {
+  refusal_by_standing(action, standing(chain, number, user))
+}
 
 pub fn check_may_assign(tx: Tx) {
   if tx.role < Role.director.rank() { fail calls.forbidden("Only a director can assign new work.") }
+}
+
+// Returns the chain if `user` may do `action` to this part of it. Someone who isn't in the chain
+// can't tell whether it exists.
+pub fn chain_for(db: State, user: User, place: Place, action: Action) -> Chain {
+  missing = "That work doesn't exist, or you have no part in it."
+  chain = db.chains.get(place.chain_id) else fail calls.not_found(missing)
+  if not chain.involves(user.id) or place.number >= chain.parts.size {
+    fail calls.not_found(missing)
+  }
+
+  if refusal(chain, place.number, user, action) is some(reason) { fail calls.forbidden(reason) }
+  chain
 }

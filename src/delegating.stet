@@ -1,12 +1,16 @@
 // Work on its way down the line.
 import calls
 import codec
-import server/backend { ServerZone, Tx }
+import server/backend { ServerZone, Tx, User }
 import ../share/days
 import ../share/days { Day }
 import ./access
-import ./chain { Chain, Part, Plan, Title }
+import ./chains { Chain, Part, Place, Plan, ReviewDays, Title }
+import ./deadlines
 import ./state { State }
+
+// A chain is saved and drawn whole, so it mustn't grow without end.
+const max_parts = 200
 
 // What's being asked for, and of whom.
 pub data Request { title: Title, holder_id: Text }
@@ -20,19 +24,63 @@ export mutation assign(
   plan: Plan,
 ) -> Text {
   access.check_may_assign(tx)
-  today = zone.to_local(tx.now).date.day_number()
   check_is_available(tx, request.holder_id)
   if request.holder_id == tx.user_id {
     fail calls.invalid("You can't assign work to yourself.", field: "holder_id")
   }
 
-  check_not_past(plan.needed_by.day_number() - plan.review_days, today)
+  today = days.at(tx.now, zone)
+  chain = Chain { director_id: tx.user_id, plan, parts: [new_part(none, request, today)] }
+  check_not_past(deadlines.of(chain)[0], today)
 
   // An id from `tx` starts with a counter, which would tell people how much other work there is.
   id = codec.hex(Random.bytes(10))
-  work = Part { parent: none, title: request.title, holder_id: request.holder_id, handed_on: today }
-  db.chains.insert(id, Chain { director_id: tx.user_id, plan, parts: [work] })
+  db.chains.insert(id, chain)
   id
+}
+
+// Adds a part below the one at `place`, and returns where it is. The first part that someone hands
+// down sets their review days, and the later ones have to agree.
+export mutation hand_down(
+  user: User,
+  edit db: State,
+  edit tx: Tx,
+  zone: ServerZone,
+  place: Place,
+  request: Request,
+  review_days: ReviewDays,
+) -> Place {
+  var chain = access.chain_for(db, user, place, :hand_down)
+  check_is_available(tx, request.holder_id)
+  check_fits(chain, place.number, request.holder_id, review_days)
+
+  (today, number) = (days.at(tx.now, zone), chain.parts.size)
+  chain.parts[place.number].review_days = review_days
+  chain.parts.push(new_part(place.number, request, today))
+  check_not_past(deadlines.of(chain)[number], today)
+  db.chains.put(place.chain_id, chain)
+  Place { ..place, number }
+}
+
+fn new_part(parent: Size?, request: Request, today: Day) -> Part {
+  Part { parent, title: request.title, holder_id: request.holder_id, handed_on: today }
+}
+
+fn check_fits(chain: Chain, parent: Size, holder_id: Str, review_days: ReviewDays) {
+  above = chain.parts[parent]
+  if holder_id == above.holder_id or chain.is_above(parent, holder_id) {
+    fail calls.invalid("A part can't go to you, or to anyone above you.", field: "holder_id")
+  }
+
+  if chain.has_delegated(parent) and review_days != above.review_days {
+    fail calls.invalid(
+      "You've already reserved {days.count(above.review_days)} to review the parts of this work."
+    )
+  }
+
+  if chain.parts.size >= max_parts {
+    fail calls.invalid("One piece of work can't have more than {max_parts} parts.")
+  }
 }
 
 fn check_is_available(tx: Tx, holder_id: Str) {

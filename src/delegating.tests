@@ -2,7 +2,7 @@ import server/scenarios
 import ./account { signed_in }
 import ./main { play }
 import ./people
-import ./team { ask, by_march, hire }
+import ./team { ask, by_march, hire, Line, line_of_four }
 
 test "a director can assign work to any active colleague, and a member can't" with scenarios {
   play(() => {
@@ -28,4 +28,56 @@ test "work can be due on the day that it's assigned, but not before" with scenar
     expect dana.refusal(Server.delegating.assign(ask(marco, "Report"), by_march(4, 4)))
       == "That would make it due on Sun, Feb 28, which has passed."
   })
+}
+
+test "each deadline is the one above it, minus the review days reserved there" with scenarios {
+  play(() => {
+    Line { marco, sam, report, figures, .. } = line_of_four()
+    _ = marco.hand_down(report, sam, "Photos", 4)
+    expect sam.deadlines(figures) == [23, 19, 17, 19]
+  })
+}
+
+test "only its holder hands work down, and never back up the line" with scenarios {
+  play(() => {
+    Line { dana, marco, lena, sam, budget, .. } = line_of_four()
+    tom = hire("tom")
+    to_tom = Server.delegating.hand_down(budget, ask(tom, "Totals"), 2)
+    expect marco.refusal(to_tom) == "Only the person who holds this work can do that."
+    expect sam.refusal(to_tom) == "Only the person who holds this work can do that."
+    expect tom.refusal(to_tom) == "That work doesn't exist, or you have no part in it."
+    for holder in [dana, marco, copy lena] {
+      expect lena.refusal(Server.delegating.hand_down(budget, ask(holder, "Totals"), 2))
+        == "A part can't go to you, or to anyone above you."
+    }
+  })
+}
+
+test "handing down a part can't move another's deadline, or make it late at once" with scenarios {
+  play(() => {
+    Line { lena, sam, budget, figures, .. } = line_of_four()
+    totals = ask(hire("tom"), "Totals")
+    expect lena.refusal(Server.delegating.hand_down(budget, totals, 5))
+      == "You've already reserved 2 days to review the parts of this work."
+    expect sam.refusal(Server.delegating.hand_down(figures, totals, 17))
+      == "That would make it due on Sun, Feb 28, which has passed."
+    _ = sam.send(Server.delegating.hand_down(figures, totals, 16))
+    expect sam.deadlines(figures) == [23, 19, 17, 1]
+  })
+}
+
+test "a chain has room for 200 parts" {
+  request = Request { title: "Work", holder_id: "marco" }
+  var chain = Chain {
+    director_id: "dana",
+    plan: by_march(26, 3),
+    parts: [new_part(none, request, 0)],
+  }
+
+  while chain.parts.size < 200 {
+    check_fits(chain, 0, "sam", 2)
+    chain.parts.push(new_part(0, Request { ..request, holder_id: "sam" }, 0))
+  }
+
+  expect check_fits(chain, 0, "sam", 2) fails e and e.message.contains("more than 200 parts")
 }

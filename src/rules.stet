@@ -1,7 +1,7 @@
 // The rules about how a chain may change, which `State.rules` applies to every change. Each is
 // given a chain as it `was` and as it is `now`. They don't call the helpers that the mutations use,
 // since a mistake in one of those would then be in the rule too.
-import ./chain { Chain }
+import ./chains { Chain }
 
 pub fn is_started_by_director(was: Chain?, now: Chain?, user_id: Str, is_director: Bool) -> Bool {
   was is not none or (is_director and now?.director_id == user_id)
@@ -14,11 +14,34 @@ pub fn nobody_asks_themselves(was: Chain?, now: Chain?) -> Bool {
   }
 }
 
+pub fn only_holder_hands_down(was: Chain?, now: Chain?, user_id: Str) -> Bool {
+  new = now else return true
+  every number in part_count(was)..new.parts.size { is_asker(new, number, user_id) }
+}
+
+// With this, the asker of a part is always the person who really handed it down.
+pub fn keeps_its_people(was: Chain?, now: Chain?) -> Bool {
+  earlier = was else return true
+  new = now else return false
+  new.director_id == earlier.director_id
+    and new.parts.size >= earlier.parts.size
+    and every number, part in earlier.parts {
+      new.parts[number].parent == part.parent and new.parts[number].holder_id == part.holder_id
+    }
+}
+
+pub fn only_own_dates_change(was: Chain?, now: Chain?, user_id: Str) -> Bool {
+  (some(earlier), some(new)) = (was, now) else return true
+  (new.plan == earlier.plan or new.director_id == user_id) and every number, part in earlier.parts {
+    new.parts.get(number)?.review_days == part.review_days or part.holder_id == user_id
+  }
+}
+
 fn part_count(found: Chain?) -> Size { found?.parts.size else 0 }
 
-fn is_asker(of: Chain, number: Size, user_id: Str) -> Bool {
-  match of.parts[number].parent {
-    some(parent) => of.parts[parent].holder_id == user_id
-    none => of.director_id == user_id
+fn is_asker(chain: Chain, number: Size, user_id: Str) -> Bool {
+  match chain.parts[number].parent {
+    some(parent) => chain.parts[parent].holder_id == user_id
+    none => chain.director_id == user_id
   }
 }

@@ -3,7 +3,7 @@
 import server/members
 import server/saved_state
 import server/store
-import ./chain { Chain }
+import ./chains { Chain }
 import ./roles { Role }
 import ./rules
 
@@ -64,5 +64,29 @@ pub State is saved_state.Stored {
       chains.all_changes(before.chains, (_, was, now) => rules.nobody_asks_themselves(was, now)),
     )
     proved require kept_reviewers
+
+    kept_handing_down = tx.keeps_rule(
+      "only its holder hands down parts of a piece of work",
+      chains.all_changes(
+        before.chains,
+        (_, was, now) => rules.only_holder_hands_down(was, now, tx.user_id),
+      ),
+    )
+    proved require kept_handing_down
+
+    kept_people = tx.keeps_rule(
+      "no part is deleted, and who asked whom never changes",
+      chains.all_changes(before.chains, (_, was, now) => rules.keeps_its_people(was, now)),
+    )
+    proved require kept_people
+
+    kept_dates = tx.keeps_rule(
+      "nobody changes someone else's review days or final date",
+      chains.all_changes(
+        before.chains,
+        (_, was, now) => rules.only_own_dates_change(was, now, tx.user_id),
+      ),
+    )
+    proved require kept_dates
   }
 }

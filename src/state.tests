@@ -1,6 +1,6 @@
 // These tests break each rule in `State.rules` on purpose. The mutations never do, so nothing else
 // would notice if a rule were weakened or removed.
-import ./chain { Part }
+import ./chains { Part }
 import ./team { by_march }
 
 fn part(parent: Size?, holder_id: Str) -> Part {
@@ -41,4 +41,40 @@ test "only a director assigns work, in their own name, and to someone else" {
   expect starting("dana", :member, "marco") == rule
   expect starting("omar", :admin, "marco") == rule
   expect starting("dana", :director, "dana") == "nobody is their own reviewer"
+}
+
+fn editing(chain: Chain, user_id: Str, make_edit: fn(edit Chain)) -> Text {
+  var before = State {}, edited = copy chain
+  before.chains.insert("c", chain)
+  make_edit(edit edited)
+  verdict(before, user_id, :admin, db => db.chains.put("c", edited))
+}
+
+test "only its holder hands down parts of a piece of work, and to someone else" {
+  chain = sample_chain()
+  expect editing(chain, "lena", it => it.parts.push(part(1, "tom"))) == allowed
+  expect editing(chain, "lena", it => it.parts.push(part(1, "lena")))
+    == "nobody is their own reviewer"
+  expect editing(chain, each("dana", "marco", "sam"), it => it.parts.push(part(1, "tom")))
+    == "only its holder hands down parts of a piece of work"
+}
+
+test "no part is deleted, and who asked whom never changes" {
+  (chain, rule) = (sample_chain(), "no part is deleted, and who asked whom never changes")
+  expect editing(chain, "lena", it => it.parts.truncate(2)) == rule
+  expect editing(chain, "marco", it => { it.parts[1].holder_id = "tom" }) == rule
+  expect editing(chain, "marco", it => { it.parts[2].parent = 0 }) == rule
+  expect editing(chain, "omar", it => { it.director_id = "omar" }) == rule
+
+  var before = State {}
+  before.chains.insert("c", chain)
+  expect verdict(before, "dana", :admin, db => db.chains.remove("c")) == rule
+}
+
+test "nobody changes someone else's review days or final date" {
+  (chain, rule) = (sample_chain(), "nobody changes someone else's review days or final date")
+  expect editing(chain, "lena", it => { it.parts[1].review_days = 9 }) == allowed
+  expect editing(chain, each("marco", "sam"), it => { it.parts[1].review_days = 9 }) == rule
+  expect editing(chain, "dana", it => { it.plan = by_march(30, 1) }) == allowed
+  expect editing(chain, "marco", it => { it.plan = by_march(30, 3) }) == rule
 }

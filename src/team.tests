@@ -2,8 +2,9 @@
 import calls
 import time
 import server/scenarios { TestClient }
-import ./chain { Plan }
+import ./chains { Place, Plan }
 import ./delegating { Request }
+import ./outlines
 import ./people { invited }
 import ./roles { Role }
 
@@ -26,4 +27,42 @@ pub fn Teammate.send<T: Owned>(self, call: calls.ExportCall<T>) -> T { @client.s
 pub fn Teammate.refusal<T: Owned>(self, call: calls.ExportCall<T>) -> Text {
   _ = @client.send(call) catch error { return error.message }
   "It wasn't refused."
+}
+
+pub fn Teammate.assign(self, holder: Teammate, title: Str, plan: Plan) -> Place {
+  Place { chain_id: @send(Server.delegating.assign(ask(holder, title), plan)), number: 0 }
+}
+
+pub fn Teammate.hand_down(
+  self,
+  place: Place,
+  holder: Teammate,
+  title: Str,
+  review_days: Int,
+) -> Place {
+  @send(Server.delegating.hand_down(place, ask(holder, title), review_days))
+}
+
+// Each part's deadline, as a day of March.
+pub fn Teammate.deadlines(self, place: Place) -> List<Int> {
+  @send(Server.outlines.around(place)).cards
+    .map(card => card.holder.due - march(1).day_number() + 1)
+}
+
+pub data Line {
+  dana: Teammate,   // The director needs the report by March 26, and reserves 3 days.
+  marco: Teammate,  // So the report is due on the 23rd, and he reserves 4.
+  lena: Teammate,   // So the budget is due on the 19th, and she reserves 2.
+  sam: Teammate,    // So the figures are due on the 17th.
+  report: Place,
+  budget: Place,
+  figures: Place,
+}
+
+pub fn line_of_four() -> Line {
+  (dana, marco, lena, sam) = (hire("dana", :director), hire("marco"), hire("lena"), hire("sam"))
+  report = dana.assign(marco, "Report", by_march(26, 3))
+  budget = marco.hand_down(report, lena, "Budget", 4)
+  figures = lena.hand_down(budget, sam, "Figures", 2)
+  Line { dana, marco, lena, sam, report, budget, figures }
 }

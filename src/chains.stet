@@ -24,6 +24,9 @@ pub data Part {
 
 pub data Chain { director_id: Text, plan: Plan, parts: List<Part> } where is_tree(parts)
 
+// Names one part of one chain.
+pub data Place { chain_id: Text, number: Size }
+
 // Each part comes after its parent, so there can't be a cycle.
 fn is_tree(parts: [Part]) -> Bool {
   parts.size > 0 and every number, part in parts {
@@ -35,3 +38,17 @@ fn is_tree(parts: [Part]) -> Bool {
 pub fn Chain.asker_id(self, number: Size) -> Str {
   if @parts[number].parent is some(parent) { @parts[parent].holder_id } else { @director_id }
 }
+
+// Whether this part came down through that person's hands.
+pub fn Chain.is_above(self, number: Size, person_id: Str) -> Bool {
+  claim terminates
+
+  @asker_id(number) == person_id
+    or (@parts[number].parent is some(parent) and @is_above(parent, person_id))
+}
+
+pub fn Chain.involves(self, person_id: Str) -> Bool {
+  @director_id == person_id or @parts.any(part => part.holder_id == person_id)
+}
+
+pub fn Chain.has_delegated(self, number: Size) -> Bool { @parts.any(part => part.parent == number) }

@@ -1,0 +1,35 @@
+// Works out each level's deadline. None is ever saved, so when a final date or someone's review
+// days change, no deadline below them can be left behind.
+import ../share/days { Day }
+import ./chains { Chain }
+
+// Returns each part's deadline, by its number.
+pub fn of(chain: Chain) -> List<Day> {
+  claim result.size == chain.parts.size
+
+  // Each deadline is exactly the one above it, minus the review days reserved there.
+  claim every number, part in chain.parts {
+    if part.parent is some(parent) {
+      result[number] == result[parent] - chain.parts[parent].review_days
+    } else {
+      result[number] == chain.plan.needed_by.day_number() - chain.plan.review_days
+    }
+  }
+
+  // Nobody is due to hand in their work before, or on the day that, they're due to get its parts.
+  claim every number, part in chain.parts {
+    if part.parent is some(parent) { result[number] < result[parent] }
+  }
+
+  claim every due in result { due < chain.plan.needed_by.day_number() }
+
+  var deadlines = List<Day>()
+  for part in chain.parts {
+    deadlines.push(match part.parent {
+      some(parent) => deadlines[parent] - chain.parts[parent].review_days
+      none => chain.plan.needed_by.day_number() - chain.plan.review_days
+    })
+  }
+
+  deadlines
+}
