@@ -2,11 +2,12 @@
 // test the user themselves.
 import calls
 import server/backend { Tx, User }
+import server/private_rows { Reader }
 import ./chains { Chain, Place }
 import ./roles { Role }
-import ./state { State }
+import ./state { Entry, State }
 
-pub type Action = open | hand_down
+pub type Action = open | hand_down | reword
 
 // Where someone stands in relation to a part. A bystander is elsewhere in the same chain.
 type Standing = holder | asker | further_up | bystander
@@ -23,6 +24,8 @@ table refusal_by_standing(action: Action, who: Standing) -> Str? {
   :open      | _          => none
   :hand_down | :holder    => none
   :hand_down | _          => "Only the person who holds this work can do that."
+  :reword    | :asker     => none
+  :reword    | _          => "Only the person who handed this down can do that."
 }
 
 // Returns why `user` may not do `action` to this part, or none if they may. The screens ask this
@@ -46,4 +49,21 @@ pub fn chain_for(db: State, user: User, place: Place, action: Action) -> Chain {
 
   if refusal(chain, place.number, user, action) is some(reason) { fail calls.forbidden(reason) }
   chain
+}
+
+// This is the only way for a query or a mutation to look inside a part's private rows.
+pub fn reader_for(db: State, user: User, place: Place) -> Reader {
+  claim if succeeds {
+    result.owner == place.key()
+      and db.chains.row(place.chain_id) is some(chain)
+      and (chain.parts[place.number].holder_id == user.id or chain.is_above(place.number, user.id))
+  }
+
+  _ = chain_for(db, user, place, :open)
+  private_rows.read_as(place.key())
+}
+
+pub fn history(db: State, user: User, place: Place) -> List<Entry> {
+  reader = reader_for(db, user, place)
+  db.history.all().under(place.key()).values().filter_map(row => copy row.read(reader))
 }

@@ -1,8 +1,10 @@
+import calls { Edit }
 import server/access_test { Customer }
 import server/scenarios { anonymous }
 import server/two_worlds
 import ./account { joined, signed_in }
 import ./main { play }
+import ./parts
 import ./people { invited }
 import ./team { by_march, hire }
 
@@ -48,7 +50,9 @@ fn set_up_users(name: Str) -> Customer {
   helper = hire("helper-{name}")
 
   report = director.assign(user, "Report by {name}", by_march(26, 3))
-  _ = user.hand_down(report, helper, "Figures for {name}", 2)
+  figures = user.hand_down(report, helper, "Figures for {name}", 2)
+  wording = user.send(Server.parts.details(figures)).wording
+  _ = user.send(Server.parts.reword(figures, Edit.of(wording, wording)))
 
   Customer {
     people: [user.client, helper.client],

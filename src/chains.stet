@@ -27,6 +27,8 @@ pub data Chain { director_id: Text, plan: Plan, parts: List<Part> } where is_tre
 // Names one part of one chain.
 pub data Place { chain_id: Text, number: Size }
 
+pub fn Place.key(self) -> Text { "{@chain_id}/{@number}" }
+
 // Each part comes after its parent, so there can't be a cycle.
 fn is_tree(parts: [Part]) -> Bool {
   parts.size > 0 and every number, part in parts {
@@ -41,8 +43,12 @@ pub fn Chain.asker_id(self, number: Size) -> Str {
 
 // Whether this part came down through that person's hands.
 pub fn Chain.is_above(self, number: Size, person_id: Str) -> Bool {
+  require number < @parts.size
+  decreases number
   claim terminates
+  claim never panics except ["deep recursion"]
 
+  // allow(deep-input): a chain has at most 200 parts.
   @asker_id(number) == person_id
     or (@parts[number].parent is some(parent) and @is_above(parent, person_id))
 }

@@ -7,13 +7,14 @@ import ../share/days { Day }
 import ./access
 import ./chains { Chain, Part, Place, Plan, ReviewDays, Title }
 import ./deadlines
-import ./state { State }
+import ./history
+import ./state { Note, State }
 
 // A chain is saved and drawn whole, so it mustn't grow without end.
 const max_parts = 200
 
 // What's being asked for, and of whom.
-pub data Request { title: Title, holder_id: Text }
+pub data Request { title: Title, brief: Note, holder_id: Text }
 
 // Starts a chain, and returns its id.
 export mutation assign(
@@ -36,6 +37,7 @@ export mutation assign(
   // An id from `tx` starts with a counter, which would tell people how much other work there is.
   id = codec.hex(Random.bytes(10))
   db.chains.insert(id, chain)
+  history.record(edit db, tx, Place { chain_id: id, number: 0 }, :handed_down, request.brief)
   id
 }
 
@@ -59,7 +61,10 @@ export mutation hand_down(
   chain.parts.push(new_part(place.number, request, today))
   check_not_past(deadlines.of(chain)[number], today)
   db.chains.put(place.chain_id, chain)
-  Place { ..place, number }
+
+  below = Place { ..place, number }
+  history.record(edit db, tx, below, :handed_down, request.brief)
+  below
 }
 
 fn new_part(parent: Size?, request: Request, today: Day) -> Part {

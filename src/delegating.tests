@@ -67,7 +67,7 @@ test "handing down a part can't move another's deadline, or make it late at once
 }
 
 test "a chain has room for 200 parts" {
-  request = Request { title: "Work", holder_id: "marco" }
+  request = Request { title: "Work", brief: "", holder_id: "marco" }
   var chain = Chain {
     director_id: "dana",
     plan: by_march(26, 3),

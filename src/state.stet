@@ -1,6 +1,7 @@
 // What the server saves, and the rules that it follows. Rows are held in memory, and each change is
 // synced to a log on disk before the reply is sent.
 import server/members
+import server/private_rows { Private }
 import server/saved_state
 import server/store
 import ./chains { Chain }
@@ -11,10 +12,24 @@ import ./rules
 pub type UserName = Text
   where not it.is_blank() and it.char_count() <= 100, "Enter a name of up to 100 characters."
 
+pub type Note = Text where it.char_count() <= 5_000, "Keep this to 5,000 characters."
+
+pub type Message = Text
+  where not it.is_blank() and it.char_count() <= 5_000,
+    "Write something, in up to 5,000 characters."
+
+pub type Event = handed_down | reworded | commented
+
+// One line of a part's history.
+pub data Entry { author_id: Text, at: Moment, event: Event, text: Note }
+
 pub type State {
   // By user id. Show these to others, and not email addresses.
   pub names: store.Table<Text, UserName> = store.Table(),
   pub chains: store.Table<Text, Chain> = store.Table(),  // by id
+
+  // By the key of the part's Place, which is also the row's owner, and then in order.
+  pub history: store.Table<(Text, Int), Private<Entry>> = store.Table(),
 }
 
 pub State is store.Tables
@@ -41,7 +56,7 @@ pub State is saved_state.Stored {
   // nothing is saved. Each `proved require` has `stet prove` show that no change ever breaks one.
   fn rules(before: State, after: State, edit tx: saved_state.Tx) {
     // A new table won't compile until it's listed here. Give it a rule, or write `name: _`.
-    State { names, chains } = after
+    State { names, chains, history } = after
 
     only_own_name = names.all_changes(before.names, (member_id, _, _) => member_id == tx.user_id)
     tx.guard_rule(
@@ -88,5 +103,16 @@ pub State is saved_state.Stored {
       ),
     )
     proved require kept_dates
+
+    kept_history =
+      tx.keeps_rule("history is never rewritten", history.all_old_rows(before.history, _ => false))
+    proved require kept_history
+
+    in_own_name = history.all_changes(before.history, (_, _, now) => {
+      row = now else return true
+      row.read(private_rows.read_as(row.owner))?.author_id == tx.user_id
+    })
+
+    tx.guard_rule("nobody writes under another's name", in_own_name)
   }
 }

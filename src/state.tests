@@ -78,3 +78,16 @@ test "nobody changes someone else's review days or final date" {
   expect editing(chain, "dana", it => { it.plan = by_march(30, 1) }) == allowed
   expect editing(chain, "marco", it => { it.plan = by_march(30, 3) }) == rule
 }
+
+test "history is never rewritten, or written under another's name" {
+  entry = Entry { author_id: "sam", at: Moment.epoch(), event: :commented, text: "Done." }
+  var before = State {}
+  before.history.insert(("c/0", 0), Private("c/0", entry))
+  second = Private("c/0", Entry { ..entry, text: "Nearly done." })
+  expect verdict(before, "sam", db => db.history.put(("c/0", 1), second)) == allowed
+  expect verdict(before, "lena", db => db.history.put(("c/0", 1), second))
+    == "nobody writes under another's name"
+  expect verdict(before, "sam", db => db.history.put(("c/0", 0), second))
+    == "history is never rewritten"
+  expect verdict(before, "sam", db => db.history.remove(("c/0", 0))) == "history is never rewritten"
+}

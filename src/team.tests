@@ -19,7 +19,9 @@ pub fn march(day: Int) -> time.Date { time.Date.of(2027, 3, day) else panic("not
 
 pub fn by_march(day: Int, review_days: Int) -> Plan { Plan { needed_by: march(day), review_days } }
 
-pub fn ask(holder: Teammate, title: Str) -> Request { Request { title, holder_id: holder.id } }
+pub fn ask(holder: Teammate, title: Str) -> Request {
+  Request { title, brief: "The brief for {title}", holder_id: holder.id }
+}
 
 pub fn Teammate.send<T: Owned>(self, call: calls.ExportCall<T>) -> T { @client.send(call) }
 

@@ -1,0 +1,28 @@
+// What has been said and done about each part. Only its holder and those above them can read it.
+import server/backend { Tx, User }
+import server/private_rows { Private }
+import ./access
+import ./account
+import ./chains { Place }
+import ./state { Entry, Event, Message, Note, State }
+
+pub data ShownEntry { key position: Int, author: Text, at: Moment, event: Event, text: Text }
+
+// Gives the oldest entry first.
+pub fn shown(db: State, entries: [Entry]) -> List<ShownEntry> {
+  List.filled_by(entries.size, position => {
+    Entry { author_id, at, event, text } = entries[position]
+    ShownEntry { position, author: account.name_of(db, author_id), at, event, text }
+  })
+}
+
+export mutation comment(user: User, edit db: State, edit tx: Tx, place: Place, text: Message) {
+  _ = access.chain_for(db, user, place, :open)
+  record(edit db, tx, place, :commented, text)
+}
+
+pub fn record(edit db: State, tx: Tx, place: Place, event: Event, text: Note) {
+  entry = Entry { author_id: tx.user_id, at: tx.now, event, text }
+  position = db.history.count_under(place.key())
+  db.history.insert((place.key(), position), Private(place.key(), entry))
+}

@@ -1,0 +1,51 @@
+// One part in full, as its holder and the people above them see it.
+import calls { Edit }
+import server/backend { Tx, User }
+import ./access
+import ./access { Action }
+import ./chains { Chain, Place, Title }
+import ./history
+import ./history { ShownEntry }
+import ./state { Entry, Note, State }
+
+pub data Wording { title: Title, brief: Note }
+
+pub data Details { wording: Wording, history: List<ShownEntry>, allowed: List<Action> }
+
+export query details(user: User, db: State, place: Place) -> Details {
+  chain = access.chain_for(db, user, place, :open)
+  entries = access.history(db, user, place)
+  Details {
+    wording: wording_of(chain, place.number, entries),
+    history: history.shown(db, entries),
+    allowed: Action.all.filter(action => access.refusal(chain, place.number, user, action) is none),
+  }
+}
+
+// The brief is kept in the history, so that its holder can always show what they were first asked.
+fn wording_of(chain: Chain, number: Size, entries: [Entry]) -> Wording {
+  latest = entries.last_where(entry => entry.event is :handed_down | :reworded)
+  Wording {
+    title: chain.parts[number].title,
+    brief: latest?.text else panic("handing a part down records its brief"),
+  }
+}
+
+export mutation reword(
+  user: User,
+  edit db: State,
+  edit tx: Tx,
+  place: Place,
+  change: Edit<Wording>,
+) -> Wording {
+  var chain = access.chain_for(db, user, place, :reword)
+  saved = wording_of(chain, place.number, access.history(db, user, place))
+  wording = change.over(saved)
+  if wording != saved {
+    chain.parts[place.number].title = wording.title
+    db.chains.put(place.chain_id, chain)
+    history.record(edit db, tx, place, :reworded, wording.brief)
+  }
+
+  wording
+}

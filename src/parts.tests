@@ -1,0 +1,38 @@
+import server/scenarios
+import ./main { play }
+import ./team { Line, line_of_four }
+
+test "a part's history is open to its holder and those above, and not below" with scenarios {
+  play(() => {
+    Line { dana, marco, lena, sam, budget, .. } = line_of_four()
+    lena.send(Server.history.comment(budget, "Which year?"))
+    dana.send(Server.history.comment(budget, "This one."))
+    entries = marco.send(Server.parts.details(budget)).history
+    expect entries.map(entry => "{entry.author}: {entry.text}")
+      == ["marco: The brief for Budget", "lena: Which year?", "dana: This one."]
+
+    closed = "Only its holder and the people above them can open that part."
+    expect sam.refusal(Server.parts.details(budget)) == closed
+    expect sam.refusal(Server.history.comment(budget, "Hello")) == closed
+    expect dana.refusal(Server.parts.details(Place { ..budget, number: 3 }))
+      == "That work doesn't exist, or you have no part in it."
+  })
+}
+
+test "only the asker can reword a part, and its first brief stays on record" with scenarios {
+  play(() => {
+    Line { dana, marco, lena, budget, .. } = line_of_four()
+    first = lena.send(Server.parts.details(budget)).wording
+    second = Wording { title: "Next year's budget", brief: "In euros." }
+    rewording = Server.parts.reword(budget, Edit.of(first, second))
+    expect lena.refusal(rewording) == "Only the person who handed this down can do that."
+    expect dana.refusal(rewording) == "Only the person who handed this down can do that."
+
+    _ = marco.send(rewording)
+    _ = marco.send(Server.parts.reword(budget, Edit.of(second, second)))
+    expect marco.send(rewording) fails e and e.code == "changed_elsewhere"
+    latest = lena.send(Server.parts.details(budget))
+    expect latest.wording == second
+    expect latest.history.map(entry => entry.text) == ["The brief for Budget", "In euros."]
+  })
+}
