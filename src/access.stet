@@ -3,11 +3,12 @@
 import calls
 import server/backend { Tx, User }
 import server/private_rows { Reader }
+import ../share/status { Status }
 import ./chains { Chain, Place }
 import ./roles { Role }
 import ./state { Entry, State }
 
-pub type Action = open | hand_down | reword
+pub type Action = open | hand_down | submit | reword | accept | send_back
 
 // Where someone stands in relation to a part. A bystander is elsewhere in the same chain.
 type Standing = holder | asker | further_up | bystander
@@ -20,18 +21,46 @@ fn standing(chain: Chain, number: Size, user: User) -> Standing {
 
 // The first row that matches wins.
 table refusal_by_standing(action: Action, who: Standing) -> Str? {
-  :open      | :bystander => "Only its holder and the people above them can open that part."
-  :open      | _          => none
-  :hand_down | :holder    => none
-  :hand_down | _          => "Only the person who holds this work can do that."
-  :reword    | :asker     => none
-  :reword    | _          => "Only the person who handed this down can do that."
+  :open                 | :bystander => "Only its holder and the people above them can open that part."
+  :open                 | _          => none
+  :hand_down or :submit | :holder    => none
+  :hand_down or :submit | _          => "Only the person who holds this work can do that."
+  _                     | :asker     => none
+  _                     | _          => "Only the person who handed this down can do that."
+}
+
+table refusal_by_status(action: Action, status: Status) -> Str? {
+  :open                 | _                     => none
+  _                     | :taken_back           => "This has been taken back."
+  :accept or :send_back | :working or :returned => "This hasn't been submitted."
+  :send_back            | _                     => none
+  _                     | :accepted(_)          => "This has already been accepted."
+  :accept               | _                     => none
+  _                     | :submitted(_)         => "This has already been submitted."
+  _                     | _                     => none
+}
+
+// Work that has been submitted never has an unaccepted part.
+fn refusal_by_neighbors(action: Action, chain: Chain, number: Size) -> Str? {
+  if action is :submit and chain.has_outstanding_parts(number) {
+    return "You can't submit this until you've accepted every part that you handed down."
+  }
+
+  parent = try chain.parts[number].parent
+  match (action, chain.parts[parent].status) {
+    (:send_back, :taken_back) => "The work that this part was for has been taken back."
+    (:send_back, :submitted(_) | :accepted(_)) =>
+      "You've submitted the work that this part went into, so it can't be reopened."
+    else => none
+  }
 }
 
 // Returns why `user` may not do `action` to this part, or none if they may. The screens ask this
 // too, so they offer only what the server would allow.
 pub fn refusal(chain: Chain, number: Size, user: User, action: Action) -> Str? {
-  refusal_by_standing(action, standing(chain, number, user))
+  if refusal_by_standing(action, standing(chain, number, user)) is some(reason) { return reason }
+  if refusal_by_status(action, chain.parts[number].status) is some(reason) { return reason }
+  refusal_by_neighbors(action, chain, number)
 }
 
 pub fn check_may_assign(tx: Tx) {

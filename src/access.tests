@@ -53,6 +53,9 @@ fn set_up_users(name: Str) -> Customer {
   figures = user.hand_down(report, helper, "Figures for {name}", 2)
   wording = user.send(Server.parts.details(figures)).wording
   _ = user.send(Server.parts.reword(figures, Edit.of(wording, wording)))
+  helper.submit(figures)
+  user.accept(figures)
+  user.send_back(figures)
 
   Customer {
     people: [user.client, helper.client],

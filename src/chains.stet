@@ -1,6 +1,7 @@
 // A chain is a piece of work that a director has assigned, with every part that has been handed
 // down from it. A part is known by its number, which is its position in `parts`.
 import time
+import ../share/status { Status }
 
 // A form shows the message that follows each `where`.
 pub type Title = Text
@@ -20,6 +21,7 @@ pub data Part {
   holder_id: Text,
   handed_on: time.DayNumber,
   review_days: ReviewDays = 2,  // What its holder reserves, if they hand parts of it down.
+  status: Status = :working,
 }
 
 pub data Chain { director_id: Text, plan: Plan, parts: List<Part> } where is_tree(parts)
@@ -58,3 +60,7 @@ pub fn Chain.involves(self, person_id: Str) -> Bool {
 }
 
 pub fn Chain.has_delegated(self, number: Size) -> Bool { @parts.any(part => part.parent == number) }
+
+pub fn Chain.has_outstanding_parts(self, number: Size) -> Bool {
+  @parts.any(part => part.parent == number and part.status.is_outstanding())
+}

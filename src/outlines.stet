@@ -2,6 +2,7 @@
 import server/backend { Now, ServerZone, User }
 import ../share/days
 import ../share/days { Day }
+import ../share/status { Status }
 import ./access
 import ./account
 import ./chains { Chain, Place }
@@ -17,6 +18,7 @@ pub data Card {
   title: Text,
   holder: Level,
   handed_on: Day,
+  status: Status,
   may_open: Bool,
 }
 
@@ -43,6 +45,7 @@ pub fn outline_of(db: State, user: User, chain_id: Str, chain: Chain, today: Day
       title: part.title,
       holder: level(db, user, part.holder_id, due[number], part.review_days),
       handed_on: part.handed_on,
+      status: part.status,
       may_open: access.refusal(chain, number, user, :open) is none,
     }
   })

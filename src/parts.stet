@@ -1,5 +1,5 @@
 // One part in full, as its holder and the people above them see it.
-import calls { Edit }
+import calls { Edit, Seen }
 import server/backend { Tx, User }
 import ./access
 import ./access { Action }
@@ -10,16 +10,38 @@ import ./state { Entry, Note, State }
 
 pub data Wording { title: Title, brief: Note }
 
-pub data Details { wording: Wording, history: List<ShownEntry>, allowed: List<Action> }
+// A part as someone saw it when they chose to submit, accept or return it.
+pub data Version { place: Place, revision: Int }
+
+pub data Details {
+  version: Version,
+  wording: Wording,
+  history: List<ShownEntry>,
+  allowed: List<Action>,
+}
 
 export query details(user: User, db: State, place: Place) -> Details {
   chain = access.chain_for(db, user, place, :open)
   entries = access.history(db, user, place)
   Details {
+    version: version_of(place, entries),
     wording: wording_of(chain, place.number, entries),
     history: history.shown(db, entries),
     allowed: Action.all.filter(action => access.refusal(chain, place.number, user, action) is none),
   }
+}
+
+// A comment doesn't change what's being decided, so it doesn't count.
+fn version_of(place: Place, entries: [Entry]) -> Version {
+  Version { place, revision: entries.count(entry => entry.event is not :commented) }
+}
+
+// Returns the chain if `user` may do `action` to the part, and it's still as they saw it.
+pub fn chain_as_seen(db: State, user: User, seen: Seen<Version>, action: Action) -> Chain {
+  place = seen.value.place
+  chain = access.chain_for(db, user, place, action)
+  seen.check_unchanged(version_of(place, access.history(db, user, place)))
+  chain
 }
 
 // The brief is kept in the history, so that its holder can always show what they were first asked.

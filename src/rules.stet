@@ -1,7 +1,35 @@
 // The rules about how a chain may change, which `State.rules` applies to every change. Each is
 // given a chain as it `was` and as it is `now`. They don't call the helpers that the mutations use,
 // since a mistake in one of those would then be in the rule too.
+import ../share/status { Status }
 import ./chains { Chain }
+
+pub fn only_asker_decides(was: Chain?, now: Chain?, user_id: Str) -> Bool {
+  new = now else return true
+  every number, part in new.parts {
+    is_decision = part.status is :accepted(_) | :returned
+    not is_decision or part.status == status_in(was, number) or is_asker(new, number, user_id)
+  }
+}
+
+pub fn only_holder_submits(was: Chain?, now: Chain?, user_id: Str) -> Bool {
+  new = now else return true
+  every number, part in new.parts {
+    part.status is not :submitted(_)
+      or part.status == status_in(was, number)
+      or part.holder_id == user_id
+  }
+}
+
+// Below work that has been submitted, each part has been accepted, or else taken back.
+pub fn submits_only_accepted_parts(found: Chain?) -> Bool {
+  chain = found else return true
+  chain.parts.all(part => {
+    is_passed_up =
+      part.parent is some(parent) and chain.parts[parent].status is :submitted(_) | :accepted(_)
+    not is_passed_up or part.status is :accepted(_) | :taken_back
+  })
+}
 
 pub fn is_started_by_director(was: Chain?, now: Chain?, user_id: Str, is_director: Bool) -> Bool {
   was is not none or (is_director and now?.director_id == user_id)
@@ -38,6 +66,10 @@ pub fn only_own_dates_change(was: Chain?, now: Chain?, user_id: Str) -> Bool {
 }
 
 fn part_count(found: Chain?) -> Size { found?.parts.size else 0 }
+
+fn status_in(found: Chain?, number: Size) -> Status {
+  found?.parts.get(number)?.status else :working
+}
 
 fn is_asker(chain: Chain, number: Size, user_id: Str) -> Bool {
   match chain.parts[number].parent {

@@ -18,7 +18,7 @@ pub type Message = Text
   where not it.is_blank() and it.char_count() <= 5_000,
     "Write something, in up to 5,000 characters."
 
-pub type Event = handed_down | reworded | commented
+pub type Event = handed_down | reworded | commented | submitted | accepted | returned
 
 // One line of a part's history.
 pub data Entry { author_id: Text, at: Moment, event: Event, text: Note }
@@ -57,6 +57,33 @@ pub State is saved_state.Stored {
   fn rules(before: State, after: State, edit tx: saved_state.Tx) {
     // A new table won't compile until it's listed here. Give it a rule, or write `name: _`.
     State { names, chains, history } = after
+
+    kept_deciding = tx.keeps_rule(
+      "only the person who handed a part down accepts or returns it",
+      chains.all_changes(
+        before.chains,
+        (_, was, now) => rules.only_asker_decides(was, now, tx.user_id),
+      ),
+    )
+    proved require kept_deciding
+
+    // `invariants` shows that this was true before the change.
+    kept_order = tx.keeps_rule(
+      "nobody submits work that has an unaccepted part",
+      chains.all_changes(before.chains, (_, was, now) => {
+        rules.submits_only_accepted_parts(now) or not rules.submits_only_accepted_parts(was)
+      }),
+    )
+    proved require kept_order
+
+    kept_submitting = tx.keeps_rule(
+      "only its holder submits a part",
+      chains.all_changes(
+        before.chains,
+        (_, was, now) => rules.only_holder_submits(was, now, tx.user_id),
+      ),
+    )
+    proved require kept_submitting
 
     only_own_name = names.all_changes(before.names, (member_id, _, _) => member_id == tx.user_id)
     tx.guard_rule(
@@ -114,5 +141,16 @@ pub State is saved_state.Stored {
     })
 
     tx.guard_rule("nobody writes under another's name", in_own_name)
+  }
+
+  // A new release also tests this on all the rows that it starts with.
+  fn invariants(before: State, after: State, edit checks: saved_state.Checks) {
+    checks.guard_rule(
+      "submitted work has no unaccepted part",
+      after.chains.all_changes(
+        before.chains,
+        (_, _, now) => rules.submits_only_accepted_parts(now),
+      ),
+    )
   }
 }

@@ -1,5 +1,6 @@
 // These tests break each rule in `State.rules` on purpose. The mutations never do, so nothing else
 // would notice if a rule were weakened or removed.
+import ../share/status { Delivery, Status }
 import ./chains { Part }
 import ./team { by_march }
 
@@ -90,4 +91,40 @@ test "history is never rewritten, or written under another's name" {
   expect verdict(before, "sam", db => db.history.put(("c/0", 0), second))
     == "history is never rewritten"
   expect verdict(before, "sam", db => db.history.remove(("c/0", 0))) == "history is never rewritten"
+}
+
+const submitted = Status.submitted(Delivery { day: 0, due_then: 0 })
+const accepted = Status.accepted(Delivery { day: 0, due_then: 0 })
+
+// The sample, with these statuses for Lena's part and Sam's.
+fn chain_with(lenas: Status, sams: Status) -> Chain {
+  var chain = sample_chain()
+  chain.parts[1].status = lenas
+  chain.parts[2].status = sams
+  chain
+}
+
+test "only the person who handed a part down accepts or returns it" {
+  (chain, decision) = (chain_with(:working, submitted), each(accepted, Status.returned))
+  expect editing(chain, "lena", it => { it.parts[2].status = decision }) == allowed
+  expect editing(chain, each("dana", "marco", "sam", ""), it => { it.parts[2].status = decision })
+    == "only the person who handed a part down accepts or returns it"
+}
+
+test "only its holder submits a part" {
+  expect editing(sample_chain(), "sam", it => { it.parts[2].status = submitted }) == allowed
+  expect editing(sample_chain(), "lena", it => { it.parts[2].status = submitted })
+    == "only its holder submits a part"
+}
+
+test "nobody submits work that has an unaccepted part" {
+  rule = "nobody submits work that has an unaccepted part"
+  unfinished = chain_with(:working, each(Status.working, Status.returned, submitted))
+  expect editing(unfinished, "lena", it => { it.parts[1].status = submitted }) == rule
+  expect editing(chain_with(:working, accepted), "lena", it => { it.parts[1].status = submitted })
+    == allowed
+
+  passed_up = chain_with(each(submitted, accepted), accepted)
+  expect editing(passed_up, "lena", it => { it.parts[2].status = :returned }) == rule
+  expect editing(passed_up, "lena", it => it.parts.push(part(1, "tom"))) == rule
 }

@@ -1,11 +1,14 @@
 // The people and the steps that scenes share. Every scene starts on Monday, March 1, 2027.
-import calls
+import calls { ExportCall, Seen }
 import time
 import server/scenarios { TestClient }
+import ../share/status { Status }
 import ./chains { Place, Plan }
 import ./delegating { Request }
 import ./outlines
+import ./parts { Version }
 import ./people { invited }
+import ./reviewing
 import ./roles { Role }
 
 pub data Teammate { client: TestClient, id: Text }
@@ -23,10 +26,10 @@ pub fn ask(holder: Teammate, title: Str) -> Request {
   Request { title, brief: "The brief for {title}", holder_id: holder.id }
 }
 
-pub fn Teammate.send<T: Owned>(self, call: calls.ExportCall<T>) -> T { @client.send(call) }
+pub fn Teammate.send<T: Owned>(self, call: ExportCall<T>) -> T { @client.send(call) }
 
 // Sends a call that should be refused, and returns what the person is told.
-pub fn Teammate.refusal<T: Owned>(self, call: calls.ExportCall<T>) -> Text {
+pub fn Teammate.refusal<T: Owned>(self, call: ExportCall<T>) -> Text {
   _ = @client.send(call) catch error { return error.message }
   "It wasn't refused."
 }
@@ -43,6 +46,25 @@ pub fn Teammate.hand_down(
   review_days: Int,
 ) -> Place {
   @send(Server.delegating.hand_down(place, ask(holder, title), review_days))
+}
+
+// The part as it would be on their screen now.
+pub fn Teammate.sees(self, place: Place) -> Seen<Version> {
+  Seen.of(@send(Server.parts.details(place)).version)
+}
+
+pub fn Teammate.submit(self, place: Place) {
+  @send(Server.reviewing.submit(@sees(place), "Here it is."))
+}
+
+pub fn Teammate.accept(self, place: Place) { @send(Server.reviewing.accept(@sees(place), "")) }
+
+pub fn Teammate.send_back(self, place: Place) {
+  @send(Server.reviewing.send_back(@sees(place), "It needs more."))
+}
+
+pub fn Teammate.status(self, place: Place) -> Status {
+  @send(Server.outlines.around(place)).cards[place.number].status
 }
 
 // Each part's deadline, as a day of March.

@@ -1,0 +1,51 @@
+// Results on their way back up the line.
+import calls { Seen }
+import server/backend { ServerZone, Tx, User }
+import ../share/days
+import ../share/status { Delivery }
+import ./deadlines
+import ./history
+import ./parts
+import ./parts { Version }
+import ./state { Message, Note, State }
+
+export mutation submit(
+  user: User,
+  edit db: State,
+  edit tx: Tx,
+  zone: ServerZone,
+  seen: Seen<Version>,
+  note: Message,
+) {
+  place = seen.value.place
+  var chain = parts.chain_as_seen(db, user, seen, :submit)
+  delivery = Delivery { day: days.at(tx.now, zone), due_then: deadlines.of(chain)[place.number] }
+  chain.parts[place.number].status = :submitted(delivery)
+  db.chains.put(place.chain_id, chain)
+  history.record(edit db, tx, place, :submitted, note)
+}
+
+export mutation accept(user: User, edit db: State, edit tx: Tx, seen: Seen<Version>, note: Note) {
+  place = seen.value.place
+  var chain = parts.chain_as_seen(db, user, seen, :accept)
+  delivery =
+    chain.parts[place.number].status.delivery() else panic("only submitted work may be accepted")
+  chain.parts[place.number].status = :accepted(delivery)
+  db.chains.put(place.chain_id, chain)
+  history.record(edit db, tx, place, :accepted, note)
+}
+
+// This reopens an accepted part too, as when the work that it went into has itself been returned.
+export mutation send_back(
+  user: User,
+  edit db: State,
+  edit tx: Tx,
+  seen: Seen<Version>,
+  note: Message,
+) {
+  place = seen.value.place
+  var chain = parts.chain_as_seen(db, user, seen, :send_back)
+  chain.parts[place.number].status = :returned
+  db.chains.put(place.chain_id, chain)
+  history.record(edit db, tx, place, :returned, note)
+}
