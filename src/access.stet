@@ -8,7 +8,7 @@ import ./chains { Chain, Place }
 import ./roles { Role }
 import ./state { Entry, State }
 
-pub type Action = open | hand_down | submit | reword | accept | send_back
+pub type Action = open | hand_down | submit | reword | accept | send_back | take_back
 
 // Where someone stands in relation to a part. A bystander is elsewhere in the same chain.
 type Standing = holder | asker | further_up | bystander
@@ -35,7 +35,7 @@ table refusal_by_status(action: Action, status: Status) -> Str? {
   :accept or :send_back | :working or :returned => "This hasn't been submitted."
   :send_back            | _                     => none
   _                     | :accepted(_)          => "This has already been accepted."
-  :accept               | _                     => none
+  :accept or :take_back | _                     => none
   _                     | :submitted(_)         => "This has already been submitted."
   _                     | _                     => none
 }

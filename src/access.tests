@@ -56,6 +56,7 @@ fn set_up_users(name: Str) -> Customer {
   helper.submit(figures)
   user.accept(figures)
   user.send_back(figures)
+  user.take_back(user.hand_down(report, helper, "Photos for {name}", 2))
 
   Customer {
     people: [user.client, helper.client],

@@ -59,8 +59,30 @@ pub fn Chain.involves(self, person_id: Str) -> Bool {
   @director_id == person_id or @parts.any(part => part.holder_id == person_id)
 }
 
-pub fn Chain.has_delegated(self, number: Size) -> Bool { @parts.any(part => part.parent == number) }
+pub fn Chain.has_delegated(self, number: Size) -> Bool {
+  @parts.any(part => part.parent == number and part.status is not :taken_back)
+}
 
 pub fn Chain.has_outstanding_parts(self, number: Size) -> Bool {
   @parts.any(part => part.parent == number and part.status.is_outstanding())
+}
+
+// Calls off a part, and whatever is still outstanding below it.
+pub fn Chain.take_back(edit self, top: Size) {
+  earlier = copy @parts
+  @parts[top].status = :taken_back
+  for number in top + 1..earlier.size {
+    invariant every i, part in @parts {
+      part.status == earlier[i].status
+        or (part.status is :taken_back and (i == top or has_lost_parent(earlier, @parts, i)))
+    }
+
+    if has_lost_parent(earlier, @parts, number) and earlier[number].status.is_outstanding() {
+      @parts[number].status = :taken_back
+    }
+  }
+}
+
+fn has_lost_parent(earlier: [Part], later: [Part], number: Size) -> Bool {
+  earlier[number].parent is some(parent) and later[parent].status != earlier[parent].status
 }

@@ -1,5 +1,5 @@
 // Work on its way down the line.
-import calls
+import calls { Seen }
 import codec
 import server/backend { ServerZone, Tx, User }
 import ../share/days
@@ -8,6 +8,8 @@ import ./access
 import ./chains { Chain, Part, Place, Plan, ReviewDays, Title }
 import ./deadlines
 import ./history
+import ./parts
+import ./parts { Version }
 import ./state { Note, State }
 
 // A chain is saved and drawn whole, so it mustn't grow without end.
@@ -65,6 +67,27 @@ export mutation hand_down(
   below = Place { ..place, number }
   history.record(edit db, tx, below, :handed_down, request.brief)
   below
+}
+
+// The people further down are told too, but the note is only for this part's holder.
+export mutation take_back(
+  user: User,
+  edit db: State,
+  edit tx: Tx,
+  seen: Seen<Version>,
+  note: Note,
+) {
+  place = seen.value.place
+  earlier = parts.chain_as_seen(db, user, seen, :take_back)
+  var chain = copy earlier
+  chain.take_back(place.number)
+  for number, part in chain.parts {
+    if part.status == earlier.parts[number].status { continue }
+    text: Note = if number == place.number { note } else { "" }
+    history.record(edit db, tx, Place { ..place, number }, :taken_back, text)
+  }
+
+  db.chains.put(place.chain_id, chain)
 }
 
 fn new_part(parent: Size?, request: Request, today: Day) -> Part {

@@ -2,6 +2,7 @@ import server/scenarios
 import ./account { signed_in }
 import ./main { play }
 import ./people
+import ./reviewing
 import ./team { ask, by_march, hire, Line, line_of_four }
 
 test "a director can assign work to any active colleague, and a member can't" with scenarios {
@@ -80,4 +81,41 @@ test "a chain has room for 200 parts" {
   }
 
   expect check_fits(chain, 0, "sam", 2) fails e and e.message.contains("more than 200 parts")
+}
+
+test "taking a part back calls off what's unfinished below it, and nothing else" with scenarios {
+  play(() => {
+    Line { dana, marco, lena, sam, report, budget, figures } = line_of_four()
+    tom = hire("tom")
+    receipts = sam.hand_down(figures, tom, "Receipts", 1)
+    photos = marco.hand_down(report, tom, "Photos", 4)
+    totals = lena.hand_down(budget, tom, "Totals", 2)
+    tom.submit(totals)
+    lena.accept(totals)
+    tom.submit(receipts)
+
+    expect dana.refusal(Server.delegating.take_back(dana.sees(budget), ""))
+      == "Only the person who handed this down can do that."
+    marco.take_back(budget)
+    for place in [copy budget, copy figures, receipts] { expect dana.status(place) is :taken_back }
+    expect dana.status(photos) is :working and dana.status(totals) is :accepted(_)
+    expect lena.send(Server.parts.details(budget)).history[1].text == "Not needed."
+    expect sam.send(Server.parts.details(figures)).history[1].text == ""
+
+    expect sam.refusal(Server.reviewing.submit(sam.sees(figures), "Done."))
+      == "This has been taken back."
+    expect lena.refusal(Server.reviewing.send_back(lena.sees(totals), "Again."))
+      == "The work that this part was for has been taken back."
+  })
+}
+
+test "someone who takes back their only part can do the work themselves" with scenarios {
+  play(() => {
+    Line { marco, lena, budget, figures, .. } = line_of_four()
+    lena.take_back(figures)
+    lena.submit(budget)
+    marco.accept(budget)
+    expect marco.refusal(Server.delegating.take_back(marco.sees(budget), ""))
+      == "This has already been accepted."
+  })
 }

@@ -31,6 +31,34 @@ pub fn submits_only_accepted_parts(found: Chain?) -> Bool {
   })
 }
 
+// A part goes either because its asker takes it back, or along with the part above it.
+pub fn is_taken_back_from_above(was: Chain?, now: Chain?, user_id: Str) -> Bool {
+  new = now else return true
+  every number, part in new.parts {
+    not is_just_taken_back(was, now, number)
+      or is_asker(new, number, user_id)
+      or (part.parent is some(parent) and is_just_taken_back(was, now, parent))
+  }
+}
+
+fn is_just_taken_back(was: Chain?, now: Chain?, number: Size) -> Bool {
+  status_in(was, number) is not :taken_back and status_in(now, number) is :taken_back
+}
+
+pub fn moves_in_order(was: Chain?, now: Chain?) -> Bool {
+  every number in 0..part_count(now) {
+    status_in(was, number) == status_in(now, number)
+      or may_become(status_in(was, number), status_in(now, number))
+  }
+}
+
+table may_become(from: Status, to: Status) -> Bool {
+  :working or :returned | :submitted(_) or :taken_back             => true
+  :submitted(_)         | :accepted(_) or :returned or :taken_back => true
+  :accepted(_)          | :returned                                => true
+  _                     | _                                        => false
+}
+
 pub fn is_started_by_director(was: Chain?, now: Chain?, user_id: Str, is_director: Bool) -> Bool {
   was is not none or (is_director and now?.director_id == user_id)
 }

@@ -18,7 +18,7 @@ pub type Message = Text
   where not it.is_blank() and it.char_count() <= 5_000,
     "Write something, in up to 5,000 characters."
 
-pub type Event = handed_down | reworded | commented | submitted | accepted | returned
+pub type Event = handed_down | reworded | commented | submitted | accepted | returned | taken_back
 
 // One line of a part's history.
 pub data Entry { author_id: Text, at: Moment, event: Event, text: Note }
@@ -84,6 +84,21 @@ pub State is saved_state.Stored {
       ),
     )
     proved require kept_submitting
+
+    kept_steps = tx.keeps_rule(
+      "a part moves one step at a time",
+      chains.all_changes(before.chains, (_, was, now) => rules.moves_in_order(was, now)),
+    )
+    proved require kept_steps
+
+    kept_taking_back = tx.keeps_rule(
+      "a part is only taken back from above",
+      chains.all_changes(
+        before.chains,
+        (_, was, now) => rules.is_taken_back_from_above(was, now, tx.user_id),
+      ),
+    )
+    proved require kept_taking_back
 
     only_own_name = names.all_changes(before.names, (member_id, _, _) => member_id == tx.user_id)
     tx.guard_rule(

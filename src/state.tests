@@ -128,3 +128,21 @@ test "nobody submits work that has an unaccepted part" {
   expect editing(passed_up, "lena", it => { it.parts[2].status = :returned }) == rule
   expect editing(passed_up, "lena", it => it.parts.push(part(1, "tom"))) == rule
 }
+
+test "a part moves one step at a time" {
+  (from, to) = each(
+    (Status.working, accepted),
+    (accepted, Status.working),
+    (accepted, Status.taken_back),
+    (Status.taken_back, Status.returned),
+  )
+  expect editing(chain_with(:working, from), "lena", it => { it.parts[2].status = to })
+    == "a part moves one step at a time"
+}
+
+test "a part is only taken back from above" {
+  expect editing(sample_chain(), "lena", it => it.take_back(2)) == allowed
+  expect editing(sample_chain(), "marco", it => it.take_back(1)) == allowed
+  expect editing(sample_chain(), each("marco", "sam"), it => it.take_back(2))
+    == "a part is only taken back from above"
+}

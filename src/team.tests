@@ -63,6 +63,10 @@ pub fn Teammate.send_back(self, place: Place) {
   @send(Server.reviewing.send_back(@sees(place), "It needs more."))
 }
 
+pub fn Teammate.take_back(self, place: Place) {
+  @send(Server.delegating.take_back(@sees(place), "Not needed."))
+}
+
 pub fn Teammate.status(self, place: Place) -> Status {
   @send(Server.outlines.around(place)).cards[place.number].status
 }
