@@ -8,7 +8,7 @@ import ./chains { Chain, Place }
 import ./roles { Role }
 import ./state { Entry, State }
 
-pub type Action = open | hand_down | submit | reword | accept | send_back | take_back
+pub type Action = open | hand_down | submit | reword | accept | send_back | take_back | set_plan
 
 // Where someone stands in relation to a part. A bystander is elsewhere in the same chain.
 type Standing = holder | asker | further_up | bystander

@@ -6,6 +6,7 @@ import ./account { joined, signed_in }
 import ./main { play }
 import ./parts
 import ./people { invited }
+import ./scheduling
 import ./team { by_march, hire }
 
 // This fails if a user can see or change what's another's, or use what's only for staff. It finds
@@ -49,10 +50,13 @@ fn set_up_users(name: Str) -> Customer {
   (director, leaver) = (hire("director-{name}", :director), hire("left-{name}", :director))
   helper = hire("helper-{name}")
 
-  report = director.assign(user, "Report by {name}", by_march(26, 3))
+  plan = by_march(26, 3)
+  report = director.assign(user, "Report by {name}", plan)
   figures = user.hand_down(report, helper, "Figures for {name}", 2)
   wording = user.send(Server.parts.details(figures)).wording
   _ = user.send(Server.parts.reword(figures, Edit.of(wording, wording)))
+  _ = user.send(Server.scheduling.set_review_days(report, Edit.of(2, 2)))
+  _ = director.send(Server.scheduling.set_plan(report.chain_id, Edit.of(plan, plan)))
   helper.submit(figures)
   user.accept(figures)
   user.send_back(figures)

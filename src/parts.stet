@@ -31,9 +31,12 @@ export query details(user: User, db: State, place: Place) -> Details {
   }
 }
 
-// A comment doesn't change what's being decided, so it doesn't count.
+// A comment or a new deadline doesn't change what's being decided, so it doesn't count.
 fn version_of(place: Place, entries: [Entry]) -> Version {
-  Version { place, revision: entries.count(entry => entry.event is not :commented) }
+  Version {
+    place,
+    revision: entries.count(entry => entry.event is not :commented | :rescheduled(_, _)),
+  }
 }
 
 // Returns the chain if `user` may do `action` to the part, and it's still as they saw it.

@@ -4,6 +4,7 @@ import server/members
 import server/private_rows { Private }
 import server/saved_state
 import server/store
+import ../share/days { Day }
 import ./chains { Chain }
 import ./roles { Role }
 import ./rules
@@ -18,7 +19,15 @@ pub type Message = Text
   where not it.is_blank() and it.char_count() <= 5_000,
     "Write something, in up to 5,000 characters."
 
-pub type Event = handed_down | reworded | commented | submitted | accepted | returned | taken_back
+pub type Event =
+  | handed_down
+  | reworded
+  | commented
+  | submitted
+  | accepted
+  | returned
+  | taken_back
+  | rescheduled(from: Day, to: Day)
 
 // One line of a part's history.
 pub data Entry { author_id: Text, at: Moment, event: Event, text: Note }

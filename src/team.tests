@@ -1,7 +1,7 @@
 // The people and the steps that scenes share. Every scene starts on Monday, March 1, 2027.
 import calls { ExportCall, Seen }
 import time
-import server/scenarios { TestClient }
+import server/scenarios { move_clock, TestClient }
 import ../share/status { Status }
 import ./chains { Place, Plan }
 import ./delegating { Request }
@@ -21,6 +21,8 @@ pub fn hire(name: Str, role: Role = :member) -> Teammate {
 pub fn march(day: Int) -> time.Date { time.Date.of(2027, 3, day) else panic("not in March") }
 
 pub fn by_march(day: Int, review_days: Int) -> Plan { Plan { needed_by: march(day), review_days } }
+
+pub fn skip_days(count: Int) { move_clock(24h * count) }
 
 pub fn ask(holder: Teammate, title: Str) -> Request {
   Request { title, brief: "The brief for {title}", holder_id: holder.id }

@@ -1,0 +1,66 @@
+// Changing a final date or someone's review days, which moves every deadline below.
+import calls { Edit }
+import server/backend { ServerZone, Tx, User }
+import ../share/days
+import ../share/days { Day }
+import ./access
+import ./chains { Chain, Place, Plan, ReviewDays }
+import ./deadlines
+import ./history
+import ./state { State }
+
+export mutation set_plan(
+  user: User,
+  edit db: State,
+  edit tx: Tx,
+  zone: ServerZone,
+  chain_id: Text,
+  change: Edit<Plan>,
+) -> Plan {
+  earlier = access.chain_for(db, user, Place { chain_id, number: 0 }, :set_plan)
+  chain = Chain { ..earlier, plan: change.over(earlier.plan) }
+  record_moves(edit db, edit tx, chain_id, earlier, chain, days.at(tx.now, zone))
+  db.chains.put(chain_id, chain)
+  chain.plan
+}
+
+export mutation set_review_days(
+  user: User,
+  edit db: State,
+  edit tx: Tx,
+  zone: ServerZone,
+  place: Place,
+  change: Edit<ReviewDays>,
+) -> ReviewDays {
+  earlier = access.chain_for(db, user, place, :hand_down)
+  review_days = change.over(earlier.parts[place.number].review_days)
+  var chain = copy earlier
+  chain.parts[place.number].review_days = review_days
+  record_moves(edit db, edit tx, place.chain_id, earlier, chain, days.at(tx.now, zone))
+  db.chains.put(place.chain_id, chain)
+  review_days
+}
+
+// Notes the new deadline on each part that's still being worked on. Fails if one would be brought
+// forward to a day that has passed.
+fn record_moves(
+  edit db: State,
+  edit tx: Tx,
+  chain_id: Str,
+  earlier: Chain,
+  later: Chain,
+  today: Day,
+) {
+  (old_deadlines, new_deadlines) = (deadlines.of(earlier), deadlines.of(later))
+  for number, part in later.parts {
+    (from, to) = (old_deadlines[number], new_deadlines[number])
+    if from == to or not part.status.is_in_hand() { continue }
+    if to < from and to < today {
+      fail calls.invalid(
+        "That would make “{part.title}” due on {days.label(to, today)}, which has passed."
+      )
+    }
+
+    history.record(edit db, tx, Place { chain_id, number }, :rescheduled(from, to), "")
+  }
+}
