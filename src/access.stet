@@ -63,6 +63,14 @@ pub fn refusal(chain: Chain, number: Size, user: User, action: Action) -> Str? {
   refusal_by_neighbors(action, chain, number)
 }
 
+// Whether `user` may change the review days at a part's level, or with none, the director's plan.
+pub fn may_reschedule(chain: Chain, level: Size?, user: User) -> Bool {
+  match level {
+    some(number) => refusal(chain, number, user, :hand_down) is none
+    none => refusal(chain, 0, user, :set_plan) is none
+  }
+}
+
 pub fn check_may_assign(tx: Tx) {
   if tx.role < Role.director.rank() { fail calls.forbidden("Only a director can assign new work.") }
 }

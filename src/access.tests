@@ -65,7 +65,7 @@ fn set_up_users(name: Str) -> Customer {
   Customer {
     people: [user.client, helper.client],
     staff: [copy admin, copy director.client],
-    staff_only: ["/_calls/people/*", "/_calls/delegating/assign"],
+    staff_only: ["/_calls/people/*", "/_calls/delegating/assign", "/_calls/scheduling/set_plan"],
     refused: [(signed_out, "/_calls/account/my_name"), (director.client, only_for_admins)],
     leavers: [(leaver.client, admin.new_call(Server.people.set_disabled(leaver.id, true)))],
   }

@@ -1,0 +1,36 @@
+// A chain as the screens draw it. The server works out every figure in it.
+import ./days { Day }
+import ./status { Status }
+
+// One person's step in the line.
+pub data Level {
+  name: Text,
+  is_me: Bool,
+  due: Day,  // For the director, this is the final date.
+  review_days: Int,
+  has_delegated: Bool,  // Their review days mean nothing until they have.
+  days_lost: Int,
+  causes: List<Size>,  // The late parts that have cost them those days.
+  may_reschedule: Bool,
+}
+
+pub data Card {
+  key number: Size,
+  parent: Size?,
+  title: Text,
+  holder: Level,
+  handed_on: Day,
+  status: Status,
+  days_late: Int,
+  may_open: Bool,
+}
+
+pub data Outline { key chain_id: Text, today: Day, director: Level, cards: List<Card> }
+
+// The level of whoever handed this part down.
+pub fn Outline.asker(self, card: Card) -> Level {
+  if card.parent is some(parent) { @cards[parent].holder } else { @director }
+}
+
+// Everyone's level, starting with the director's.
+pub fn Outline.levels(self) -> List<Level> { [@director] + @cards.map(card => card.holder) }

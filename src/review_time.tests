@@ -1,0 +1,75 @@
+import calls { Edit }
+import server/scenarios
+import ../share/status { Delivery }
+import ./chains { Part }
+import ./main { play }
+import ./outlines
+import ./scheduling
+import ./team { by_march, Line, line_of_four, skip_days }
+
+// Marco has handed down parts that are due on day 10. Each arrives on the day given, if ever.
+test "the days lost are those that begin with a part still out" (
+  arrivals: List<u8?>,
+  now: u8,
+  days: u8,
+) {
+  (due, today, reserved) = (10, Int(now % 25), Int(days % 8) + 1)
+  arrived = arrivals.map(arrival => arrival.map(day => min(Int(day % 25), today)))
+
+  top = Part { parent: none, title: "Work", holder_id: "marco", handed_on: 0 }
+  below = arrived.map(arrival => {
+    status = arrival.map(day => Status.submitted(Delivery { day, due_then: due })) else :working
+    Part { ..top, parent: 0, holder_id: "sam", status }
+  })
+
+  chain = Chain { director_id: "dana", plan: by_march(26, 3), parts: [top] + below }
+  late = chain.parts.map(part => days_late(part.status, due, today))
+
+  var counted = 0
+  for day in due + 1..=min(due + reserved, today) {
+    if arrived.any(arrival => (arrival else today) >= day) { counted += 1 }
+  }
+
+  expect days_lost(chain, late, 0, reserved) == counted
+}
+
+// Who has lost how many days, and to which parts.
+fn losses(line: Line) -> List<Text> {
+  outline = line.dana.send(Server.outlines.around(line.report))
+  outline.levels()
+    .filter(level => level.days_lost > 0 or not level.causes.is_empty())
+    .map(level => {
+      titles = level.causes.map(number => outline.cards[number].title)
+      "{level.name} {level.days_lost}: {titles.join(", ")}"
+    })
+}
+
+test "a late part eats its asker's review days first, and then those further up" with scenarios {
+  play(() => {
+    line = line_of_four()
+    skip_days(16)
+    expect losses(line).is_empty()
+    skip_days(1)
+    expect losses(line) == ["lena 1: Figures"]
+    skip_days(1)
+    expect losses(line) == ["lena 2: Figures"]
+    skip_days(1)
+    expect losses(line) == ["marco 1: Figures", "lena 2: Figures"]
+    skip_days(8)
+    expect losses(line) == ["dana 3: Figures", "marco 4: Figures", "lena 2: Figures"]
+  })
+}
+
+test "once a late part is in, the delay belongs to whoever has it" with scenarios {
+  play(() => {
+    line = line_of_four()
+    skip_days(17)
+    line.sam.submit(line.figures)
+    skip_days(3)
+    expect losses(line) == ["marco 2: Budget", "lena 1: Figures"]
+
+    later = Edit.of(by_march(26, 3), by_march(28, 3))
+    _ = line.dana.send(Server.scheduling.set_plan(line.report.chain_id, later))
+    expect losses(line).is_empty()
+  })
+}
