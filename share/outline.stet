@@ -14,6 +14,8 @@ pub data Level {
   may_reschedule: Bool,
 }
 
+pub fn Level.parts_due(self) -> Day { @due - @review_days }
+
 pub data Card {
   key number: Size,
   parent: Size?,
@@ -34,3 +36,10 @@ pub fn Outline.asker(self, card: Card) -> Level {
 
 // Everyone's level, starting with the director's.
 pub fn Outline.levels(self) -> List<Level> { [@director] + @cards.map(card => card.holder) }
+
+// The parts that this one came down through, from the top, and then itself.
+pub fn Outline.line_to(self, number: Size) -> List<Card> {
+  var line: List<Card> = [@cards[number]]
+  while line[0].parent is some(parent) { line.insert(0, @cards[parent]) }
+  line
+}

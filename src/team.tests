@@ -1,5 +1,6 @@
 // The people and the steps that scenes share. Every scene starts on Monday, March 1, 2027.
 import calls { ExportCall, Seen }
+import test_tabs { BrowserTab }
 import time
 import server/scenarios { move_clock, TestClient }
 import ../share/status { Status }
@@ -48,6 +49,10 @@ pub fn Teammate.hand_down(
   review_days: Int,
 ) -> Place {
   @send(Server.delegating.hand_down(place, ask(holder, title), review_days))
+}
+
+pub fn Teammate.open(self, place: Place) -> BrowserTab {
+  @client.open_tab("/work/{place.chain_id}/{place.number}")
 }
 
 // The part as it would be on their screen now.

@@ -1,0 +1,35 @@
+// Small pieces that several screens show.
+import ../../share/days
+import ../../share/outline { Card }
+import ../../share/status { Status }
+
+pub table status_name(state: Status) -> Str {
+  :working      => "In progress"
+  :returned     => "Returned"
+  :submitted(_) => "Submitted"
+  :accepted(_)  => "Accepted"
+  :taken_back   => "Taken back"
+}
+
+table status_tone(state: Status) -> Literal {
+  :returned               => "warning"
+  :submitted(_)           => "primary"
+  :accepted(_)            => "success"
+  :working or :taken_back => ""
+}
+
+pub view StatusBadges(status: Status, days_late: Int) {
+  <span class="badge {status_tone(status)}">{status_name(status)}</span>
+  if days_late > 0 {
+    <span class="badge" class.danger={status.is_in_hand()}>"{days.count(days_late)} late"</span>
+  }
+}
+
+// A part's title, which is a link for those who may open it.
+pub view PartLink(chain_id: Str, card: Card) {
+  if card.may_open {
+    <a href="/work/{chain_id}/{card.number}">{card.title}</a>
+  } else {
+    <span>{card.title}</span>
+  }
+}

@@ -1,0 +1,14 @@
+.heading { display: grid; gap: .4rem; flex: 1 1 20rem; min-width: 0 }
+.heading > *, .outcome > * { margin: 0 }
+.byline { --gap: .5rem }
+.breadcrumbs { display: flex; flex-wrap: wrap; align-items: center; gap: .25rem }
+
+.overview { display: grid; grid-template-columns: minmax(0, 1fr); gap: 1rem }
+.overview > .card { --gap: .75rem; align-content: start }
+
+@media (min-width: 52rem) {
+  .overview { grid-template-columns: minmax(0, 1fr) 24rem }
+}
+
+.outcome { display: grid; gap: .25rem; padding: .75rem 1rem; border-radius: var(--radius); background: var(--selected) }
+.outcome.returned { background: var(--warning-soft) }

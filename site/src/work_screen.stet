@@ -1,0 +1,70 @@
+// One part: what was asked, its deadline, the chain around it, and its history.
+import icons { Icon }
+import ../../share/days
+import ../../share/outline { Card, Outline }
+import ../../src/chains { Place }
+import ../../src/outlines
+import ../../src/parts { Details }
+import ./deadline_sum { DeadlineSum }
+import ./history_list { History }
+import ./labels { PartLink, StatusBadges }
+import ./shell { Shell }
+
+view WorkScreen(chain_id: Text, number: Size) at "/work/{chain_id}/{number}" in Shell {
+  live chain = await Server.outlines.around(Place { chain_id, number })
+  live details = await Server.parts.details(Place { chain_id, number })
+  live card = @chain.cards[number]
+
+  <title>{@card.title}</title>
+  <main class="flow">
+    <header>
+      <div class="heading">
+        <Breadcrumbs chain={@chain} card={@card}/>
+        <h1>{@card.title}</h1>
+        <p class="row byline">
+          <StatusBadges status={@card.status} days_late={@card.days_late}/>
+          <span class="muted">
+            "{@chain.asker(@card).name} asked {@card.holder.name} on {days.label(@card.handed_on, @chain.today)}"
+          </span>
+        </p>
+      </div>
+    </header>
+    <div class="overview">
+      <div class="card stack"><Brief details={@details}/></div>
+      <div class="card stack"><DeadlineSum chain={@chain} card={@card}/></div>
+    </div>
+    <History place={@details.version.place} entries={@details.history} today={@chain.today}/>
+  </main>
+}
+
+view Breadcrumbs(chain: Outline, card: Card) {
+  parent = card.parent else return
+
+  <p class="breadcrumbs muted">
+    for above in chain.line_to(parent) {
+      <PartLink chain_id={chain.chain_id} card={above}/>
+      <Icon name={icons.chevron_right}/>
+    }
+  </p>
+}
+
+// What was asked for, and the latest that has come of it.
+view Brief(details: Details) {
+  live step = details.history.last_where(entry => entry.event is :submitted | :returned)
+
+  <h2>"Brief"</h2>
+  if details.wording.brief.is_blank() {
+    <p class="muted">"The title says it all."</p>
+  } else {
+    <p class="written">{details.wording.brief}</p>
+  }
+  if @step is some(step) {
+    is_returned = step.event is :returned
+    <div class="outcome" class.returned={is_returned}>
+      <h3>
+        if is_returned { "Returned by {step.author}" } else { "Result from {step.author}" }
+      </h3>
+      <p class="written">{step.text}</p>
+    </div>
+  }
+}
