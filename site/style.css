@@ -22,3 +22,8 @@ h3 { font-family: var(--font-sans); font-size: 1em }
 .sign-in-again > .row { order: -1 }
 .sign-in-again::backdrop { background: var(--background) }
 fieldset[name=code] { display: contents }
+
+.form-dialog { width: 34rem }
+.field-pair { display: grid; grid-template-columns: 1fr 1fr; gap: 1rem }
+.preview { display: grid; gap: .15rem; padding: .75rem 1rem; border-radius: var(--radius); background: var(--selected) }
+.preview strong { font-size: 1.15em }

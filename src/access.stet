@@ -1,7 +1,7 @@
 // Who may see and do what. Queries and mutations get their rows from these functions, and don't
 // test the user themselves.
 import calls
-import server/backend { Tx, User }
+import server/backend { User }
 import server/private_rows { Reader }
 import ../share/status { Status }
 import ./chains { Chain, Place }
@@ -71,8 +71,10 @@ pub fn may_reschedule(chain: Chain, level: Size?, user: User) -> Bool {
   }
 }
 
-pub fn check_may_assign(tx: Tx) {
-  if tx.role < Role.director.rank() { fail calls.forbidden("Only a director can assign new work.") }
+pub fn may_assign(rank: Int) -> Bool { rank >= Role.director.rank() }
+
+pub fn check_may_assign(rank: Int) {
+  if not may_assign(rank) { fail calls.forbidden("Only a director can assign new work.") }
 }
 
 // Returns the chain if `user` may do `action` to this part of it. Someone who isn't in the chain

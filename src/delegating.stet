@@ -1,22 +1,42 @@
 // Work on its way down the line.
 import calls { Seen }
 import codec
+import unicode
 import server/backend { ServerZone, Tx, User }
 import ../share/days
 import ../share/days { Day }
 import ./access
+import ./account
 import ./chains { Chain, Part, Place, Plan, ReviewDays, Title }
 import ./deadlines
 import ./history
 import ./parts
 import ./parts { Version }
-import ./state { Note, State }
+import ./state { database, Note, State }
 
 // A chain is saved and drawn whole, so it mustn't grow without end.
 const max_parts = 200
 
 // What's being asked for, and of whom.
 pub data Request { title: Title, brief: Note, holder_id: Text }
+
+pub data Colleague { key id: Text, name: Text }
+
+// The people who can be given a part of the work at `below`, or with none, new work.
+export query colleagues(user: User, below: Place?) -> List<Colleague> {
+  db = database.state()
+  var people = database.members().list().items.filter(it => not it.disabled and it.id != user.id)
+  if below is some(place) {
+    chain = access.chain_for(db, user, place, :open)
+    people.retain(person => not chain.is_above(place.number, person.id))
+  } else {
+    access.check_may_assign(user.role)
+  }
+
+  people
+    .map(person => Colleague { id: person.id, name: account.name_of(db, person.id) })
+    .sorted_by(colleague => unicode.lower(colleague.name))
+}
 
 // Starts a chain, and returns its id.
 export mutation assign(
@@ -26,7 +46,7 @@ export mutation assign(
   request: Request,
   plan: Plan,
 ) -> Text {
-  access.check_may_assign(tx)
+  access.check_may_assign(tx.role)
   check_is_available(tx, request.holder_id)
   if request.holder_id == tx.user_id {
     fail calls.invalid("You can't assign work to yourself.", field: "holder_id")

@@ -4,6 +4,7 @@ import server/http
 import ./account
 import ./account_mail
 import ./delegating
+import ./desk
 import ./history
 import ./outlines
 import ./parts
@@ -24,6 +25,7 @@ pub fn config() -> http.Config {
 pub fn add(edit router: backend.Router) {
   account.add_routes(edit router)
   delegating.add_routes(edit router)
+  desk.add_routes(edit router)
   history.add_routes(edit router)
   outlines.add_routes(edit router)
   parts.add_routes(edit router)

@@ -9,6 +9,7 @@ import ./deadline_sum { DeadlineSum }
 import ./history_list { History }
 import ./labels { PartLink, StatusBadges }
 import ./shell { Shell }
+import ./work_actions { WorkActions }
 
 view WorkScreen(chain_id: Text, number: Size) at "/work/{chain_id}/{number}" in Shell {
   live chain = await Server.outlines.around(Place { chain_id, number })
@@ -28,6 +29,7 @@ view WorkScreen(chain_id: Text, number: Size) at "/work/{chain_id}/{number}" in 
           </span>
         </p>
       </div>
+      <WorkActions key={number} chain={@chain} card={@card} details={@details}/>
     </header>
     <div class="overview">
       <div class="card stack"><Brief details={@details}/></div>

@@ -1,0 +1,72 @@
+import test_tabs { BrowserTab, css, role }
+import server/scenarios
+import /src/account { signed_in }
+import /src/main { play }
+import /src/people
+import /src/team { hire, Line, line_of_four }
+
+fn fill_in(tab: BrowserTab, title: Str, name: Str) {
+  tab.type("Title", title)
+  tab.type("Give it to", name.first_bytes(2))
+  tab.click(role(:option, name))
+}
+
+test "a director assigns work, and sees its deadline as they type" with scenarios, test_tabs {
+  play(() => {
+    (dana, marco) = (hire("Dana", :director), hire("Marco"))
+    expect not marco.client.open_tab("/").is_visible("Assign work")
+
+    tab = dana.client.open_tab("/")
+    tab.click("Assign work")
+    fill_in(tab, "Report", "Marco")
+    tab.type("You need it by", "2027-03-03")
+    tab.type("Your review days", "0")
+    tab.click("Assign")
+    expect tab.is_visible("Reserve from 1 to 60 days.")
+
+    tab.type("Your review days", "3")
+    expect tab.is_visible("That day has passed.")
+    tab.click("Assign")
+    expect tab.is_visible("That would make it due on Sun, Feb 28, which has passed.")
+
+    tab.type("You need it by", "2027-03-26")
+    expect tab.texts(css(".preview > *"))
+      == ["Fri, Mar 26 − 3 days for your review", "Due back on Tue, Mar 23"]
+    tab.click("Assign")
+    expect tab.texts(css("h1")) == ["Report"]
+    expect tab.texts(css(".sum strong")) == ["Fri, Mar 26", "Tue, Mar 23"]
+  })
+}
+
+test "review days are asked for with the first part, and kept for the next"
+    with scenarios, test_tabs {
+  play(() => {
+    Line { sam, figures, .. } = line_of_four()
+    _ = hire("Tom")
+    tab = sam.open(figures)
+    tab.click("Hand down a part")
+    fill_in(tab, "North", "Tom")
+    tab.type("Your review days", "5")
+    expect tab.is_visible("Due back on Fri, Mar 12")
+    tab.click("Hand down")
+
+    tab.click("Hand down a part")
+    expect tab.is_visible("Due back on Fri, Mar 12") and not tab.is_visible("Your review days")
+    fill_in(tab, "South", "Tom")
+    tab.set_network(:lost_reply(1))
+    tab.click("Hand down")
+    test_tabs.wait(45s)
+    expect sam.deadlines(figures) == [23, 19, 17, 12, 12]
+  })
+}
+
+test "the people on offer leave out those above, and those who've left" with scenarios, test_tabs {
+  play(() => {
+    Line { lena, budget, .. } = line_of_four()
+    signed_in("admin").send(Server.people.set_disabled(hire("tamara").id, true))
+    tab = lena.open(budget)
+    tab.click("Hand down a part")
+    tab.type("Give it to", "a")
+    expect tab.texts(role(:option)) == ["Admin", "sam"]
+  })
+}
