@@ -43,3 +43,7 @@ pub fn Outline.line_to(self, number: Size) -> List<Card> {
   while line[0].parent is some(parent) { line.insert(0, @cards[parent]) }
   line
 }
+
+pub fn Outline.parts_of(self, number: Size) -> List<Card> {
+  @cards.filter(card => card.parent == number)
+}

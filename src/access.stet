@@ -71,6 +71,16 @@ pub fn may_reschedule(chain: Chain, level: Size?, user: User) -> Bool {
   }
 }
 
+// Whether `user` has taken this part back, and could hand down another in its place.
+pub fn may_give_again(chain: Chain, number: Size, user: User) -> Bool {
+  part = chain.parts[number]
+  if part.status is not :taken_back or standing(chain, number, user) is not :asker { return false }
+  match part.parent {
+    some(parent) => refusal(chain, parent, user, :hand_down) is none
+    none => may_assign(user.role)
+  }
+}
+
 pub fn may_assign(rank: Int) -> Bool { rank >= Role.director.rank() }
 
 pub fn check_may_assign(rank: Int) {

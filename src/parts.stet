@@ -18,6 +18,7 @@ pub data Details {
   wording: Wording,
   history: List<ShownEntry>,
   allowed: List<Action>,
+  may_give_again: Bool,
 }
 
 export query details(user: User, db: State, place: Place) -> Details {
@@ -28,6 +29,7 @@ export query details(user: User, db: State, place: Place) -> Details {
     wording: wording_of(chain, place.number, entries),
     history: history.shown(db, entries),
     allowed: Action.all.filter(action => access.refusal(chain, place.number, user, action) is none),
+    may_give_again: access.may_give_again(chain, place.number, user),
   }
 }
 

@@ -3,3 +3,7 @@
 .history li { display: grid; grid-template-columns: auto minmax(0, 1fr); gap: .75rem; margin: 0 }
 .deed { margin-inline-end: .5rem }
 .history p { margin: 0 }
+
+.outcome { display: grid; gap: .25rem; padding: .75rem 1rem; border-radius: var(--radius); background: var(--selected) }
+.outcome.returned { background: var(--warning-soft) }
+.outcome > * { margin: 0 }

@@ -44,6 +44,19 @@ pub view History(place: Place, entries: List<ShownEntry>, today: Day) {
   </section>
 }
 
+// The latest result, or why it was returned.
+pub view Outcome(entries: List<ShownEntry>) {
+  step = entries.last_where(entry => entry.event is :submitted | :returned) else return
+  is_returned = step.event is :returned
+
+  <div class="outcome" class.returned={is_returned}>
+    <h3>
+      if is_returned { "Returned by {step.author}" } else { "Result from {step.author}" }
+    </h3>
+    <p class="written">{step.text}</p>
+  </div>
+}
+
 fn deed(event: Event, today: Day) -> Text {
   match event {
     :handed_down => "handed this down"

@@ -1,5 +1,5 @@
 .heading { display: grid; gap: .4rem; flex: 1 1 20rem; min-width: 0 }
-.heading > *, .outcome > * { margin: 0 }
+.heading > *, .awaited > * { margin: 0 }
 .byline { --gap: .5rem }
 .breadcrumbs { display: flex; flex-wrap: wrap; align-items: center; gap: .25rem }
 
@@ -9,6 +9,3 @@
 @media (min-width: 52rem) {
   .overview { grid-template-columns: minmax(0, 1fr) 24rem }
 }
-
-.outcome { display: grid; gap: .25rem; padding: .75rem 1rem; border-radius: var(--radius); background: var(--selected) }
-.outcome.returned { background: var(--warning-soft) }

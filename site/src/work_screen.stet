@@ -6,7 +6,7 @@ import ../../src/chains { Place }
 import ../../src/outlines
 import ../../src/parts { Details }
 import ./deadline_sum { DeadlineSum }
-import ./history_list { History }
+import ./history_list { History, Outcome }
 import ./labels { PartLink, StatusBadges }
 import ./shell { Shell }
 import ./work_actions { WorkActions }
@@ -32,7 +32,10 @@ view WorkScreen(chain_id: Text, number: Size) at "/work/{chain_id}/{number}" in 
       <WorkActions key={number} chain={@chain} card={@card} details={@details}/>
     </header>
     <div class="overview">
-      <div class="card stack"><Brief details={@details}/></div>
+      <div class="card stack">
+        <Brief details={@details}/>
+        <AwaitedParts chain={@chain} card={@card}/>
+      </div>
       <div class="card stack"><DeadlineSum chain={@chain} card={@card}/></div>
     </div>
     <History place={@details.version.place} entries={@details.history} today={@chain.today}/>
@@ -52,21 +55,38 @@ view Breadcrumbs(chain: Outline, card: Card) {
 
 // What was asked for, and the latest that has come of it.
 view Brief(details: Details) {
-  live step = details.history.last_where(entry => entry.event is :submitted | :returned)
-
   <h2>"Brief"</h2>
   if details.wording.brief.is_blank() {
     <p class="muted">"The title says it all."</p>
   } else {
     <p class="written">{details.wording.brief}</p>
   }
-  if @step is some(step) {
-    is_returned = step.event is :returned
-    <div class="outcome" class.returned={is_returned}>
-      <h3>
-        if is_returned { "Returned by {step.author}" } else { "Result from {step.author}" }
-      </h3>
-      <p class="written">{step.text}</p>
-    </div>
-  }
+  <Outcome entries={details.history}/>
+}
+
+// Says why there's no button to submit.
+view AwaitedParts(chain: Outline, card: Card) {
+  awaited = chain.parts_of(card.number).filter(part => part.status.is_outstanding())
+
+  if awaited.is_empty() { return }
+
+  <div class="awaited">
+    <h3>
+      if card.holder.is_me {
+        "You can submit this once you've accepted"
+      } else {
+        "{card.holder.name} can submit this after accepting"
+      }
+    </h3>
+    <ul class="list">
+      for part in awaited {
+        <li>
+          <div>
+            <PartLink chain_id={chain.chain_id} card={part}/><small>{part.holder.name}</small>
+          </div>
+          <StatusBadges status={part.status} days_late={part.days_late}/>
+        </li>
+      }
+    </ul>
+  </div>
 }
