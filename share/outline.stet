@@ -27,6 +27,8 @@ pub data Card {
   may_open: Bool,
 }
 
+pub fn Card.is_overdue(self) -> Bool { @status.is_in_hand() and @days_late > 0 }
+
 pub data Outline { key chain_id: Text, today: Day, director: Level, cards: List<Card> }
 
 // The level of whoever handed this part down.
@@ -36,6 +38,11 @@ pub fn Outline.asker(self, card: Card) -> Level {
 
 // Everyone's level, starting with the director's.
 pub fn Outline.levels(self) -> List<Level> { [@director] + @cards.map(card => card.holder) }
+
+// The people who have lost review days to a part that's still to be accepted.
+pub fn Outline.squeezed(self) -> List<Level> {
+  @levels().filter(level => level.causes.any(number => @cards[number].status.is_outstanding()))
+}
 
 // The parts that this one came down through, from the top, and then itself.
 pub fn Outline.line_to(self, number: Size) -> List<Card> {

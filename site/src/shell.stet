@@ -15,6 +15,14 @@ pub view Shell(children: view()) in Layout {
   // Shows what other people do as they do it.
   task live { await Server.follow_changes() }
 
+  // Work becomes late at midnight, when nothing is saved.
+  task follow_the_date {
+    loop {
+      await sleep(5m)
+      Server.refresh()
+    }
+  }
+
   <div class="shell">
     <header>
       <a class="brand" href="/"><Icon name={icons.list_tree}/>{app_name}</a>

@@ -9,3 +9,5 @@
 @media (min-width: 52rem) {
   .overview { grid-template-columns: minmax(0, 1fr) 24rem }
 }
+
+.awaited { margin-top: .5rem }

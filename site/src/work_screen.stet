@@ -5,6 +5,7 @@ import ../../share/outline { Card, Outline }
 import ../../src/chains { Place }
 import ../../src/outlines
 import ../../src/parts { Details }
+import ./chain_section { ChainSection }
 import ./deadline_sum { DeadlineSum }
 import ./history_list { History, Outcome }
 import ./labels { PartLink, StatusBadges }
@@ -38,6 +39,7 @@ view WorkScreen(chain_id: Text, number: Size) at "/work/{chain_id}/{number}" in 
       </div>
       <div class="card stack"><DeadlineSum chain={@chain} card={@card}/></div>
     </div>
+    <ChainSection chain={@chain} selected={number}/>
     <History place={@details.version.place} entries={@details.history} today={@chain.today}/>
   </main>
 }

@@ -1,0 +1,68 @@
+import test_tabs { css, wait }
+import server/scenarios
+import /src/main { play }
+import /src/team { line_of_four, skip_days }
+import ./office { busy_office, Office }
+
+test "the map has each part under its asker, with its deadline and progress"
+    with scenarios, test_tabs {
+  play(() => {
+    Office { lena, statements, .. } = busy_office()
+    tab = lena.open(statements)
+    expect tab.texts(css(".map .name")) == [
+      "Dana Whitfield", "Marco Ruiz", "Lena Okafor (you)", "Sam Patel", "Tom Berg", "Priya Nair",
+      "Tom Berg",
+    ]
+    expect tab.texts(css(".map .due")) == [
+      "Fri, Mar 26", "Tue, Mar 23", "Fri, Mar 19", "Tue, Mar 16", "Tue, Mar 16", "Fri, Mar 19",
+      "Fri, Mar 19",
+    ]
+    expect tab.texts(css(".map .badge")) == [
+      "In progress", "In progress", "3 days late", "In progress", "6 days late", "Accepted",
+      "Submitted", "Taken back",
+    ]
+    expect tab.texts(css(".map .step")) == ["−3d", "−4d", "−3d"]
+    expect tab.texts(css(".map li li li h3")) == ["Regional sales figures", "Auditor's letter"]
+    expect tab.texts(css(".map .late h3")) == ["Financial statements", "Regional sales figures"]
+    expect tab.texts(css(".map [aria-current] h3")) == ["Financial statements"]
+    expect tab.texts(css(".map a"))
+      == ["Financial statements", "Regional sales figures", "Auditor's letter"]
+  })
+}
+
+test "the chain says whose review time is being eaten, until the cause is accepted"
+    with scenarios, test_tabs {
+  play(() => {
+    Office { marco, lena, sam, report, figures, .. } = busy_office()
+    tab = marco.open(report)
+    expect tab.texts(css(".squeeze strong"))
+      == ["You've lost 3 of 4 review days", "Lena Okafor has lost 3 of 3 review days"]
+    expect tab.texts(css(".squeeze p"))
+      == ["Regional sales figures, from Sam Patel, is 6 days late."; 2]
+    expect tab.texts(css(".map .meter small"))
+      == ["3 review days", "3 of 4 review days lost", "3 of 3 review days lost"]
+    expect tab.count(css(".map .blocks span")) == 10 and tab.count(css(".map .lost")) == 6
+
+    sam.submit(figures)
+    wait(1s)
+    expect tab.texts(css(".squeeze p")) == [
+      "Financial statements, from Lena Okafor, is 3 days late.",
+      "Regional sales figures, from Sam Patel, came in 6 days late.",
+    ]
+    lena.accept(figures)
+    wait(1s)
+    expect tab.texts(css(".squeeze strong")) == ["You've lost 3 of 4 review days"]
+  })
+}
+
+test "a screen that's left open overnight shows what has become late" with scenarios, test_tabs {
+  play(() => {
+    line = line_of_four()
+    skip_days(16)
+    scenarios.move_clock(14h + 55m)
+    tab = line.lena.open(line.budget)
+    expect tab.count(css(".squeeze")) == 0
+    wait(11m)
+    expect tab.texts(css(".squeeze strong")) == ["You've lost 1 of 2 review days"]
+  })
+}
