@@ -4,6 +4,7 @@ import icons { Icon }
 import router
 import widgets/menus
 import widgets/toasts
+import widgets/tooltips
 import ../../src/account
 import ./layout { app_name, Layout }
 
@@ -48,5 +49,6 @@ pub view Shell(children: view()) in Layout {
     </header>
     children()
     <toasts.ToastList/>
+    <tooltips.Tooltips/>
   </div>
 }

@@ -1,4 +1,4 @@
-import test_tabs { css, wait }
+import test_tabs { BrowserTab, css, wait }
 import server/scenarios
 import /src/main { play }
 import /src/team { line_of_four, skip_days }
@@ -64,5 +64,35 @@ test "a screen that's left open overnight shows what has become late" with scena
     expect tab.count(css(".squeeze")) == 0
     wait(11m)
     expect tab.texts(css(".squeeze strong")) == ["You've lost 1 of 2 review days"]
+  })
+}
+
+// Where a mark is drawn in a part's row. It's counted in days from March 1.
+fn position(tab: BrowserTab, row: Str, mark: Str) -> Text? {
+  tab.attribute(css("[data-part='{row}'] .{mark}"), "style")
+}
+
+test "the timeline puts work, review, lost and late days on their dates" with scenarios, test_tabs {
+  play(() => {
+    Office { marco, report, figures, .. } = busy_office()
+    tab = marco.open(report)
+    tab.click("Timeline")
+    expect tab.attribute(css(".timeline"), "style") == "--days: 26;"
+    expect tab.texts(css(".week")) == ["Mar 1", "Mar 8", "Mar 15", "Mar 22"]
+    expect tab.attribute(css(".week", text: "Mar 8"), "style") == "--from: 7;"
+    expect tab.attribute(css(".today"), "style") == "--from: 21;"
+
+    expect position(tab, "director", "kind-review") == "--from: 23; --length: 3;"
+    expect position(tab, "0", "kind-work") == "--from: 0; --length: 19;"
+    expect position(tab, "0", "kind-lost") == "--from: 19; --length: 3;"
+    expect position(tab, "0", "kind-review") == "--from: 22; --length: 1;"
+    expect position(tab, "2", "delivery") == "--from: 11;"
+    expect position(tab, "4", "kind-work") == "--from: 2; --length: 14;"
+    expect position(tab, "4", "kind-late") == "--from: 16; --length: 6;"
+    expect tab.count(css(".track .kind-late")) == 2 and tab.count(css(".track .kind-lost")) == 2
+    expect tab.name_of(css("[data-part='4'] .kind-late")) == "Late: Wed, Mar 17 to Mon, Mar 22"
+
+    tab.click(css(".who strong", text: "Regional sales figures"))
+    expect tab.address() == "/work/{figures.chain_id}/4" and tab.count(css(".timeline")) == 1
   })
 }

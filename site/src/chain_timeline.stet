@@ -1,0 +1,117 @@
+// Draws a chain against the calendar, with a row for each level.
+import locale
+import router
+import extra/tree_view
+import ../../share/days
+import ../../share/days { Day }
+import ../../share/outline { Card, Level, Outline }
+import ../../share/timeline
+import ../../share/timeline { Kind, Scale, Span }
+import ./labels { status_name }
+
+pub view ChainTimeline(chain: Outline, selected: Size) {
+  live scale = timeline.scale_of(chain)
+  live root = tree_view.Item {
+    id: "director",
+    label: "Final date",
+    children: [item_of(chain, chain.cards[0])],
+    starts_open: true,
+  }
+
+  fn open_part(id: Str) {
+    if card_for(chain, id) is some(card) and card.may_open {
+      router.push("/work/{chain.chain_id}/{card.number}")
+    }
+  }
+
+  <div class="scroller">
+    <div class="timeline" style.--days={@scale.day_count()}>
+      <Calendar scale={@scale} today={chain.today}/>
+      <tree_view.Tree
+        items={[@root]}
+        label="The timeline"
+        selected="{selected}"
+        selects_branches={true}
+        on.select={open_part(value)}
+      >
+        view text(row) {
+          card = card_for(chain, row.id)
+          <span class="who">
+            <strong>{row.label}</strong>
+            <small class="muted">
+              if card is some(part) {
+                "{part.holder.name} · {status_name(part.status)}"
+              } else {
+                {chain.director.name}
+              }
+            </small>
+          </span>
+          <Track chain={chain} card={card} scale={@scale} data-part={row.id}/>
+        }
+      </tree_view.Tree>
+    </div>
+  </div>
+  <ul class="legend">
+    for kind in Kind.all {
+      <li><span class="swatch kind-{kind.name}"></span>{kind.label}</li>
+    }
+    <li><span class="dot"></span>"Submitted"</li>
+  </ul>
+}
+
+fn item_of(chain: Outline, card: Card) -> tree_view.Item {
+  // allow(may-not-terminate): each call goes one level further down the chain.
+  children = chain.parts_of(card.number).map(below => item_of(chain, below))
+  tree_view.Item { id: "{card.number}", label: card.title, children, starts_open: true }
+}
+
+// This is none for the director's row.
+fn card_for(chain: Outline, id: Str) -> Card? { chain.cards.get(try id.to_int()) }
+
+// The dates and the line for today, behind all of the rows.
+view Calendar(scale: Scale, today: Day) {
+  <div class="calendar" aria-hidden="true">
+    for monday in scale.mondays() {
+      <span class="placed week" style.--from={monday - scale.first}>
+        {locale.date(days.date_of(monday), :month_and_day)}
+      </span>
+    }
+    if scale.first <= today <= scale.last {
+      <span class="placed today" style.--from={today - scale.first}><span>"Today"</span></span>
+    }
+  </div>
+}
+
+view Track(chain: Outline, card: Card?, scale: Scale, ...span) {
+  live spans = card.map(part => timeline.spans_of(part)) else timeline.review_spans(chain.director)
+
+  <span class="track" class.dropped={card?.status == :taken_back} ...>
+    for span in @spans {
+      <span
+        class="placed span kind-{span.kind.name}"
+        role="img"
+        aria-label={describe(span, chain.today)}
+        data-tip={describe(span, chain.today)}
+        style.--from={span.first - scale.first}
+        style.--length={span.last - span.first + 1}
+      ></span>
+    }
+    if card?.status.delivery() is some(delivery) {
+      label = "Submitted on {days.label(delivery.day, chain.today)}"
+      <span
+        class="placed delivery"
+        role="img"
+        aria-label={label}
+        data-tip={label}
+        style.--from={delivery.day - scale.first}
+      >
+        <span class="dot"></span>
+      </span>
+    }
+  </span>
+}
+
+fn describe(span: Span, today: Day) -> Text {
+  start = "{span.kind.label}: {days.label(span.first, today)}"
+  if span.first == span.last { start } else { "{start} to {days.label(span.last, today)}" }
+}
