@@ -9,6 +9,5 @@ li { display: flex; align-items: center; justify-content: space-between; gap: .7
   margin-inline-start: .9rem;
   padding: .25rem .6rem;
   border-inline-start: 2px solid var(--line);
-  color: var(--muted-foreground);
-  font-size: .9em;
 }
+.reserved > span { color: var(--muted-foreground) }

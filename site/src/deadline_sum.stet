@@ -2,13 +2,14 @@
 import ../../share/days
 import ../../share/days { Day }
 import ../../share/outline { Card, Level, Outline }
+import ./scheduling_forms { PlanDialog, ReviewDaysDialog }
 
 pub view DeadlineSum(chain: Outline, card: Card) {
   <h2>"Deadline"</h2>
   <ol class="sum">
     <Date label="Needed by {chain.director.name}" day={chain.director.due} today={chain.today}/>
     for step in chain.line_to(card.number) {
-      <Reserved level={chain.asker(step)}/>
+      <Reserved chain={chain} own={step.parent.map(parent => chain.cards[parent])}/>
       <Date
         label="Due from {step.holder.name}"
         day={step.holder.due}
@@ -17,7 +18,7 @@ pub view DeadlineSum(chain: Outline, card: Card) {
       />
     }
     if card.holder.has_delegated {
-      <Reserved level={card.holder}/>
+      <Reserved chain={chain} own={copy card}/>
       <Date label="Parts due" day={card.holder.parts_due()} today={chain.today}/>
     }
   </ol>
@@ -27,6 +28,21 @@ view Date(label: Str, day: Day, today: Day, ...li) {
   <li class="date" ...><span>{label}</span><strong>{days.label(day, today)}</strong></li>
 }
 
-view Reserved(level: Level) {
-  <li class="reserved"><span>"− {days.count(level.review_days)} to review"</span></li>
+// The review days of whoever holds `own`, or with none, the director's.
+view Reserved(chain: Outline, own: Card?) {
+  live level = own?.holder else chain.director
+  var is_changing = false
+
+  <li class="reserved">
+    <span>"− {days.count(@level.review_days)} to review"</span>
+    if @level.may_reschedule {
+      <button class="link" on.click={@is_changing = true}>"Change"</button>
+    }
+    if @is_changing {
+      match own {
+        some(card) => <ReviewDaysDialog chain={chain} card={card} on.close={@is_changing = false}/>
+        none => <PlanDialog chain={chain} on.close={@is_changing = false}/>
+      }
+    }
+  </li>
 }

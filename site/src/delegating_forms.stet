@@ -4,12 +4,12 @@ import text_search
 import time
 import widgets/combobox
 import widgets/toasts
-import ../../share/days
 import ../../share/days { Day }
 import ../../share/outline { Card, Outline }
-import ../../src/chains { Place }
+import ../../src/chains { Place, ReviewDays }
 import ../../src/delegating
 import ../../src/parts { Wording }
+import ./deadline_preview { DeadlinePreview }
 import ./form_dialog { FormButtons, FormDialog }
 import ./layout { Field }
 
@@ -18,9 +18,10 @@ const usual_review_days = 2
 // `wording` fills in the form, for work that's being given to someone else.
 pub view AssignDialog(today: Day, wording: Wording? = none, on.close) {
   var needed_by: time.Date? = none
-  var review_days: Int? = usual_review_days
+  var review_days: ReviewDays? = usual_review_days
 
   <FormDialog title="Assign work" on.close={on.close()}>
+    // allow(unchecked-edit): the fields only suggest values for something new.
     <form
       on.submit={
         chain_id = await Server.delegating.assign(form)
@@ -36,7 +37,7 @@ pub view AssignDialog(today: Day, wording: Wording? = none, on.close) {
           required
           on.input={@needed_by = time.Date.parse(value)}
         />
-        <ReviewDaysField initial={usual_review_days} on.enter={@review_days = value}/>
+        <ReviewDaysField initial="{usual_review_days}" on.enter={@review_days = value}/>
       </div>
       <DeadlinePreview above={@needed_by?.day_number()} review_days={@review_days} today={today}/>
       <FormButtons label="Assign" on.cancel={on.close()}/>
@@ -47,10 +48,11 @@ pub view AssignDialog(today: Day, wording: Wording? = none, on.close) {
 pub view HandDownDialog(chain: Outline, parent: Card, wording: Wording? = none, on.close) {
   live place = Place { chain_id: chain.chain_id, number: parent.number }
   live me = parent.holder
-  var typed_days: Int? = parent.holder.review_days
-  live review_days: Int? = if @me.has_delegated { @me.review_days } else { @typed_days }
+  var typed_days: ReviewDays? = parent.holder.review_days
+  live review_days: ReviewDays? = if @me.has_delegated { @me.review_days } else { @typed_days }
 
   <FormDialog title="Hand down a part" on.close={on.close()}>
+    // allow(unchecked-edit): the fields only suggest values for something new.
     <form
       on.submit={
         _ = await Server.delegating.hand_down(@place, form)
@@ -62,7 +64,7 @@ pub view HandDownDialog(chain: Outline, parent: Card, wording: Wording? = none, 
       if @me.has_delegated {
         <input type="hidden" name="review_days" value="{@me.review_days}"/>
       } else {
-        <ReviewDaysField initial={@me.review_days} on.enter={@typed_days = value}/>
+        <ReviewDaysField initial="{@me.review_days}" on.enter={@typed_days = value}/>
       }
       <DeadlinePreview above={@me.due} review_days={@review_days} today={chain.today}/>
       <FormButtons label="Hand down" on.cancel={on.close()}/>
@@ -114,25 +116,13 @@ view RequestFields(below: Place?, wording: Wording?) {
   </div>
 }
 
-view ReviewDaysField(initial: Int, on.enter: Int?) {
+view ReviewDaysField(initial: Text, on.enter: ReviewDays?) {
   <Field
     label="Your review days"
     name="review_days"
     type="number"
-    value="{initial}"
+    value={initial}
     required
-    on.input={on.enter(value.to_int())}
+    on.input={on.enter(ReviewDays.of(value.to_int() else 0))}
   />
-}
-
-pub view DeadlinePreview(above: Day?, review_days: Int?, today: Day) {
-  <output class="preview">
-    if above is some(due) and review_days is some(reserved) and 0 < reserved < due {
-      <span>"{days.label(due, today)} − {days.count(reserved)} for your review"</span>
-      <strong>"Due back on {days.label(due - reserved, today)}"</strong>
-      if due - reserved < today { <span class="danger">"That day has passed."</span> }
-    } else {
-      <span>"Their deadline will be yours, minus your review days."</span>
-    }
-  </output>
 }

@@ -1,7 +1,7 @@
 import test_tabs { css }
 import server/scenarios
 import /src/main { play }
-import /src/team { hire }
+import /src/team { hire, Line, line_of_four }
 import ./office { busy_office, Office }
 
 test "a part shows its deadline as a subtraction from the final date" with scenarios, test_tabs {
@@ -42,5 +42,30 @@ test "someone who follows a link that isn't for them is told why" with scenarios
     expect hire("Omar", :director)
       .open(figures)
       .is_visible("That work doesn't exist, or you have no part in it.")
+  })
+}
+
+test "a director and a manager each change their own step of the sum" with scenarios, test_tabs {
+  play(() => {
+    Line { dana, marco, sam, figures, .. } = line_of_four()
+    (danas, marcos, sams) = (dana.open(figures), marco.open(figures), sam.open(figures))
+    expect not sams.is_visible("Change")
+
+    danas.click("Change")
+    danas.type("You need it by", "2027-03-31")
+    expect danas.is_visible("Due back on Sun, Mar 28")
+    danas.click("Save")
+
+    test_tabs.wait(1s)
+    marcos.click("Change")
+    marcos.type("Your review days", "6")
+    expect marcos.is_visible("Due back on Mon, Mar 22")
+    marcos.click("Save")
+
+    test_tabs.wait(1s)
+    expect sams.texts(css(".sum strong"))
+      == ["Wed, Mar 31", "Sun, Mar 28", "Mon, Mar 22", "Sat, Mar 20"]
+    expect sams.texts(css(".deed")).last()
+      == "marco moved the deadline from Mon, Mar 22 to Sat, Mar 20"
   })
 }
