@@ -100,6 +100,11 @@ pub fn chain_for(db: State, user: User, place: Place, action: Action) -> Chain {
   chain
 }
 
+// These come with their ids.
+pub fn unfinished_chains(db: State, user: User) -> List<(Text, Chain)> {
+  db.chains.all_with_key(it => it.unfinished, user.id).to_list()
+}
+
 // This is the only way for a query or a mutation to look inside a part's private rows.
 pub fn reader_for(db: State, user: User, place: Place) -> Reader {
   claim if succeeds {

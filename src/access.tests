@@ -17,7 +17,10 @@ test "each route keeps users apart" with scenarios {
   access_test.run(play, set_up_users, [
     :shared("/_calls/account/join"),
     :shared("/_calls/reset/*"),
-    :shared_reply("/_calls/delegating/colleagues"),  // Work can go to anyone in the office.
+
+    // Work can go to anyone in the office.
+    :shared_reply("/_calls/delegating/colleagues"),
+    :shared_input("/_calls/delegating/hand_down", "holder_id"),
   ])
 }
 

@@ -32,10 +32,24 @@ pub type Event =
 // One line of a part's history.
 pub data Entry { author_id: Text, at: Moment, event: Event, text: Note }
 
+// Both of these find a chain by anyone who is in it.
+pub data ChainIndexes { person: store.Index<Text>, unfinished: store.Index<Text> }
+
+pub ChainIndexes is store.Indexes<Text, Chain> {
+  fn add_keys(edit self, _id: Text, chain: Chain) {
+    for person_id in Set.of([chain.director_id] + chain.parts.map(part => part.holder_id)) {
+      @person.add(person_id)
+      if chain.parts[0].status.is_outstanding() { @unfinished.add(person_id) }
+    }
+  }
+}
+
 pub type State {
   // By user id. Show these to others, and not email addresses.
   pub names: store.Table<Text, UserName> = store.Table(),
-  pub chains: store.Table<Text, Chain> = store.Table(),  // by id
+
+  // By id.
+  pub chains: store.Table<Text, Chain, store.InMemory, ChainIndexes> = store.Table(),
 
   // By the key of the part's Place, which is also the row's owner, and then in order.
   pub history: store.Table<(Text, Int), Private<Entry>> = store.Table(),

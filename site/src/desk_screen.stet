@@ -1,8 +1,13 @@
 // The first screen, which has what needs this person's attention.
 import icons { Icon }
+import locale
+import ../../share/days
+import ../../share/outline { Level, Outline }
 import ../../src/desk
 import ./delegating_forms { AssignDialog }
+import ./review_days { Squeeze }
 import ./shell { Shell }
+import ./trays { Tray, TrayCard }
 
 view DeskScreen() at "/" in Shell {
   live mine = await Server.desk.mine()
@@ -11,15 +16,54 @@ view DeskScreen() at "/" in Shell {
   <title>"My desk"</title>
   <main class="flow">
     <header>
-      <h1>"My desk"</h1>
+      <hgroup><h1>"My desk"</h1><p>{locale.date(days.date_of(@mine.today), :full)}</p></hgroup>
       if @mine.may_assign {
         <button class="primary" on.click={@is_assigning = true}>
           <Icon name={icons.plus}/>"Assign work"
         </button>
       }
     </header>
+    <div class="squeezes">
+      for chain in @mine.chains.sorted_by(it => it.director.due) {
+        for i, level in chain.squeezed() key i {
+          if concerns_me(chain, level) {
+            <Squeeze chain={chain} level={level} names_the_work={true}/>
+          }
+        }
+      }
+    </div>
+    if @mine.chains.is_empty() {
+      <ClearDesk may_assign={@mine.may_assign}/>
+    } else {
+      <div class="trays">
+        for tray in Tray.all { <TrayCard tray={tray} chains={@mine.chains}/> }
+      </div>
+    }
     if @is_assigning {
       <AssignDialog today={@mine.today} on.close={@is_assigning = false}/>
     }
   </main>
+}
+
+// Whether the days lost are this person's, or were lost to a part that they answer for.
+fn concerns_me(chain: Outline, level: Level) -> Bool {
+  level.is_me
+    or level.causes.any(
+      number => chain.cards[number].may_open and chain.cards[number].status.is_outstanding()
+    )
+}
+
+view ClearDesk(may_assign: Bool) {
+  <div class="empty">
+    <Icon name={icons.coffee}/>
+    <h2>"Your desk is clear"</h2>
+    if may_assign {
+      <p>
+        <a href="/people">"Invite your people"</a>
+        ", and assign one of them a piece of work. They can hand parts of it further down."
+      </p>
+    } else {
+      <p>"When someone hands you work, it will be here."</p>
+    }
+  </div>
 }

@@ -21,13 +21,14 @@ pub view ReviewMeter(level: Level) {
 fn reserved(level: Level) -> Text { level.review_days.with_noun("review day", "review days") }
 
 // Says who is losing review time, and which late parts are the cause.
-pub view Squeeze(chain: Outline, level: Level) {
+pub view Squeeze(chain: Outline, level: Level, names_the_work: Bool = false) {
   <div class="squeeze">
     <Icon name={icons.hourglass}/>
     <div>
       <strong>
         if level.is_me { "You've" } else { "{level.name} has" }
         " lost {level.days_lost} of {reserved(level)}"
+        if names_the_work { " on “{chain.cards[0].title}”" }
       </strong>
       for number in level.causes {
         cause = chain.cards[number]

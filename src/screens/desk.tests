@@ -1,0 +1,68 @@
+import test_tabs { BrowserTab, css }
+import server/scenarios
+import /src/main { play }
+import /src/team { by_march, hire }
+import ./office { busy_office, Office }
+
+// Each row's title, what it says about the part, and its two lines about the date.
+fn tray(tab: BrowserTab, name: Str) -> List<Text> {
+  tab.texts(css(".tray-{name} a, .tray-{name} .about, .tray-{name} .when > *"))
+    .chunks(4)
+    .list()
+    .map(row => row.join(" | "))
+}
+
+test "a manager's desk sorts their work into trays, most urgent first" with scenarios, test_tabs {
+  play(() => {
+    tab = busy_office().marco.client.open_tab("/")
+    expect tab.texts(css(".tray h2")) == ["To do 2", "To review 1", "Handed down 1", "Sent up 0"]
+    expect tray(tab, "to_do") == [
+      "Annual report | For Dana Whitfield · 0 of 2 parts accepted | 1 day left | Due Tue, Mar 23",
+      "Network cutover | For Lena Okafor · Office move | 16 days left | Due Wed, Apr 7",
+    ]
+    expect tray(tab, "to_review")
+      == ["Customer stories | From Priya Nair · Annual report | 1 day left | Review by Tue, Mar 23"]
+    expect tray(tab, "handed_down") == [
+      "Financial statements | From Lena Okafor · Annual report · 1 of 2 parts accepted | 3 days late | Due Fri, Mar 19",
+    ]
+
+    tab.click("Customer stories")
+    expect tab.is_visible("Accept")
+  })
+}
+
+test "lost days are on the desks of those who lose or cause them, and no others"
+    with scenarios, test_tabs {
+  play(() => {
+    Office { dana, sam, priya, .. } = busy_office()
+    for person in [dana, sam] {
+      expect person.client.open_tab("/").texts(css(".squeeze strong")) == [
+        "Marco Ruiz has lost 3 of 4 review days on “Annual report”",
+        "Lena Okafor has lost 3 of 3 review days on “Annual report”",
+      ]
+    }
+
+    tab = priya.client.open_tab("/")
+    expect tab.count(css(".squeeze")) == 0
+    expect tab.texts(css(".tray a")) == ["Customer stories"]
+      and tab.count(css(".tray-sent_up a")) == 1
+  })
+}
+
+test "a desk is clear before any work, and again once it's accepted" with scenarios, test_tabs {
+  play(() => {
+    (dana, marco) = (hire("Dana", :director), hire("Marco"))
+    tab = marco.client.open_tab("/")
+    expect tab.is_visible("Your desk is clear")
+
+    memo = dana.assign(marco, "Memo", by_march(2, 1))
+    test_tabs.wait(1s)
+    expect tray(tab, "to_do") == ["Memo | For Dana | Today | Due Mon, Mar 1"]
+
+    marco.submit(memo)
+    expect dana.client.open_tab("/").texts(css(".tray-to_review a")) == ["Memo"]
+    dana.accept(memo)
+    test_tabs.wait(1s)
+    expect tab.is_visible("Your desk is clear")
+  })
+}
