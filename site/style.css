@@ -33,5 +33,5 @@ fieldset[name=code] { display: contents }
 .preview { display: grid; gap: .15rem; padding: .75rem 1rem; border-radius: var(--radius); background: var(--selected) }
 .preview strong { font-size: 1.15em }
 
-.squeezes { display: grid; grid-template-columns: repeat(auto-fit, minmax(min(24rem, 100%), 1fr)); gap: .625rem }
+.squeezes { display: grid; grid-template-columns: repeat(auto-fit, minmax(min(28rem, 100%), 1fr)); gap: 1rem }
 .squeezes:empty { display: none }

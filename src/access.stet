@@ -100,7 +100,11 @@ pub fn chain_for(db: State, user: User, place: Place, action: Action) -> Chain {
   chain
 }
 
-// These come with their ids.
+// The chains that `user` is in, with their ids.
+pub fn all_chains(db: State, user: User) -> List<(Text, Chain)> {
+  db.chains.all_with_key(it => it.person, user.id).to_list()
+}
+
 pub fn unfinished_chains(db: State, user: User) -> List<(Text, Chain)> {
   db.chains.all_with_key(it => it.unfinished, user.id).to_list()
 }

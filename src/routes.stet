@@ -7,6 +7,7 @@ import ./delegating
 import ./desk
 import ./history
 import ./outlines
+import ./overview
 import ./parts
 import ./people
 import ./reset
@@ -28,6 +29,7 @@ pub fn add(edit router: backend.Router) {
   desk.add_routes(edit router)
   history.add_routes(edit router)
   outlines.add_routes(edit router)
+  overview.add_routes(edit router)
   parts.add_routes(edit router)
   people.add_routes(edit router)
   reset.add_routes(edit router)

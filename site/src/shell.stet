@@ -31,6 +31,9 @@ pub view Shell(children: view()) in Layout {
         <a href="/" aria-current={if @section == "" { "page" }}>
           <Icon name={icons.inbox}/>"My desk"
         </a>
+        <a href="/work" aria-current={if @section == "work" { "page" }}>
+          <Icon name={icons.network}/>"All work"
+        </a>
         if @is_director {
           <a href="/people" aria-current={if @section == "people" { "page" }}>
             <Icon name={icons.users}/>"People"

@@ -1,0 +1,64 @@
+// A line for each chain that someone is in, including those that are over.
+import fields
+import time
+import server/backend { Now, ServerZone, User }
+import ../share/days
+import ../share/outline { Outline }
+import ./access
+import ./outlines { outline_of }
+import ./state { State }
+
+// These are in order of how much attention they need.
+pub type Health = overdue | running_late | in_review | on_track | finished | taken_back
+
+pub data Summary {
+  chain_id: Text,
+  own_number: Size,  // The part that the line leads to.
+  own_title: Text,
+  title: Text,
+  director: Text,
+  manager: Text,
+  needed_by: time.Date,
+  accepted: Int,
+  part_count: Int,
+  health: Health,
+}
+
+pub Summary is fields.Fields
+
+export query all(user: User, db: State, now: Now, zone: ServerZone) -> List<Summary> {
+  today = days.at(now, zone)
+  access.all_chains(db, user)
+    .map(((id, chain)) => summary_of(outline_of(db, user, id, chain, today)))
+    .sorted_by(summary => (Int(summary.health), summary.needed_by, summary.title[..]))
+}
+
+fn summary_of(chain: Outline) -> Summary {
+  own = chain.cards.first_where(card => card.may_open and card.status is not :taken_back)
+    else chain.cards.first_where(card => card.may_open)
+    else panic("everyone in a chain can open a part of it")
+
+  Summary {
+    chain_id: chain.chain_id,
+    own_number: own.number,
+    own_title: own.title,
+    title: chain.cards[0].title,
+    director: chain.director.name,
+    manager: chain.cards[0].holder.name,
+    needed_by: days.date_of(chain.director.due),
+    accepted: chain.cards.count(card => card.status is :accepted(_)),
+    part_count: chain.cards.count(card => card.status is not :taken_back),
+    health: health_of(chain),
+  }
+}
+
+fn health_of(chain: Outline) -> Health {
+  match chain.cards[0].status {
+    :accepted(_) => :finished
+    :taken_back => :taken_back
+    _ if chain.today > chain.director.due => :overdue
+    :submitted(_) => :in_review
+    _ if chain.cards.any(card => card.is_overdue()) => :running_late
+    else => :on_track
+  }
+}
