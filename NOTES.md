@@ -20,6 +20,7 @@
 11. A part's history is never rewritten, and nobody writes in it under another's name.
 12. Only the people in a chain can see it. That goes for admins and other directors too.
 13. A part's brief, results, comments and files are seen only by its holder and the people in the line above them.
+14. Nobody removes someone else's file, and a part's files can't change while it's submitted or accepted.
 
 ## What each person may see and do
 - **A member** does the work that they're given, or hands parts of it down. "Manager" and "staff" are places in a chain and not roles, so someone can be one in this chain and the other in the next.

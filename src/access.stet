@@ -6,9 +6,18 @@ import server/private_rows { Reader }
 import ../share/status { Status }
 import ./chains { Chain, Place }
 import ./roles { Role }
-import ./state { Entry, State }
+import ./state { Attachment, Entry, State }
 
-pub type Action = open | hand_down | submit | reword | accept | send_back | take_back | set_plan
+pub type Action =
+  | open
+  | attach
+  | hand_down
+  | submit
+  | reword
+  | accept
+  | send_back
+  | take_back
+  | set_plan
 
 // Where someone stands in relation to a part. A bystander is elsewhere in the same chain.
 type Standing = holder | asker | further_up | bystander
@@ -21,8 +30,8 @@ fn standing(chain: Chain, number: Size, user: User) -> Standing {
 
 // The first row that matches wins.
 table refusal_by_standing(action: Action, who: Standing) -> Str? {
-  :open                 | :bystander => "Only its holder and the people above them can open that part."
-  :open                 | _          => none
+  :open or :attach      | :bystander => "Only its holder and the people above them can open that part."
+  :open or :attach      | _          => none
   :hand_down or :submit | :holder    => none
   :hand_down or :submit | _          => "Only the person who holds this work can do that."
   _                     | :asker     => none
@@ -124,4 +133,19 @@ pub fn reader_for(db: State, user: User, place: Place) -> Reader {
 pub fn history(db: State, user: User, place: Place) -> List<Entry> {
   reader = reader_for(db, user, place)
   db.history.all().under(place.key()).values().filter_map(row => copy row.read(reader))
+}
+
+pub fn attachments(db: State, user: User, place: Place) -> List<Attachment> {
+  reader = reader_for(db, user, place)
+  db.attachments.all().under(place.key()).values().filter_map(row => copy row.read(reader))
+}
+
+pub fn attachment(db: State, user: User, place: Place, id: Str) -> Attachment {
+  attachments(db, user, place).first_where(it => it.id == id)
+    else fail calls.not_found("That file has been removed.")
+}
+
+pub fn removal_refusal(chain: Chain, user: User, file: Attachment) -> Str? {
+  if file.uploader_id != user.id { return "Only the person who attached a file can remove it." }
+  refusal(chain, file.place.number, user, :attach)
 }

@@ -3,6 +3,7 @@ import server/access_test { Customer }
 import server/scenarios { anonymous }
 import server/two_worlds
 import ./account { joined, signed_in }
+import ./attachments { attaching }
 import ./main { play }
 import ./parts
 import ./people { invited }
@@ -61,6 +62,15 @@ fn set_up_users(name: Str) -> Customer {
   _ = user.send(Server.parts.reword(figures, Edit.of(wording, wording)))
   _ = user.send(Server.scheduling.set_review_days(report, Edit.of(2, 2)))
   _ = director.send(Server.scheduling.set_plan(report.chain_id, Edit.of(plan, plan)))
+
+  for file_name in ["draft.txt", "{name}.txt"] {
+    user.send(attaching(report, file_name, "Notes by {name}"))
+  }
+
+  files = user.send(Server.attachments.list(report))
+  user.send(Server.attachments.remove(report, files[0].id))
+  expect user.client.get("/files/{report.key()}/{files[1].id}").status() == 200
+
   helper.submit(figures)
   user.accept(figures)
   user.send_back(figures)

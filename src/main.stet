@@ -17,7 +17,7 @@ import ./people
 import ./routes
 import ./state { database }
 
-// A part's history can only be read through access.reader_for, and by the rules.
+// A part's history and files can only be read through access.reader_for, and by the rules.
 claim never uses private_rows.read_as except [access.reader_for, state.State.rules]
 
 fn main() {

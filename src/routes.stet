@@ -1,8 +1,10 @@
 // The server's routes.
 import server/backend
 import server/http
+import server/verbs { Verbs }
 import ./account
 import ./account_mail
+import ./attachments
 import ./delegating
 import ./desk
 import ./history
@@ -25,6 +27,7 @@ pub fn config() -> http.Config {
 // A file's add_routes serves its queries and mutations.
 pub fn add(edit router: backend.Router) {
   account.add_routes(edit router)
+  attachments.add_routes(edit router)
   delegating.add_routes(edit router)
   desk.add_routes(edit router)
   history.add_routes(edit router)
@@ -35,6 +38,7 @@ pub fn add(edit router: backend.Router) {
   reset.add_routes(edit router)
   reviewing.add_routes(edit router)
   scheduling.add_routes(edit router)
+  router.stream("GET /files/:chain_id/:number/:id", attachments.send)
   backend.add_sign_out(edit router, database)
   router.background(() => account_mail.send_codes(database))
   router.background(() => account_mail.send_links(database))

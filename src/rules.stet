@@ -93,6 +93,10 @@ pub fn only_own_dates_change(was: Chain?, now: Chain?, user_id: Str) -> Bool {
   }
 }
 
+pub fn is_unsubmitted(found: Chain?, number: Size) -> Bool {
+  status_in(found, number) is :working | :returned
+}
+
 fn part_count(found: Chain?) -> Size { found?.parts.size else 0 }
 
 fn status_in(found: Chain?, number: Size) -> Status {

@@ -1,11 +1,12 @@
 // What the server saves, and the rules that it follows. Rows are held in memory, and each change is
 // synced to a log on disk before the reply is sent.
+import server/backend_uploads { SavedFile }
 import server/members
 import server/private_rows { Private }
 import server/saved_state
 import server/store
 import ../share/days { Day }
-import ./chains { Chain }
+import ./chains { Chain, Place }
 import ./roles { Role }
 import ./rules
 
@@ -32,6 +33,8 @@ pub type Event =
 // One line of a part's history.
 pub data Entry { author_id: Text, at: Moment, event: Event, text: Note }
 
+pub data Attachment { id: Text, place: Place, uploader_id: Text, at: Moment, file: SavedFile }
+
 // Both of these find a chain by anyone who is in it.
 pub data ChainIndexes { person: store.Index<Text>, unfinished: store.Index<Text> }
 
@@ -51,8 +54,9 @@ pub type State {
   // By id.
   pub chains: store.Table<Text, Chain, store.InMemory, ChainIndexes> = store.Table(),
 
-  // By the key of the part's Place, which is also the row's owner, and then in order.
+  // By the key of the part's Place, which is also the row's owner, and then by position or id.
   pub history: store.Table<(Text, Int), Private<Entry>> = store.Table(),
+  pub attachments: store.Table<(Text, Text), Private<Attachment>> = store.Table(),
 }
 
 pub State is store.Tables
@@ -73,13 +77,14 @@ pub const store_options: saved_state.Options = saved_state.Options {
 pub State is saved_state.Stored {
   keeps_members = true
   keeps_jobs = true
+  keeps_files = true
   staff_role = Role.director.rank()  // The lowest rank for an export that takes `Staff`.
 
   // This runs after every change, whichever mutation, job or sign-up made it. If a rule is broken,
   // nothing is saved. Each `proved require` has `stet prove` show that no change ever breaks one.
   fn rules(before: State, after: State, edit tx: saved_state.Tx) {
     // A new table won't compile until it's listed here. Give it a rule, or write `name: _`.
-    State { names, chains, history } = after
+    State { names, chains, history, attachments } = after
 
     kept_deciding = tx.keeps_rule(
       "only the person who handed a part down accepts or returns it",
@@ -179,6 +184,20 @@ pub State is saved_state.Stored {
     })
 
     tx.guard_rule("nobody writes under another's name", in_own_name)
+
+    only_own_open_files = attachments.all_changes(before.attachments, (_, was, now) => {
+      [was, now].all(found => {
+        row = found else return true
+        row.read(private_rows.read_as(row.owner)) is some(file)
+          and file.uploader_id == tx.user_id
+          and rules.is_unsubmitted(before.chains.get(file.place.chain_id), file.place.number)
+      })
+    })
+
+    tx.guard_rule(
+      "people change only their own files, and only before a submission",
+      only_own_open_files,
+    )
   }
 
   // A new release also tests this on all the rows that it starts with.

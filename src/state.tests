@@ -1,5 +1,6 @@
 // These tests break each rule in `State.rules` on purpose. The mutations never do, so nothing else
 // would notice if a rule were weakened or removed.
+import server/attachments { fake_file }
 import ../share/status { Delivery, Status }
 import ./chains { Part }
 import ./team { by_march }
@@ -145,4 +146,22 @@ test "a part is only taken back from above" {
   expect editing(sample_chain(), "marco", it => it.take_back(1)) == allowed
   expect editing(sample_chain(), each("marco", "sam"), it => it.take_back(2))
     == "a part is only taken back from above"
+}
+
+test "people change only their own files, and only before a submission" {
+  rule = "people change only their own files, and only before a submission"
+  file = SavedFile { file: fake_file(), name: "a.txt", media_type: "text/plain" }
+  place = Place { chain_id: "c", number: 2 }
+  row = Private("c/2", Attachment { id: "a", place, uploader_id: "sam", at: Moment.epoch(), file })
+
+  var before = State {}
+  before.chains.put("c", sample_chain())
+  before.attachments.put(("c/2", "a"), row)
+  expect verdict(before, "sam", db => db.attachments.remove(("c/2", "a"))) == allowed
+  expect verdict(before, "lena", db => db.attachments.remove(("c/2", "a"))) == rule
+  expect verdict(before, "lena", db => db.attachments.put(("c/2", "b"), row)) == rule
+
+  before.chains.put("c", chain_with(:working, submitted))
+  expect verdict(before, "sam", db => db.attachments.remove(("c/2", "a"))) == rule
+  expect verdict(before, "sam", db => db.attachments.put(("c/2", "b"), row)) == rule
 }

@@ -2,6 +2,7 @@
 import avatar { Avatar }
 import icons { Icon }
 import router
+import widgets/dialog
 import widgets/menus
 import widgets/toasts
 import widgets/tooltips
@@ -51,6 +52,7 @@ pub view Shell(children: view()) in Layout {
       </div>
     </header>
     children()
+    <dialog.ConfirmDialog/>
     <toasts.ToastList/>
     <tooltips.Tooltips/>
   </div>

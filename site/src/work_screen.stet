@@ -2,11 +2,13 @@
 import icons { Icon }
 import ../../share/days
 import ../../share/outline { Card, Outline }
+import ../../src/attachments
 import ../../src/chains { Place }
 import ../../src/outlines
 import ../../src/parts { Details }
 import ./chain_section { ChainSection }
 import ./deadline_sum { DeadlineSum }
+import ./file_list { FileList }
 import ./history_list { History, Outcome }
 import ./labels { PartLink, StatusBadges }
 import ./shell { Shell }
@@ -15,6 +17,7 @@ import ./work_actions { WorkActions }
 view WorkScreen(chain_id: Text, number: Size) at "/work/{chain_id}/{number}" in Shell {
   live chain = await Server.outlines.around(Place { chain_id, number })
   live details = await Server.parts.details(Place { chain_id, number })
+  live files = await Server.attachments.list(Place { chain_id, number })
   live card = @chain.cards[number]
 
   <title>{@card.title}</title>
@@ -35,6 +38,11 @@ view WorkScreen(chain_id: Text, number: Size) at "/work/{chain_id}/{number}" in 
     <div class="overview">
       <div class="card stack">
         <Brief details={@details}/>
+        <FileList
+          place={@details.version.place}
+          files={@files}
+          may_attach={@details.allowed.has(:attach)}
+        />
         <AwaitedParts chain={@chain} card={@card}/>
       </div>
       <div class="card stack"><DeadlineSum chain={@chain} card={@card}/></div>
