@@ -59,7 +59,7 @@ export mutation assign(
   // An id from `tx` starts with a counter, which would tell people how much other work there is.
   id = codec.hex(Random.bytes(10))
   db.chains.insert(id, chain)
-  history.record(edit db, tx, Place { chain_id: id, number: 0 }, :handed_down, request.brief)
+  history.record(edit db, edit tx, Place { chain_id: id, number: 0 }, :handed_down, request.brief)
   id
 }
 
@@ -85,7 +85,7 @@ export mutation hand_down(
   db.chains.put(place.chain_id, chain)
 
   below = Place { ..place, number }
-  history.record(edit db, tx, below, :handed_down, request.brief)
+  history.record(edit db, edit tx, below, :handed_down, request.brief)
   below
 }
 
@@ -104,7 +104,7 @@ export mutation take_back(
   for number, part in chain.parts {
     if part.status == earlier.parts[number].status { continue }
     text: Note = if number == place.number { note } else { "" }
-    history.record(edit db, tx, Place { ..place, number }, :taken_back, text)
+    history.record(edit db, edit tx, Place { ..place, number }, :taken_back, text)
   }
 
   db.chains.put(place.chain_id, chain)

@@ -5,6 +5,7 @@ import ./access
 import ./account
 import ./chains { Place }
 import ./state { Entry, Event, Message, Note, State }
+import ./work_mail
 
 pub data ShownEntry { key position: Int, author: Text, at: Moment, event: Event, text: Text }
 
@@ -18,11 +19,12 @@ pub fn shown(db: State, entries: [Entry]) -> List<ShownEntry> {
 
 export mutation comment(user: User, edit db: State, edit tx: Tx, place: Place, text: Message) {
   _ = access.chain_for(db, user, place, :open)
-  record(edit db, tx, place, :commented, text)
+  record(edit db, edit tx, place, :commented, text)
 }
 
-pub fn record(edit db: State, tx: Tx, place: Place, event: Event, text: Note) {
+pub fn record(edit db: State, edit tx: Tx, place: Place, event: Event, text: Note) {
   entry = Entry { author_id: tx.user_id, at: tx.now, event, text }
   position = db.history.count_under(place.key())
   db.history.insert((place.key(), position), Private(place.key(), entry))
+  work_mail.queue(db, edit tx, place, event)
 }

@@ -71,7 +71,7 @@ export mutation reword(
   if wording != saved {
     chain.parts[place.number].title = wording.title
     db.chains.put(place.chain_id, chain)
-    history.record(edit db, tx, place, :reworded, wording.brief)
+    history.record(edit db, edit tx, place, :reworded, wording.brief)
   }
 
   wording

@@ -22,7 +22,7 @@ export mutation submit(
   delivery = Delivery { day: days.at(tx.now, zone), due_then: deadlines.of(chain)[place.number] }
   chain.parts[place.number].status = :submitted(delivery)
   db.chains.put(place.chain_id, chain)
-  history.record(edit db, tx, place, :submitted, note)
+  history.record(edit db, edit tx, place, :submitted, note)
 }
 
 export mutation accept(user: User, edit db: State, edit tx: Tx, seen: Seen<Version>, note: Note) {
@@ -32,7 +32,7 @@ export mutation accept(user: User, edit db: State, edit tx: Tx, seen: Seen<Versi
     chain.parts[place.number].status.delivery() else panic("only submitted work may be accepted")
   chain.parts[place.number].status = :accepted(delivery)
   db.chains.put(place.chain_id, chain)
-  history.record(edit db, tx, place, :accepted, note)
+  history.record(edit db, edit tx, place, :accepted, note)
 }
 
 // This reopens an accepted part too, as when the work that it went into has itself been returned.
@@ -47,5 +47,5 @@ export mutation send_back(
   var chain = parts.chain_as_seen(db, user, seen, :send_back)
   chain.parts[place.number].status = :returned
   db.chains.put(place.chain_id, chain)
-  history.record(edit db, tx, place, :returned, note)
+  history.record(edit db, edit tx, place, :returned, note)
 }

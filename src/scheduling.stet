@@ -61,6 +61,6 @@ fn record_moves(
       )
     }
 
-    history.record(edit db, tx, Place { chain_id, number }, :rescheduled(from, to), "")
+    history.record(edit db, edit tx, Place { chain_id, number }, :rescheduled(from, to), "")
   }
 }
