@@ -1,6 +1,7 @@
 // Joining, signing in, and a user's own account.
-import calls
-import server/backend { Password, Session, User }
+import calls { Edit }
+import unicode
+import server/backend { Password, Session, Tx, User }
 import ../share/joining { anyone_may_join }
 import ./account_mail
 import ./roles { Role }
@@ -11,6 +12,26 @@ pub type UserName = state.UserName
 pub fn name_of(db: State, user_id: Str) -> Text { db.names.get(user_id) else "" }
 
 export query my_name(user: User, db: State) -> Text { name_of(db, user.id) }
+
+export mutation rename(
+  user: User,
+  edit db: State,
+  edit tx: Tx,
+  change: Edit<UserName>,
+) -> UserName {
+  name = change.over(name_of(db, user.id))
+  check_name_is_free(db, tx, user.id, name)
+  db.names.put(user.id, name)
+  name
+}
+
+// Work is handed to people by name, so two with the same one would get each other's.
+pub fn check_name_is_free(db: State, tx: Tx, user_id: Str, name: Str) {
+  others = tx.members.list().items.filter(member => member.id != user_id)
+  if others.any(other => unicode.name_key(name_of(db, other.id)) == unicode.name_key(name)) {
+    fail calls.invalid("Someone here already has that name. Add an initial or a team to it.")
+  }
+}
 
 export query is_director(user: User) -> Bool { user.role >= Role.director.rank() }
 export query is_admin(user: User) -> Bool { user.role >= Role.admin.rank() }

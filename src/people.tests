@@ -26,6 +26,7 @@ test "an admin invites someone as a director, demotes them, and disables them"
   play(() => {
     (office, since) = (signed_in("admin").open_tab("/account"), checkpoint())
     office.click("People")
+    office.click("Invite someone")
     office.type("Their name", "ann")
     office.type("Their email", "ann@example.com")
     office.type("Their role", "director")
@@ -34,9 +35,11 @@ test "an admin invites someone as a director, demotes them, and disables them"
 
     ann = signed_in("ann")
     expect ann.send(Server.people.list()).size == 2
-    office.click("Make ann@example.com member")
+    office.click("Change ann@example.com")
+    office.click("Make member")
     expect ann.send(Server.people.list()) fails e and e.kind is :forbidden
-    office.click("Disable ann@example.com")
+    office.click("Change ann@example.com")
+    office.click("Disable")
     expect ann.send(Server.people.list()) fails e and e.kind is :signed_out
   })
 }
@@ -58,5 +61,23 @@ test "an admin can disable another, even the first, but not themselves" with sce
     ann.send(Server.people.set_disabled(id_of(ann, "admin"), true))
     expect first.send(Server.people.list()) fails e and e.kind is :signed_out
     expect ann.send(Server.people.set_disabled(ann_id, true)) fails e and e.kind is :forbidden
+  })
+}
+
+test "people can change their name, but no two can have the same one" with scenarios, test_tabs {
+  play(() => {
+    taken = "Someone here already has that name. Add an initial or a team to it."
+    (admin, _) = (signed_in("admin"), invited("Sam Patel"))
+    expect admin.send(Server.people.invite("sam patel ", "patel@example.com", :member)) fails e
+      and e.message == taken
+
+    tab = admin.open_tab("/account")
+    tab.type("Your name", "Sam Patel")
+    tab.click("Change name")
+    expect tab.is_visible(taken)
+    tab.type("Your name", "Ines Duarte")
+    tab.click("Change name")
+    expect admin.send(Server.people.list()).map(person => person.name)
+      == ["Ines Duarte", "Sam Patel"]
   })
 }
