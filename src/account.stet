@@ -11,6 +11,8 @@ pub type UserName = state.UserName
 
 pub fn name_of(db: State, user_id: Str) -> Text { db.names.get(user_id) else "" }
 
+export query has_accounts(db: State) -> Bool by anyone { db.names.size() > 0 }
+
 export query my_name(user: User, db: State) -> Text { name_of(db, user.id) }
 
 export mutation rename(

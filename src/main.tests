@@ -1,5 +1,6 @@
 // Scenes run the real main on a simulated network, disk and clock. Those in screens/ use the page
 // too.
+import test_tabs { css, open_tab }
 import server/scenarios
 import ./screens/office { busy_office }  // so that stet eval has it
 
@@ -14,4 +15,9 @@ pub fn play(scene: fn()) {
   ]
 
   scenarios.run(main, settings: settings, scene)
+}
+
+test "a server with no settings starts, and says how to add the first account"
+    with scenarios, test_tabs {
+  scenarios.run(main, () => { expect open_tab("/").has_text(css(".alert"), "ADMIN_EMAIL") })
 }

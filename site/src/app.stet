@@ -1,6 +1,7 @@
 // The page. Each screen is a view with an address. To add one, write it in a file of its own and
 // import that file here.
 import calls { CallError }
+import icons { Icon }
 import site
 import ./layout { Layout }
 import ./account_screen
@@ -8,7 +9,7 @@ import ./desk_screen
 import ./overview_screen
 import ./people_screen
 import ./reset_screens
-import ./sign_in { SignInForm }
+import ./welcome { Welcome }
 import ./work_screen
 
 // The page's settings, which an ordinary app leaves as they are.
@@ -19,11 +20,14 @@ const config = site.Config {}
 view ErrorPage(error: CallError) at else in Layout {
   // If a session has just ended, the layout is already offering a sign-in.
   if error.kind is :signed_out and not Server.session_ended {
-    <main class="flow narrow"><SignInForm/></main>
+    <Welcome/>
   } else {
     <main class="flow narrow">
-      <h1>{error.message}</h1>
-      <a href="/">"Go to my desk"</a>
+      <div class="empty">
+        <Icon name={icons.signpost}/>
+        <h2>{error.message}</h2>
+        <a class="button" href="/">"Go to my desk"</a>
+      </div>
     </main>
   }
 }
