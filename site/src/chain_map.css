@@ -1,5 +1,5 @@
 /* --joint is how far down a card its lines meet it. */
-.map { --joint: 1.5rem; --space: .625rem; padding: 3px; overflow-x: auto }
+.map { --joint: 1.5rem; --space: .625rem; container-type: inline-size; padding: 3px; overflow-x: auto }
 ul { margin: 0; padding: 0; list-style: none }
 
 .node {
@@ -49,7 +49,9 @@ li:last-child::after { bottom: calc(100% - var(--joint)) }
 
 @media (min-width: 48rem) {
   .branch { display: flex; align-items: start }
-  .node { flex: none; width: 13.5rem }
+
+  /* Cards narrow to fit more levels, and after that the map scrolls. */
+  .node { flex: none; width: clamp(10rem, (100cqw + 4.375rem) / var(--levels) - 4.375rem, 15rem) }
   .step { justify-content: center; width: 3.5rem; height: calc(2 * var(--joint) + 2px) }
   .step::before { width: 100%; height: 2px }
   li:first-child::after { top: var(--joint) }

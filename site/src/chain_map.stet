@@ -7,7 +7,9 @@ import ./labels { PartLink, StatusBadges }
 import ./review_days { ReviewMeter }
 
 pub view ChainMap(chain: Outline, selected: Size) {
-  <div class="map" role="group" aria-label="The chain" tabindex="0">
+  live levels = 1 + (chain.cards.map(card => chain.line_to(card.number).size).max() else 0)
+
+  <div class="map" style.--levels={@levels} role="group" aria-label="The chain" tabindex="0">
     <div class="branch">
       <article class="node director">
         <h3>"Final date"</h3>

@@ -1,12 +1,10 @@
-.scroller { overflow-x: auto }
-
 /* The calendar and each row's track have the same width and margin, so their days line up. */
 .timeline {
   --track: 64cqw;
   --track-margin: 2.5rem;
   container-type: inline-size;
   position: relative;
-  min-width: 46rem;
+  overflow: hidden;
   padding-block: 1.5rem;
 }
 .calendar, .track { position: absolute; inset-block: 0; right: var(--track-margin); width: var(--track) }
@@ -50,3 +48,10 @@
 .legend { display: flex; flex-wrap: wrap; gap: .5rem 1.25rem; margin: 0; padding: 0; color: var(--muted-foreground) }
 .legend li { display: flex; align-items: center; gap: .4rem; margin: 0 }
 .swatch { width: 1.5rem; height: .8rem }
+
+/* On a phone, each row's track goes under its title. */
+@media (width < 48rem) {
+  .timeline { --track: calc(100cqw - 2rem); --track-margin: 1rem }
+  .timeline :global([role=treeitem]) { height: 4.5rem; padding-right: .5rem; padding-bottom: 1.6rem }
+  .track { top: 2.5rem }
+}

@@ -24,32 +24,30 @@ pub view ChainTimeline(chain: Outline, selected: Size) {
     }
   }
 
-  <div class="scroller">
-    <div class="timeline" style.--days={@scale.day_count()}>
-      <Calendar scale={@scale} today={chain.today}/>
-      <tree_view.Tree
-        items={[@root]}
-        label="The timeline"
-        selected="{selected}"
-        selects_branches={true}
-        on.select={open_part(value)}
-      >
-        view text(row) {
-          card = card_for(chain, row.id)
-          <span class="who">
-            <strong>{row.label}</strong>
-            <small class="muted">
-              if card is some(part) {
-                "{part.holder.name} · {status_name(part.status)}"
-              } else {
-                {chain.director.name}
-              }
-            </small>
-          </span>
-          <Track chain={chain} card={card} scale={@scale} data-part={row.id}/>
-        }
-      </tree_view.Tree>
-    </div>
+  <div class="timeline" style.--days={@scale.day_count()}>
+    <Calendar scale={@scale} today={chain.today}/>
+    <tree_view.Tree
+      items={[@root]}
+      label="The timeline"
+      selected="{selected}"
+      selects_branches={true}
+      on.select={open_part(value)}
+    >
+      view text(row) {
+        card = card_for(chain, row.id)
+        <span class="who">
+          <strong>{row.label}</strong>
+          <small class="muted">
+            if card is some(part) {
+              "{part.holder.name} · {status_name(part.status)}"
+            } else {
+              {chain.director.name}
+            }
+          </small>
+        </span>
+        <Track chain={chain} card={card} scale={@scale} data-part={row.id}/>
+      }
+    </tree_view.Tree>
   </div>
   <ul class="legend">
     for kind in Kind.all {
