@@ -4,15 +4,16 @@ import server/scenarios { anonymous }
 import server/two_worlds
 import ./account { joined, signed_in }
 import ./attachments { attaching }
+import ./delegating
+import ./history
 import ./main { play }
 import ./parts
 import ./people { invited }
 import ./scheduling
-import ./team { by_march, hire }
+import ./team { ask, by_march, hire, Line, line_of_four }
 
 // This fails if a user can see or change what's another's, or use what's only for staff. It finds
-// each export by itself, so keep it when you replace the example. If the app is meant to share
-// something, list that here.
+// each export by itself, so only what the app is meant to share is listed here.
 test "each route keeps users apart" with scenarios {
   set_time_limit(5m)
   access_test.run(play, set_up_users, [
@@ -26,8 +27,7 @@ test "each route keeps users apart" with scenarios {
 }
 
 // The test above lets a `:shared` route send anything. This one plays a scene twice, changing only
-// a secret, and fails if any route then sends an outsider something different. Copy it for each
-// thing that your app hides, such as a private title or a bid.
+// a secret, and fails if any route then sends an outsider something different.
 test "only directors can tell what a member's email address is" with scenarios {
   set_time_limit(5m)
   two_worlds.run(play, worlds => {
@@ -38,6 +38,37 @@ test "only directors can tell what a member's email address is" with scenarios {
       () => admin.post_call(Server.people.invite("Ann", "ann@example.com", :member)),
       () => admin.post_call(Server.people.invite("Ann", "amy@example.com", :member)),
     )
+  })
+}
+
+test "nobody outside a chain can tell that it exists, not even an admin" with scenarios {
+  set_time_limit(5m)
+  two_worlds.run(play, worlds => {
+    (dana, marco, omar) = (hire("dana", :director), hire("marco"), hire("omar", :admin))
+    _ = worlds.secretly(
+      owner: dana.client,
+      outsiders: [omar.client, anonymous()],
+      () => dana.client.post_call(Server.delegating.assign(ask(marco, "Merger"), by_march(26, 3))),
+    )
+  })
+}
+
+test "nobody below or beside a part can tell that it has a comment or a file" with scenarios {
+  set_time_limit(5m)
+  two_worlds.run(play, worlds => {
+    Line { marco, lena, sam, report, budget, .. } = line_of_four()
+    tom = hire("tom")
+    _ = marco.hand_down(report, tom, "Photos", 4)
+    _ = worlds.secretly(owner: lena.client, outsiders: [sam.client, tom.client], () => {
+      lena.send(attaching(budget, "salaries.csv", "sam,100"))
+      lena.client.post_call(Server.history.comment(budget, "Sam is struggling."))
+    })
+
+    for outsider in [sam, tom] {
+      _ = outsider.client.post_call(Server.parts.details(budget))
+      _ = outsider.client.post_call(Server.attachments.list(budget))
+      _ = outsider.client.post_call(attaching(budget, "salaries.csv", "sam,100"))
+    }
   })
 }
 

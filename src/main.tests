@@ -2,7 +2,10 @@
 // too.
 import test_tabs { css, open_tab }
 import server/scenarios
+import ./account { signed_in }
+import ./desk
 import ./screens/office { busy_office }  // so that stet eval has it
+import ./team { march }
 
 // Starts the server and runs a scene. Put any settings that the server needs here, as in "LIMIT=5".
 pub fn play(scene: fn()) {
@@ -20,4 +23,12 @@ pub fn play(scene: fn()) {
 test "a server with no settings starts, and says how to add the first account"
     with scenarios, test_tabs {
   scenarios.run(main, () => { expect open_tab("/").has_text(css(".alert"), "ADMIN_EMAIL") })
+}
+
+test "today is the day in the server's time zone" with scenarios {
+  settings: [Str] = ["ADMIN_EMAIL=admin@example.com", "ADMIN_PASSWORD=a-password", "TZ=HST10"]
+  scenarios.run(main, settings: settings, () => {
+    // It's 09:00 on March 1 in UTC, so it's still February in Hawaii.
+    expect signed_in("admin").send(Server.desk.mine()).today == march(1).day_number() - 1
+  })
 }

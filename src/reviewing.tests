@@ -106,6 +106,7 @@ test "two people who submit parts of one chain at once are both saved" with scen
 }
 
 test "an acceptance is saved once, through lost replies, crashes and a restart" with scenarios {
+  set_time_limit(5m)
   play(() => {
     Line { lena, sam, figures, .. } = line_of_four()
     sam.submit(figures)

@@ -1,0 +1,4 @@
+#!/bin/sh
+# Builds a chain of the most parts allowed on the real server, and takes it all back at once.
+cd "$(dirname "$0")" || exit
+exec node support/largest_chain.mjs

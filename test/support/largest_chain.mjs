@@ -1,0 +1,86 @@
+import assert from "node:assert/strict";
+import { spawn } from "node:child_process";
+import { once } from "node:events";
+import { mkdtempSync, rmSync } from "node:fs";
+import { createServer } from "node:net";
+import { tmpdir } from "node:os";
+import { setTimeout as sleep } from "node:timers/promises";
+
+const password = "a long test password";
+
+async function freePort() {
+  const probe = createServer().listen(0, "127.0.0.1");
+  await once(probe, "listening");
+  const { port } = probe.address();
+  await once(probe.close(), "close");
+  return port;
+}
+
+// Returns the first answer of `look` that's truthy.
+async function waitFor(what, look) {
+  for (let tries = 0; tries < 300; tries++) {
+    const found = await look();
+    if (found) return found;
+    await sleep(100);
+  }
+  throw new Error(`Gave up waiting for ${what}. The server logged:\n${log}`);
+}
+
+function post(cookie, name, args) {
+  const headers = { "content-type": "application/json", origin: site, cookie };
+  return fetch(`${site}/_calls/${name}`, { method: "POST", headers, body: JSON.stringify(args) });
+}
+
+async function call(cookie, name, args) {
+  const reply = await post(cookie, name, args);
+  const text = await reply.text();
+  assert.equal(reply.status, 200, `${name}: ${text}`);
+  return JSON.parse(text);
+}
+
+async function signIn(email) {
+  const reply = await post("", "account/sign_in", { email, password });
+  return reply.headers.getSetCookie().map((cookie) => cookie.split(";")[0]).join("; ");
+}
+
+async function fillAndTakeBack() {
+  const admin = await signIn("admin@example.com");
+  const invite = (name) => call(admin, "people/invite", { name, email: `${name}@example.com`, role: "member" });
+  await invite("marco");
+  const [, code] = await waitFor("an invitation", () => log.match(/\/reset#([\w.-]+)/));
+  await call("", "reset/set_password", { code, password });
+  await invite("sam");
+  const manager = await signIn("marco@example.com");
+  const [marco, sam] = await call(admin, "delegating/colleagues", { below: null });
+
+  const ask = (holder) => ({ title: "t".repeat(120), brief: "b".repeat(5000), holder_id: holder.id });
+  const plan = { needed_by: "2099-12-31", review_days: 60 };
+  const place = { chain_id: await call(admin, "delegating/assign", { request: ask(marco), plan }), number: 0 };
+  const part = { place, request: ask(sam), review_days: 60 };
+  for (let count = 1; count < 200; count++) await call(manager, "delegating/hand_down", part);
+  assert.match(await (await post(manager, "delegating/hand_down", part)).text(), /more than 200 parts/);
+
+  const { version } = await call(admin, "parts/details", { place });
+  await call(admin, "delegating/take_back", { seen: version, note: "" });
+  const { cards, director } = await call(admin, "outlines/around", { place });
+  assert.equal(cards.filter((card) => card.status === "taken_back").length, 200);
+  assert.equal(cards[199].holder.due, director.due - 120);
+}
+
+const port = await freePort();
+const site = `http://127.0.0.1:${port}`;
+const folder = mkdtempSync(`${tmpdir()}/largest-chain-`);
+const env = { PORT: port, DATA: folder, SMTP: "log", ADMIN_EMAIL: "admin@example.com", ADMIN_PASSWORD: password };
+const server = spawn(process.env.PROGRAM, { env, timeout: 120_000 });
+const exited = once(server, "exit");
+let log = "";
+for (const stream of [server.stdout, server.stderr]) stream.on("data", (text) => (log += text));
+
+try {
+  await waitFor("the server", () => fetch(`${site}/healthz`).then((reply) => reply.ok, () => false));
+  await fillAndTakeBack();
+} finally {
+  server.kill();
+  await exited;
+  rmSync(folder, { recursive: true });
+}
