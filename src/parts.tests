@@ -1,6 +1,6 @@
 import server/scenarios
 import ./main { play }
-import ./team { Line, line_of_four }
+import ./team { by_march, hire, Line, line_of_four }
 
 test "a part's history is open to its holder and those above, and not below" with scenarios {
   play(() => {
@@ -34,5 +34,15 @@ test "only the asker can reword a part, and its first brief stays on record" wit
     latest = lena.send(Server.parts.details(budget))
     expect latest.wording == second
     expect latest.history.map(entry => entry.text) == ["The brief for Budget", "In euros."]
+  })
+}
+
+test "only the director who took work back is offered to give it again" with scenarios {
+  play(() => {
+    (dana, omar) = (hire("dana", :director), hire("omar", :director))
+    memo = dana.assign(omar, "Memo", by_march(26, 3))
+    dana.take_back(memo)
+    expect dana.send(Server.parts.details(memo)).may_give_again
+    expect not omar.send(Server.parts.details(memo)).may_give_again
   })
 }

@@ -96,3 +96,20 @@ test "the timeline puts work, review, lost and late days on their dates" with sc
     expect tab.address() == "/work/{figures.chain_id}/4" and tab.count(css(".timeline")) == 1
   })
 }
+
+test "a part that came in late isn't drawn any later when its deadline moves"
+    with scenarios, test_tabs {
+  play(() => {
+    Office { lena, sam, statements, figures, .. } = busy_office()
+    sam.submit(figures)
+    tab = lena.open(statements)
+    tab.click("Change")
+    tab.type("Your review days", "5")
+    tab.click("Save")
+    expect tab.texts(css(".map .late h3")) == ["Financial statements"]
+
+    tab.click("Timeline")
+    expect position(tab, "4", "kind-work") == "--from: 2; --length: 12;"
+    expect position(tab, "4", "kind-late") == "--from: 16; --length: 6;"
+  })
+}

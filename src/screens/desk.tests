@@ -14,10 +14,13 @@ fn tray(tab: BrowserTab, name: Str) -> List<Text> {
 
 test "a manager's desk sorts their work into trays, most urgent first" with scenarios, test_tabs {
   play(() => {
-    tab = busy_office().marco.client.open_tab("/")
-    expect tab.texts(css(".tray h2")) == ["To do 2", "To review 1", "Handed down 1", "Sent up 0"]
+    Office { dana, marco, .. } = busy_office()
+    _ = dana.assign(marco, "Staff survey", by_march(31, 1))
+    tab = marco.client.open_tab("/")
+    expect tab.texts(css(".tray h2")) == ["To do 3", "To review 1", "Handed down 1", "Sent up 0"]
     expect tray(tab, "to_do") == [
       "Annual report | For Dana Whitfield · 0 of 2 parts accepted | 1 day left | Due Tue, Mar 23",
+      "Staff survey | For Dana Whitfield | 8 days left | Due Tue, Mar 30",
       "Network cutover | For Lena Okafor · Office move | 16 days left | Due Wed, Apr 7",
     ]
     expect tray(tab, "to_review")

@@ -2,7 +2,7 @@ import test_tabs { css }
 import server/scenarios
 import /src/main { play }
 import /src/overview { Health }
-import /src/team { by_march, hire, skip_days, Teammate }
+import /src/team { by_march, hire, Line, line_of_four, skip_days, Teammate }
 import ./office { busy_office, Office }
 
 test "the table has each of someone's chains, with the worst first" with scenarios, test_tabs {
@@ -45,5 +45,14 @@ test "work is overdue from the day after its final date, until it's over" with s
     expect healths(dana) == [Health.overdue]
     dana.take_back(memo)
     expect healths(marco) == [Health.taken_back]
+  })
+}
+
+test "a line leads to someone's current part, before one that was taken back" with scenarios {
+  play(() => {
+    Line { lena, sam, budget, figures, .. } = line_of_four()
+    lena.take_back(figures)
+    _ = lena.hand_down(budget, sam, "Totals", 2)
+    expect sam.send(Server.overview.all()).map(summary => summary.own_title) == ["Totals"]
   })
 }

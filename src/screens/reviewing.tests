@@ -67,7 +67,7 @@ test "someone who is submitting is stopped once if the brief has just changed"
 test "a part is taken back, and given to someone else with the same brief"
     with scenarios, test_tabs {
   play(() => {
-    Line { lena, sam, figures, .. } = line_of_four()
+    Line { lena, sam, budget, figures, .. } = line_of_four()
     tom = hire("Tom")
     (sams, lenas) = (sam.open(figures), lena.open(figures))
     sams.click("Submit result")
@@ -76,6 +76,8 @@ test "a part is taken back, and given to someone else with the same brief"
     lenas.click("More")
     lenas.click("Take back")
     lenas.click("Take it back")
+    expect not lena.open(budget).is_visible("Parts due")
+
     lenas.click("Give to someone else")
     lenas.type("Give it to", "To")
     lenas.click(role(:option, "Tom"))

@@ -69,3 +69,12 @@ test "a director and a manager each change their own step of the sum" with scena
       == "marco moved the deadline from Mon, Mar 22 to Sat, Mar 20"
   })
 }
+
+test "work waits for a submitted part too, but not for one that's taken back"
+    with scenarios, test_tabs {
+  play(() => {
+    Office { marco, report, .. } = busy_office()
+    expect marco.open(report).texts(css(".awaited a"))
+      == ["Financial statements", "Customer stories"]
+  })
+}
