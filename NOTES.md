@@ -28,3 +28,19 @@
 - **A director** also assigns new work, and invites and disables members.
 - **An admin** also gives out roles.
 - **A visitor** sees only the sign-in form. People join by invitation.
+
+## Other rules
+- Someone reserves from 1 to 60 review days, with the first part that they hand down. They can change them until they submit, and the deadlines below move at once.
+- Work is on time all through the day that it's due, in the server's time zone.
+- Work can't be assigned or handed down with a deadline that has passed. Nor can the deadline of a part that's still being worked on be brought forward to such a day.
+- A part can't go to the person handing it down, to anyone above them in that line, or to a disabled account.
+- Someone loses as many review days as their latest part is late, up to all of them. The blame goes to the lowest part that's late and isn't waiting for another.
+- A part stops getting later once it's submitted. If it's returned, it keeps its deadline, and is late from then. One that's taken back costs nobody any days.
+- A later deadline gives lost days back. An earlier one never adds to the lateness of a result that's already in.
+- A submission and a return each need a note.
+- Whoever accepted a part can reopen it, as long as they're still working on their own. A director always can.
+- Taking a part back also takes back whatever is unaccepted below it. It can't be undone, but the same brief can be given to someone else.
+- Whoever handed a part down can reword it while it's being worked on. Earlier briefs stay in its history.
+- A part's holder and its asker are mailed when anyone else adds to its history. The mail says who did what, with the title and a link, and never has a brief or a note.
+- No two accounts can be given the same name.
+- A chain has at most 200 parts, counting those taken back, and a part has at most 20 files of 10 MB each.

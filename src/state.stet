@@ -68,8 +68,7 @@ pub const store_options: saved_state.Options = saved_state.Options {
   members: members.Options {
     token_transport: :cookie,
     names: :confirmed_emails,
-    // So that an admin who leaves can be removed by another. Any admin can then demote or disable
-    // the rest, so say that in your README.
+    // So that an admin who leaves can be removed by another.
     top_role: Role.admin.rank(),
   },
 }
@@ -83,7 +82,6 @@ pub State is saved_state.Stored {
   // This runs after every change, whichever mutation, job or sign-up made it. If a rule is broken,
   // nothing is saved. Each `proved require` has `stet prove` show that no change ever breaks one.
   fn rules(before: State, after: State, edit tx: saved_state.Tx) {
-    // A new table won't compile until it's listed here. Give it a rule, or write `name: _`.
     State { names, chains, history, attachments } = after
 
     kept_deciding = tx.keeps_rule(
@@ -128,13 +126,10 @@ pub State is saved_state.Stored {
     )
     proved require kept_taking_back
 
-    only_own_name = names.all_changes(before.names, (member_id, _, _) => member_id == tx.user_id)
-    tx.guard_rule(
-      "only a director can set someone else's name",
-      only_own_name or tx.role >= Role.director.rank(),
-    )
-
     is_director = tx.role >= Role.director.rank()
+    only_own_name = names.all_changes(before.names, (member_id, _, _) => member_id == tx.user_id)
+    tx.guard_rule("only a director can set someone else's name", only_own_name or is_director)
+
     kept_assigning = tx.keeps_rule(
       "only a director assigns work, and in their own name",
       chains.all_changes(
