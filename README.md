@@ -4,11 +4,11 @@ A delegation tracker. A director assigns work, whoever holds it can hand parts f
 
 ## Starting it
 
-    ADMIN_EMAIL=you@example.com ADMIN_PASSWORD='a long password' stet run --watch
+    ADMIN_EMAIL=you@example.com ADMIN_PASSWORD='a long password' stet run
 
-Open http://127.0.0.1:8081, sign in, and invite your colleagues under People. Until mail is set up, their links are printed in the terminal. Then press "Assign work" on your desk. Any admin can demote or disable another.
+Open http://127.0.0.1:8080, sign in, and invite your colleagues under People. Until mail is set up, their links are printed in the terminal. Then press "Assign work" on your desk. Any admin can demote or disable another.
 
-`stet prove --thorough` and `stet test --thorough --scripts` check it. The tests and `--watch` need Node 22.15 or later, and a few tests need Chromium.
+`stet prove --thorough` and `stet test --thorough --scripts` check it. The tests need Node 22.15 or later, and a few need Chromium.
 
 ## What's proved, and what's only tested
 
