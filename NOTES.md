@@ -5,6 +5,7 @@
 - **Are they reserved once for a level, or for each part?** Once for a level, so all the parts that someone hands down from one piece of work are due on the same day.
 - **Can a part be called off?** The spec doesn't say. Whoever handed it down may take it back. It's then no longer delegated, so it doesn't stop them from submitting.
 - **Who accepts for someone who has left?** Nobody, since the spec lets only the person who handed a part down accept it. The person above them takes their part back and gives it to someone else. Nobody is above a director, so a director has to finish or take back their work before leaving.
+- **If a deadline is put off and then brought back, is a late result late again?** Yes, so that a mistaken change can be undone. It's never later than it was on the day that it came in.
 
 ## Rules that must always hold
 1. Only the person who handed a part down can accept it or return it.
@@ -35,8 +36,8 @@
 - Work can't be assigned or handed down with a deadline that has passed. Nor can the deadline of a part that's still being worked on be brought forward to such a day.
 - A part can't go to the person handing it down, to anyone above them in that line, or to a disabled account.
 - Someone loses as many review days as their latest part is late, up to all of them. The blame goes to the lowest part that's late and isn't waiting for another.
-- A part stops getting later once it's submitted. If it's returned, it keeps its deadline, and is late from then. One that's taken back costs nobody any days.
-- A later deadline gives lost days back. An earlier one never adds to the lateness of a result that's already in.
+- A part stops getting later once it's submitted. If it's returned, it keeps its deadline, and its days late are counted from that deadline, not from the return. So they include any that it spent in review. One that's taken back costs nobody any days.
+- A later deadline gives lost days back. An earlier one never adds to the lateness that a result had when it came in.
 - A submission and a return each need a note.
 - Whoever accepted a part can reopen it, as long as they're still working on their own. A director always can.
 - Taking a part back also takes back whatever is unaccepted below it. It can't be undone, but the same brief can be given to someone else.

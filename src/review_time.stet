@@ -6,12 +6,30 @@ import ../share/days { Day }
 import ../share/status { Status }
 import ./chains { Chain }
 
+// How late a part is, as NOTES.md defines it.
+pub spec fn lateness(status: Status, due: Int, today: Int) -> Int {
+  match status {
+    // A return doesn't restart the count.
+    :working | :returned => if today > due { today - due } else { 0 }
+
+    // A result is judged by its deadline then or its deadline now, whichever is kinder.
+    :submitted(came) | :accepted(came) => max(0, min(came.day - came.due_then, came.day - due))
+    :taken_back => 0
+  }
+}
+
 pub fn days_late(status: Status, due: Day, today: Day) -> Int {
+  claim result == lateness(status, due, today)
   claim result >= 0
   claim if status.is_in_hand() { (result > 0) == (today > due) }
 
   // Nobody who delivered on time is called late, however their deadline is moved afterward.
   claim if status.delivery() is some(came) and came.day <= came.due_then { result == 0 }
+
+  // Nor is a result ever called later than it was on the day that it came in.
+  claim if status is :submitted(came) | :accepted(came) {
+    result <= max(0, came.day - came.due_then)
+  }
 
   match status {
     :working | :returned => max(0, today - due)

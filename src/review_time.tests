@@ -73,3 +73,53 @@ test "once a late part is in, the delay belongs to whoever has it" with scenario
     expect losses(line).is_empty()
   })
 }
+
+// How many days late the report, the budget and the figures are.
+fn lateness_in(line: Line) -> List<Int> {
+  line.dana.send(Server.outlines.around(line.report)).cards.map(card => card.days_late)
+}
+
+test "a returned part is late from its deadline, and gets later until it's in again"
+    with scenarios {
+  play(() => {
+    line = line_of_four()
+    line.sam.submit(line.figures)
+    skip_days(19)
+    expect lateness_in(line) == [0, 1, 0]
+
+    // It's March 20, and the figures were due on the 17th.
+    line.lena.send_back(line.figures)
+    expect lateness_in(line) == [0, 1, 3]
+    expect losses(line) == ["marco 1: Figures", "lena 2: Figures"]
+    skip_days(2)
+    expect lateness_in(line) == [0, 3, 5]
+
+    line.sam.submit(line.figures)
+    skip_days(2)
+    line.lena.accept(line.figures)
+    expect lateness_in(line) == [1, 5, 5]
+  })
+}
+
+test "a late part that's taken back costs nobody any days" with scenarios {
+  play(() => {
+    line = line_of_four()
+    skip_days(18)
+    expect losses(line) == ["lena 2: Figures"]
+    line.lena.take_back(line.figures)
+    expect lateness_in(line) == [0, 0, 0] and losses(line).is_empty()
+  })
+}
+
+test "however its deadline moves, a result is never later than when it came in" with scenarios {
+  play(() => {
+    line = line_of_four()
+    skip_days(18)
+    line.sam.submit(line.figures)
+    expect lateness_in(line) == [0, 0, 2]
+    for (from, to, late) in [(2, 5, 2), (5, 1, 1), (1, 9, 2)] {
+      _ = line.lena.send(Server.scheduling.set_review_days(line.budget, Edit.of(from, to)))
+      expect lateness_in(line) == [0, 0, late]
+    }
+  })
+}
