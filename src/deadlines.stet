@@ -3,9 +3,21 @@
 import ../share/days { Day }
 import ./chains { Chain }
 
+// A part's deadline, as the spec defines it.
+pub spec fn due(chain: Chain, number: Size) -> Int {
+  require number < chain.parts.size
+  decreases number
+
+  match chain.parts[number].parent {
+    some(parent) => due(chain, parent) - chain.parts[parent].review_days
+    none => chain.plan.needed_by.day_number() - chain.plan.review_days
+  }
+}
+
 // Returns each part's deadline, by its number.
 pub fn of(chain: Chain) -> List<Day> {
   claim result.size == chain.parts.size
+  claim every number, day in result { day == due(chain, number) }
 
   // Each deadline is exactly the one above it, minus the review days reserved there.
   claim every number, part in chain.parts {
@@ -21,7 +33,7 @@ pub fn of(chain: Chain) -> List<Day> {
     if part.parent is some(parent) { result[number] < result[parent] }
   }
 
-  claim every due in result { due < chain.plan.needed_by.day_number() }
+  claim every day in result { day < chain.plan.needed_by.day_number() }
 
   var deadlines = List<Day>()
   for part in chain.parts {

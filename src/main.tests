@@ -7,9 +7,13 @@ import ./desk
 import ./screens/office { busy_office }  // so that stet eval has it
 import ./team { march }
 
-// Starts the server and runs a scene. Put any settings that the server needs here, as in "LIMIT=5".
-pub fn play(scene: fn()) {
+// Starts the server and runs a scene.
+pub fn play(scene: fn()) { play_in_zone("UTC0", scene) }
+
+// Put any settings that the server needs here, as in "LIMIT=5".
+pub fn play_in_zone(time_zone: Str, scene: fn()) {
   settings: [Str] = [
+    "TZ={time_zone}",
     "ADMIN_EMAIL=admin@example.com",
     "ADMIN_PASSWORD=a-password",
     "SMTP={scenarios.mail_relay_address("smtp")}",
@@ -26,8 +30,7 @@ test "a server with no settings starts, and says how to add the first account"
 }
 
 test "today is the day in the server's time zone" with scenarios {
-  settings: [Str] = ["ADMIN_EMAIL=admin@example.com", "ADMIN_PASSWORD=a-password", "TZ=HST10"]
-  scenarios.run(main, settings: settings, () => {
+  play_in_zone("HST10", () => {
     // It's 09:00 on March 1 in UTC, so it's still February in Hawaii.
     expect signed_in("admin").send(Server.desk.mine()).today == march(1).day_number() - 1
   })

@@ -17,6 +17,16 @@ export mutation submit(
   seen: Seen<Version>,
   note: Message,
 ) {
+  // The result is dated by the office's calendar, and saved with the deadline that it has now.
+  claim if succeeds {
+    number = seen.value.place.number
+    (old db).chains.row(seen.value.place.chain_id) is some(earlier)
+      and db.chains.row(seen.value.place.chain_id) is some(saved)
+      and saved.parts[number].status is :submitted(came)
+      and came.day == zone.to_local(old tx.now).date.day_number()
+      and came.due_then == deadlines.due(earlier, number)
+  }
+
   place = seen.value.place
   var chain = parts.chain_as_seen(db, user, seen, :submit)
   delivery = Delivery { day: days.at(tx.now, zone), due_then: deadlines.of(chain)[place.number] }
