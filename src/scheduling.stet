@@ -17,6 +17,8 @@ export mutation set_plan(
   chain_id: Text,
   change: Edit<Plan>,
 ) -> Plan {
+  claim if succeeds { leaves_time(old db, db, chain_id, days.at(old tx.now, zone)) }
+
   earlier = access.chain_for(db, user, Place { chain_id, number: 0 }, :set_plan)
   chain = Chain { ..earlier, plan: change.over(earlier.plan) }
   record_moves(edit db, edit tx, chain_id, earlier, chain, days.at(tx.now, zone))
@@ -32,6 +34,10 @@ export mutation set_review_days(
   place: Place,
   change: Edit<ReviewDays>,
 ) -> ReviewDays {
+  claim if succeeds {
+    leaves_time(old db, db, place.chain_id, days.at(old tx.now, zone))
+  }
+
   earlier = access.chain_for(db, user, place, :hand_down)
   review_days = change.over(earlier.parts[place.number].review_days)
   var chain = copy earlier
@@ -39,6 +45,16 @@ export mutation set_review_days(
   record_moves(edit db, edit tx, place.chain_id, earlier, chain, days.at(tx.now, zone))
   db.chains.put(place.chain_id, chain)
   review_days
+}
+
+// No part that's still being worked on has been brought forward to a day that has passed.
+spec fn leaves_time(before: State, after: State, chain_id: Str, today: Int) -> Bool {
+  (some(earlier), some(later)) =
+    (before.chains.row(chain_id), after.chains.row(chain_id)) else return false
+  later.parts.size == earlier.parts.size and every number, part in later.parts {
+    part.status is not :working | :returned
+      or deadlines.due(later, number) >= min(deadlines.due(earlier, number), today)
+  }
 }
 
 // Notes the new deadline on each part that's still being worked on. Fails if one would be brought

@@ -1,7 +1,8 @@
-import server/scenarios
+import server/scenarios { wait }
 import ./main { play }
 import ./parts
 import ./team { by_march, Line, line_of_four, march, skip_days }
+import ./work_mail { news_for, settled }
 
 test "a new final date or new review days move every deadline below, and none above"
     with scenarios {
@@ -45,5 +46,47 @@ test "no deadline is moved back into the past, but a late part can be given a da
     skip_days(3)
     _ = marco.send(Server.scheduling.set_review_days(report, Edit.of(20, 19)))
     expect sam.deadlines(figures) == [23, 4, 2]
+  })
+}
+
+test "a returned part can't be brought forward into the past, and its holder hears of each move"
+    with scenarios {
+  play(() => {
+    Line { dana, lena, sam, budget, figures, .. } = line_of_four()
+    sam.submit(figures)
+    lena.send_back(figures)
+    skip_days(15)
+    (since, plan) = (settled(), by_march(26, 3))
+
+    too_soon = "That would make “Figures” due on Mon, Mar 15, which has passed."
+    expect lena.refusal(Server.scheduling.set_review_days(budget, Edit.of(2, 4))) == too_soon
+    expect dana.refusal(Server.scheduling.set_plan(budget.chain_id, Edit.of(plan, by_march(24, 3))))
+      == too_soon
+
+    _ = lena.send(Server.scheduling.set_review_days(budget, Edit.of(2, 3)))
+    wait(1m)
+    _ = dana.send(Server.scheduling.set_plan(budget.chain_id, Edit.of(plan, by_march(28, 3))))
+    wait(1m)
+    expect news_for("sam", since) == [
+      "lena moved the deadline of “Figures” to Tue, Mar 16.",
+      "dana moved the deadline of “Figures” to Thu, Mar 18.",
+    ]
+  })
+}
+
+test "a part that's no longer being worked on doesn't stop a move, or hear of it" with scenarios {
+  play(() => {
+    Line { lena, sam, budget, figures, .. } = line_of_four()
+    sam.submit(figures)
+    match each("submitted", "accepted", "taken back") {
+      "accepted" => lena.accept(figures)
+      "taken back" => lena.take_back(figures)
+      else => {}
+    }
+
+    entries = sam.send(Server.parts.details(figures)).history
+    _ = lena.send(Server.scheduling.set_review_days(budget, Edit.of(2, 19)))
+    expect sam.deadlines(figures) == [23, 19, 0]
+    expect sam.send(Server.parts.details(figures)).history == entries
   })
 }

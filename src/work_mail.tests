@@ -6,11 +6,12 @@ import ./people
 import ./team { Line, line_of_four }
 
 // The first line of each mail that they've been sent.
-fn news_for(name: Str, since: Checkpoint) -> List<Text> {
+pub fn news_for(name: Str, since: Checkpoint) -> List<Text> {
   since.outgoing_calls("MAIL {name}@example.com").map(sent => Text(sent.body.lines()[0]))
 }
 
-fn settled() -> Checkpoint {
+// Waits for the mail so far to go.
+pub fn settled() -> Checkpoint {
   wait(1m)
   checkpoint()
 }
