@@ -123,7 +123,7 @@ pub fn reader_for(db: State, user: User, place: Place) -> Reader {
   claim if succeeds {
     result.owner == place.key()
       and db.chains.row(place.chain_id) is some(chain)
-      and (chain.parts[place.number].holder_id == user.id or chain.is_above(place.number, user.id))
+      and (chain.parts[place.number].holder_id == user.id or chain.has_in_line_above(place.number, user.id))
   }
 
   _ = chain_for(db, user, place, :open)

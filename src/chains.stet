@@ -43,10 +43,27 @@ pub fn Chain.asker_id(self, number: Size) -> Str {
   if @parts[number].parent is some(parent) { @parts[parent].holder_id } else { @director_id }
 }
 
+// Whether this part was handed down from `top`, in one step or several.
+pub spec fn Chain.comes_from(self, number: Size, top: Size) -> Bool {
+  require number < @parts.size
+  decreases number
+
+  @parts[number].parent is some(parent) and (parent == top or @comes_from(parent, top))
+}
+
+// The line above a part is the director, and the holder of each part that it comes from.
+pub spec fn Chain.has_in_line_above(self, number: Size, person_id: Str) -> Bool {
+  require number < @parts.size
+
+  @director_id == person_id
+    or any top, part in @parts { part.holder_id == person_id and @comes_from(number, top) }
+}
+
 // Whether this part came down through that person's hands.
 pub fn Chain.is_above(self, number: Size, person_id: Str) -> Bool {
   require number < @parts.size
   decreases number
+  claim result == @has_in_line_above(number, person_id)
   claim terminates
   claim never panics except ["deep recursion"]
 

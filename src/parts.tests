@@ -1,6 +1,7 @@
 import server/scenarios
 import ./main { play }
-import ./team { by_march, hire, Line, line_of_four }
+import ./outlines
+import ./team { by_march, hire, Line, line_of_four, Teammate }
 
 test "a part's history is open to its holder and those above, and not below" with scenarios {
   play(() => {
@@ -45,4 +46,35 @@ test "only the director who took work back is offered to give it again" with sce
     expect dana.send(Server.parts.details(memo)).may_give_again
     expect not omar.send(Server.parts.details(memo)).may_give_again
   })
+}
+
+test "holding one branch opens all that's below it, and nothing in another" with scenarios {
+  play(() => {
+    Line { dana, marco, lena, sam, report, figures, .. } = line_of_four()
+    tom = hire("tom")
+    receipts = sam.hand_down(figures, tom, "Receipts", 1)
+    photos = marco.hand_down(report, tom, "Photos", 4)
+    _ = tom.hand_down(photos, sam, "Captions", 1)
+    sam.take_back(receipts)
+
+    for person in [dana, marco] {
+      expect opened_by(person, report)
+        == ["Report", "Budget", "Figures", "Receipts", "Photos", "Captions"]
+    }
+
+    expect opened_by(lena, figures) == ["Budget", "Figures", "Receipts"]
+    expect opened_by(sam, figures) == ["Figures", "Receipts", "Captions"]
+    expect opened_by(tom, receipts) == ["Receipts", "Photos", "Captions"]
+  })
+}
+
+// The titles of the parts of this chain whose history they're sent.
+fn opened_by(person: Teammate, place: Place) -> List<Text> {
+  person.send(Server.outlines.around(place)).cards
+    .filter(card => {
+      reply = person.client.post_call(Server.parts.details(Place { ..place, number: card.number }))
+      expect reply.status() == if card.may_open { 200 } else { 403 }
+      card.may_open
+    })
+    .map(card => card.title)
 }
