@@ -64,9 +64,39 @@ fn refusal_by_neighbors(action: Action, chain: Chain, number: Size) -> Str? {
   }
 }
 
+// Who may do what, as NOTES.md says it. This shares nothing with the tables above, which it checks.
+spec fn is_allowed(chain: Chain, number: Size, user_id: Str, action: Action) -> Bool {
+  part = chain.parts.get(number) else return false
+  is_holder = part.holder_id == user_id
+  is_in_hand = part.status is :working | :returned
+  (is_asker, asker_is_working) = match part.parent {
+    some(parent) =>
+      (chain.parts[parent].holder_id == user_id, chain.parts[parent].status is :working | :returned)
+    none => (chain.director_id == user_id, true)
+  }
+
+  has_all_parts = every below in chain.parts {
+    below.parent != number or below.status is :accepted(_) | :taken_back
+  }
+
+  match action {
+    :open => is_holder or chain.has_in_line_above(number, user_id)
+    :attach => is_in_hand and (is_holder or chain.has_in_line_above(number, user_id))
+    :hand_down => is_holder and is_in_hand
+    :submit => is_holder and is_in_hand and has_all_parts
+    _ if is_holder or not is_asker => false
+    :reword | :set_plan => is_in_hand
+    :accept => part.status is :submitted(_)
+    :send_back => part.status is :submitted(_) | :accepted(_) and asker_is_working
+    :take_back => is_in_hand or part.status is :submitted(_)
+  }
+}
+
 // Returns why `user` may not do `action` to this part, or none if they may. The screens ask this
 // too, so they offer only what the server would allow.
 pub fn refusal(chain: Chain, number: Size, user: User, action: Action) -> Str? {
+  claim (result is none) == is_allowed(chain, number, user.id, action)
+
   if refusal_by_standing(action, standing(chain, number, user)) is some(reason) { return reason }
   if refusal_by_status(action, chain.parts[number].status) is some(reason) { return reason }
   refusal_by_neighbors(action, chain, number)
@@ -99,6 +129,10 @@ pub fn check_may_assign(rank: Int) {
 // Returns the chain if `user` may do `action` to this part of it. Someone who isn't in the chain
 // can't tell whether it exists.
 pub fn chain_for(db: State, user: User, place: Place, action: Action) -> Chain {
+  spec saved = db.chains.row(place.chain_id)
+  claim succeeds == (saved is some(found) and is_allowed(found, place.number, user.id, action))
+  claim if succeeds { saved is some(found) and identical(result, found) }
+
   missing = "That work doesn't exist, or you have no part in it."
   chain = db.chains.get(place.chain_id) else fail calls.not_found(missing)
   if not chain.involves(user.id) or place.number >= chain.parts.size {
@@ -111,10 +145,19 @@ pub fn chain_for(db: State, user: User, place: Place, action: Action) -> Chain {
 
 // The chains that `user` is in, with their ids.
 pub fn all_chains(db: State, user: User) -> List<(Text, Chain)> {
+  claim every id: Text, chain: Chain {
+    result.has((id, chain)) == (db.chains.row(id) == chain and chain.has_in_it(user.id))
+  }
+
   db.chains.all_with_key(it => it.person, user.id).to_list()
 }
 
 pub fn unfinished_chains(db: State, user: User) -> List<(Text, Chain)> {
+  claim every id: Text, chain: Chain {
+    result.has((id, chain))
+      == (db.chains.row(id) == chain and chain.has_in_it(user.id) and chain.is_unfinished())
+  }
+
   db.chains.all_with_key(it => it.unfinished, user.id).to_list()
 }
 
@@ -123,7 +166,8 @@ pub fn reader_for(db: State, user: User, place: Place) -> Reader {
   claim if succeeds {
     result.owner == place.key()
       and db.chains.row(place.chain_id) is some(chain)
-      and (chain.parts[place.number].holder_id == user.id or chain.has_in_line_above(place.number, user.id))
+      and (chain.parts[place.number].holder_id == user.id
+        or chain.has_in_line_above(place.number, user.id))
   }
 
   _ = chain_for(db, user, place, :open)

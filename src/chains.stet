@@ -72,9 +72,16 @@ pub fn Chain.is_above(self, number: Size, person_id: Str) -> Bool {
     or (@parts[number].parent is some(parent) and @is_above(parent, person_id))
 }
 
+// The people in a chain are its director, and everyone who has been given a part of it.
+pub spec fn Chain.has_in_it(self, person_id: Str) -> Bool {
+  @director_id == person_id or any part in @parts { part.holder_id == person_id }
+}
+
 pub fn Chain.involves(self, person_id: Str) -> Bool {
   @director_id == person_id or @parts.any(part => part.holder_id == person_id)
 }
+
+pub spec fn Chain.is_unfinished(self) -> Bool { @parts[0].status is not :accepted(_) | :taken_back }
 
 pub fn Chain.has_delegated(self, number: Size) -> Bool {
   @parts.any(part => part.parent == number and part.status is not :taken_back)

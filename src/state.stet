@@ -40,7 +40,24 @@ pub data ChainIndexes { person: store.Index<Text>, unfinished: store.Index<Text>
 
 pub ChainIndexes is store.Indexes<Text, Chain> {
   fn add_keys(edit self, _id: Text, chain: Chain) {
-    for person_id in Set.of([chain.director_id] + chain.parts.map(part => part.holder_id)) {
+    claim every id: Text {
+      @person.has(id) == ((old @person).has(id) or chain.has_in_it(id))
+    }
+
+    claim every id: Text {
+      @unfinished.has(id)
+        == ((old @unfinished).has(id) or (chain.has_in_it(id) and chain.is_unfinished()))
+    }
+
+    people = Set.of([chain.director_id] + chain.parts.map(part => part.holder_id))
+    for person_id in people {
+      invariant every id: Text {
+        is_done = chain.has_in_it(id) and not _rest.has(id)
+        @person.has(id) == ((old @person).has(id) or is_done)
+          and @unfinished.has(id)
+            == ((old @unfinished).has(id) or (is_done and chain.is_unfinished()))
+      }
+
       @person.add(person_id)
       if chain.parts[0].status.is_outstanding() { @unfinished.add(person_id) }
     }
