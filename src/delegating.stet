@@ -46,6 +46,11 @@ export mutation assign(
   request: Request,
   plan: Plan,
 ) -> Text {
+  claim if succeeds {
+    is_active(old tx, request.holder_id)
+      and was_given(db, Place { chain_id: result, number: 0 }, request, days.at(old tx.now, zone))
+  }
+
   access.check_may_assign(tx.role)
   check_is_available(tx, request.holder_id)
   if request.holder_id == tx.user_id {
@@ -74,6 +79,11 @@ export mutation hand_down(
   request: Request,
   review_days: ReviewDays,
 ) -> Place {
+  claim if succeeds {
+    is_active(old tx, request.holder_id)
+      and was_given(db, result, request, days.at(old tx.now, zone))
+  }
+
   var chain = access.chain_for(db, user, place, :hand_down)
   check_is_available(tx, request.holder_id)
   check_fits(chain, place.number, request.holder_id, review_days)
@@ -87,6 +97,19 @@ export mutation hand_down(
   below = Place { ..place, number }
   history.record(edit db, edit tx, below, :handed_down, request.brief)
   below
+}
+
+spec fn is_active(tx: Tx, person_id: Str) -> Bool {
+  tx.members.get(person_id) is some(member) and not member.disabled
+}
+
+// The part at `place` went today to the person who was asked for, and its deadline hasn't passed.
+spec fn was_given(db: State, place: Place, request: Request, today: Int) -> Bool {
+  db.chains.row(place.chain_id) is some(chain)
+    and chain.parts.get(place.number) is some(part)
+    and part.holder_id == request.holder_id
+    and part.handed_on == today
+    and deadlines.due(chain, place.number) >= today
 }
 
 // The people further down are told too, but the note is only for this part's holder.

@@ -54,6 +54,27 @@ test "only its holder hands work down, and never back up the line" with scenario
   })
 }
 
+test "a part can't be handed down to a disabled account, or to an id that's nobody's"
+    with scenarios {
+  play(() => {
+    Line { lena, budget, .. } = line_of_four()
+    (admin, tom) = (signed_in("admin"), hire("tom"))
+    admin.send(Server.people.set_disabled(tom.id, true))
+    for holder_id in [copy tom.id, "nobody", ""] {
+      request = Request { ..ask(tom, "Totals"), holder_id }
+      expect lena.refusal(Server.delegating.hand_down(budget, request, 2))
+        == "That person has no active account."
+    }
+
+    choosing = Server.delegating.colleagues(budget)
+    expect lena.send(choosing).map(it => it.name) == ["Admin", "sam"]
+
+    admin.send(Server.people.set_disabled(tom.id, false))
+    expect lena.send(choosing).map(it => it.name) == ["Admin", "sam", "tom"]
+    expect lena.hand_down(budget, tom, "Totals", 2).number == 3
+  })
+}
+
 test "handing down a part can't move another's deadline, or make it late at once" with scenarios {
   play(() => {
     Line { lena, sam, budget, figures, .. } = line_of_four()
