@@ -1,10 +1,13 @@
 import test_tabs { open_tab }
 import server/scenarios { TestClient, anonymous, checkpoint }
 import ./account { mailed_code, signed_in }
+import ./delegating { Request }
 import ./main { play }
+import ./outlines
 import ./people
 import ./reset
 import ./roles { Role }
+import ./team { Line, line_of_four }
 
 // Returns someone whom the admin has invited, and their account's id. Their address is made from
 // their first name.
@@ -79,5 +82,72 @@ test "people can change their name, but no two can have the same one" with scena
     tab.click("Change name")
     expect admin.send(Server.people.list()).map(person => person.name)
       == ["Ines Duarte", "Sam Patel"]
+  })
+}
+
+// Returns the id and the mailed code of someone who has been invited, and hasn't accepted.
+fn invitation(name: Str, role: Role = :member) -> (Text, Text) {
+  (admin, since) = (signed_in("admin"), checkpoint())
+  admin.send(Server.people.invite(name, "{name}@example.com", role))
+  (id_of(admin, name), mailed_code(name, since))
+}
+
+fn names_seen_by(staff: TestClient) -> List<Text> {
+  staff.send(Server.people.list()).map(person => person.name)
+}
+
+test "withdrawing an invitation ends its link, and frees its address and its name"
+    with scenarios, test_tabs {
+  play(() => {
+    ((_, code), _, admin) = (invitation("ann"), invitation("bo"), signed_in("admin"))
+    tab = admin.open_tab("/people")
+    tab.click("Change ann@example.com")
+    tab.click("Withdraw the invitation")
+    expect not tab.is_visible("Change ann@example.com")
+    expect names_seen_by(admin) == ["Admin", "bo"]
+    expect anonymous().send(Server.reset.set_password(code, "a-password")) fails e
+      and e.kind is :invalid
+
+    _ = invited("ann")
+    expect names_seen_by(admin) == ["Admin", "bo", "ann"]
+  })
+}
+
+test "an invitation is only withdrawn by a higher rank, and before it's accepted" with scenarios {
+  play(() => {
+    ((dana, _), (sam, sam_id)) = (invited("dana", :director), invited("sam"))
+    ((ann_id, _), (bo_id, _)) = (invitation("ann"), invitation("bo", :director))
+    expect sam.send(Server.people.withdraw(ann_id)) fails e and e.kind is :forbidden
+    expect dana.send(Server.people.withdraw(bo_id)) fails e and e.kind is :forbidden
+    expect dana.send(Server.people.withdraw(sam_id)) fails e and e.code == "in_use"
+    dana.send(Server.people.withdraw(ann_id))
+    expect names_seen_by(dana) == ["Admin", "dana", "sam", "bo"]
+  })
+}
+
+test "someone whose invitation is withdrawn is still named on their work, and gets no more"
+    with scenarios {
+  play(() => {
+    Line { dana, lena, budget, .. } = line_of_four()
+    (ann_id, _) = invitation("ann")
+    request = Request { title: "Totals", brief: "", holder_id: ann_id }
+    totals = lena.send(Server.delegating.hand_down(budget, request, 2))
+    dana.send(Server.people.withdraw(ann_id))
+
+    expect lena.send(Server.outlines.around(totals)).cards[3].holder.name == "ann"
+    lena.take_back(totals)
+    expect lena.refusal(Server.delegating.hand_down(budget, request, 2))
+      == "That person has no active account."
+  })
+}
+
+test "inviting an address again can't rename a member, or demote an equal" with scenarios {
+  play(() => {
+    ((dana, _), _, _) = (invited("dana", :director), invited("sam"), invitation("bo", :director))
+    expect dana.send(Server.people.invite("Sammy", "sam@example.com", :member)) fails e
+      and e.code == "taken"
+    expect dana.send(Server.people.invite("Bob", "bo@example.com", :member)) fails e
+      and e.kind is :forbidden
+    expect names_seen_by(dana) == ["Admin", "dana", "sam", "bo"]
   })
 }
