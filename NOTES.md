@@ -43,5 +43,6 @@
 - Taking a part back also takes back whatever is unaccepted below it. It can't be undone, but the same brief can be given to someone else.
 - Whoever handed a part down can reword it while it's being worked on. Earlier briefs stay in its history.
 - A part's holder and its asker are mailed when anyone else adds to its history. The mail says who did what, with the title and a link, and never has a brief or a note.
-- No two accounts can be given the same name.
+- No two accounts can be given the same name. An admin that ADMIN_EMAIL adds is called "Admin", or if that's taken, "Admin 2" and so on.
+- An invitation can be withdrawn until it's accepted. That ends its link, and frees its address and name. Any work that the person was given keeps their name, and has to be taken back.
 - A chain has at most 200 parts, counting those taken back, and a part has at most 20 files of 10 MB each.

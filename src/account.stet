@@ -28,9 +28,13 @@ export mutation rename(
 }
 
 // Work is handed to people by name, so two with the same one would get each other's.
-pub fn check_name_is_free(db: State, tx: Tx, user_id: Str, name: Str) {
+pub fn is_name_taken(db: State, tx: Tx, user_id: Str, name: Str) -> Bool {
   others = tx.members.list().items.filter(member => member.id != user_id)
-  if others.any(other => unicode.name_key(name_of(db, other.id)) == unicode.name_key(name)) {
+  others.any(other => unicode.name_key(name_of(db, other.id)) == unicode.name_key(name))
+}
+
+pub fn check_name_is_free(db: State, tx: Tx, user_id: Str, name: Str) {
+  if is_name_taken(db, tx, user_id, name) {
     fail calls.invalid("Someone here already has that name. Add an initial or a team to it.")
   }
 }

@@ -23,8 +23,21 @@ pub fn add_first_admin() {
     "ADMIN_PASSWORD",
     database,
     Role.admin.rank(),
-    (draft, admin) => { draft.state.names.insert(admin.id, "Admin") },
+    (draft, admin) => {
+      name = free_admin_name(draft.state, draft.tx, admin.id)
+      draft.state.names.insert(admin.id, name)
+    },
   )
+}
+
+fn free_admin_name(db: State, tx: Tx, admin_id: Str) -> UserName {
+  var name: UserName = "Admin", number = 1
+  while account.is_name_taken(db, tx, admin_id, name) {
+    number += 1
+    name = "Admin {number}"
+  }
+
+  name
 }
 
 pub data Person {

@@ -1,5 +1,5 @@
 import test_tabs { open_tab }
-import server/scenarios { TestClient, anonymous, checkpoint }
+import server/scenarios { TestClient, anonymous, checkpoint, start }
 import ./account { mailed_code, signed_in }
 import ./delegating { Request }
 import ./main { play }
@@ -82,6 +82,14 @@ test "people can change their name, but no two can have the same one" with scena
     tab.click("Change name")
     expect admin.send(Server.people.list()).map(person => person.name)
       == ["Ines Duarte", "Sam Patel"]
+  })
+}
+
+test "each admin that the settings add gets a name that nobody else has" with scenarios {
+  play(() => {
+    signed_in("admin").send(Server.people.invite("admin 2", "bo@example.com", :member))
+    start(["ADMIN_EMAIL=ann@example.com"])
+    expect names_seen_by(signed_in("ann")) == ["Admin", "admin 2", "Admin 3"]
   })
 }
 

@@ -1,5 +1,6 @@
 // What the server saves, and the rules that it follows. Rows are held in memory, and each change is
 // synced to a log on disk before the reply is sent.
+import unicode
 import server/backend_uploads { SavedFile }
 import server/members
 import server/private_rows { Private }
@@ -146,6 +147,19 @@ pub State is saved_state.Stored {
     is_director = tx.role >= Role.director.rank()
     only_own_name = names.all_changes(before.names, (member_id, _, _) => member_id == tx.user_id)
     tx.guard_rule("only a director can set someone else's name", only_own_name or is_director)
+
+    names_differ = names.all_changes(before.names, (member_id, _, now) => {
+      name_key = unicode.name_key(now else return true)
+      tx.members.list().items.all(other => {
+        other.id == member_id or names.get(other.id).map(it => unicode.name_key(it)) != name_key
+      })
+    })
+
+    tx.guard_rule(
+      "nobody is given another account's name",
+      names_differ,
+      message: "That name is taken.",
+    )
 
     kept_assigning = tx.keeps_rule(
       "only a director assigns work, and in their own name",

@@ -32,6 +32,21 @@ test "only a director can set someone else's name" {
     == "only a director can set someone else's name"
 }
 
+test "nobody is given another account's name" {
+  var before = State {}, tx = saved_state.fake_tx("bo", Moment.epoch())
+  ann = members.add_account(edit tx, "ann@example.com", members.no_password(), database)
+  before.names.put(ann.id, "Ann")
+
+  var after = copy before
+  after.names.put("bo", "Anna")
+  saved_state.run_rules(before, after, edit tx)
+  expect tx.broken_rule is none
+
+  after.names.put("bo", "ANN ")
+  saved_state.run_rules(before, after, edit tx)
+  expect tx.broken_rule is some(rule) and "{rule.text()}" == "That name is taken."
+}
+
 fn starting(user_id: Str, role: Role, holder_id: Str) -> Text {
   started = Chain { ..sample_chain(), parts: [part(none, holder_id)] }
   verdict(State {}, user_id, role, db => db.chains.put("c", started))
