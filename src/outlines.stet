@@ -1,4 +1,5 @@
 // What everyone in a chain may see of it: its titles, people, deadlines and progress.
+import time
 import server/backend { Now, ServerZone, User }
 import ../share/days
 import ../share/days { Day }
@@ -11,8 +12,19 @@ import ./review_time
 import ./state { State }
 
 export query around(user: User, db: State, now: Now, zone: ServerZone, place: Place) -> Outline {
+  claim if succeeds {
+    result.chain_id == place.chain_id and is_current(db, user, days.at(now, zone), result)
+  }
+
   chain = access.chain_for(db, user, place, :open)
   outline_of(db, user, place.chain_id, chain, days.at(now, zone))
+}
+
+// Whether this is today's outline of a saved chain that the user is in.
+pub spec fn is_current(db: State, user: User, today: time.DayNumber, shown: Outline) -> Bool {
+  db.chains.row(shown.chain_id) is some(saved)
+    and saved.has_in_it(user.id)
+    and shown == outline_of(db, user, shown.chain_id, saved, today)
 }
 
 pub fn outline_of(db: State, user: User, chain_id: Str, chain: Chain, today: Day) -> Outline {
@@ -28,6 +40,25 @@ pub fn outline_of(db: State, user: User, chain_id: Str, chain: Chain, today: Day
   claim every number, part in chain.parts {
     result.cards[number].parent == part.parent
       and result.cards[number].holder.review_days == part.review_days
+  }
+
+  // There's a card for each part, which has its status and says how late it is today.
+  claim result.chain_id == chain_id and result.today == today
+  claim result.cards.size == chain.parts.size
+  claim every number, part in chain.parts {
+    card = result.cards[number]
+    card.number == number
+      and card.status == part.status
+      and card.holder.due == deadlines.due(chain, number)
+      and card.days_late == review_time.lateness(part.status, card.holder.due, today)
+  }
+
+  // Each person's loss and its causes follow from those days late, and are shown under their name.
+  claim shows_loss(chain, result.cards, none, result.director)
+  claim every number, card in result.cards { shows_loss(chain, result.cards, number, card.holder) }
+  claim is_for(db, user, chain.director_id, result.director)
+  claim every number, part in chain.parts {
+    is_for(db, user, part.holder_id, result.cards[number].holder)
   }
 
   due = deadlines.of(chain)
@@ -52,6 +83,24 @@ pub fn outline_of(db: State, user: User, chain_id: Str, chain: Chain, today: Day
 
   director = level_of(db, user, chain, late, none, chain.plan.needed_by.day_number())
   Outline { chain_id, today, director, cards }
+}
+
+spec fn is_for(db: State, user: User, person_id: Str, shown: Level) -> Bool {
+  shown.name == (db.names.row(person_id) else "") and shown.is_me == (person_id == user.id)
+}
+
+// They've lost as many days as their latest part is late, up to all of them, and the causes are
+// just the parts that are to blame.
+spec fn shows_loss(chain: Chain, cards: [Card], level: Size?, shown: Level) -> Bool {
+  (lost, late) = (shown.days_lost, cards.map(card => card.days_late))
+  0 <= lost <= shown.review_days
+    and every card in cards {
+      card.parent != level or lost >= min(card.days_late, shown.review_days)
+    }
+    and (lost == 0 or any card in cards { card.parent == level and card.days_late >= lost })
+    and every number: Size {
+      shown.causes.has(number) == review_time.is_to_blame(chain, late, level, number)
+    }
 }
 
 fn level_of(db: State, user: User, chain: Chain, late: [Int], level: Size?, due: Day) -> Level {

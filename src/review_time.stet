@@ -60,21 +60,101 @@ pub fn days_lost(chain: Chain, late: [Int], level: Size?, reserved: Size) -> Int
   lost
 }
 
+spec fn is_overdue(chain: Chain, late: [Int], number: Size) -> Bool {
+  chain.parts.get(number)?.status is some(:working | :returned) and (late.get(number) else 0) > 0
+}
+
+// Whether this part is `top`, or is joined to it by parts that are all overdue, itself included.
+spec fn holds_up(chain: Chain, late: [Int], number: Size, top: Size) -> Bool {
+  decreases number
+
+  number == top
+    or (is_overdue(chain, late, number)
+      and chain.parts[number].parent is some(parent)
+      and holds_up(chain, late, parent, top))
+}
+
+spec fn is_waiting(chain: Chain, late: [Int], number: Size) -> Bool {
+  any below, part in chain.parts { part.parent == number and is_overdue(chain, late, below) }
+}
+
+// A part is to blame if it holds up one of the level's late parts, and isn't waiting for another.
+pub spec fn is_to_blame(chain: Chain, late: [Int], level: Size?, number: Size) -> Bool {
+  not is_waiting(chain, late, number) and any top, part in chain.parts {
+    part.parent == level and (late.get(top) else 0) > 0 and holds_up(chain, late, number, top)
+  }
+}
+
 // The late parts that are behind a level's lost days. One that's only waiting for a late part of
 // its own isn't blamed, and that part is listed instead.
 pub fn causes(chain: Chain, late: [Int], level: Size?) -> List<Size> {
+  require late.size == chain.parts.size
+  claim every number: Size {
+    result.has(number) == is_to_blame(chain, late, level, number)
+  }
+
   late_parts(chain, late, level).flat_map(number => stuck_at(chain, late, number))
 }
 
 fn stuck_at(chain: Chain, late: [Int], number: Size) -> List<Size> {
+  require late.size == chain.parts.size and number < late.size
+  decreases late.size - number
+  claim terminates
+  claim every found: Size {
+    result.has(found)
+      == (holds_up(chain, late, found, number) and not is_waiting(chain, late, found))
+  }
+
+  prove every found: Size {
+    holds_up(chain, late, found, number)
+      == (found == number or holds_up_a_part_of(chain, late, found, number))
+  } by {
+    holds_up_from_above(chain, late, found, number)
+  }
+
   awaited = late_parts(chain, late, number).filter(below => chain.parts[below].status.is_in_hand())
   if awaited.is_empty() { return [number] }
 
-  // allow(may-not-terminate): each call goes one level further down the chain.
-  awaited.flat_map(below => stuck_at(chain, late, below))
+  var stuck = List<Size>()
+  for done, below in awaited {
+    invariant every found: Size {
+      stuck.has(found)
+        == (not is_waiting(chain, late, found)
+          and any i in 0..done { holds_up(chain, late, found, awaited[i]) })
+    }
+
+    // allow(deep-input): a chain has at most 200 parts.
+    stuck += stuck_at(chain, late, below)
+  }
+
+  stuck
+}
+
+spec fn holds_up_a_part_of(chain: Chain, late: [Int], number: Size, top: Size) -> Bool {
+  any below, part in chain.parts {
+    part.parent == top and is_overdue(chain, late, below) and holds_up(chain, late, number, below)
+  }
+}
+
+// `holds_up` climbs the chain and `stuck_at` descends it, so this says what the top step is.
+proof fn holds_up_from_above(chain: Chain, late: [Int], number: Size, top: Size) {
+  decreases number
+  claim holds_up(chain, late, number, top)
+    == (number == top or holds_up_a_part_of(chain, late, number, top))
+
+  if chain.parts.get(number)?.parent is some(parent) {
+    holds_up_from_above(chain, late, parent, top)
+  }
 }
 
 fn late_parts(chain: Chain, late: [Int], level: Size?) -> List<Size> {
+  claim every number: Size {
+    result.has(number)
+      == (chain.parts.get(number) is some(part)
+        and part.parent == level
+        and (late.get(number) else 0) > 0)
+  }
+
   var numbers = List<Size>()
   for number, part in chain.parts {
     if part.parent == level and late[number] > 0 { numbers.push(number) }

@@ -5,7 +5,7 @@ import ./chains { Part }
 import ./main { play }
 import ./outlines
 import ./scheduling
-import ./team { by_march, Line, line_of_four, skip_days }
+import ./team { by_march, hire, Line, line_of_four, skip_days }
 
 // Marco has handed down parts that are due on day 10. Each arrives on the day given, if ever.
 test "the days lost are those that begin with a part still out" (
@@ -71,6 +71,20 @@ test "once a late part is in, the delay belongs to whoever has it" with scenario
     later = Edit.of(by_march(26, 3), by_march(28, 3))
     _ = line.dana.send(Server.scheduling.set_plan(line.report.chain_id, later))
     expect losses(line).is_empty()
+  })
+}
+
+test "every branch that's stuck is blamed, once, and one that came in on time isn't"
+    with scenarios {
+  play(() => {
+    (line, tom) = (line_of_four(), hire("tom"))
+    _ = line.marco.hand_down(line.report, tom, "Photos", 4)
+    _ = line.sam.hand_down(line.figures, tom, "Receipts", 1)
+    _ = line.lena.hand_down(line.budget, tom, "Totals", 2)
+    tom.submit(line.lena.hand_down(line.budget, tom, "Rents", 2))
+    skip_days(19)
+    expect losses(line)
+      == ["marco 1: Receipts, Totals, Photos", "lena 2: Receipts, Totals", "sam 1: Receipts"]
   })
 }
 
