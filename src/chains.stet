@@ -101,6 +101,10 @@ pub fn Chain.take_back(edit self, top: Size) {
         or (part.status is :taken_back and (i == top or has_lost_parent(earlier, @parts, i)))
     }
 
+    invariant every i in 0..number {
+      not (has_lost_parent(earlier, @parts, i) and @parts[i].status.is_outstanding())
+    }
+
     if has_lost_parent(earlier, @parts, number) and earlier[number].status.is_outstanding() {
       @parts[number].status = :taken_back
     }

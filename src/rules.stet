@@ -45,6 +45,25 @@ fn is_just_taken_back(was: Chain?, now: Chain?, number: Size) -> Bool {
   status_in(was, number) is not :taken_back and status_in(now, number) is :taken_back
 }
 
+// Nobody is left working on, or waiting to hear about, a part of work that has been called off.
+pub fn leaves_nobody_stranded(found: Chain?) -> Bool {
+  chain = found else return true
+  chain.parts.all(part => {
+    is_called_off = part.parent is some(parent) and chain.parts[parent].status is :taken_back
+    not is_called_off or part.status is :accepted(_) | :taken_back
+  })
+}
+
+// Otherwise a slow review would make its holder look late.
+pub fn acceptance_keeps_the_date(was: Chain?, now: Chain?) -> Bool {
+  every number in 0..part_count(now) {
+    match (status_in(was, number), status_in(now, number)) {
+      (:submitted(came), :accepted(recorded)) => recorded == came
+      else => true
+    }
+  }
+}
+
 pub fn moves_in_order(was: Chain?, now: Chain?) -> Bool {
   every number in 0..part_count(now) {
     status_in(was, number) == status_in(now, number)
@@ -67,6 +86,14 @@ pub fn nobody_asks_themselves(was: Chain?, now: Chain?) -> Bool {
   new = now else return true
   every number in part_count(was)..new.parts.size {
     not is_asker(new, number, new.parts[number].holder_id)
+  }
+}
+
+pub fn only_asker_retitles(was: Chain?, now: Chain?, user_id: Str) -> Bool {
+  (some(earlier), some(new)) = (was, now) else return true
+  every number, part in earlier.parts {
+    new.parts.get(number)?.title == part.title
+      or (is_asker(earlier, number, user_id) and part.status is :working | :returned)
   }
 }
 

@@ -144,6 +144,20 @@ pub State is saved_state.Stored {
     )
     proved require kept_taking_back
 
+    kept_calling_off = tx.keeps_rule(
+      "taking a part back takes back what's unaccepted below it",
+      chains.all_changes(before.chains, (_, was, now) => {
+        rules.leaves_nobody_stranded(now) or not rules.leaves_nobody_stranded(was)
+      }),
+    )
+    proved require kept_calling_off
+
+    kept_delivery = tx.keeps_rule(
+      "accepting a result doesn't change its date",
+      chains.all_changes(before.chains, (_, was, now) => rules.acceptance_keeps_the_date(was, now)),
+    )
+    proved require kept_delivery
+
     is_director = tx.role >= Role.director.rank()
     only_own_name = names.all_changes(before.names, (member_id, _, _) => member_id == tx.user_id)
     tx.guard_rule("only a director can set someone else's name", only_own_name or is_director)
@@ -200,6 +214,15 @@ pub State is saved_state.Stored {
     )
     proved require kept_dates
 
+    kept_titles = tx.keeps_rule(
+      "only its asker retitles a part, and only while it's being worked on",
+      chains.all_changes(
+        before.chains,
+        (_, was, now) => rules.only_asker_retitles(was, now, tx.user_id),
+      ),
+    )
+    proved require kept_titles
+
     kept_history =
       tx.keeps_rule("history is never rewritten", history.all_old_rows(before.history, _ => false))
     proved require kept_history
@@ -234,6 +257,11 @@ pub State is saved_state.Stored {
         before.chains,
         (_, _, now) => rules.submits_only_accepted_parts(now),
       ),
+    )
+
+    checks.guard_rule(
+      "work that's taken back has no outstanding part",
+      after.chains.all_changes(before.chains, (_, _, now) => rules.leaves_nobody_stranded(now)),
     )
   }
 }

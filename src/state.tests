@@ -163,6 +163,31 @@ test "a part is only taken back from above" {
     == "a part is only taken back from above"
 }
 
+test "taking a part back takes back what's unaccepted below it" {
+  unfinished = chain_with(:working, each(Status.working, Status.returned, submitted))
+  expect editing(unfinished, "marco", it => it.take_back(1)) == allowed
+  expect editing(unfinished, "marco", it => { it.parts[1].status = :taken_back })
+    == "taking a part back takes back what's unaccepted below it"
+  expect editing(chain_with(:working, accepted), "marco", it => {
+    it.parts[1].status = :taken_back
+  }) == allowed
+}
+
+test "accepting a result doesn't change its date" {
+  redated =
+    Status.accepted(each(Delivery { day: 1, due_then: 0 }, Delivery { day: 0, due_then: 1 }))
+  expect editing(chain_with(:working, submitted), "lena", it => { it.parts[2].status = redated })
+    == "accepting a result doesn't change its date"
+}
+
+test "only its asker retitles a part, and only while it's being worked on" {
+  rule = "only its asker retitles a part, and only while it's being worked on"
+  (in_hand, done) = (chain_with(:working, :returned), chain_with(:working, submitted))
+  expect editing(in_hand, "lena", it => { it.parts[2].title = "More" }) == allowed
+  expect editing(in_hand, each("marco", "sam"), it => { it.parts[2].title = "More" }) == rule
+  expect editing(done, "lena", it => { it.parts[2].title = "More" }) == rule
+}
+
 test "people change only their own files, and only before a submission" {
   rule = "people change only their own files, and only before a submission"
   file = SavedFile { file: fake_file(), name: "a.txt", media_type: "text/plain" }
