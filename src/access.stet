@@ -185,8 +185,9 @@ pub fn attachments(db: State, user: User, place: Place) -> List<Attachment> {
 }
 
 pub fn attachment(db: State, user: User, place: Place, id: Str) -> Attachment {
-  attachments(db, user, place).first_where(it => it.id == id)
-    else fail calls.not_found("That file has been removed.")
+  (reader, missing) = (reader_for(db, user, place), "That file has been removed.")
+  row = db.attachments.get((place.key(), id)) else fail calls.not_found(missing)
+  row.read(reader) else fail calls.not_found(missing)
 }
 
 pub fn removal_refusal(chain: Chain, user: User, file: Attachment) -> Str? {

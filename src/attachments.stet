@@ -52,8 +52,8 @@ NewFile is backend_uploads.Change {
 }
 
 export mutation remove(user: User, edit db: State, place: Place, id: Text) {
-  chain = access.chain_for(db, user, place, :open)
   attachment = access.attachment(db, user, place, id)
+  chain = access.chain_for(db, user, attachment.place, :open)
   if access.removal_refusal(chain, user, attachment) is some(reason) {
     fail calls.forbidden(reason)
   }

@@ -125,6 +125,8 @@ export mutation take_back(
   var chain = copy earlier
   chain.take_back(place.number)
   for number, part in chain.parts {
+    invariant history.is_added_to_by(old db, db, tx.user_id)
+
     if part.status == earlier.parts[number].status { continue }
     text: Note = if number == place.number { note } else { "" }
     history.record(edit db, edit tx, Place { ..place, number }, :taken_back, text)

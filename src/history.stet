@@ -22,6 +22,16 @@ export mutation comment(user: User, edit db: State, edit tx: Tx, place: Place, t
   record(edit db, edit tx, place, :commented, text)
 }
 
+// Whether the only changes to the history are new entries by this author.
+pub spec fn is_added_to_by(before: State, after: State, author_id: Str) -> Bool {
+  every key: (Text, Int) {
+    match (before.history.row(key), after.history.row(key)) {
+      (none, some(row)) => row.read(private_rows.read_as(row.owner))?.author_id == author_id
+      (was, now) => identical(was, now)
+    }
+  }
+}
+
 pub fn record(edit db: State, edit tx: Tx, place: Place, event: Event, text: Note) {
   entry = Entry { author_id: tx.user_id, at: tx.now, event, text }
   position = db.history.count_under(place.key())

@@ -69,6 +69,8 @@ fn record_moves(
 ) {
   (old_deadlines, new_deadlines) = (deadlines.of(earlier), deadlines.of(later))
   for number, part in later.parts {
+    invariant history.is_added_to_by(old db, db, tx.user_id)
+
     (from, to) = (old_deadlines[number], new_deadlines[number])
     if from == to or not part.status.is_in_hand() { continue }
     if to < from and to < today {

@@ -232,7 +232,8 @@ pub State is saved_state.Stored {
       row.read(private_rows.read_as(row.owner))?.author_id == tx.user_id
     })
 
-    tx.guard_rule("nobody writes under another's name", in_own_name)
+    kept_authors = tx.keeps_rule("nobody writes under another's name", in_own_name)
+    proved require kept_authors
 
     only_own_open_files = attachments.all_changes(before.attachments, (_, was, now) => {
       [was, now].all(found => {
@@ -243,10 +244,11 @@ pub State is saved_state.Stored {
       })
     })
 
-    tx.guard_rule(
+    kept_files = tx.keeps_rule(
       "people change only their own files, and only before a submission",
       only_own_open_files,
     )
+    proved require kept_files
   }
 
   // A new release also tests this on all the rows that it starts with.
