@@ -1,9 +1,10 @@
 import calls { Edit }
 import server/access_test { Customer }
-import server/scenarios { anonymous }
+import server/scenarios { anonymous, TestClient }
 import server/two_worlds
 import ./account { joined, signed_in }
 import ./attachments { attaching }
+import ./chains { Place }
 import ./delegating
 import ./history
 import ./main { play }
@@ -38,6 +39,8 @@ test "only directors can tell what a member's email address is" with scenarios {
       () => admin.post_call(Server.people.invite("Ann", "ann@example.com", :member)),
       () => admin.post_call(Server.people.invite("Ann", "amy@example.com", :member)),
     )
+
+    pry_into(bo, Place { chain_id: "unknown", number: 0 }, "unknown")
   })
 }
 
@@ -45,11 +48,16 @@ test "nobody outside a chain can tell that it exists, not even an admin" with sc
   set_time_limit(5m)
   two_worlds.run(play, worlds => {
     (dana, marco, omar) = (hire("dana", :director), hire("marco"), hire("omar", :admin))
-    _ = worlds.secretly(
+    assigned = worlds.secretly(
       owner: dana.client,
       outsiders: [omar.client, anonymous()],
       () => dana.client.post_call(Server.delegating.assign(ask(marco, "Merger"), by_march(26, 3))),
     )
+
+    for outsider in [omar.client, anonymous()] {
+      pry_into(outsider, Place { chain_id: assigned.text_at(""), number: 0 }, "unknown")
+      _ = outsider.post_call(Server.people.withdraw(marco.id))
+    }
   })
 }
 
@@ -59,17 +67,25 @@ test "nobody below or beside a part can tell that it has a comment or a file" wi
     Line { marco, lena, sam, report, budget, .. } = line_of_four()
     tom = hire("tom")
     _ = marco.hand_down(report, tom, "Photos", 4)
-    _ = worlds.secretly(owner: lena.client, outsiders: [sam.client, tom.client], () => {
+    listed = worlds.secretly(owner: lena.client, outsiders: [sam.client, tom.client], () => {
       lena.send(attaching(budget, "salaries.csv", "sam,100"))
-      lena.client.post_call(Server.history.comment(budget, "Sam is struggling."))
+      lena.send(Server.history.comment(budget, "Sam is struggling."))
+      lena.client.post_call(Server.attachments.list(budget))
     })
 
-    for outsider in [sam, tom] {
-      _ = outsider.client.post_call(Server.parts.details(budget))
-      _ = outsider.client.post_call(Server.attachments.list(budget))
-      _ = outsider.client.post_call(attaching(budget, "salaries.csv", "sam,100"))
-    }
+    for outsider in [sam, tom] { pry_into(outsider.client, budget, listed.text_at("0.id")) }
   })
+}
+
+// Makes the calls about a part whose arguments two_worlds can't find by itself.
+fn pry_into(outsider: TestClient, place: Place, file_id: Str) {
+  later = Edit.of(by_march(26, 3), by_march(30, 3))
+  _ = outsider.post_call(Server.parts.details(place))
+  _ = outsider.post_call(Server.scheduling.set_plan(place.chain_id, later))
+  _ = outsider.post_call(Server.attachments.list(place))
+  _ = outsider.post_call(attaching(place, "salaries.csv", "sam,100"))
+  _ = outsider.get("/files/{place.key()}/{file_id}")
+  _ = outsider.post_call(Server.attachments.remove(place, file_id))
 }
 
 // List what a lower role may use after `except`, so that a route that's added later is refused too.
