@@ -1,0 +1,295 @@
+// A slow, plain model of one chain, written from NOTES.md, and a test that the server agrees with
+// it as the days go by. The model calls none of the server's code, so a slip can't be in both.
+import calls { Edit }
+import random
+import server/scenarios { kill, move_clock, Reply, start, wait }
+import ../share/outline { Level, Outline }
+import ./chains { Place }
+import ./delegating
+import ./history
+import ./main { play }
+import ./outlines
+import ./parts
+import ./reviewing
+import ./scheduling
+import ./team { ask, by_march, hire, march, Teammate }
+import ./work_mail { news_for, settled }
+
+type Person = dana | marco | lena | sam | tom
+type Stage = working | returned | submitted | accepted | taken_back
+
+type Deed =
+  | hand_down(to: Person, review_days: Int)
+  | submit
+  | accept
+  | send_back
+  | take_back
+  | comment
+  | reserve(review_days: Int)
+  | set_plan(needed_by: Int, review_days: Int)
+
+// Each date is a day of March.
+data Sheet {
+  parent: Int?,
+  holder: Person,
+  above: List<Person>,  // Its asker comes first.
+  due: Int,
+  review_days: Int = 2,
+  stage: Stage = :working,
+  came_on: Int = 0,
+  came_late_by: Int = 0,
+  entries: Int = 0,
+}
+
+data Paper {
+  hour: Int = 9,
+  needed_by: Int = 16,
+  review_days: Int = 2,
+  sheets: List<Sheet> = [
+    Sheet { parent: none, holder: :marco, above: [:dana], due: 14, entries: 1 },
+  ],
+  mailed: List<Person> = [],
+}
+
+fn Sheet.is_in_hand(self) -> Bool { @stage is :working | :returned }
+
+fn Paper.today(self) -> Int { 1 + @hour / 24 }
+
+fn Paper.below(self, level: Int?) -> List<Int> {
+  List
+    .filled_by(@sheets.size, number => Int(number))
+    .filter(number => @sheets[number].parent == level)
+}
+
+// Returns false if the deed is refused, and the Paper is then to be thrown away.
+fn Paper.apply(edit self, who: Person, number: Int, deed: Deed) -> Bool {
+  sheet = copy @sheets[number]
+  (is_working_on_it, is_asker) = (who == sheet.holder and sheet.is_in_hand(), who == sheet.above[0])
+  delegated = @below(number).map(it => @sheets[it].stage).filter(stage => stage != :taken_back)
+  match deed {
+    :hand_down(to, review_days) => {
+      (above, due) = ([sheet.holder] + sheet.above, sheet.due - review_days)
+      _ = @reserve(who, number, review_days)
+      @sheets.push(Sheet { parent: number, holder: to, above, due })
+      @note(who, @sheets.size - 1)
+      is_working_on_it
+        and not above.has(to)
+        and due >= @today()
+        and (delegated.is_empty() or review_days == sheet.review_days)
+    }
+    :submit => {
+      @sheets[number].came_on = @today()
+      @sheets[number].came_late_by = @today() - sheet.due
+      @set_stage(who, number, :submitted)
+      is_working_on_it and delegated.all(stage => stage == :accepted)
+    }
+    :accept => {
+      @set_stage(who, number, :accepted)
+      is_asker and sheet.stage == :submitted
+    }
+    :send_back => {
+      @set_stage(who, number, :returned)
+      is_asker
+        and sheet.stage is :submitted | :accepted
+        and (sheet.parent.map(parent => @sheets[parent].is_in_hand()) else true)
+    }
+    :take_back => {
+      @call_off(who, number)
+      is_asker and sheet.stage is not :accepted | :taken_back
+    }
+    :comment => {
+      @note(who, number)
+      who == sheet.holder or sheet.above.has(who)
+    }
+    :reserve(review_days) => @reserve(who, number, review_days) and is_working_on_it
+    :set_plan(needed_by, review_days) => {
+      @needed_by = needed_by
+      @review_days = review_days
+      @shift(who, 0, needed_by - review_days - sheet.due) and is_asker and sheet.is_in_hand()
+    }
+  }
+}
+
+fn Paper.note(edit self, who: Person, number: Int) {
+  @sheets[number].entries += 1
+  @mailed += [@sheets[number].holder, @sheets[number].above[0]].filter(person => person != who)
+}
+
+fn Paper.set_stage(edit self, who: Person, number: Int, stage: Stage) {
+  @sheets[number].stage = stage
+  @note(who, number)
+}
+
+fn Paper.call_off(edit self, who: Person, number: Int) {
+  if @sheets[number].stage is :accepted | :taken_back { return }
+  @set_stage(who, number, :taken_back)
+  for part in @below(number) { @call_off(who, part) }
+}
+
+fn Paper.reserve(edit self, who: Person, number: Int, review_days: Int) -> Bool {
+  freed = replace(edit @sheets[number].review_days, review_days) - review_days
+  @shift_below(who, number, freed)
+}
+
+// Moves a deadline, and all those below it. Returns false if that leaves someone no time.
+fn Paper.shift(edit self, who: Person, number: Int, days: Int) -> Bool {
+  @sheets[number].due += days
+  if days != 0 and @sheets[number].is_in_hand() {
+    if days < 0 and @sheets[number].due < @today() { return false }
+    @note(who, number)
+  }
+
+  @shift_below(who, number, days)
+}
+
+fn Paper.shift_below(edit self, who: Person, number: Int, days: Int) -> Bool {
+  for part in @below(number) {
+    if not @shift(who, part, days) { return false }
+  }
+
+  true
+}
+
+fn Paper.days_late(self, number: Int) -> Int {
+  sheet = @sheets[number]
+  if sheet.stage == :taken_back { return 0 }
+  if sheet.is_in_hand() { return max(0, @today() - sheet.due) }
+  max(0, min(sheet.came_late_by, sheet.came_on - sheet.due))
+}
+
+fn Paper.blame(self, number: Int) -> List<Int> {
+  awaited = @below(number).filter(part => @sheets[part].is_in_hand())
+  if awaited.is_empty() { [number] } else { awaited.flat_map(part => @blame(part)) }
+}
+
+data Review { due: Int, reserved: Int, lost: Int, blamed: List<Int> }
+
+fn Paper.review(self, level: Int?, due: Int, reserved: Int) -> Review {
+  late = @below(level).filter(part => @days_late(part) > 0)
+  lost = min(late.map(part => @days_late(part)).max() else 0, reserved)
+  Review { due, reserved, lost, blamed: late.flat_map(part => @blame(part)) }
+}
+
+fn review_in(level: Level) -> Review {
+  Review {
+    due: level.due - march(1).day_number() + 1,
+    reserved: level.review_days,
+    lost: level.days_lost,
+    blamed: level.causes.map(number => Int(number)),
+  }
+}
+
+fn Paper.compare(self, shown: Outline) {
+  expect shown.cards.size == @sheets.size
+  expect review_in(shown.director) == @review(none, @needed_by, @review_days)
+  for number, sheet in @sheets {
+    card = shown.cards[number]
+    expect card.holder.name == sheet.holder.name and card.days_late == @days_late(number)
+    expect review_in(card.holder) == @review(number, sheet.due, sheet.review_days)
+    expect sheet.stage == match card.status {
+      :working => Stage.working
+      :returned => :returned
+      :submitted(_) => :submitted
+      :accepted(_) => :accepted
+      :taken_back => :taken_back
+    }
+  }
+}
+
+// The first steps grow a chain, and it's usually the right person who tries, so that the work gets
+// somewhere. Taking back the top part would end the run, so that's left to other tests.
+fn Paper.draw(self, step: Int, edit dice: random.Rng) -> (Person, Int, Deed) {
+  (anyone, review_days) = (Person.all[dice.below(5)], 1 + dice.below(3))
+  deed: Deed = match dice.below(30) {
+    _ if step <= 20 => :hand_down(Person.all[2 + dice.below(3)], 2)
+    0..=3 => :hand_down(Person.all[dice.below(5)], review_days)
+    4..=12 => :submit
+    13..=18 => :accept
+    19..=23 => :send_back
+    24 if step > 100 and @sheets.size > 1 => :take_back
+    25..=27 => :reserve(review_days)
+    28 => :set_plan(min(@today() + 2 + dice.below(12), 31), review_days)
+    else => :comment
+  }
+
+  number = match deed {
+    :set_plan(_, _) => 0
+    :take_back => 1 + dice.below(@sheets.size - 1)
+    else => dice.below(@sheets.size)
+  }
+
+  is_for_holder = deed is :hand_down(_, _) | :submit | :reserve(_)
+  rightful = if is_for_holder { @sheets[number].holder } else { @sheets[number].above[0] }
+  (if dice.below(5) == 0 { anyone } else { rightful }, number, deed)
+}
+
+fn perform(people: [Teammate], paper: Paper, who: Person, place: Place, deed: Deed) -> Reply {
+  (client, seen) = (people[Int(who)].client, people[0].sees(place))
+  match deed {
+    :hand_down(to, review_days) => client.post_call(
+      Server.delegating.hand_down(place, ask(people[Int(to)], "Part"), review_days)
+    )
+    :submit => client.post_call(Server.reviewing.submit(seen, "Done."))
+    :accept => client.post_call(Server.reviewing.accept(seen, ""))
+    :send_back => client.post_call(Server.reviewing.send_back(seen, "Again."))
+    :take_back => client.post_call(Server.delegating.take_back(seen, ""))
+    :comment => client.post_call(Server.history.comment(place, "Hello."))
+    :reserve(review_days) => client.post_call(
+      Server.scheduling.set_review_days(
+        place,
+        Edit.of(paper.sheets[place.number].review_days, review_days),
+      )
+    )
+    :set_plan(needed_by, review_days) => {
+      change =
+        Edit.of(by_march(paper.needed_by, paper.review_days), by_march(needed_by, review_days))
+      client.post_call(Server.scheduling.set_plan(place.chain_id, change))
+    }
+  }
+}
+
+test "the server agrees with an office that keeps everything on paper" with scenarios {
+  set_time_limit(5m)
+  seed = each(0..16)
+  play(() => {
+    people = Person.all.map(who => hire(who.name, if who == :dana { :director } else { :member }))
+    dana = people[0]
+    top = dana.assign(people[1], "Report", by_march(16, 2))
+    since = settled()
+    var paper = Paper {}, dice = random.new(seed)
+    for step in 1..=250 {
+      (who, number, deed) = paper.draw(step, edit dice)
+      var tried = copy paper
+      is_allowed = tried.apply(who, number, deed)
+      status = perform(people, paper, who, Place { ..top, number }, deed).status()
+      if is_allowed {
+        expect status == 200
+        paper = tried
+      } else if who == :dana or paper.sheets.any(sheet => sheet.holder == who) {
+        expect status is 400 | 403
+      } else {
+        expect status == 404
+      }
+
+      if step % 10 == 0 {
+        hours = 5 + dice.below(23)
+        move_clock(1h * hours)
+        paper.hour += hours
+      }
+
+      paper.compare(dana.send(Server.outlines.around(top)))
+    }
+
+    wait(5m)
+    for who in Person.all {
+      expect news_for(who.name, since).size == paper.mailed.count(person => person == who)
+    }
+
+    kill()
+    start([])
+    paper.compare(dana.send(Server.outlines.around(top)))
+    for number, sheet in paper.sheets {
+      expect dana.send(Server.parts.details(Place { ..top, number })).history.size == sheet.entries
+    }
+  })
+}
