@@ -12,6 +12,8 @@ test "a director can assign work to any active colleague, and a member can't" wi
     _ = dana.send(Server.delegating.assign(ask(marco, "Report"), plan))
     expect marco.refusal(Server.delegating.assign(ask(dana, "Report"), plan))
       == "Only a director can assign new work."
+    expect marco.refusal(Server.delegating.colleagues(none))
+      == "Only a director can assign new work."
     expect dana.refusal(Server.delegating.assign(ask(dana, "Report"), plan))
       == "You can't assign work to yourself."
 
@@ -86,6 +88,10 @@ test "handing down a part can't move another's deadline, or make it late at once
     _ = sam.send(Server.delegating.hand_down(figures, totals, 16))
     expect sam.deadlines(figures) == [23, 19, 17, 1]
   })
+}
+
+test "someone reserves from 1 to 60 review days" {
+  expect [0, 1, 60, 61].filter(count => ReviewDays.of(count) is not none) == [1, 60]
 }
 
 test "a chain has room for 200 parts" {

@@ -120,3 +120,26 @@ test "an acceptance is saved once, through lost replies, crashes and a restart" 
     expect sam.send(Server.parts.details(figures)).history.count(it => it.event is :accepted) == 1
   })
 }
+
+test "a submission and a return each need a note, whatever the page sends" with scenarios {
+  play(() => {
+    Line { lena, sam, figures, .. } = line_of_four()
+    for (person, route) in [(sam, "submit"), (lena, "send_back")] {
+      seen = person.client.post_call(Server.parts.details(figures)).json_at("version")
+      for (note, status) in [(" ", 400), ("Done.", 200)] {
+        body = "\{\"seen\":{seen},\"note\":\"{note}\"\}"
+        expect person.client.post("/_calls/reviewing/{route}", body).status() == status
+      }
+    }
+  })
+}
+
+test "a part isn't taken back over a result that its asker hasn't seen" with scenarios {
+  play(() => {
+    Line { lena, sam, figures, .. } = line_of_four()
+    unfinished = lena.sees(figures)
+    sam.submit(figures)
+    expect lena.send(Server.delegating.take_back(unfinished, "")) fails e
+      and e.code == "changed_elsewhere"
+  })
+}

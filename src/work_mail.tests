@@ -1,8 +1,11 @@
+import calls { Edit }
 import server/scenarios { Checkpoint, checkpoint, kill, start, wait }
 import ./account { signed_in }
 import ./history
 import ./main { play }
+import ./parts { Wording }
 import ./people
+import ./reviewing
 import ./team { Line, line_of_four }
 
 // The first line of each mail that they've been sent.
@@ -47,5 +50,39 @@ test "mail survives a restart and an odd title, and stops for someone who's left
 
     expect news_for("sam", since).has("marco handed you “Photos Bcc: x@example.com”.")
     expect news_for("lena", since).is_empty()
+  })
+}
+
+test "each step's note goes in the history, and reaches no mail or log" with scenarios {
+  play(() => {
+    Line { lena, sam, budget, .. } = line_of_four()
+    since = settled()
+    totals = lena.hand_down(budget, sam, "Totals", 2)
+    first = lena.send(Server.parts.details(totals)).wording
+    _ = lena.send(Server.parts.reword(totals, Edit.of(first, Wording {
+      title: "Sums",
+      brief: "In euros.",
+    })))
+
+    sam.submit(totals)
+    lena.send(Server.reviewing.accept(lena.sees(totals), "Good work."))
+    lena.send_back(totals)
+    lena.take_back(totals)
+    wait(1m)
+
+    expect news_for("sam", since).sorted() == [
+      "lena accepted “Sums”.", "lena handed you “Totals”.", "lena returned “Sums”.",
+      "lena reworded “Sums”.", "lena took back “Sums”.",
+    ]
+    notes = sam.send(Server.parts.details(totals)).history.map(entry => entry.text)
+    expect notes == [
+      "The brief for Totals",
+      "In euros.",
+      "Here it is.",
+      "Good work.",
+      "It needs more.",
+      "Not needed.",
+    ]
+    for note in notes { expect since.places_reached(note).is_empty() }
   })
 }
