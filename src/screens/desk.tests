@@ -1,7 +1,7 @@
 import test_tabs { BrowserTab, css }
 import server/scenarios
 import /src/main { play }
-import /src/team { by_march, hire }
+import /src/team { by_march, hire, Line, line_of_four, skip_days }
 import ./office { busy_office, Office }
 
 // Each row's title, what it says about the part, and its two lines about the date.
@@ -67,5 +67,34 @@ test "a desk is clear before any work, and again once it's accepted" with scenar
     dana.accept(memo)
     test_tabs.wait(1s)
     expect tab.is_visible("Your desk is clear")
+  })
+}
+
+test "a returned part shows as late and still out, beside one that came in late"
+    with scenarios, test_tabs {
+  play(() => {
+    Line { lena, sam, budget, figures, .. } = line_of_four()
+    tom = hire("tom")
+    totals = lena.hand_down(budget, tom, "Totals", 2)
+    sam.submit(figures)
+    skip_days(17)
+    tom.submit(totals)
+    skip_days(1)
+    lena.accept(totals)
+    lena.send_back(figures)
+
+    expect tray(sam.client.open_tab("/"), "to_do")
+      == ["Figures | For lena · Report | 2 days late | Due Wed, Mar 17"]
+    tab = lena.client.open_tab("/")
+    expect tray(tab, "handed_down")
+      == ["Figures | From sam · Report | 2 days late | Due Wed, Mar 17"]
+    expect tab.texts(css(".squeeze strong, .squeeze p")) == [
+      "You've lost 2 of 2 review days on “Report”",
+      "Figures, from sam, is 2 days late.",
+      "Totals, from tom, came in 1 day late.",
+    ]
+
+    tab.click("All work")
+    expect tab.texts(css("tbody .badge")) == ["Running late"]
   })
 }
