@@ -84,6 +84,13 @@ export mutation hand_down(
       and was_given(db, result, request, days.at(old tx.now, zone))
   }
 
+  // Work never goes back up the line, where someone would end up reviewing what they'd done.
+  claim if succeeds {
+    (old db).chains.row(place.chain_id) is some(earlier)
+      and request.holder_id != user.id
+      and not earlier.has_in_line_above(place.number, request.holder_id)
+  }
+
   var chain = access.chain_for(db, user, place, :hand_down)
   check_is_available(tx, request.holder_id)
   check_fits(chain, place.number, request.holder_id, review_days)
