@@ -12,24 +12,39 @@ Open http://127.0.0.1:8080, sign in, and invite your colleagues under People. Un
 
 ## What's proved, and what's only tested
 
-**Proved of every change that the server saves,** and checked again as it runs:
-- Only the person who handed a part down accepts or returns it, and only after its holder has submitted it. Nobody is asked for work by themselves.
-- Below work that's submitted or accepted, every part has been accepted, or else taken back.
+**Proved of every change that the server saves,** even by a route that's added later, and checked again as it runs:
+- Only the person who handed a part down accepts or returns it, and only after its holder has submitted it. Accepting a result doesn't change its date. Nobody is asked for work by themselves.
+- Below work that's submitted, accepted or taken back, every part has been accepted, or else taken back.
 - Only a director or an admin assigns work, only a part's holder hands parts of it down, and a part is only taken back from above.
-- Nobody changes someone else's review days or final date.
-- No part is deleted, who asked whom never changes, and no line of history is edited or removed.
+- Nobody changes someone else's review days or final date. Only a part's asker changes its title, and only while it's being worked on.
+- No part is deleted, and who asked whom never changes. No line of history is edited, removed, or written under another's name.
+- People add and remove only their own files, and only while the part is being worked on.
 
-**Proved of the functions that work things out:**
-- In the chain that's built for the page, each deadline is exactly the one above it minus the review days saved there, and is earlier than it.
-- Given how late each part is, the review days that someone has lost are those of their latest part, up to all that they reserved. A result that came in on time is never counted as late. How many days late the rest are, and which parts are blamed, is only tested.
-- Queries and mutations can only read a part's history and files through one function, which refuses anyone but its holder and those found to be above it. Finding them is only tested.
+**Proved of the chain that's sent to a part's screen and to the desk.** Drawing it, and summing it up in the table of all work, is only tested.
+- It's worked out from a saved chain that the person is in, and the desk leaves out none of theirs that's unfinished.
+- Each deadline is exactly the one above it minus the review days saved there, and is earlier than it.
+- Each part is exactly as many days late as NOTES.md says. A result is never called later than it was when it came in.
+- The review days that someone has lost are those of their latest part, up to all that they reserved, and they're sent under that person's name.
+- The parts that are blamed are exactly the late ones that hold that person up and aren't waiting for another. Their order, and that none is listed twice, is only tested.
 
-**Checked on every change, but not proved:** nobody writes history under another's name, or changes someone else's file, or any file of a submitted part.
+**Proved of today's mutations,** so a new one needs claims of its own:
+- Work goes only to an active account, never back up its own line, and never with a deadline that has passed.
+- A result is dated by the day in the server's time zone, and saved with the deadline that it had then.
+- Rescheduling never brings a part that's being worked on, even a returned one, forward to a day that has passed. Telling its holder of a move is only tested.
 
-**Only tested:** that the server does allow what people are meant to do, that outsiders can't see a chain, which day is today, mail, accounts, and all that the screens show. The tests include screens that are behind, people acting at once, lost replies, crashes and restarts. The proofs trust Stet's libraries, such as its store and its sign-in.
+**Proved about who may see and do what:**
+- The permission check for a part lets in exactly the people that NOTES.md names, at exactly the stages that it names, so it refuses no fair request either. That each route asks it for the right action is only tested, apart from the rules above.
+- Queries and mutations can only look inside a part's history and files through one function, which refuses anyone but its holder, the director, and the holders of the parts that it came from.
+- For anyone else, adding to a part's history or files makes no difference to the chain that they're sent, their desk, which file a download finds, or their refusal when they open that part, list its files or decide on it. That it doesn't show in other replies, such as another part's history or the table of all work, is only tested.
+
+**Checked on every change, but not proved:** only a director or an admin sets someone else's name, and nobody is given another account's name.
+
+**Only tested:** that a request which is permitted then goes through, that outsiders can't tell that a chain exists, which day is today, the limits on parts and files, mail, accounts and invitations, and all that the screens show. The tests compare the server with a plain model over weeks of random work. They also include midnight in three time zones, screens that are behind, people acting at once, lost replies, crashes and restarts.
+
+The proofs trust Stet's libraries, such as its store and its sign-in. They say nothing of a call that panics, or of how long a reply takes.
 
 ## Finding your way
-- src/ is the server. Start with chains.stet, deadlines.stet and review_time.stet. state.stet and rules.stet hold the rules, and access.stet says who may do what.
+- src/ is the server. Start with chains.stet, deadlines.stet and review_time.stet. state.stet and rules.stet hold the rules, access.stet says who may do what, and privacy.stet has the proofs about secrets. paper_office.tests is the plain model.
 - site/src/ is the page, which starts in app.stet. share/ is what both of them use.
 - src/screens/ tests the page against the real server. Its office.tests also sets the scene for screenshots, with `stet eval src/main.stet`.
 
