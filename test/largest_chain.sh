@@ -1,4 +1,5 @@
 #!/bin/sh
-# Builds a chain of the most parts allowed on the real server, and takes it all back at once.
+# Builds a chain of the most parts allowed on the real server, gives its top part the longest
+# history that its holder can, and takes it all back at once.
 cd "$(dirname "$0")" || exit
 exec node support/largest_chain.mjs

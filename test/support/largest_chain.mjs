@@ -43,6 +43,16 @@ async function signIn(email) {
   return reply.headers.getSetCookie().map((cookie) => cookie.split(";")[0]).join("; ");
 }
 
+// JSON takes six bytes for each control character, and memory takes four for each emoji.
+async function commentUntilRefused(cookie, place) {
+  for (let count = 0; count < 15_000; count++) {
+    const text = (count % 2 ? "\u0001" : "😀").repeat(5000);
+    const reply = await post(cookie, "history/comment", { place, text });
+    const body = await reply.text();
+    if (!reply.ok) return assert.match(body, /history .* is full/);
+  }
+}
+
 async function fillAndTakeBack() {
   const admin = await signIn("admin@example.com");
   const invite = (name) => call(admin, "people/invite", { name, email: `${name}@example.com`, role: "member" });
@@ -59,6 +69,7 @@ async function fillAndTakeBack() {
   const part = { place, request: ask(sam), review_days: 60 };
   for (let count = 1; count < 200; count++) await call(manager, "delegating/hand_down", part);
   assert.match(await (await post(manager, "delegating/hand_down", part)).text(), /more than 200 parts/);
+  await commentUntilRefused(manager, place);
 
   const { version } = await call(admin, "parts/details", { place });
   await call(admin, "delegating/take_back", { seen: version, note: "" });
