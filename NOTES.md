@@ -46,3 +46,4 @@
 - No two accounts can be given the same name. An admin that ADMIN_EMAIL adds is called "Admin", or if that's taken, "Admin 2" and so on.
 - An invitation can be withdrawn until it's accepted. That ends its link, and frees its address and name. Any work that the person was given keeps their name, and has to be taken back.
 - A chain has at most 200 parts, counting those taken back, and a part has at most 20 files of 10 MB each.
+- Once a part's history has 500 lines, it takes no more comments or rewordings. From 1,000, the part can't be returned, and its deadline can't move while it's being worked on. A full history never stops it from being submitted, accepted or taken back.

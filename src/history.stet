@@ -1,4 +1,5 @@
 // What has been said and done about each part. Only its holder and those above them can read it.
+import calls
 import server/backend { Tx, User }
 import server/private_rows { Private }
 import ./access
@@ -32,9 +33,22 @@ pub spec fn is_added_to_by(before: State, after: State, author_id: Str) -> Bool 
   }
 }
 
+// A history is read whole, so it mustn't grow without end. Talk stops first, which leaves room to
+// move the deadline and return results. No other step can be repeated without a return.
+table has_room(event: Event, entries: Int) -> Bool {
+  :commented or :reworded                                | _ => entries < 500
+  :rescheduled(_, _) or :returned                        | _ => entries < 1_000
+  :handed_down or :submitted or :accepted or :taken_back | _ => true
+}
+
 pub fn record(edit db: State, edit tx: Tx, place: Place, event: Event, text: Note) {
   entry = Entry { author_id: tx.user_id, at: tx.now, event, text }
   position = db.history.count_under(place.key())
+  if not has_room(event, position) {
+    chain = db.chains.get(place.chain_id) else panic("a chain is saved before its history")
+    fail calls.invalid("The history of “{chain.parts[place.number].title}” is full.")
+  }
+
   db.history.insert((place.key(), position), Private(place.key(), entry))
   work_mail.queue(db, edit tx, place, event)
 }
