@@ -90,3 +90,19 @@ test "a part that's no longer being worked on doesn't stop a move, or hear of it
     expect sam.send(Server.parts.details(figures)).history == entries
   })
 }
+
+test "someone who gets a part back hears of a move that was made while it was in" with scenarios {
+  play(() => {
+    Line { dana, lena, sam, figures, .. } = line_of_four()
+    sam.submit(figures)
+    if each(false, true) { lena.accept(figures) }
+    (since, sooner) = (settled(), Edit.of(by_march(26, 3), by_march(12, 3)))
+    _ = dana.send(Server.scheduling.set_plan(figures.chain_id, sooner))
+    lena.send_back(figures)
+    wait(1m)
+    expect news_for("sam", since).sorted() == [
+      "The deadline of “Figures” has moved to Wed, Mar 3 since you submitted it.",
+      "lena returned “Figures”.",
+    ]
+  })
+}
