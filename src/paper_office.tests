@@ -33,6 +33,7 @@ data Sheet {
   parent: Int?,
   holder: Person,
   above: List<Person>,  // Its asker comes first.
+  first_due: Int,
   due: Int,
   review_days: Int = 2,
   stage: Stage = :working,
@@ -46,7 +47,7 @@ data Paper {
   needed_by: Int = 16,
   review_days: Int = 2,
   sheets: List<Sheet> = [
-    Sheet { parent: none, holder: :marco, above: [:dana], due: 14, entries: 1 },
+    Sheet { parent: none, holder: :marco, above: [:dana], first_due: 14, due: 14, entries: 1 },
   ],
   mailed: List<Person> = [],
 }
@@ -70,7 +71,7 @@ fn Paper.apply(edit self, who: Person, number: Int, deed: Deed) -> Bool {
     :hand_down(to, review_days) => {
       (above, due) = ([sheet.holder] + sheet.above, sheet.due - review_days)
       _ = @reserve(who, number, review_days)
-      @sheets.push(Sheet { parent: number, holder: to, above, due })
+      @sheets.push(Sheet { parent: number, holder: to, above, first_due: due, due })
       @note(who, @sheets.size - 1)
       is_working_on_it
         and not above.has(to)
@@ -170,9 +171,11 @@ fn Paper.review(self, level: Int?, due: Int, reserved: Int) -> Review {
   Review { due, reserved, lost, blamed: late.flat_map(part => @blame(part)) }
 }
 
+fn day_of_march(day: Int) -> Int { day - march(1).day_number() + 1 }
+
 fn review_in(level: Level) -> Review {
   Review {
-    due: level.due - march(1).day_number() + 1,
+    due: day_of_march(level.due),
     reserved: level.review_days,
     lost: level.days_lost,
     blamed: level.causes.map(number => Int(number)),
@@ -194,6 +197,21 @@ fn Paper.compare(self, shown: Outline) {
       :taken_back => :taken_back
     }
   }
+}
+
+// Nobody is held to a deadline that they haven't been told of. So the moves in the history of a
+// part that's being worked on lead, with no gap, from its first deadline to the one that it has
+// now.
+fn Sheet.check_was_told(self, entries: [history.ShownEntry]) {
+  var told = @first_due
+  for entry in entries {
+    if entry.event is :rescheduled(from, to) {
+      expect day_of_march(from) == told
+      told = day_of_march(to)
+    }
+  }
+
+  expect told == @due or not @is_in_hand()
 }
 
 // The first steps grow a chain, and it's usually the right person who tries, so that the work gets
@@ -261,10 +279,12 @@ test "the server agrees with an office that keeps everything on paper" with scen
       (who, number, deed) = paper.draw(step, edit dice)
       var tried = copy paper
       is_allowed = tried.apply(who, number, deed)
-      status = perform(people, paper, who, Place { ..top, number }, deed).status()
+      place = Place { ..top, number }
+      status = perform(people, paper, who, place, deed).status()
       if is_allowed {
         expect status == 200
         paper = tried
+        paper.sheets[number].check_was_told(dana.send(Server.parts.details(place)).history)
       } else if who == :dana or paper.sheets.any(sheet => sheet.holder == who) {
         expect status is 400 | 403
       } else {
