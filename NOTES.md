@@ -36,8 +36,9 @@
 - Work can't be assigned or handed down with a deadline that has passed. Nor can the deadline of a part that's still being worked on be brought forward to such a day.
 - A part can't go to the person handing it down, to anyone above them in that line, or to a disabled account.
 - Someone loses as many review days as their latest part is late, up to all of them. The blame goes to the lowest part that's late and isn't waiting for another.
-- A part stops getting later once it's submitted. If it's returned, it keeps its deadline, and its days late are counted from that deadline, not from the return. So they include any that it spent in review. One that's taken back costs nobody any days.
+- A part stops getting later once it's submitted. A return doesn't move its deadline, and its days late are counted from that deadline, not from the return. So they include any that it spent in review. One that's taken back costs nobody any days.
 - A later deadline gives lost days back. An earlier one never adds to the lateness that a result had when it came in.
+- When a deadline moves, that's noted in the part's history if it's being worked on. If its result is in, it's noted when the part is returned or reopened.
 - A submission and a return each need a note.
 - Whoever accepted a part can reopen it, as long as they're still working on their own. A director always can.
 - Taking a part back also takes back whatever is unaccepted below it. It can't be undone, but the same brief can be given to someone else.

@@ -39,6 +39,7 @@ table has_room(event: Event, entries: Int) -> Bool {
   :commented or :reworded                                | _ => entries < 500
   :rescheduled(_, _) or :returned                        | _ => entries < 1_000
   :handed_down or :submitted or :accepted or :taken_back | _ => true
+  :moved_meanwhile(_, _)                                 | _ => true
 }
 
 pub fn record(edit db: State, edit tx: Tx, place: Place, event: Event, text: Note) {

@@ -19,9 +19,10 @@ fn cause(event: Event, line: Line, round: Int) {
       change = Edit.of(by_march(26 + was, 3), by_march(26 + now, 3))
       _ = dana.send(Server.scheduling.set_plan(figures.chain_id, change))
     }
-    :submitted | :accepted | :returned => {
+    :submitted | :accepted | :returned | :moved_meanwhile(_, _) => {
       sam.submit(figures)
       if event is :accepted { lena.accept(figures) }
+      if event is :moved_meanwhile(from, to) { cause(:rescheduled(from, to), line, round) }
       lena.send_back(figures)
     }
     :handed_down | :taken_back => panic("that happens to a part only once")
@@ -46,6 +47,7 @@ test "whatever people repeat, a history stays short enough to read, and its part
     (Event.rescheduled(0, 0), 1_000),
     (Event.returned, 1_000),
     (Event.accepted, 1_002),
+    (Event.moved_meanwhile(0, 0), 1_001),
   )
 
   play(() => {

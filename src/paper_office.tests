@@ -90,6 +90,7 @@ fn Paper.apply(edit self, who: Person, number: Int, deed: Deed) -> Bool {
     }
     :send_back => {
       @set_stage(who, number, :returned)
+      if sheet.due != sheet.came_on - sheet.came_late_by { @note(who, number) }
       is_asker
         and sheet.stage is :submitted | :accepted
         and (sheet.parent.map(parent => @sheets[parent].is_in_hand()) else true)
@@ -205,7 +206,7 @@ fn Paper.compare(self, shown: Outline) {
 fn Sheet.check_was_told(self, entries: [history.ShownEntry]) {
   var told = @first_due
   for entry in entries {
-    if entry.event is :rescheduled(from, to) {
+    if entry.event is :rescheduled(from, to) | :moved_meanwhile(from, to) {
       expect day_of_march(from) == told
       told = day_of_march(to)
     }

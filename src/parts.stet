@@ -37,7 +37,9 @@ export query details(user: User, db: State, place: Place) -> Details {
 fn version_of(place: Place, entries: [Entry]) -> Version {
   Version {
     place,
-    revision: entries.count(entry => entry.event is not :commented | :rescheduled(_, _)),
+    revision: entries.count(
+      entry => entry.event is not :commented | :rescheduled(_, _) | :moved_meanwhile(_, _)
+    ),
   }
 }
 

@@ -55,7 +55,14 @@ export mutation send_back(
 ) {
   place = seen.value.place
   var chain = parts.chain_as_seen(db, user, seen, :send_back)
+  delivery = chain.parts[place.number].status.delivery() else panic("only a result may be returned")
+  due = deadlines.of(chain)[place.number]
   chain.parts[place.number].status = :returned
   db.chains.put(place.chain_id, chain)
   history.record(edit db, edit tx, place, :returned, note)
+
+  // Its holder wasn't told of any move while their result was in.
+  if due != delivery.due_then {
+    history.record(edit db, edit tx, place, :moved_meanwhile(delivery.due_then, due), "")
+  }
 }

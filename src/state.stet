@@ -30,6 +30,7 @@ pub type Event =
   | returned
   | taken_back
   | rescheduled(from: Day, to: Day)
+  | moved_meanwhile(from: Day, to: Day)  // Between its submission and its return.
 
 // One line of a part's history.
 pub data Entry { author_id: Text, at: Moment, event: Event, text: Note }

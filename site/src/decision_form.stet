@@ -1,6 +1,7 @@
 // The form that submits, accepts, returns or takes back a part, with a note.
 import calls
 import widgets/toasts
+import ../../share/days
 import ../../share/outline { Card, Outline }
 import ../../src/delegating
 import ../../src/parts { Details }
@@ -57,7 +58,8 @@ fn consequence(decision: Decision, chain: Outline, card: Card) -> Text {
     :submit => "It goes to {chain.asker(card).name}, who will accept it or return it."
     :accept if card.parent is none => "This finishes the whole piece of work."
     :accept => "Once you've accepted all of your parts, you can submit your own work."
-    :send_back => "It goes back to {card.holder.name}, and its deadline stays the same."
+    :send_back if card.holder.due < chain.today => "It goes back to {card.holder.name}, and will be {days.count(chain.today - card.holder.due)} late at once."
+    :send_back => "It goes back to {card.holder.name}, and is due on {days.label(card.holder.due, chain.today)}."
     :take_back => "This calls it off, along with anything unfinished that {card.holder.name} has handed down. It can't be undone."
   }
 }

@@ -68,5 +68,7 @@ fn deed(event: Event, today: Day) -> Text {
     :taken_back => "took this back"
     :rescheduled(from, to) =>
       "moved the deadline from {days.label(from, today)} to {days.label(to, today)}"
+    :moved_meanwhile(from, to) =>
+      "passed on a new deadline: {days.label(to, today)}, in place of {days.label(from, today)}"
   }
 }

@@ -1,7 +1,9 @@
+import calls { Edit }
 import test_tabs { BrowserTab, css, role, wait }
 import server/scenarios
 import /src/chains { Place }
 import /src/main { play }
+import /src/scheduling
 import /src/team { hire, Line, line_of_four }
 
 fn buttons(tab: BrowserTab) -> List<Text> {
@@ -90,5 +92,25 @@ test "a part is taken back, and given to someone else with the same brief"
     sams.click("Submit")
     sams.click("Submit")
     expect sams.is_visible("This has been taken back.") and buttons(sams).is_empty()
+  })
+}
+
+test "both people see the deadline that a part goes back with" with scenarios, test_tabs {
+  (review_days, due, warning) = each(
+    (18, "Mon, Mar 1", "is due on Mon, Mar 1"),
+    (20, "Sat, Feb 27", "will be 2 days late at once"),
+  )
+
+  play(() => {
+    Line { lena, sam, budget, figures, .. } = line_of_four()
+    sam.submit(figures)
+    _ = lena.send(Server.scheduling.set_review_days(budget, Edit.of(2, review_days)))
+    tab = lena.open(figures)
+    tab.click("Return")
+    expect tab.is_visible("It goes back to sam, and {warning}.")
+    tab.type("What needs to change?", "Add March.")
+    tab.click("Return it")
+    expect sam.open(figures).texts(css(".deed")).last()
+      == "lena passed on a new deadline: {due}, in place of Wed, Mar 17"
   })
 }
