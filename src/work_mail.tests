@@ -1,12 +1,15 @@
 import calls { Edit }
+import time
 import server/scenarios { Checkpoint, checkpoint, kill, start, wait }
 import ./account { signed_in }
+import ./chains { Plan }
 import ./history
 import ./main { play }
 import ./parts { Wording }
 import ./people
 import ./reviewing
-import ./team { Line, line_of_four }
+import ./scheduling
+import ./team { hire, Line, line_of_four }
 
 // The first line of each mail that they've been sent.
 pub fn news_for(name: Str, since: Checkpoint) -> List<Text> {
@@ -84,5 +87,26 @@ test "each step's note goes in the history, and reaches no mail or log" with sce
       "Not needed.",
     ]
     for note in notes { expect since.places_reached(note).is_empty() }
+  })
+}
+
+// Returns what Marco is mailed when his deadline moves from December 1 to the 2nd, in these years.
+fn news_of_move(from_year: Int, to_year: Int) -> List<Text> {
+  (dana, marco) = (hire("dana", :director), hire("marco"))
+  (first, second) = (due_in_december(1, from_year), due_in_december(2, to_year))
+  audit = dana.assign(marco, "Audit", first)
+  since = settled()
+  _ = dana.send(Server.scheduling.set_plan(audit.chain_id, Edit.of(first, second)))
+  wait(1m)
+  news_for("marco", since)
+}
+
+fn due_in_december(day: Int, year: Int) -> Plan {
+  Plan { needed_by: time.Date.of(year, 12, day + 1) else panic("not a date"), review_days: 1 }
+}
+
+test "a mail doesn't pass off next year's deadline as this year's" with scenarios {
+  play(() => {
+    expect news_of_move(2028, 2028) == ["dana moved the deadline of “Audit” to Sat, Dec 2, 2028."]
   })
 }
