@@ -90,23 +90,33 @@ test "each step's note goes in the history, and reaches no mail or log" with sce
   })
 }
 
-// Returns what Marco is mailed when his deadline moves from December 1 to the 2nd, in these years.
-fn news_of_move(from_year: Int, to_year: Int) -> List<Text> {
-  (dana, marco) = (hire("dana", :director), hire("marco"))
+// Returns what Sam is mailed when his deadline moves from December 1 to the 2nd, in these years.
+fn news_of_move(from_year: Int, to_year: Int, is_submitted: Bool = false) -> List<Text> {
+  (dana, marco, sam) = (hire("dana", :director), hire("marco"), hire("sam"))
   (first, second) = (due_in_december(1, from_year), due_in_december(2, to_year))
-  audit = dana.assign(marco, "Audit", first)
+  audit = marco.hand_down(dana.assign(marco, "Report", first), sam, "Audit", 1)
+  if is_submitted { sam.submit(audit) }
   since = settled()
   _ = dana.send(Server.scheduling.set_plan(audit.chain_id, Edit.of(first, second)))
+  if is_submitted { marco.send_back(audit) }
   wait(1m)
-  news_for("marco", since)
+  news_for("sam", since)
 }
 
 fn due_in_december(day: Int, year: Int) -> Plan {
-  Plan { needed_by: time.Date.of(year, 12, day + 1) else panic("not a date"), review_days: 1 }
+  Plan { needed_by: time.Date.of(year, 12, day + 2) else panic("not a date"), review_days: 1 }
 }
 
 test "a mail doesn't pass off next year's deadline as this year's" with scenarios {
   play(() => {
     expect news_of_move(2028, 2028) == ["dana moved the deadline of “Audit” to Sat, Dec 2, 2028."]
+  })
+}
+
+test "a date in a mail means the same day whenever it's read" with scenarios {
+  (from_year, to_year) = (each(2027, 2028, 2099), each(2027, 2028, 2099))
+  play(() => {
+    news = news_of_move(from_year, to_year, is_submitted: each(false, true))
+    expect news.any(line => line.contains("Dec 2, {to_year}"))
   })
 }
