@@ -11,9 +11,12 @@ pub fn at(now: Moment, office: zone.Zone) -> time.DayNumber {
 
 // Such as "Mon, Mar 1". The year is added unless it's this one.
 pub fn label(day: Day, today: Day) -> Text {
-  is_this_year = date_of(day).year == date_of(today).year
-  pattern = if is_this_year { "%a, %b %-d" } else { "%a, %b %-d, %Y" }
-  zone.format(pattern, date_of(day).start_of_day())
+  if date_of(day).year != date_of(today).year { return label_with_year(day) }
+  zone.format("%a, %b %-d", date_of(day).start_of_day())
+}
+
+pub fn label_with_year(day: Day) -> Text {
+  zone.format("%a, %b %-d, %Y", date_of(day).start_of_day())
 }
 
 pub fn count(days: Int) -> Text { days.with_noun("day", "days") }

@@ -68,8 +68,8 @@ test "a returned part can't be brought forward into the past, and its holder hea
     _ = dana.send(Server.scheduling.set_plan(budget.chain_id, Edit.of(plan, by_march(28, 3))))
     wait(1m)
     expect news_for("sam", since) == [
-      "lena moved the deadline of “Figures” to Tue, Mar 16.",
-      "dana moved the deadline of “Figures” to Thu, Mar 18.",
+      "lena moved the deadline of “Figures” to Tue, Mar 16, 2027.",
+      "dana moved the deadline of “Figures” to Thu, Mar 18, 2027.",
     ]
   })
 }
@@ -101,7 +101,7 @@ test "someone who gets a part back hears of a move that was made while it was in
     lena.send_back(figures)
     wait(1m)
     expect news_for("sam", since).sorted() == [
-      "The deadline of “Figures” has moved to Wed, Mar 3 since you submitted it.",
+      "The deadline of “Figures” has moved to Wed, Mar 3, 2027 since you submitted it.",
       "lena returned “Figures”.",
     ]
   })

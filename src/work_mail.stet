@@ -45,9 +45,9 @@ fn headline(author: Str, event: Event, title: Str) -> Text {
     :accepted => "{author} accepted “{title}”"
     :returned => "{author} returned “{title}”"
     :taken_back => "{author} took back “{title}”"
-    :rescheduled(from, to) => "{author} moved the deadline of “{title}” to {days.label(to, from)}"
-    :moved_meanwhile(from, to) =>
-      "The deadline of “{title}” has moved to {days.label(to, from)} since you submitted it"
+    :rescheduled(_, to) => "{author} moved the deadline of “{title}” to {days.label_with_year(to)}"
+    :moved_meanwhile(_, to) =>
+      "The deadline of “{title}” has moved to {days.label_with_year(to)} since you submitted it"
   }
 
   // A subject can't have a line break, and a caller could put one in a title.
