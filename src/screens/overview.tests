@@ -56,3 +56,19 @@ test "a line leads to someone's current part, before one that was taken back" wi
     expect sam.send(Server.overview.all()).map(summary => summary.own_title) == ["Totals"]
   })
 }
+
+test "a line leads to someone's own unfinished part, and never to one that they handed down"
+    with scenarios {
+  play(() => {
+    Line { marco, lena, sam, report, budget, figures, .. } = line_of_four()
+    sam.submit(figures)
+    lena.accept(figures)
+    marco.take_back(budget)
+    expect lena.send(Server.overview.all())[0].own_title == "Budget"
+
+    for person in [lena, sam] {
+      _ = marco.hand_down(report, person, "Photos", 4)
+      expect person.send(Server.overview.all())[0].own_title == "Photos"
+    }
+  })
+}
