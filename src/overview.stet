@@ -34,6 +34,15 @@ export query all(user: User, db: State, now: Now, zone: ServerZone) -> List<Summ
 }
 
 fn summary_of(chain: Outline) -> Summary {
+  // The part that's called theirs is one that they hold, and an unfinished one if they have any.
+  claim chain.cards.all(card => not card.holder.is_me) or any card in chain.cards {
+    card.holder.is_me
+      and (card.number, card.title) == (result.own_number, result.own_title)
+      and every other in chain.cards {
+        if other.holder.is_me and other.status.is_outstanding() { card.status.is_outstanding() }
+      }
+  }
+
   own = chain.cards.first_where(card => card.may_open and card.status is not :taken_back)
     else chain.cards.first_where(card => card.may_open)
     else panic("everyone in a chain can open a part of it")
