@@ -43,9 +43,10 @@ fn summary_of(chain: Outline) -> Summary {
       }
   }
 
-  own = chain.cards.first_where(card => card.may_open and card.status is not :taken_back)
-    else chain.cards.first_where(card => card.may_open)
-    else panic("everyone in a chain can open a part of it")
+  own = chain.cards.first_where(card => card.holder.is_me and card.status.is_outstanding())
+    else chain.cards.first_where(card => card.holder.is_me and card.status is :accepted(_))
+    else chain.cards.first_where(card => card.holder.is_me)
+    else chain.cards[0]  // The director holds no part.
 
   Summary {
     chain_id: chain.chain_id,
