@@ -1,3 +1,4 @@
+import calls { Edit }
 import test_tabs { open_tab }
 import server/scenarios { TestClient, anonymous, checkpoint, start }
 import ./account { mailed_code, signed_in }
@@ -82,6 +83,14 @@ test "people can change their name, but no two can have the same one" with scena
     tab.click("Change name")
     expect admin.send(Server.people.list()).map(person => person.name)
       == ["Ines Duarte", "Sam Patel"]
+  })
+}
+
+test "a second space doesn't make a new name" with scenarios {
+  play(() => {
+    (_, (tom, _)) = (invited("Sam Patel"), invited("Tom"))
+    expect tom.send(Server.account.rename(Edit.of("Tom", "Sam  Patel"))) fails e
+      and e.message.contains("already has that name")
   })
 }
 
