@@ -94,6 +94,37 @@ test "a second space doesn't make a new name" with scenarios {
   })
 }
 
+// Ways to write "José Patel" that a reader would take for the same name.
+fn disguises() -> List<Text> {
+  var names: List<Text> = ["JOSE\u{301} PATEL", "Ｊosé Patel", "Jose\u{200d}\u{301} Patel"]
+  for gap in ["  ", "\t", "\n", "\u{a0}", "\u{2009}", "\u{3000}", " \u{200b} "] {
+    names += ["José{gap}Patel", "{gap}José Patel{gap}"]
+  }
+
+  for unseen in "\u{0}\u{7f}\u{ad}\u{200b}\u{200e}\u{2060}\u{3164}\u{fe0f}\u{feff}".chars {
+    names += ["{unseen}José Patel", "José Pa{unseen}tel", "José Patel{unseen}"]
+  }
+
+  names
+}
+
+test "no spacing or invisible character makes a new name, though any letter does" with scenarios {
+  play(() => {
+    ((tom, _), admin) = (invited("Tom"), signed_in("admin"))
+    _ = admin.send(Server.account.rename(Edit.of("Admin", "José Patel")))
+    for name in disguises() {
+      expect tom.send(Server.account.rename(Edit.of("Tom", name))) fails e
+        and e.message.contains("already has that name")
+      expect admin.send(Server.people.invite(name, "jo@example.com", :member)) fails e
+        and e.message.contains("already has that name")
+    }
+
+    for name in ["Jose Patel", "JoséPatel", "José A. Patel", "José Patel 2"] {
+      admin.send(Server.people.invite(name, "jo@example.com", :member))
+    }
+  })
+}
+
 test "each admin that the settings add gets a name that nobody else has" with scenarios {
   play(() => {
     signed_in("admin").send(Server.people.invite("admin 2", "bo@example.com", :member))

@@ -42,7 +42,7 @@ test "nobody is given another account's name" {
   saved_state.run_rules(before, after, edit tx)
   expect tx.broken_rule is none
 
-  after.names.put("bo", "ANN ")
+  after.names.put("bo", each("ANN ", "A\u{200b}nn"))
   saved_state.run_rules(before, after, edit tx)
   expect tx.broken_rule is some(rule) and "{rule.text()}" == "That name is taken."
 }
