@@ -1,9 +1,9 @@
 // Joining, signing in, and a user's own account.
 import calls { Edit }
-import unicode
 import server/backend { Password, Session, Tx, User }
 import ../share/joining { anyone_may_join }
 import ./account_mail
+import ./name_keys
 import ./roles { Role }
 import ./state { database, State }
 
@@ -30,7 +30,7 @@ export mutation rename(
 // Work is handed to people by name, so two with the same one would get each other's.
 pub fn is_name_taken(db: State, tx: Tx, user_id: Str, name: Str) -> Bool {
   others = tx.members.list().items.filter(member => member.id != user_id)
-  others.any(other => unicode.name_key(name_of(db, other.id)) == unicode.name_key(name))
+  others.any(other => name_keys.of(name_of(db, other.id)) == name_keys.of(name))
 }
 
 pub fn check_name_is_free(db: State, tx: Tx, user_id: Str, name: Str) {

@@ -1,6 +1,5 @@
 // What the server saves, and the rules that it follows. Rows are held in memory, and each change is
 // synced to a log on disk before the reply is sent.
-import unicode
 import server/backend_uploads { SavedFile }
 import server/members
 import server/private_rows { Private }
@@ -8,6 +7,7 @@ import server/saved_state
 import server/store
 import ../share/days { Day }
 import ./chains { Chain, Place }
+import ./name_keys
 import ./roles { Role }
 import ./rules
 
@@ -164,9 +164,9 @@ pub State is saved_state.Stored {
     tx.guard_rule("only a director can set someone else's name", only_own_name or is_director)
 
     names_differ = names.all_changes(before.names, (member_id, _, now) => {
-      name_key = unicode.name_key(now else return true)
+      name_key = name_keys.of(now else return true)
       tx.members.list().items.all(other => {
-        other.id == member_id or names.get(other.id).map(it => unicode.name_key(it)) != name_key
+        other.id == member_id or names.get(other.id).map(it => name_keys.of(it)) != name_key
       })
     })
 
