@@ -1,7 +1,7 @@
-import test_tabs
+import test_tabs { css }
 import server/scenarios
 import /src/main { play }
-import /src/team { Line, line_of_four }
+import /src/team { by_march, hire, Line, line_of_four }
 
 test "a result that's being written isn't lost to a press of Escape" with scenarios, test_tabs {
   play(() => {
@@ -15,5 +15,34 @@ test "a result that's being written isn't lost to a press of Escape" with scenar
     tab.click("Keep writing")
     tab.click("Submit")
     expect sam.status(figures) is :submitted(_)
+  })
+}
+
+test "every form asks before it drops what was typed, and closes at once if nothing was"
+    with scenarios, test_tabs {
+  (steps, field, typed) = each(
+    ("My desk > Assign work", "Brief", "Forty pages."),
+    ("People > Invite someone", "Their name", "Ann"),
+    ("Change", "You need it by", "2027-03-30"),
+    ("More > Edit title and brief", "Brief", "In euros."),
+    ("More > Take back", "Say why, if you like", "Not needed."),
+    ("My desk > Memo > Hand down a part", "Title", "Totals"),
+    ("My desk > Memo > Submit result", "What are you handing in?", "Done."),
+  )
+
+  play(() => {
+    Line { dana, report, .. } = line_of_four()
+    _ = hire("omar", :director).assign(dana, "Memo", by_march(26, 3))
+    tab = dana.open(report)
+    for step in steps.split_text(" > ") { tab.click(step) }
+    tab.press("escape")
+    expect tab.count(css("dialog")) == 0
+
+    for step in steps.split_text(" > ") { tab.click(step) }
+    tab.type(field, typed)
+    for _ in 0..3 { tab.press("escape") }
+    expect tab.value(field) == typed
+    tab.click("Discard")
+    expect tab.count(css("dialog")) == 0
   })
 }
