@@ -2,10 +2,33 @@
 import widgets/dialog
 
 pub view FormDialog(title: Str, on.close, children: view()) {
-  <dialog.Dialog class="form-dialog" aria-label={title} on.close={on.close()}>
+  var has_typed = false
+
+  // Escape, or a click outside, may be a slip. The Cancel button doesn't come through here.
+  action dismiss() {
+    skip if running
+
+    if not @has_typed or await agrees_to_discard() { await on.close() }
+  }
+
+  <dialog.Dialog
+    class="form-dialog"
+    aria-label={title}
+    on.input={@has_typed = true}
+    on.close={dismiss()}
+  >
     <h2>{title}</h2>
     children()
   </dialog.Dialog>
+}
+
+fn agrees_to_discard() -> Bool {
+  await dialog.confirm(
+    "Discard what you've typed?",
+    accept: "Discard",
+    decline: "Keep writing",
+    is_destructive: true,
+  )
 }
 
 pub view FormButtons(label: Str, is_destructive: Bool = false, on.cancel) {
