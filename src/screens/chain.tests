@@ -113,3 +113,16 @@ test "a part that came in late isn't drawn any later when its deadline moves"
     expect position(tab, "4", "kind-late") == "--from: 16; --length: 6;"
   })
 }
+
+test "the keyboard can find out when a part that one can't open came in" with scenarios, test_tabs {
+  play(() => {
+    Office { sam, figures, .. } = busy_office()
+    tab = sam.open(figures)
+    tab.click("Timeline")
+    tab.press_in(css("[role=tree]"), "end")
+    for key in ["up", "tab"] { tab.press(key) }
+    wait(1s)
+    expect tab.texts(css("[role=tooltip]"))
+      == ["Time to work: Wed, Mar 3 to Fri, Mar 19 · Submitted on Fri, Mar 12"]
+  })
+}
