@@ -126,3 +126,23 @@ test "the keyboard can find out when a part that one can't open came in" with sc
       == ["Time to work: Wed, Mar 3 to Fri, Mar 19 · Submitted on Fri, Mar 12"]
   })
 }
+
+test "whatever the pointer can read in a row of the timeline, the keyboard can"
+    with scenarios, test_tabs {
+  play(() => {
+    Office { sam, figures, .. } = busy_office()
+    tab = sam.open(figures)
+    tab.click("Timeline")
+    for row in ["director", "0", "1", "4", "5", "2", "3"] {
+      tab.press_in(css("[role=tree]"), if row == "director" { "home" } else { "down" })
+      tab.press("tab")
+      wait(1s)
+      tips = List.filled_by(tab.count(css("[data-part='{row}'] [data-tip]")), i => {
+        tab.attribute(css("[data-part='{row}'] > :nth-child({i + 1})"), "data-tip")
+          else panic("each mark has a tip")
+      })
+
+      expect tab.texts(css("[role=tooltip]")) == [tips.join(" · ")]
+    }
+  })
+}
