@@ -1,4 +1,5 @@
 // Draws a chain against the calendar, with a row for each level.
+import icons { Icon }
 import locale
 import router
 import extra/tree_view
@@ -47,6 +48,17 @@ pub view ChainTimeline(chain: Outline, selected: Size) {
         </span>
         <Track chain={chain} card={card} scale={@scale} data-part={row.id}/>
       }
+
+      // The keyboard can't reach the marks' own tooltips.
+      view buttons(row) {
+        <button
+          class="ghost icon"
+          aria-label="Dates of {row.label}"
+          data-tip={all_dates(chain, card_for(chain, row.id))}
+        >
+          <Icon name={icons.info}/>
+        </button>
+      }
     </tree_view.Tree>
   </div>
   <ul class="legend">
@@ -80,11 +92,13 @@ view Calendar(scale: Scale, today: Day) {
   </div>
 }
 
-view Track(chain: Outline, card: Card?, scale: Scale, ...span) {
-  live spans = card.map(part => timeline.spans_of(part)) else timeline.review_spans(chain.director)
+fn spans_in_row(chain: Outline, card: Card?) -> List<Span> {
+  card.map(part => timeline.spans_of(part)) else timeline.review_spans(chain.director)
+}
 
+view Track(chain: Outline, card: Card?, scale: Scale, ...span) {
   <span class="track" class.dropped={card?.status == :taken_back} ...>
-    for span in @spans {
+    for span in spans_in_row(chain, card) {
       <span
         class="placed span kind-{span.kind.name}"
         role="img"
@@ -95,7 +109,7 @@ view Track(chain: Outline, card: Card?, scale: Scale, ...span) {
       ></span>
     }
     if card?.status.delivery() is some(delivery) {
-      label = "Submitted on {days.label(delivery.day, chain.today)}"
+      label = describe_delivery(delivery.day, chain.today)
       <span
         class="placed delivery"
         role="img"
@@ -112,4 +126,15 @@ view Track(chain: Outline, card: Card?, scale: Scale, ...span) {
 fn describe(span: Span, today: Day) -> Text {
   start = "{span.kind.label}: {days.label(span.first, today)}"
   if span.first == span.last { start } else { "{start} to {days.label(span.last, today)}" }
+}
+
+fn describe_delivery(day: Day, today: Day) -> Text { "Submitted on {days.label(day, today)}" }
+
+fn all_dates(chain: Outline, card: Card?) -> Text {
+  var dates = spans_in_row(chain, card).map(span => describe(span, chain.today))
+  if card?.status.delivery() is some(delivery) {
+    dates.push(describe_delivery(delivery.day, chain.today))
+  }
+
+  dates.join(" · ")
 }

@@ -118,7 +118,7 @@ test "the keyboard can find out when a part that one can't open came in" with sc
   play(() => {
     Office { sam, figures, .. } = busy_office()
     tab = sam.open(figures)
-    tab.click("Timeline")
+    tab.press_in("Timeline", "enter")
     tab.press_in(css("[role=tree]"), "end")
     for key in ["up", "tab"] { tab.press(key) }
     wait(1s)
@@ -132,7 +132,7 @@ test "whatever the pointer can read in a row of the timeline, the keyboard can"
   play(() => {
     Office { sam, figures, .. } = busy_office()
     tab = sam.open(figures)
-    tab.click("Timeline")
+    tab.press_in("Timeline", "enter")
     for row in ["director", "0", "1", "4", "5", "2", "3"] {
       tab.press_in(css("[role=tree]"), if row == "director" { "home" } else { "down" })
       tab.press("tab")
