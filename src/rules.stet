@@ -124,6 +124,13 @@ pub fn is_unsubmitted(found: Chain?, number: Size) -> Bool {
   status_in(found, number) is :working | :returned
 }
 
+// This does share `is_above` with the mutations, but that's proved against its definition.
+pub fn is_in_line(found: Chain?, number: Size, user_id: Str) -> Bool {
+  chain = found else return false
+  part = chain.parts.get(number) else return false
+  part.holder_id == user_id or chain.is_above(number, user_id)
+}
+
 fn part_count(found: Chain?) -> Size { found?.parts.size else 0 }
 
 fn status_in(found: Chain?, number: Size) -> Status {

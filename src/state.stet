@@ -250,6 +250,18 @@ pub State is saved_state.Stored {
       only_own_open_files,
     )
     proved require kept_files
+
+    // A part's files are found by their key, so the rule above relies on this one.
+    in_own_line = attachments.all_changes(before.attachments, (key, _, now) => {
+      row = now else return true
+      file = row.read(private_rows.read_as(key.0)) else return false
+      key.0 == file.place.key()
+        and rules.is_in_line(before.chains.get(file.place.chain_id), file.place.number, tx.user_id)
+    })
+
+    kept_filing =
+      tx.keeps_rule("a file goes on the part that it names, from someone in its line", in_own_line)
+    proved require kept_filing
   }
 
   // A new release also tests this on all the rows that it starts with.

@@ -205,3 +205,20 @@ test "people change only their own files, and only before a submission" {
   expect verdict(before, "sam", db => db.attachments.remove(("c/2", "a"))) == rule
   expect verdict(before, "sam", db => db.attachments.put(("c/2", "b"), row)) == rule
 }
+
+test "a file goes on the part that it names, from someone in its line" {
+  rule = "a file goes on the part that it names, from someone in its line"
+  expect filing(each("dana", "marco", "lena"), "c/1", "c/1") == allowed
+  expect filing(each("sam", "omar"), "c/1", "c/1") == rule
+  expect filing("lena", "c/0", "c/0") == rule and filing("lena", "c/1", "c/2") == rule
+}
+
+// Saves a file for Lena's part, with this key and this owner.
+fn filing(uploader_id: Str, key: Str, owner: Str) -> Text {
+  file = SavedFile { file: fake_file(), name: "a.txt", media_type: "text/plain" }
+  place = Place { chain_id: "c", number: 1 }
+  row = Private(owner, Attachment { id: "a", place, uploader_id, at: Moment.epoch(), file })
+  var before = State {}
+  before.chains.put("c", sample_chain())
+  verdict(before, uploader_id, db => db.attachments.put((key, "a"), row))
+}
