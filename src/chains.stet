@@ -31,6 +31,11 @@ pub data Place { chain_id: Text, number: Size }
 
 pub fn Place.key(self) -> Text { "{@chain_id}/{@number}" }
 
+pub fn Place.from_key(key: Str) -> Place? {
+  (chain_id, digits) = key.cut_last('/')
+  Place { chain_id, number: try Size.of(try digits?.to_int()) }
+}
+
 // Each part comes after its parent, so there can't be a cycle.
 fn is_tree(parts: [Part]) -> Bool {
   parts.size > 0 and every number, part in parts {

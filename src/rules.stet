@@ -1,8 +1,10 @@
 // The rules about how a chain may change, which `State.rules` applies to every change. Each is
 // given a chain as it `was` and as it is `now`. They don't call the helpers that the mutations use,
-// since a mistake in one of those would then be in the rule too.
+// since a mistake in one of those would then be in the rule too. `is_above` is the exception, as
+// it's proved.
 import ../share/status { Status }
 import ./chains { Chain }
+import ./state { Event }
 
 pub fn only_asker_decides(was: Chain?, now: Chain?, user_id: Str) -> Bool {
   new = now else return true
@@ -124,11 +126,26 @@ pub fn is_unsubmitted(found: Chain?, number: Size) -> Bool {
   status_in(found, number) is :working | :returned
 }
 
-// This does share `is_above` with the mutations, but that's proved against its definition.
 pub fn is_in_line(found: Chain?, number: Size, user_id: Str) -> Bool {
   chain = found else return false
   part = chain.parts.get(number) else return false
   part.holder_id == user_id or chain.is_above(number, user_id)
+}
+
+// Whether this person could have done this to the part, given how the change leaves it.
+pub fn could_have_done(now: Chain?, number: Size, user_id: Str, event: Event) -> Bool {
+  chain = now else return false
+  part = chain.parts.get(number) else return false
+  (by_asker, is_in_hand) = (is_asker(chain, number, user_id), is_unsubmitted(now, number))
+  match event {
+    :commented => is_in_line(now, number, user_id)
+    :handed_down | :reworded => by_asker and is_in_hand
+    :submitted => part.holder_id == user_id and part.status is :submitted(_)
+    :accepted => by_asker and part.status is :accepted(_)
+    :returned | :moved_meanwhile(_, _) => by_asker and part.status is :returned
+    :taken_back => chain.is_above(number, user_id) and part.status is :taken_back
+    :rescheduled(_, _) => chain.is_above(number, user_id) and is_in_hand
+  }
 }
 
 fn part_count(found: Chain?) -> Size { found?.parts.size else 0 }

@@ -236,6 +236,19 @@ pub State is saved_state.Stored {
     kept_authors = tx.keeps_rule("nobody writes under another's name", in_own_name)
     proved require kept_authors
 
+    // A part's brief and its result are lines of its history, so this is what protects them.
+    is_theirs_to_write = history.all_changes(before.history, (key, _, now) => {
+      row = now else return true
+      entry = row.read(private_rows.read_as(key.0)) else return false
+      place = Place.from_key(key.0) else return false
+      rules.could_have_done(chains.get(place.chain_id), place.number, tx.user_id, entry.event)
+    })
+
+    tx.guard_rule(
+      "a line of history is only written by someone who could do what it says",
+      is_theirs_to_write,
+    )
+
     only_own_open_files = attachments.all_changes(before.attachments, (_, was, now) => {
       [was, now].all(found => {
         row = found else return true

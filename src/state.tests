@@ -99,14 +99,15 @@ test "nobody changes someone else's review days or final date" {
 test "history is never rewritten, or written under another's name" {
   entry = Entry { author_id: "sam", at: Moment.epoch(), event: :commented, text: "Done." }
   var before = State {}
-  before.history.insert(("c/0", 0), Private("c/0", entry))
-  second = Private("c/0", Entry { ..entry, text: "Nearly done." })
-  expect verdict(before, "sam", db => db.history.put(("c/0", 1), second)) == allowed
-  expect verdict(before, "lena", db => db.history.put(("c/0", 1), second))
+  before.chains.put("c", sample_chain())
+  before.history.insert(("c/2", 0), Private("c/2", entry))
+  second = Private("c/2", Entry { ..entry, text: "Nearly done." })
+  expect verdict(before, "sam", db => db.history.put(("c/2", 1), second)) == allowed
+  expect verdict(before, "lena", db => db.history.put(("c/2", 1), second))
     == "nobody writes under another's name"
-  expect verdict(before, "sam", db => db.history.put(("c/0", 0), second))
+  expect verdict(before, "sam", db => db.history.put(("c/2", 0), second))
     == "history is never rewritten"
-  expect verdict(before, "sam", db => db.history.remove(("c/0", 0))) == "history is never rewritten"
+  expect verdict(before, "sam", db => db.history.remove(("c/2", 0))) == "history is never rewritten"
 }
 
 const submitted = Status.submitted(Delivery { day: 0, due_then: 0 })
@@ -222,3 +223,33 @@ fn filing(uploader_id: Str, key: Str, owner: Str) -> Text {
   before.chains.put("c", sample_chain())
   verdict(before, uploader_id, db => db.attachments.put((key, "a"), row))
 }
+
+// Who may add this event to the history of Lena's part, when that has this status.
+fn writers_of(event: Event, status: Status, owner: Str = "c/1") -> List<Text> {
+  var before = State {}
+  before.chains.put("c", chain_with(status, accepted))
+  people: List<Text> = ["dana", "marco", "lena", "sam", "omar"]
+  people.filter(author_id => {
+    row = Private(owner, Entry { author_id, at: Moment.epoch(), event, text: "" })
+    verdict(before, author_id, :admin, db => db.history.put(("c/1", 0), row)) == allowed
+  })
+}
+
+test "a line of history is only written by someone who could do what it says" {
+  (event, fitting, unfitting, writers) = each(
+    (Event.handed_down, Status.working, accepted, "marco"),
+    (Event.reworded, Status.returned, submitted, "marco"),
+    (Event.submitted, submitted, accepted, "lena"),
+    (Event.accepted, accepted, submitted, "marco"),
+    (Event.returned, Status.returned, Status.working, "marco"),
+    (Event.moved_meanwhile(0, 1), Status.returned, submitted, "marco"),
+    (Event.taken_back, Status.taken_back, Status.working, "dana marco"),
+    (Event.rescheduled(0, 1), Status.working, accepted, "dana marco"),
+  )
+
+  expect writers_of(event, fitting).join(" ") == writers
+  expect writers_of(event, unfitting).is_empty()
+  expect writers_of(event, fitting, owner: "c/2").is_empty()
+}
+
+expect writers_of(:commented, accepted) == ["dana", "marco", "lena"]
