@@ -61,6 +61,13 @@ pub fn outline_of(db: State, user: User, chain_id: Str, chain: Chain, today: Day
     is_for(db, user, part.holder_id, result.cards[number].holder)
   }
 
+  // The page only draws the review days of those who have delegated, so nobody's are left out.
+  claim result.director.has_delegated
+  claim every number, card in result.cards {
+    card.holder.has_delegated
+      == any part in chain.parts { part.parent == number and part.status is not :taken_back }
+  }
+
   due = deadlines.of(chain)
   late = List.filled_by(
     chain.parts.size,
