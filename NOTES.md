@@ -3,9 +3,14 @@
 ## Open questions about the spec
 - **Are review days calendar days or working days?** They're calendar days here, since the spec says "exactly". A deadline can fall on a weekend, so each one is shown with its weekday.
 - **Are they reserved once for a level, or for each part?** Once for a level, so all the parts that someone hands down from one piece of work are due on the same day.
-- **Can a part be called off?** The spec doesn't say. Whoever handed it down may take it back. It's then no longer delegated, so it doesn't stop them from submitting.
-- **Who accepts for someone who has left?** Nobody, since the spec lets only the person who handed a part down accept it. The person above them takes their part back and gives it to someone else. Nobody is above a director, so a director has to finish or take back their work before leaving.
+- **Can a part be called off?** The spec doesn't say. Whoever handed it down may take it back. It's then no longer delegated, so it doesn't stop them from submitting. That goes for a submitted part too, so someone can use a result without ever accepting it, and taking back a late part clears its lost days. The alternative is that a submitted part has to be accepted or returned.
+- **Who accepts for someone who has left?** Nobody, since the spec lets only the person who handed a part down accept it. The person above them takes their part back and gives it to someone else. Nobody is above a director, so a director has to finish or take back their work before leaving. If they're disabled first, it stays on everyone's desk for good. The alternative is to let an admin call it off.
 - **If a deadline is put off and then brought back, is a late result late again?** Yes, so that a mistaken change can be undone. It's never later than it was on the day that it came in.
+- **Who is to blame when an on-time result is returned after its deadline?** Its holder, for all the days since. So a late manager can pass their blame down by reopening a part. They can also move its deadline into the past while the result is in, and then return it. The alternative is to count only the days that the holder had it.
+- **Can work that's already late be handed down?** Not if the part's deadline would have passed. So from the day that their own work is due, someone who takes a part back can't give it to anyone else. The alternative is a part that starts out late.
+- **Should an account have a quota?** It has none. A holder can store about 2 GB of comments, which are held in memory, and 40 GB of files in one chain, and each comment sends mail. A director can start any number of chains.
+- **May a director enable a member whom an admin has disabled?** They may. The alternative is that only admins enable people.
+- **Should a name be refused if it looks like another by using a different alphabet,** or by running right to left? It isn't, so a member can still pose as a colleague in the list of people to give work to. The alternative is that only directors change names.
 
 ## Rules that must always hold
 1. Only the person who handed a part down can accept it or return it.
@@ -18,15 +23,15 @@
 8. Nobody can change someone else's review days, and only the director who assigned the work can move its final date.
 9. A part can only be taken back from above.
 10. No part is ever deleted, and who asked whom for it never changes.
-11. A part's history is never rewritten, and nobody writes in it under another's name.
+11. A part's history is never rewritten, and nobody writes in it under another's name, or records a step that isn't theirs to take.
 12. Only the people in a chain can see it. That goes for admins and other directors too.
-13. A part's brief, results, comments and files are seen only by its holder and the people in the line above them.
+13. A part's brief, results, comments and files are seen, and added to, only by its holder and the people in the line above them.
 14. Nobody removes someone else's file, and a part's files can't change while it's submitted or accepted.
 
 ## What each person may see and do
 - **A member** does the work that they're given, or hands parts of it down. "Manager" and "staff" are places in a chain and not roles, so someone can be one in this chain and the other in the next.
 - **Everyone in a chain** sees all of its titles, people, deadlines and progress, even after their own part is taken back.
-- **A director** also assigns new work, and invites and disables members.
+- **A director** also assigns new work, and invites, disables and enables members. One who is made a member keeps the work that they've assigned.
 - **An admin** also gives out roles.
 - **A visitor** sees only the sign-in form. People join by invitation.
 
@@ -43,8 +48,10 @@
 - Whoever accepted a part can reopen it, as long as they're still working on their own. A director always can.
 - Taking a part back also takes back whatever is unaccepted below it. It can't be undone, but the same brief can be given to someone else.
 - Whoever handed a part down can reword it while it's being worked on. Earlier briefs stay in its history.
-- A part's holder and its asker are mailed when anyone else adds to its history. The mail says who did what, with the title and a link, and never has a brief or a note.
-- No two accounts can be given the same name. An admin that ADMIN_EMAIL adds is called "Admin", or if that's taken, "Admin 2" and so on.
+- A part's holder and its asker are mailed when anyone else adds to its history. The mail says who did what, with the title and a link, and never has a brief or a note. A date in it always has its year. Mails can arrive out of order.
+- No two accounts can be given the same name, ignoring case, extra spaces and invisible characters. An admin that ADMIN_EMAIL adds is called "Admin", or if that's taken, "Admin 2" and so on.
 - An invitation can be withdrawn until it's accepted. That ends its link, and frees its address and name. Any work that the person was given keeps their name, and has to be taken back.
+- A line in All work leads to the person's own part, an unfinished one if they have any.
+- Once something is typed in a dialog, Escape or a click outside asks before discarding it. Cancel doesn't ask.
 - A chain has at most 200 parts, counting those taken back, and a part has at most 20 files of 10 MB each.
 - Once a part's history has 500 lines, it takes no more comments or rewordings. From 1,000, the part can't be returned, and its deadline can't move while it's being worked on. A full history never stops it from being submitted, accepted or taken back.

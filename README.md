@@ -18,28 +18,29 @@ Open http://127.0.0.1:8080, sign in, and invite your colleagues under People. Un
 - Only a director or an admin assigns work, only a part's holder hands parts of it down, and a part is only taken back from above.
 - Nobody changes someone else's review days or final date. Only a part's asker changes its title, and only while it's being worked on.
 - No part is deleted, and who asked whom never changes. No line of history is edited, removed, or written under another's name.
-- People add and remove only their own files, and only while the part is being worked on.
+- People add and remove only their own files, and only while the part is being worked on. Only its holder and those above them add one.
 
-**Proved of the chain that's sent to a part's screen and to the desk.** Drawing it, and summing it up in the table of all work, is only tested.
+**Proved of the chain that's sent to a part's screen and to the desk.** Its titles, drawing it, and summing it up in the table of all work, are only tested.
 - It's worked out from a saved chain that the person is in, and the desk leaves out none of theirs that's unfinished.
 - Each deadline is exactly the one above it minus the review days saved there, and is earlier than it.
 - Each part is exactly as many days late as NOTES.md says. A result is never called later than it was when it came in.
-- The review days that someone has lost are those of their latest part, up to all that they reserved, and they're sent under that person's name.
+- The review days that someone has lost are those of their latest part, up to all that they reserved, and they're sent under that person's name. They're marked to be drawn for everyone who has delegated.
 - The parts that are blamed are exactly the late ones that hold that person up and aren't waiting for another. Their order, and that none is listed twice, is only tested.
+- The part that the table of all work picks for a holder is one of their own, and an unfinished one if they have any.
 
 **Proved of today's mutations,** so a new one needs claims of its own:
 - Work goes only to an active account, never back up its own line, and never with a deadline that has passed.
 - A result is dated by the day in the server's time zone, and saved with the deadline that it had then.
-- Rescheduling never brings a part that's being worked on, even a returned one, forward to a day that has passed. Telling its holder of a move is only tested.
+- Rescheduling never brings a part that's being worked on, even a returned one, forward to a day that has passed. A part whose result is in can be moved to such a day, and then returned. Telling its holder of a move is only tested.
 
 **Proved about who may see and do what:**
 - The permission check for a part lets in exactly the people that NOTES.md names, at exactly the stages that it names, so it refuses no fair request either. That each route asks it for the right action is only tested, apart from the rules above.
 - Queries and mutations can only look inside a part's history and files through one function, which refuses anyone but its holder, the director, and the holders of the parts that it came from.
 - For anyone else, adding to a part's history or files makes no difference to the chain that they're sent, their desk, which file a download finds, or their refusal when they open that part, list its files or decide on it. That it doesn't show in other replies, such as another part's history or the table of all work, is only tested.
 
-**Checked on every change, but not proved:** only a director or an admin sets someone else's name, and nobody is given another account's name.
+**Checked on every change, but not proved:** only a director or an admin sets someone else's name, and nobody is given another account's name. A line of history, such as a brief, a result or a comment, is only written by someone who could do what it says.
 
-**Only tested:** that a request which is permitted then goes through, that outsiders can't tell that a chain exists, which day is today, the limits on parts and files, mail, accounts and invitations, and all that the screens show. The tests compare the server with a plain model over weeks of random work. They also include midnight in three time zones, screens that are behind, people acting at once, lost replies, crashes and restarts.
+**Only tested:** that a request which is permitted then goes through, that outsiders can't tell that a chain exists, which day is today, the limits on parts, files and history, that each step is recorded in the history, which names count as the same, mail, accounts and invitations, and all that the screens show. The tests compare the server with a plain model over weeks of random work. They also include midnight in three time zones, screens that are behind, people acting at once, lost replies, crashes and restarts.
 
 The proofs trust Stet's libraries, such as its store and its sign-in. They say nothing of a call that panics, or of how long a reply takes.
 
