@@ -24,6 +24,7 @@ pub data Card {
   handed_on: Day,
   status: Status,
   days_late: Int,
+  own_days: Int,  // How many of those its holder answers for.
   may_open: Bool,
 }
 

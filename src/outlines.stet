@@ -84,6 +84,7 @@ pub fn outline_of(db: State, user: User, chain_id: Str, chain: Chain, today: Day
       handed_on: part.handed_on,
       status: part.status,
       days_late: late[number],
+      own_days: late[number],
       may_open: access.refusal(chain, number, user, :open) is none,
     }
   })

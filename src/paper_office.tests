@@ -39,6 +39,7 @@ data Sheet {
   stage: Stage = :working,
   came_on: Int = 0,
   came_late_by: Int = 0,
+  overdue_mornings: List<Int> = [],
   entries: Int = 0,
 }
 
@@ -55,6 +56,16 @@ data Paper {
 fn Sheet.is_in_hand(self) -> Bool { @stage is :working | :returned }
 
 fn Paper.today(self) -> Int { 1 + @hour / 24 }
+
+// Each midnight, a clerk goes round and notes who is holding a part that's past its deadline.
+fn Paper.pass_hour(edit self) {
+  @hour += 1
+  if @hour % 24 != 0 { return }
+  today = @today()
+  for edit sheet in @sheets {
+    if sheet.is_in_hand() and today > sheet.due { sheet.overdue_mornings.push(today) }
+  }
+}
 
 fn Paper.below(self, level: Int?) -> List<Int> {
   List
@@ -159,6 +170,13 @@ fn Paper.days_late(self, number: Int) -> Int {
   max(0, min(sheet.came_late_by, sheet.came_on - sheet.due))
 }
 
+// Of the days that a part is late, its holder answers for those that the clerk noted.
+fn Paper.own_days(self, number: Int) -> Int {
+  sheet = @sheets[number]
+  last = if sheet.is_in_hand() { @today() } else { sheet.came_on }
+  sheet.overdue_mornings.count(day => last - @days_late(number) < day <= last)
+}
+
 fn Paper.blame(self, number: Int) -> List<Int> {
   awaited = @below(number).filter(part => @sheets[part].is_in_hand())
   if awaited.is_empty() { [number] } else { awaited.flat_map(part => @blame(part)) }
@@ -189,6 +207,7 @@ fn Paper.compare(self, shown: Outline) {
   for number, sheet in @sheets {
     card = shown.cards[number]
     expect card.holder.name == sheet.holder.name and card.days_late == @days_late(number)
+    expect card.own_days == @own_days(number)
     expect review_in(card.holder) == @review(number, sheet.due, sheet.review_days)
     expect sheet.stage == match card.status {
       :working => Stage.working
@@ -242,6 +261,22 @@ fn Paper.draw(self, step: Int, edit dice: random.Rng) -> (Person, Int, Deed) {
   (if dice.below(5) == 0 { anyone } else { rightful }, number, deed)
 }
 
+// A line of three, whose results go up and come back while their deadlines swing around today.
+fn Paper.draw_rework(self, step: Int, edit dice: random.Rng) -> (Person, Int, Deed) {
+  if step == 1 { return (:marco, 0, :hand_down(:lena, 6)) }
+  if step == 2 { return (:lena, 1, :hand_down(:sam, 6)) }
+  match dice.below(16) {
+    0..=2 => (:sam, 2, :submit)
+    3..=5 => (:lena, 2, :send_back)
+    6 => (:lena, 2, :accept)
+    7..=9 => (:lena, 1, :reserve(1 + dice.below(8)))
+    10..=11 => (:lena, 1, :submit)
+    12..=13 => (:marco, 1, :send_back)
+    14 => (:marco, 0, :reserve(1 + dice.below(8)))
+    else => (:dana, 0, :set_plan(min(@today() + 1 + dice.below(14), 31), 1))
+  }
+}
+
 fn perform(people: [Teammate], paper: Paper, who: Person, place: Place, deed: Deed) -> Reply {
   (client, seen) = (people[Int(who)].client, people[0].sees(place))
   match deed {
@@ -269,7 +304,16 @@ fn perform(people: [Teammate], paper: Paper, who: Person, place: Place, deed: De
 
 test "the server agrees with an office that keeps everything on paper" with scenarios {
   set_time_limit(5m)
-  seed = each(0..16)
+  compare_for_weeks(each(0..16), (paper, step, dice) => paper.draw(step, edit dice))
+}
+
+test "however results come back and deadlines move, people answer only for their own days"
+    with scenarios {
+  set_time_limit(5m)
+  compare_for_weeks(each(0..12), (paper, step, dice) => paper.draw_rework(step, edit dice))
+}
+
+fn compare_for_weeks(seed: Int, draw: fn(Paper, Int, edit random.Rng) -> (Person, Int, Deed)) {
   play(() => {
     people = Person.all.map(who => hire(who.name, if who == :dana { :director } else { :member }))
     dana = people[0]
@@ -277,7 +321,7 @@ test "the server agrees with an office that keeps everything on paper" with scen
     since = settled()
     var paper = Paper {}, dice = random.new(seed)
     for step in 1..=250 {
-      (who, number, deed) = paper.draw(step, edit dice)
+      (who, number, deed) = draw(paper, step, edit dice)
       var tried = copy paper
       is_allowed = tried.apply(who, number, deed)
       place = Place { ..top, number }
@@ -295,7 +339,7 @@ test "the server agrees with an office that keeps everything on paper" with scen
       if step % 10 == 0 {
         hours = 5 + dice.below(23)
         move_clock(1h * hours)
-        paper.hour += hours
+        for _ in 0..hours { paper.pass_hour() }
       }
 
       paper.compare(dana.send(Server.outlines.around(top)))
