@@ -6,7 +6,6 @@
 - **Can a part be called off?** The spec doesn't say. Whoever handed it down may take it back. It's then no longer delegated, so it doesn't stop them from submitting. That goes for a submitted part too, so someone can use a result without ever accepting it, and taking back a late part clears its lost days. The alternative is that a submitted part has to be accepted or returned.
 - **Who accepts for someone who has left?** Nobody, since the spec lets only the person who handed a part down accept it. The person above them takes their part back and gives it to someone else. Nobody is above a director, so a director has to finish or take back their work before leaving. If they're disabled first, it stays on everyone's desk for good. The alternative is to let an admin call it off.
 - **If a deadline is put off and then brought back, is a late result late again?** Yes, so that a mistaken change can be undone. It's never later than it was on the day that it came in.
-- **Who is to blame when an on-time result is returned after its deadline?** Its holder, for all the days since. So a late manager can pass their blame down by reopening a part. They can also move its deadline into the past while the result is in, and then return it. The alternative is to count only the days that the holder had it.
 - **Can work that's already late be handed down?** Not if the part's deadline would have passed. So from the day that their own work is due, someone who takes a part back can't give it to anyone else. The alternative is a part that starts out late.
 - **Should an account have a quota?** It has none. A holder can store about 2 GB of comments, which are held in memory, and 40 GB of files in one chain, and each comment sends mail. A director can start any number of chains.
 - **May a director enable a member whom an admin has disabled?** They may. The alternative is that only admins enable people.
@@ -27,6 +26,7 @@
 12. Only the people in a chain can see it. That goes for admins and other directors too.
 13. A part's brief, results, comments and files are seen, and added to, only by its holder and the people in the line above them.
 14. Nobody removes someone else's file, and a part's files can't change while it's submitted or accepted.
+15. Nobody answers for a day unless it began with the part in their hands and overdue, nor for more days than it's late.
 
 ## What each person may see and do
 - **A member** does the work that they're given, or hands parts of it down. "Manager" and "staff" are places in a chain and not roles, so someone can be one in this chain and the other in the next.
@@ -43,6 +43,9 @@
 - Someone loses as many review days as their latest part is late, up to all of them. The blame goes to the lowest part that's late and isn't waiting for another.
 - A part stops getting later once it's submitted. A return doesn't move its deadline, and its days late are counted from that deadline, not from the return. So they include any that it spent in review. One that's taken back costs nobody any days.
 - A later deadline gives lost days back. An earlier one never adds to the lateness that a result had when it came in.
+- Of the days that a part is late, its holder answers for those that began with it in their hands, and past the deadline that it had at that moment. It's still in their hands while they wait for parts of their own. Everyone in the chain sees the same figures.
+- If they don't answer for all of them, a notice says how many, and who last handed the part down or returned it, and when. A reopening counts as a return.
+- A return that an earlier release saved has no date here. Its holder counts as having had the part since it was handed down.
 - When a deadline moves, that's noted in the part's history if it's being worked on. If its result is in, it's noted when the part is returned or reopened.
 - A submission and a return each need a note.
 - Whoever accepted a part can reopen it, as long as they're still working on their own. A director always can.

@@ -22,6 +22,7 @@ pub data Card {
   title: Text,
   holder: Level,
   handed_on: Day,
+  returned_on: Day?,
   status: Status,
   days_late: Int,
   own_days: Int,  // How many of those its holder answers for.

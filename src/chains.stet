@@ -1,6 +1,7 @@
 // A chain is a piece of work that a director has assigned, with every part that has been handed
 // down from it. A part is known by its number, which is its position in `parts`.
 import time
+import ../share/days { Day }
 import ../share/status { Status }
 
 // A form shows the message that follows each `where`.
@@ -15,6 +16,9 @@ pub type FinalDate = time.Date where 2000 <= it.year <= 2099, "Choose a date in 
 // When the director needs the work, and how many days they reserve to review it.
 pub data Plan { needed_by: FinalDate, review_days: ReviewDays }
 
+// A run of days, which includes both of its ends.
+pub data Stretch { first: Day, last: Day }
+
 pub data Part {
   parent: Size?,  // This is none for part 0, which is the work that the director assigned.
   title: Title,
@@ -22,6 +26,10 @@ pub data Part {
   handed_on: time.DayNumber,
   review_days: ReviewDays = 2,  // What its holder reserves, if they hand parts of it down.
   status: Status = :working,
+  returned_on: Day? = none,  // The last time that it was returned or reopened.
+
+  // The days that began with it overdue in its holder's hands, as far as `own_days.save` has got.
+  held_overdue: List<Stretch> = [],
 }
 
 pub data Chain { director_id: Text, plan: Plan, parts: List<Part> } where is_tree(parts)

@@ -42,6 +42,21 @@ test "a part becomes late on every screen at midnight in the office" with scenar
   })
 }
 
+test "a holder answers for a day if the part came back before midnight in the office"
+    with scenarios {
+  around_midnight((line, day) => {
+    line.sam.submit(line.figures)
+    move_clock(48h)
+    line.lena.send_back(line.figures)
+    move_clock(10m)
+
+    // It's just after midnight on the 20th. He answers for either that day or the 18th.
+    card = copy line.lena.send(Server.outlines.around(line.figures)).cards[2]
+    expect card.returned_on == march(day + 2).day_number()
+    expect card.days_late == 3 and card.own_days == 1
+  })
+}
+
 test "a deadline can be set for today until midnight in the office" with scenarios {
   around_midnight((line, day) => {
     Line { dana, marco, lena, sam, budget, .. } = line

@@ -8,6 +8,7 @@ import ./access
 import ./account
 import ./chains { Chain, Place }
 import ./deadlines
+import ./own_days
 import ./review_time
 import ./state { State }
 
@@ -82,9 +83,10 @@ pub fn outline_of(db: State, user: User, chain_id: Str, chain: Chain, today: Day
       title: part.title,
       holder: level_of(db, user, chain, late, number, due[number]),
       handed_on: part.handed_on,
+      returned_on: part.returned_on,
       status: part.status,
       days_late: late[number],
-      own_days: late[number],
+      own_days: own_days.count(part, due[number], today),
       may_open: access.refusal(chain, number, user, :open) is none,
     }
   })

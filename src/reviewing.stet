@@ -5,6 +5,7 @@ import ../share/days
 import ../share/status { Delivery }
 import ./deadlines
 import ./history
+import ./own_days
 import ./parts
 import ./parts { Version }
 import ./state { Message, Note, State }
@@ -50,14 +51,17 @@ export mutation send_back(
   user: User,
   edit db: State,
   edit tx: Tx,
+  zone: ServerZone,
   seen: Seen<Version>,
   note: Message,
 ) {
   place = seen.value.place
   var chain = parts.chain_as_seen(db, user, seen, :send_back)
   delivery = chain.parts[place.number].status.delivery() else panic("only a result may be returned")
-  due = deadlines.of(chain)[place.number]
+  (due, today) = (deadlines.of(chain)[place.number], days.at(tx.now, zone))
+  own_days.save(edit chain.parts[place.number], due, today)
   chain.parts[place.number].status = :returned
+  chain.parts[place.number].returned_on = today
   db.chains.put(place.chain_id, chain)
   history.record(edit db, edit tx, place, :returned, note)
 

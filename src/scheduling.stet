@@ -7,6 +7,7 @@ import ./access
 import ./chains { Chain, Place, Plan, ReviewDays }
 import ./deadlines
 import ./history
+import ./own_days
 import ./state { State }
 
 export mutation set_plan(
@@ -20,8 +21,8 @@ export mutation set_plan(
   claim if succeeds { leaves_time(old db, db, chain_id, days.at(old tx.now, zone)) }
 
   earlier = access.chain_for(db, user, Place { chain_id, number: 0 }, :set_plan)
-  chain = Chain { ..earlier, plan: change.over(earlier.plan) }
-  record_moves(edit db, edit tx, chain_id, earlier, chain, days.at(tx.now, zone))
+  var chain = Chain { ..earlier, plan: change.over(earlier.plan) }
+  record_moves(edit db, edit tx, chain_id, earlier, edit chain, days.at(tx.now, zone))
   db.chains.put(chain_id, chain)
   chain.plan
 }
@@ -42,7 +43,7 @@ export mutation set_review_days(
   review_days = change.over(earlier.parts[place.number].review_days)
   var chain = copy earlier
   chain.parts[place.number].review_days = review_days
-  record_moves(edit db, edit tx, place.chain_id, earlier, chain, days.at(tx.now, zone))
+  record_moves(edit db, edit tx, place.chain_id, earlier, edit chain, days.at(tx.now, zone))
   db.chains.put(place.chain_id, chain)
   review_days
 }
@@ -57,18 +58,18 @@ spec fn leaves_time(before: State, after: State, chain_id: Str, today: Int) -> B
   }
 }
 
-// Notes the new deadline on each part that's still being worked on. Fails if one would be brought
-// forward to a day that has passed.
+// Notes the new deadline on each part that's still being worked on, and the days that it was past
+// the old one. Fails if one would be brought forward to a day that has passed.
 fn record_moves(
   edit db: State,
   edit tx: Tx,
   chain_id: Str,
   earlier: Chain,
-  later: Chain,
+  edit later: Chain,
   today: Day,
 ) {
   (old_deadlines, new_deadlines) = (deadlines.of(earlier), deadlines.of(later))
-  for number, part in later.parts {
+  for number, part in earlier.parts {
     invariant history.is_added_to_by(old db, db, tx.user_id)
 
     (from, to) = (old_deadlines[number], new_deadlines[number])
@@ -79,6 +80,7 @@ fn record_moves(
       )
     }
 
+    own_days.save(edit later.parts[number], from, today)
     history.record(edit db, edit tx, Place { chain_id, number }, :rescheduled(from, to), "")
   }
 }

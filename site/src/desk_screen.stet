@@ -45,7 +45,7 @@ view DeskScreen() at "/" in Shell {
   </main>
 }
 
-// Whether the days lost are this person's, or were lost to a part that they answer for.
+// Whether the days lost are this person's, or were lost to a part that they hold or are above.
 fn concerns_me(chain: Outline, level: Level) -> Bool {
   level.is_me
     or level.causes.any(

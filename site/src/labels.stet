@@ -25,6 +25,12 @@ pub view StatusBadges(status: Status, days_late: Int) {
   }
 }
 
+// How many of a part's late days are its holder's. There's nothing to say if they all are.
+pub fn own_share(card: Card) -> Text? {
+  if card.own_days == card.days_late { return none }
+  if card.own_days == 0 { "none" } else { "{card.own_days}" }
+}
+
 // A part's title, which is a link for those who may open it.
 pub view PartLink(chain_id: Str, card: Card) {
   if card.may_open {

@@ -2,7 +2,7 @@
 import icons { Icon }
 import ../../share/days
 import ../../share/outline { Card, Level, Outline }
-import ./labels { PartLink }
+import ./labels { own_share, PartLink }
 
 // A block for each reserved day. Those that are lost are marked.
 pub view ReviewMeter(level: Level) {
@@ -34,14 +34,19 @@ pub view Squeeze(chain: Outline, level: Level, names_the_work: Bool = false) {
         cause = chain.cards[number]
         <p>
           <PartLink chain_id={chain.chain_id} card={cause}/>
-          ", from {cause.holder.name}, {delay(cause)}."
+          {delay(chain, cause)}
         </p>
       }
     </div>
   </div>
 }
 
-fn delay(card: Card) -> Text {
+// The rest of a notice, after the part's title.
+fn delay(chain: Outline, card: Card) -> Text {
   verb = if card.status.is_in_hand() { "is" } else { "came in" }
-  "{verb} {days.count(card.days_late)} late"
+  how_late = "{verb} {days.count(card.days_late)} late"
+  share = own_share(card) else return ", from {card.holder.name}, {how_late}."
+  gave_it = if card.returned_on is none { "handed it down" } else { "returned it" }
+  given_on = days.label(card.returned_on else card.handed_on, chain.today)
+  " {how_late}. {chain.asker(card).name} {gave_it} on {given_on}. {card.holder.name} answers for {share} of those days."
 }

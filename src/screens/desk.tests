@@ -90,7 +90,7 @@ test "a returned part shows as late and still out, beside one that came in late"
       == ["Figures | From sam · Report | 2 days late | Due Wed, Mar 17"]
     expect tab.texts(css(".squeeze strong, .squeeze p")) == [
       "You've lost 2 of 2 review days on “Report”",
-      "Figures, from sam, is 2 days late.",
+      "Figures is 2 days late. lena returned it on Fri, Mar 19. sam answers for none of those days.",
       "Totals, from tom, came in 1 day late.",
     ]
 

@@ -31,3 +31,15 @@ test "someone whose result was on time doesn't answer for the days before it cam
       == "Figures came in 7 days late. lena returned it on Mon, Mar 22. sam answers for 2 of those days."
   })
 }
+
+test "a notice leaves out the return if the holder answers for every day"
+    with scenarios, test_tabs {
+  play(() => {
+    Line { lena, sam, figures, .. } = line_of_four()
+    skip_days(18)
+    sam.submit(figures)
+    lena.send_back(figures)
+    skip_days(3)
+    expect notices_for(lena).last() == "Figures, from sam, is 5 days late."
+  })
+}

@@ -1,0 +1,82 @@
+import calls { Edit }
+import server/scenarios { kill, start }
+import ./main { play }
+import ./outlines
+import ./scheduling
+import ./team { by_march, hire, Line, line_of_four, skip_days }
+
+// How many days late the figures are, and how many of those Sam answers for.
+fn late_and_own(line: Line) -> (Int, Int) {
+  card = copy line.dana.send(Server.outlines.around(line.report)).cards[2]
+  (card.days_late, card.own_days)
+}
+
+fn lena_reserves(line: Line, from: Int, to: Int) {
+  _ = line.lena.send(Server.scheduling.set_review_days(line.budget, Edit.of(from, to)))
+}
+
+test "a holder answers for the late days before a review and after it, even after a restart"
+    with scenarios {
+  play(() => {
+    line = line_of_four()
+    skip_days(18)
+    line.sam.submit(line.figures)
+    skip_days(3)
+    line.lena.send_back(line.figures)
+    skip_days(1)
+    expect late_and_own(line) == (6, 3)  // Those are March 18, 19 and 23.
+    lena_reserves(line, 2, 1)
+    expect late_and_own(line) == (5, 2)
+    kill()
+    start([])
+    expect late_and_own(line) == (5, 2)
+  })
+}
+
+test "a deadline that's moved into the past while a result is in doesn't count against its holder"
+    with scenarios {
+  play(() => {
+    line = line_of_four()
+    skip_days(14)
+    line.sam.submit(line.figures)
+    skip_days(1)
+    lena_reserves(line, 2, 9)
+    line.lena.send_back(line.figures)
+    expect late_and_own(line) == (6, 0)
+    skip_days(1)
+    expect late_and_own(line) == (7, 1)
+  })
+}
+
+test "each day goes by the deadline that it began with, if that's put off and brought back"
+    with scenarios {
+  play(() => {
+    line = line_of_four()
+    skip_days(18)
+    later = Edit.of(by_march(26, 3), by_march(31, 3))
+    _ = line.dana.send(Server.scheduling.set_plan(line.report.chain_id, later))
+    expect late_and_own(line) == (0, 0)
+    skip_days(2)
+    line.sam.submit(line.figures)
+    lena_reserves(line, 2, 7)  // The figures are due on the 17th again.
+    expect late_and_own(line) == (0, 0)
+
+    // March 18 and 19 began with the figures overdue, and the 20th and 21st didn't.
+    line.lena.send_back(line.figures)
+    expect late_and_own(line) == (4, 2)
+  })
+}
+
+test "someone who can't open a part is sent the same figures for it" with scenarios {
+  play(() => {
+    (line, tom) = (line_of_four(), hire("tom"))
+    photos = line.marco.hand_down(line.report, tom, "Photos", 4)
+    line.sam.submit(line.figures)
+    skip_days(21)
+    line.lena.send_back(line.figures)
+    skip_days(1)
+    toms = copy tom.send(Server.outlines.around(photos)).cards[2]
+    expect not toms.may_open and (toms.days_late, toms.own_days) == (6, 1)
+    expect toms.returned_on == team.march(22).day_number()
+  })
+}
