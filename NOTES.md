@@ -44,7 +44,7 @@
 - A part stops getting later once it's submitted. A return doesn't move its deadline, and its days late are counted from that deadline, not from the return. So they include any that it spent in review. One that's taken back costs nobody any days.
 - A later deadline gives lost days back. An earlier one never adds to the lateness that a result had when it came in.
 - Of the days that a part is late, its holder answers for those that began with it in their hands, and past the deadline that it had at that moment. It's still in their hands while they wait for parts of their own. Everyone in the chain sees the same figures.
-- If they don't answer for all of them, a notice says how many, and who last handed the part down or returned it, and when. A reopening counts as a return.
+- If they don't answer for all of them, a notice says how many, and who last handed the part down or returned it, and when. A reopening counts as a return. The map, the timeline, the desk and the part's own screen then say how many too.
 - A return that an earlier release saved has no date here. Its holder counts as having had the part since it was handed down.
 - When a deadline moves, that's noted in the part's history if it's being worked on. If its result is in, it's noted when the part is returned or reopened.
 - A submission and a return each need a note.

@@ -3,7 +3,7 @@ import avatar { Avatar }
 import ../../share/days
 import ../../share/days { Day }
 import ../../share/outline { Card, Level, Outline }
-import ./labels { PartLink, StatusBadges }
+import ./labels { OwnDays, PartLink, StatusBadges }
 import ./review_days { ReviewMeter }
 
 pub view ChainMap(chain: Outline, selected: Size) {
@@ -48,6 +48,7 @@ view Node(chain: Outline, card: Card, is_selected: Bool) {
     <h3><PartLink chain_id={chain.chain_id} card={card}/></h3>
     <Holder level={card.holder} today={chain.today}/>
     <p class="badges"><StatusBadges status={card.status} days_late={card.days_late}/></p>
+    <OwnDays card={card}/>
     if card.holder.has_delegated { <ReviewMeter level={card.holder}/> }
   </article>
 }

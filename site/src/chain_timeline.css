@@ -9,9 +9,9 @@
 }
 .calendar, .track { position: absolute; inset-block: 0; right: var(--track-margin); width: var(--track) }
 .timeline :global([role=tree]) { max-height: none; padding: 0; border: 0; background: none }
-.timeline :global([role=treeitem]) { position: relative; height: 3rem; padding-right: calc(var(--track) + var(--track-margin) + .5rem) }
+.timeline :global([role=treeitem]) { position: relative; height: auto; min-height: 3rem; padding-right: calc(var(--track) + var(--track-margin) + .5rem) }
 
-.who { display: grid; min-width: 0; line-height: 1.3 }
+.who { display: grid; min-width: 0; padding-block: .25rem; line-height: 1.3 }
 .who > * { overflow: hidden; text-overflow: ellipsis; white-space: nowrap }
 
 .placed {
@@ -52,6 +52,6 @@
 /* On a phone, each row's track goes under its title. */
 @media (width < 48rem) {
   .timeline { --track: calc(100cqw - 2rem); --track-margin: 1rem }
-  .timeline :global([role=treeitem]) { height: 4.5rem; padding-right: .5rem; padding-bottom: 1.6rem }
-  .track { top: 2.5rem }
+  .timeline :global([role=treeitem]) { min-height: 4.5rem; padding-right: .5rem; padding-bottom: 1.6rem }
+  .track { top: calc(100% - 2rem) }
 }

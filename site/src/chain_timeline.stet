@@ -8,7 +8,7 @@ import ../../share/days { Day }
 import ../../share/outline { Card, Level, Outline }
 import ../../share/timeline
 import ../../share/timeline { Kind, Scale, Span }
-import ./labels { status_name }
+import ./labels { OwnDays, status_name }
 
 pub view ChainTimeline(chain: Outline, selected: Size) {
   live scale = timeline.scale_of(chain)
@@ -45,6 +45,7 @@ pub view ChainTimeline(chain: Outline, selected: Size) {
               {chain.director.name}
             }
           </small>
+          if card is some(part) { <OwnDays card={part}/> }
         </span>
         <Track chain={chain} card={card} scale={@scale} data-part={row.id}/>
       }

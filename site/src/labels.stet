@@ -31,6 +31,15 @@ pub fn own_share(card: Card) -> Text? {
   if card.own_days == 0 { "none" } else { "{card.own_days}" }
 }
 
+pub view OwnDays(card: Card, names_holder: Bool = false) {
+  share = own_share(card) else return
+
+  <small class="own-days">
+    if names_holder { "{card.holder.name} answers" } else { "Answers" }
+    " for {share} of {card.days_late.with_noun("late day", "late days")}"
+  </small>
+}
+
 // A part's title, which is a link for those who may open it.
 pub view PartLink(chain_id: Str, card: Card) {
   if card.may_open {

@@ -4,6 +4,7 @@ import ../../share/days
 import ../../share/days { Day }
 import ../../share/outline { Card, Outline }
 import ../../share/status { Status }
+import ./labels { OwnDays }
 
 pub table Tray | title: Str    | when_empty: Str {
   to_do        | "To do"       | "Nobody is waiting for anything from you."
@@ -76,6 +77,7 @@ view SlipRow(slip: Slip) {
         if slip.card.status is :returned { " " <span class="badge warning">"Returned"</span> }
       </span>
       <small class="about muted">{slip.about}</small>
+      <OwnDays card={slip.card} names_holder={true}/>
     </div>
     <div class="when">
       <strong class.danger={@days_left < 0} class.warning={0 <= @days_left <= 1}>

@@ -10,7 +10,7 @@ import ./chain_section { ChainSection }
 import ./deadline_sum { DeadlineSum }
 import ./file_list { FileList }
 import ./history_list { History, Outcome }
-import ./labels { PartLink, StatusBadges }
+import ./labels { OwnDays, PartLink, StatusBadges }
 import ./shell { Shell }
 import ./work_actions { WorkActions }
 
@@ -32,6 +32,7 @@ view WorkScreen(chain_id: Text, number: Size) at "/work/{chain_id}/{number}" in 
             "{@chain.asker(@card).name} asked {@card.holder.name} on {days.label(@card.handed_on, @chain.today)}"
           </span>
         </p>
+        <OwnDays card={@card} names_holder={true}/>
       </div>
       <WorkActions key={number} chain={@chain} card={@card} details={@details}/>
     </header>
@@ -93,6 +94,7 @@ view AwaitedParts(chain: Outline, card: Card) {
         <li>
           <div>
             <PartLink chain_id={chain.chain_id} card={part}/><small>{part.holder.name}</small>
+            <OwnDays card={part}/>
           </div>
           <StatusBadges status={part.status} days_late={part.days_late}/>
         </li>

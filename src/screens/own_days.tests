@@ -43,3 +43,33 @@ test "a notice leaves out the return if the holder answers for every day"
     expect notices_for(lena).last() == "Figures, from sam, is 5 days late."
   })
 }
+
+// What Lena reads of Sam's own days: on her desk, on his part's screen, among the parts that hers
+// is waiting for, on the map and on the timeline.
+fn own_days_shown(line: Line) -> List<Text> {
+  var shown = line.lena.client.open_tab("/").texts(css(".tray .own-days"))
+  shown += line.lena.open(line.figures).texts(css(".heading .own-days"))
+  tab = line.lena.open(line.budget)
+  shown += tab.texts(css(".awaited .own-days")) + tab.texts(css(".map .own-days"))
+  tab.click("Timeline")
+  shown + tab.texts(css(".timeline .own-days"))
+}
+
+test "each screen says how many late days are the holder's, unless they all are"
+    with scenarios, test_tabs {
+  set_time_limit(5m)
+  play(() => {
+    line = line_of_four()
+    skip_days(18)
+    line.sam.submit(line.figures)
+    skip_days(3)
+    expect own_days_shown(line).is_empty()
+
+    line.lena.send_back(line.figures)
+    skip_days(1)
+    if each(false, true) { line.sam.submit(line.figures) }
+    (named, brief) = ("sam answers for 3 of 6 late days", "Answers for 3 of 6 late days")
+    expect own_days_shown(line) == [named, named, brief, brief, brief]
+    expect line.sam.client.open_tab("/").texts(css(".tray .own-days")) == [named]
+  })
+}
