@@ -1,20 +1,12 @@
 # Notes
 
 ## Open questions about the spec
-- **Are review days calendar days or working days?** They're calendar days here, since the spec says "exactly". A deadline can fall on a weekend, so each one is shown with its weekday.
-- **Are they reserved once for a level, or for each part?** Once for a level, so all the parts that someone hands down from one piece of work are due on the same day.
-- **Can a part be called off?** The spec doesn't say. Whoever handed it down may take it back. It's then no longer delegated, so it doesn't stop them from submitting. That goes for a submitted part too, so someone can use a result without ever accepting it, and taking back a late part clears its lost days. The alternative is that a submitted part has to be accepted or returned.
-- **Who accepts for someone who has left?** Nobody, since the spec lets only the person who handed a part down accept it. The person above them takes their part back and gives it to someone else. Nobody is above a director, so a director has to finish or take back their work before leaving. If they're disabled first, it stays on everyone's desk for good. The alternative is to let an admin call it off.
-- **If a deadline is put off and then brought back, is a late result late again?** Yes, so that a mistaken change can be undone. It's never later than it was on the day that it came in.
-- **Can work that's already late be handed down?** Not if the part's deadline would have passed. So from the day that their own work is due, someone who takes a part back can't give it to anyone else. The alternative is a part that starts out late.
-- **Should an account have a quota?** It has none. A holder can store about 2 GB of comments, which are held in memory, and 40 GB of files in one chain, and each comment sends mail. A director can start any number of chains.
-- **May a director enable a member whom an admin has disabled?** They may. The alternative is that only admins enable people.
-- **Should a name be refused if it looks like another by using a different alphabet,** or by running right to left? It isn't, so a member can still pose as a colleague in the list of people to give work to. The alternative is that only directors change names.
+- **What if a director and the holder of their top part have both left?** Nobody can submit that part, so the work stays on the desks of those below until one of the two is enabled. The alternative is to clear it as soon as both are disabled.
 
 ## Rules that must always hold
-1. Only the person who handed a part down can accept it or return it.
+1. Only the person who handed a part down can accept it or return it, even after they have left.
 2. Nobody can submit work while a part that they've delegated is unaccepted.
-3. Each deadline is exactly the one above it, minus the review days reserved there.
+3. Each deadline is exactly the one above it, minus the review days reserved there, even for a part that starts out late.
 4. Each deadline is earlier than the one above it.
 5. Only the person who holds a part can submit it, or hand parts of it down.
 6. Nobody accepts their own work.
@@ -31,30 +23,37 @@
 ## What each person may see and do
 - **A member** does the work that they're given, or hands parts of it down. "Manager" and "staff" are places in a chain and not roles, so someone can be one in this chain and the other in the next.
 - **Everyone in a chain** sees all of its titles, people, deadlines and progress, even after their own part is taken back.
-- **A director** also assigns new work, and invites, disables and enables members. One who is made a member keeps the work that they've assigned.
-- **An admin** also gives out roles.
+- **A director** also assigns new work, and invites, disables and enables members, even one whom an admin disabled. One who is made a member keeps the work that they've assigned.
+- **An admin** also gives out roles. That gives them no power over other people's work.
 - **A visitor** sees only the sign-in form. People join by invitation.
 
 ## Other rules
 - Someone reserves from 1 to 60 review days, with the first part that they hand down. They can change them until they submit, and the deadlines below move at once.
+- Review days are calendar days, so a deadline can fall on a weekend, and each is shown with its weekday. They're reserved once for a level, so all the parts that someone hands down from one piece of work are due on the same day.
 - Work is on time all through the day that it's due, in the server's time zone.
-- Work can't be assigned or handed down with a deadline that has passed. Nor can the deadline of a part that's still being worked on be brought forward to such a day.
+- New work can't be assigned with a deadline that has passed. Nor can the deadline of a part that's still being worked on be brought forward to such a day.
+- A part can be handed down with a deadline that has passed. It starts out late, and the form warns by how many days.
 - A part can't go to the person handing it down, to anyone above them in that line, or to a disabled account.
 - Someone loses as many review days as their latest part is late, up to all of them. The blame goes to the lowest part that's late and isn't waiting for another.
 - A part stops getting later once it's submitted. A return doesn't move its deadline, and its days late are counted from that deadline, not from the return. So they include any that it spent in review. One that's taken back costs nobody any days.
-- A later deadline gives lost days back. An earlier one never adds to the lateness that a result had when it came in.
+- A later deadline gives lost days back. An earlier one never adds to the lateness that a result had when it came in. A late result is late again if its deadline is put off and then brought back.
 - Of the days that a part is late, its holder answers for those that began with it in their hands, and past the deadline that it had at that moment. It's still in their hands while they wait for parts of their own. Everyone in the chain sees the same figures.
 - If they don't answer for all of them, a notice says how many, and who last handed the part down or returned it, and when. A reopening counts as a return. The map, the timeline, the desk and the part's own screen then say how many too.
 - A return that an earlier release saved has no date here. Its holder counts as having had the part since it was handed down.
 - When a deadline moves, that's noted in the part's history if it's being worked on. If its result is in, it's noted when the part is returned or reopened.
 - A submission and a return each need a note.
 - Whoever accepted a part can reopen it, as long as they're still working on their own. A director always can.
+- Whoever handed a part down can take it back until it's accepted, even if it has been submitted. It then doesn't stop them from submitting.
 - Taking a part back also takes back whatever is unaccepted below it. It can't be undone, but the same brief can be given to someone else.
+- When someone who holds a part leaves, the person above them takes it back and gives it to someone else.
+- While the account of whoever assigned unfinished work is disabled, the screen of each of its parts says that they have left, and that submitting the top part will clear it from desks. Until then it works as usual.
+- Once that top part is submitted, whether before or after they left, the work is on nobody's desk, notices included, and All work calls it "Director has left", even after its final date. It isn't accepted, and its people can still open it. Enabling the account puts it back as it was.
 - Whoever handed a part down can reword it while it's being worked on. Earlier briefs stay in its history.
 - A part's holder and its asker are mailed when anyone else adds to its history. The mail says who did what, with the title and a link, and never has a brief or a note. A date in it always has its year. Mails can arrive out of order.
-- No two accounts can be given the same name, ignoring case, extra spaces and invisible characters. An admin that ADMIN_EMAIL adds is called "Admin", or if that's taken, "Admin 2" and so on.
+- No two accounts can be given the same name, ignoring case, extra spaces and invisible characters. A name that only looks like another, as in a different alphabet, is accepted. An admin that ADMIN_EMAIL adds is called "Admin", or if that's taken, "Admin 2" and so on.
 - An invitation can be withdrawn until it's accepted. That ends its link, and frees its address and name. Any work that the person was given keeps their name, and has to be taken back.
 - A line in All work leads to the person's own part, an unfinished one if they have any.
 - Once something is typed in a dialog, Escape or a click outside asks before discarding it. Cancel doesn't ask.
+- An account has no quota, since everyone is an invited colleague.
 - A chain has at most 200 parts, counting those taken back, and a part has at most 20 files of 10 MB each.
 - Once a part's history has 500 lines, it takes no more comments or rewordings. From 1,000, the part can't be returned, and its deadline can't move while it's being worked on. A full history never stops it from being submitted, accepted or taken back.

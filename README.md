@@ -10,6 +10,12 @@ Open http://127.0.0.1:8080, sign in, and invite your colleagues under People. Un
 
 `stet prove --thorough` and `stet test --thorough --scripts` check it. The tests need Node 22.15 or later, and a few need Chromium.
 
+## Two limits
+
+Everyone is an invited colleague, so the app trusts them in two ways.
+- **There's no quota.** One chain can hold about 2 GB of comments, which are kept in memory, and 40 GB of files. Each comment sends mail, and a director can start any number of chains.
+- **Look-alike names in other alphabets are accepted.** With a Cyrillic "а", someone could pose as a colleague in the list of people to give work to.
+
 ## What's proved, and what's only tested
 
 **Proved of every change that the server saves,** even by a route that's added later, and checked again as it runs:
