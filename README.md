@@ -35,7 +35,7 @@ Everyone is an invited colleague, so the app trusts them in two ways.
 - The part that the table of all work picks for a holder is one of their own, and an unfinished one if they have any.
 
 **Proved of today's mutations,** so a new one needs claims of its own:
-- Work goes only to an active account, never back up its own line, and never with a deadline that has passed.
+- Work goes only to an active account, and never back up its own line. New work is never assigned with a deadline that has passed.
 - A result is dated by the day in the server's time zone, and saved with the deadline that it had then.
 - Rescheduling never brings a part that's being worked on, even a returned one, forward to a day that has passed. A part whose result is in can be moved to such a day, and then returned. Telling its holder of a move is only tested.
 

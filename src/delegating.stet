@@ -51,6 +51,11 @@ export mutation assign(
       and was_given(db, Place { chain_id: result, number: 0 }, request, days.at(old tx.now, zone))
   }
 
+  // New work never starts out late.
+  claim if succeeds {
+    db.chains.row(result) is some(saved) and deadlines.due(saved, 0) >= days.at(old tx.now, zone)
+  }
+
   access.check_may_assign(tx.role)
   check_is_available(tx, request.holder_id)
   if request.holder_id == tx.user_id {
@@ -69,7 +74,7 @@ export mutation assign(
 }
 
 // Adds a part below the one at `place`, and returns where it is. The first part that someone hands
-// down sets their review days, and the later ones have to agree.
+// down sets their review days, and the later ones have to agree. It may start out late.
 export mutation hand_down(
   user: User,
   edit db: State,
@@ -98,7 +103,6 @@ export mutation hand_down(
   (today, number) = (days.at(tx.now, zone), chain.parts.size)
   chain.parts[place.number].review_days = review_days
   chain.parts.push(new_part(place.number, request, today))
-  check_not_past(deadlines.of(chain)[number], today)
   db.chains.put(place.chain_id, chain)
 
   below = Place { ..place, number }
@@ -110,13 +114,12 @@ spec fn is_active(tx: Tx, person_id: Str) -> Bool {
   tx.members.get(person_id) is some(member) and not member.disabled
 }
 
-// The part at `place` went today to the person who was asked for, and its deadline hasn't passed.
+// The part at `place` went today to the person who was asked for.
 spec fn was_given(db: State, place: Place, request: Request, today: Int) -> Bool {
   db.chains.row(place.chain_id) is some(chain)
     and chain.parts.get(place.number) is some(part)
     and part.holder_id == request.holder_id
     and part.handed_on == today
-    and deadlines.due(chain, place.number) >= today
 }
 
 // The people further down are told too, but the note is only for this part's holder.

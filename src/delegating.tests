@@ -3,7 +3,8 @@ import ./account { signed_in }
 import ./main { play }
 import ./people
 import ./reviewing
-import ./team { ask, by_march, hire, Line, line_of_four }
+import ./scheduling
+import ./team { ask, by_march, hire, Line, line_of_four, skip_days }
 
 test "a director can assign work to any active colleague, and a member can't" with scenarios {
   play(() => {
@@ -77,16 +78,32 @@ test "a part can't be handed down to a disabled account, or to an id that's nobo
   })
 }
 
-test "handing down a part can't move another's deadline, or make it late at once" with scenarios {
+test "handing down a part can't move another's deadline, but it can start out late" with scenarios {
   play(() => {
     Line { lena, sam, budget, figures, .. } = line_of_four()
     totals = ask(hire("tom"), "Totals")
     expect lena.refusal(Server.delegating.hand_down(budget, totals, 5))
       == "You've already reserved 2 days to review the parts of this work."
-    expect sam.refusal(Server.delegating.hand_down(figures, totals, 17))
-      == "That would make it due on Sun, Feb 28, which has passed."
-    _ = sam.send(Server.delegating.hand_down(figures, totals, 16))
-    expect sam.deadlines(figures) == [23, 19, 17, 1]
+    (review_days, due) = each((16, 1), (17, 0))
+    _ = sam.send(Server.delegating.hand_down(figures, totals, review_days))
+    expect sam.deadlines(figures) == [23, 19, 17, due]
+  })
+}
+
+test "a part that starts out late has to be accepted, and can't be brought further forward"
+    with scenarios {
+  play(() => {
+    Line { dana, marco, lena, budget, figures, .. } = line_of_four()
+    skip_days(18)
+    lena.take_back(figures)
+    _ = lena.hand_down(budget, hire("tom"), "Figures", 2)
+    expect lena.deadlines(budget) == [23, 19, 17, 17]
+    expect lena.refusal(Server.reviewing.submit(lena.sees(budget), "Done."))
+      == "You can't submit this until you've accepted every part that you handed down."
+    expect lena.refusal(Server.scheduling.set_review_days(budget, calls.Edit.of(2, 3)))
+      == "That would make “Figures” due on Tue, Mar 16, which has passed."
+    expect dana.refusal(Server.delegating.assign(ask(marco, "Memo"), by_march(20, 3)))
+      == "That would make it due on Wed, Mar 17, which has passed."
   })
 }
 

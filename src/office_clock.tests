@@ -59,7 +59,7 @@ test "a holder answers for a day if the part came back before midnight in the of
 
 test "a deadline can be set for today until midnight in the office" with scenarios {
   around_midnight((line, day) => {
-    Line { dana, marco, lena, sam, budget, .. } = line
+    Line { dana, marco, sam, .. } = line
     memo = dana.assign(marco, "Memo", by_march(26, 3))
     survey = dana.assign(marco, "Survey", by_march(26, 3))
     _ = marco.hand_down(survey, sam, "Questions", 1)
@@ -70,7 +70,6 @@ test "a deadline can be set for today until midnight in the office" with scenari
     sooner = Edit.of(by_march(26, 3), by_march(20, 3))
     replies = [
       dana.client.post_call(Server.delegating.assign(ask(marco, "Minutes"), by_march(20, 3))),
-      lena.client.post_call(Server.delegating.hand_down(budget, ask(sam, "Totals"), 2)),
       dana.client.post_call(Server.scheduling.set_plan(memo.chain_id, sooner)),
       marco.client.post_call(Server.scheduling.set_review_days(survey, Edit.of(1, 6))),
     ]
@@ -82,5 +81,13 @@ test "a deadline can be set for today until midnight in the office" with scenari
         reply.contains("Mar 17, which has passed")
       }
     }
+  })
+}
+
+test "a part that's handed down after midnight in the office starts out late" with scenarios {
+  around_midnight((line, day) => {
+    totals = line.lena.hand_down(line.budget, line.sam, "Totals", 2)
+    card = copy line.lena.send(Server.outlines.around(totals)).cards[totals.number]
+    expect card.days_late == day - 17 and card.own_days == 0
   })
 }

@@ -86,7 +86,6 @@ fn Paper.apply(edit self, who: Person, number: Int, deed: Deed) -> Bool {
       @note(who, @sheets.size - 1)
       is_working_on_it
         and not above.has(to)
-        and due >= @today()
         and (delegated.is_empty() or review_days == sheet.review_days)
     }
     :submit => {

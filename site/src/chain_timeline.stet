@@ -133,6 +133,12 @@ fn describe_delivery(day: Day, today: Day) -> Text { "Submitted on {days.label(d
 
 fn all_dates(chain: Outline, card: Card?) -> Text {
   var dates = spans_in_row(chain, card).map(span => describe(span, chain.today))
+
+  // A part that started out late has no time to work, which would begin on this day.
+  if card is some(part) and part.handed_on > part.holder.due {
+    dates.insert(0, "Handed down on {days.label(part.handed_on, chain.today)}")
+  }
+
   if card?.status.delivery() is some(delivery) {
     dates.push(describe_delivery(delivery.day, chain.today))
   }

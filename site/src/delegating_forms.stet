@@ -66,7 +66,12 @@ pub view HandDownDialog(chain: Outline, parent: Card, wording: Wording? = none, 
       } else {
         <ReviewDaysField initial="{@me.review_days}" on.enter={@typed_days = value}/>
       }
-      <DeadlinePreview above={@me.due} review_days={@review_days} today={chain.today}/>
+      <DeadlinePreview
+        above={@me.due}
+        review_days={@review_days}
+        today={chain.today}
+        may_start_late={true}
+      />
       <FormButtons label="Hand down" on.cancel={on.close()}/>
     </form>
   </FormDialog>

@@ -114,6 +114,21 @@ test "a part that came in late isn't drawn any later when its deadline moves"
   })
 }
 
+test "the timeline gives the dates of a part that started out late" with scenarios, test_tabs {
+  play(() => {
+    line = line_of_four()
+    skip_days(18)
+    tab = line.lena.open(line.lena.hand_down(line.budget, line.sam, "Totals", 2))
+    tab.press_in("Timeline", "enter")
+    expect position(tab, "3", "kind-late") == "--from: 17; --length: 2;"
+    tab.press_in(css("[role=tree]"), "end")
+    tab.press("tab")
+    wait(1s)
+    expect tab.texts(css("[role=tooltip]"))
+      == ["Handed down on Fri, Mar 19 · Late: Thu, Mar 18 to Fri, Mar 19"]
+  })
+}
+
 test "the keyboard can find out when a part that one can't open came in" with scenarios, test_tabs {
   play(() => {
     Office { sam, figures, .. } = busy_office()

@@ -3,7 +3,7 @@ import server/scenarios
 import /src/account { signed_in }
 import /src/main { play }
 import /src/people
-import /src/team { hire, Line, line_of_four }
+import /src/team { hire, Line, line_of_four, skip_days }
 
 fn fill_in(tab: BrowserTab, title: Str, name: Str) {
   tab.type("Title", title)
@@ -57,6 +57,48 @@ test "review days are asked for with the first part, and kept for the next"
     tab.click("Hand down")
     test_tabs.wait(45s)
     expect sam.deadlines(figures) == [23, 19, 17, 12, 12]
+  })
+}
+
+test "a late part can be given to someone else, who answers only for the days after that"
+    with scenarios, test_tabs {
+  play(() => {
+    Line { lena, figures, .. } = line_of_four()
+    _ = hire("Tom")
+    skip_days(18)
+    lena.take_back(figures)
+    tab = lena.open(figures)
+    tab.click("Give to someone else")
+    fill_in(tab, "Figures", "Tom")
+    tab.type("Your review days", "1")
+    expect tab.is_visible("That day has passed, so it will start out 1 day late.")
+    tab.type("Your review days", "2")
+    expect tab.texts(css(".preview > *")) == [
+      "Fri, Mar 19 − 2 days for your review",
+      "Due back on Wed, Mar 17",
+      "That day has passed, so it will start out 2 days late.",
+    ]
+
+    tab.click("Hand down")
+    expect tab.texts(css(".squeeze strong, .squeeze p")) == [
+      "You've lost 2 of 2 review days",
+      "Figures is 2 days late. lena handed it down on Fri, Mar 19. Tom answers for none of those days.",
+    ]
+
+    tab.close()
+    skip_days(3)
+    expect lena.open(figures).texts(css(".squeeze p")).last()
+      == "Figures is 5 days late. lena handed it down on Fri, Mar 19. Tom answers for 3 of those days."
+  })
+}
+
+test "there's no warning for a part that will be due today" with scenarios, test_tabs {
+  play(() => {
+    Line { lena, budget, .. } = line_of_four()
+    skip_days(16)
+    tab = lena.open(budget)
+    tab.click("Hand down a part")
+    expect tab.texts(css(".preview > *")).last() == "Due back on Wed, Mar 17"
   })
 }
 
