@@ -31,7 +31,16 @@ pub data Card {
 
 pub fn Card.is_overdue(self) -> Bool { @status.is_in_hand() and @days_late > 0 }
 
-pub data Outline { key chain_id: Text, today: Day, director: Level, cards: List<Card> }
+pub data Outline {
+  key chain_id: Text,
+  today: Day,
+  director: Level,
+  director_has_left: Bool,
+  cards: List<Card>,
+}
+
+// Whether the work is only waiting for a director who has left. It's then on nobody's desk.
+pub fn Outline.is_shelved(self) -> Bool { @director_has_left and @cards[0].status is :submitted(_) }
 
 // The level of whoever handed this part down.
 pub fn Outline.asker(self, card: Card) -> Level {

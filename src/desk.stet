@@ -1,30 +1,38 @@
 // The unfinished chains that someone is in, from which the page picks what needs their attention.
-import server/backend { Now, ServerZone, User }
+import server/backend { Now, Request, ServerZone, User }
+import server/members { Members }
 import ../share/days
 import ../share/days { Day }
 import ../share/outline { Outline }
 import ./access
 import ./outlines { outline_of }
-import ./state { State }
+import ./state { database, State }
 
 pub data Desk { today: Day, may_assign: Bool, chains: List<Outline> }
 
-export query mine(user: User, db: State, now: Now, zone: ServerZone) -> Desk {
-  claim if succeeds {
-    every shown in result.chains { outlines.is_current(db, user, days.at(now, zone), shown) }
+export query mine(user: User, request: Request, now: Now, zone: ServerZone) -> Desk {
+  accounts = database.members()
+  database.read(request, db => desk_of(db, accounts, user, now, zone))
+}
+
+pub fn desk_of(db: State, accounts: Members, user: User, now: Now, zone: ServerZone) -> Desk {
+  claim every shown in result.chains {
+    outlines.is_current(db, accounts, user, days.at(now, zone), shown)
   }
 
-  // No unfinished work of theirs is left off.
-  claim if succeeds {
-    every id: Text {
-      if db.chains.row(id) is some(saved) and saved.has_in_it(user.id) and saved.is_unfinished() {
-        any shown in result.chains { shown.chain_id == id }
-      }
-    }
+  // It has all their unfinished work, apart from what's submitted to a director who has left.
+  claim every id: Text {
+    (any shown in result.chains { shown.chain_id == id })
+      == (db.chains.row(id) is some(saved)
+        and saved.has_in_it(user.id)
+        and saved.is_unfinished()
+        and not (saved.parts[0].status is :submitted(_)
+          and outlines.has_left(accounts, saved.director_id)))
   }
 
   today = days.at(now, zone)
-  chains =
-    access.unfinished_chains(db, user).map(((id, chain)) => outline_of(db, user, id, chain, today))
+  chains = access.unfinished_chains(db, user)
+    .map(((id, chain)) => outline_of(db, accounts, user, id, chain, today))
+    .filter(chain => not chain.is_shelved())
   Desk { today, may_assign: access.may_assign(user.role), chains }
 }

@@ -1,6 +1,7 @@
 // What everyone in a chain may see of it: its titles, people, deadlines and progress.
 import time
-import server/backend { Now, ServerZone, User }
+import server/backend { Now, Request, ServerZone, User }
+import server/members { Members }
 import ../share/days
 import ../share/days { Day }
 import ../share/outline { Card, Level, Outline }
@@ -10,25 +11,56 @@ import ./chains { Chain, Place }
 import ./deadlines
 import ./own_days
 import ./review_time
-import ./state { State }
+import ./state { database, State }
 
-export query around(user: User, db: State, now: Now, zone: ServerZone, place: Place) -> Outline {
+export query around(
+  user: User,
+  request: Request,
+  now: Now,
+  zone: ServerZone,
+  place: Place,
+) -> Outline {
+  accounts = database.members()
+  database.read(request, db => outline_around(db, accounts, user, now, zone, place))
+}
+
+pub fn outline_around(
+  db: State,
+  accounts: Members,
+  user: User,
+  now: Now,
+  zone: ServerZone,
+  place: Place,
+) -> Outline {
   claim if succeeds {
-    result.chain_id == place.chain_id and is_current(db, user, days.at(now, zone), result)
+    result.chain_id == place.chain_id and is_current(db, accounts, user, days.at(now, zone), result)
   }
 
   chain = access.chain_for(db, user, place, :open)
-  outline_of(db, user, place.chain_id, chain, days.at(now, zone))
+  outline_of(db, accounts, user, place.chain_id, chain, days.at(now, zone))
 }
 
 // Whether this is today's outline of a saved chain that the user is in.
-pub spec fn is_current(db: State, user: User, today: time.DayNumber, shown: Outline) -> Bool {
+pub spec fn is_current(
+  db: State,
+  accounts: Members,
+  user: User,
+  today: time.DayNumber,
+  shown: Outline,
+) -> Bool {
   db.chains.row(shown.chain_id) is some(saved)
     and saved.has_in_it(user.id)
-    and shown == outline_of(db, user, shown.chain_id, saved, today)
+    and shown == outline_of(db, accounts, user, shown.chain_id, saved, today)
 }
 
-pub fn outline_of(db: State, user: User, chain_id: Str, chain: Chain, today: Day) -> Outline {
+pub fn outline_of(
+  db: State,
+  accounts: Members,
+  user: User,
+  chain_id: Str,
+  chain: Chain,
+  today: Day,
+) -> Outline {
   // The rule about deadlines holds among the figures that the page is sent.
   claim every card in result.cards {
     above = if card.parent is some(parent) { result.cards[parent].holder } else { result.director }
@@ -69,6 +101,8 @@ pub fn outline_of(db: State, user: User, chain_id: Str, chain: Chain, today: Day
       == any part in chain.parts { part.parent == number and part.status is not :taken_back }
   }
 
+  claim result.director_has_left == has_left(accounts, chain.director_id)
+
   due = deadlines.of(chain)
   late = List.filled_by(
     chain.parts.size,
@@ -92,7 +126,12 @@ pub fn outline_of(db: State, user: User, chain_id: Str, chain: Chain, today: Day
   })
 
   director = level_of(db, user, chain, late, none, chain.plan.needed_by.day_number())
-  Outline { chain_id, today, director, cards }
+  director_has_left = accounts.get(chain.director_id)?.disabled == true
+  Outline { chain_id, today, director, director_has_left, cards }
+}
+
+pub spec fn has_left(accounts: Members, person_id: Str) -> Bool {
+  accounts.get(person_id) is some(member) and member.disabled
 }
 
 spec fn is_for(db: State, user: User, person_id: Str, shown: Level) -> Bool {

@@ -1,15 +1,22 @@
 // A line for each chain that someone is in, including those that are over.
 import fields
 import time
-import server/backend { Now, ServerZone, User }
+import server/backend { Now, Request, ServerZone, User }
 import ../share/days
 import ../share/outline { Outline }
 import ./access
 import ./outlines { outline_of }
-import ./state { State }
+import ./state { database }
 
 // These are in order of how much attention they need.
-pub type Health = overdue | running_late | in_review | on_track | finished | taken_back
+pub type Health =
+  | overdue
+  | running_late
+  | in_review
+  | on_track
+  | director_left
+  | finished
+  | taken_back
 
 pub data Summary {
   chain_id: Text,
@@ -26,11 +33,13 @@ pub data Summary {
 
 pub Summary is fields.Fields
 
-export query all(user: User, db: State, now: Now, zone: ServerZone) -> List<Summary> {
-  today = days.at(now, zone)
-  access.all_chains(db, user)
-    .map(((id, chain)) => summary_of(outline_of(db, user, id, chain, today)))
-    .sorted_by(summary => (Int(summary.health), summary.needed_by, summary.title[..]))
+export query all(user: User, request: Request, now: Now, zone: ServerZone) -> List<Summary> {
+  (today, accounts) = (days.at(now, zone), database.members())
+  database.read(request, db => {
+    access.all_chains(db, user)
+      .map(((id, chain)) => summary_of(outline_of(db, accounts, user, id, chain, today)))
+      .sorted_by(summary => (Int(summary.health), summary.needed_by, summary.title[..]))
+  })
 }
 
 fn summary_of(chain: Outline) -> Summary {
@@ -66,6 +75,7 @@ fn health_of(chain: Outline) -> Health {
   match chain.cards[0].status {
     :accepted(_) => :finished
     :taken_back => :taken_back
+    _ if chain.is_shelved() => :director_left
     _ if chain.today > chain.director.due => :overdue
     :submitted(_) => :in_review
     _ if chain.cards.any(card => card.is_overdue()) => :running_late

@@ -2,6 +2,7 @@
 // beside it or outside its chain. Nothing calls this code. Add a function for each new query.
 import calls { Seen }
 import server/backend { Now, ServerZone, User }
+import server/members { Members }
 import server/private_rows { Private }
 import ./access
 import ./access { Action }
@@ -41,6 +42,7 @@ fn outcome<T, E>(ask: fn() -> T fails E) -> Outcome<T, E> {
 
 pub fn outline_keeps(
   edit db: State,
+  accounts: Members,
   user: User,
   secret: Secret,
   now: Now,
@@ -50,14 +52,15 @@ pub fn outline_keeps(
   claim result
 
   if not secret.is_kept_from(db, user) { return proof_only(true) }
-  before = outcome(() => outlines.around(user, db, now, zone, place))
+  before = outcome(() => outlines.outline_around(db, accounts, user, now, zone, place))
   secret.save(edit db)
-  after = outcome(() => outlines.around(user, db, now, zone, place))
+  after = outcome(() => outlines.outline_around(db, accounts, user, now, zone, place))
   proof_only(identical(before, after))
 }
 
 pub fn desk_keeps(
   edit db: State,
+  accounts: Members,
   user: User,
   secret: Secret,
   now: Now,
@@ -66,9 +69,9 @@ pub fn desk_keeps(
   claim result
 
   if not secret.is_kept_from(db, user) { return proof_only(true) }
-  before = outcome(() => desk.mine(user, db, now, zone))
+  before = desk.desk_of(db, accounts, user, now, zone)
   secret.save(edit db)
-  after = outcome(() => desk.mine(user, db, now, zone))
+  after = desk.desk_of(db, accounts, user, now, zone)
   proof_only(identical(before, after))
 }
 

@@ -5,12 +5,13 @@ import ../../src/overview { Health, Summary }
 import ./shell { Shell }
 
 table badge_for(health: Health) -> (Str, Literal) {
-  :overdue      => ("Past its final date", "danger")
-  :running_late => ("Running late", "warning")
-  :in_review    => ("In final review", "primary")
-  :on_track     => ("On track", "")
-  :finished     => ("Finished", "success")
-  :taken_back   => ("Taken back", "")
+  :overdue       => ("Past its final date", "danger")
+  :running_late  => ("Running late", "warning")
+  :in_review     => ("In final review", "primary")
+  :on_track      => ("On track", "")
+  :director_left => ("Director has left", "")
+  :finished      => ("Finished", "success")
+  :taken_back    => ("Taken back", "")
 }
 
 fn columns() -> List<data_table.Column> {

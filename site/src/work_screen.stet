@@ -36,6 +36,7 @@ view WorkScreen(chain_id: Text, number: Size) at "/work/{chain_id}/{number}" in 
       </div>
       <WorkActions key={number} chain={@chain} card={@card} details={@details}/>
     </header>
+    <DirectorHasLeft chain={@chain}/>
     <div class="overview">
       <div class="card stack">
         <Brief details={@details}/>
@@ -62,6 +63,22 @@ view Breadcrumbs(chain: Outline, card: Card) {
       <Icon name={icons.chevron_right}/>
     }
   </p>
+}
+
+// Says why nobody will accept the work, and how to get it off people's desks.
+view DirectorHasLeft(chain: Outline) {
+  top = chain.cards[0]
+
+  if not chain.director_has_left or not top.status.is_outstanding() { return }
+
+  <div class="alert warning">
+    "{chain.director.name} has left, so nobody can accept “{top.title}”. "
+    if chain.is_shelved() {
+      "Submitting it has cleared it from everyone's desk."
+    } else {
+      "Submitting it will clear it from everyone's desk."
+    }
+  </div>
 }
 
 // What was asked for, and the latest that has come of it.

@@ -1,0 +1,109 @@
+// Work whose director's account has been disabled.
+import test_tabs { css, wait }
+import server/scenarios { kill, start }
+import /src/account { signed_in }
+import /src/desk
+import /src/main { play }
+import /src/parts
+import /src/people
+import /src/reviewing
+import /src/team { by_march, hire, Line, line_of_four, skip_days, Teammate }
+
+fn set_disabled(person: Teammate, is_disabled: Bool) {
+  signed_in("admin").send(Server.people.set_disabled(person.id, is_disabled))
+}
+
+fn states_in_all_work(person: Teammate) -> List<Text> {
+  person.client.open_tab("/work").texts(css("tbody .badge"))
+}
+
+const will_clear =
+  "dana has left, so nobody can accept “Report”. Submitting it will clear it from everyone's desk."
+
+test "work leaves desks once it's submitted to a director who has left, until they're back"
+    with scenarios, test_tabs {
+  play(() => {
+    Line { dana, marco, lena, sam, report, budget, figures } = line_of_four()
+    skip_days(9)
+    set_disabled(dana, true)
+    (marcos, sams) = (marco.client.open_tab("/"), sam.open(figures))
+    marcos.click(css(".tray-to_do a", text: "Report"))
+    for tab in [marcos, sams] {
+      expect tab.texts(css(".alert")) == [will_clear]
+      tab.close()
+    }
+
+    skip_days(15)
+    marco.take_back(budget)
+    watching = marco.client.open_tab("/")
+    expect watching.is_visible("dana has lost 2 of 3 review days on “Report”")
+    expect states_in_all_work(marco) == ["Running late"]
+
+    tab = marco.open(report)
+    tab.click("Submit result")
+    expect tab.is_visible(
+      "dana has left, so nobody can accept it. This clears it from everyone's desk."
+    )
+    tab.type("What are you handing in?", "All that we have.")
+    tab.click("Submit")
+    wait(1s)
+    expect tab.has_text(css(".alert"), "Submitting it has cleared it from everyone's desk.")
+    expect watching.is_visible("Your desk is clear") and watching.count(css(".squeeze")) == 0
+    for person in [copy marco, lena, sam] {
+      expect person.send(Server.desk.mine()).chains.is_empty()
+      expect states_in_all_work(person) == ["Director has left"]
+    }
+
+    admin = signed_in("admin")
+    expect admin.post_call(Server.parts.details(report)).status() == 404
+    accepting = Server.reviewing.accept(marco.sees(report), "")
+    expect admin.post_call(accepting).status() == 404
+    expect marco.client.post_call(accepting).status() == 403
+    expect dana.client.post_call(accepting).status() == 401
+
+    set_disabled(dana, false)
+    wait(1s)
+    expect watching.texts(css(".tray-sent_up a")) == ["Report"] and tab.count(css(".alert")) == 0
+    expect states_in_all_work(marco) == ["In final review"]
+    back = Teammate { ..dana, client: signed_in("dana") }
+    expect back.client.open_tab("/").texts(css(".tray-to_review a")) == ["Report"]
+    back.accept(report)
+    expect states_in_all_work(marco) == ["Finished"]
+  })
+}
+
+test "work that was submitted before its director left goes too, and no other work does"
+    with scenarios, test_tabs {
+  play(() => {
+    (dana, omar, marco) = (hire("dana", :director), hire("omar", :director), hire("marco"))
+    marco.submit(dana.assign(marco, "Report", by_march(5, 1)))
+    marco.submit(omar.assign(marco, "Survey", by_march(5, 1)))
+    (memo, photos) =
+      (dana.assign(marco, "Memo", by_march(5, 1)), dana.assign(marco, "Photos", by_march(5, 1)))
+    marco.submit(memo)
+    dana.accept(memo)
+    dana.take_back(photos)
+
+    set_disabled(dana, true)
+    skip_days(9)
+    kill()
+    start([])
+    expect marco.client.open_tab("/").texts(css(".tray a")) == ["Survey"]
+    expect states_in_all_work(marco)
+      == ["Past its final date", "Director has left", "Finished", "Taken back"]
+    for over in [memo, photos] { expect marco.open(over).count(css(".alert")) == 0 }
+  })
+}
+
+test "a part that's submitted to a manager who has left stays on desks, and nobody else accepts it"
+    with scenarios, test_tabs {
+  play(() => {
+    Line { marco, lena, sam, figures, .. } = line_of_four()
+    sam.submit(figures)
+    set_disabled(lena, true)
+    expect sam.client.open_tab("/").texts(css(".tray-sent_up a")) == ["Figures"]
+    expect sam.open(figures).count(css(".alert")) == 0
+    expect marco.refusal(Server.reviewing.accept(marco.sees(figures), ""))
+      == "Only the person who handed this down can do that."
+  })
+}
