@@ -14,6 +14,33 @@ pub spec fn due(chain: Chain, number: Size) -> Int {
   }
 }
 
+// Whether two chains agree on all that their deadlines are worked out from.
+pub spec fn have_same_dates(one: Chain, other: Chain) -> Bool {
+  one.plan == other.plan
+    and one.parts.size == other.parts.size
+    and every number, part in one.parts {
+      other.parts[number].parent == part.parent
+        and other.parts[number].review_days == part.review_days
+    }
+}
+
+pub proof fn stay_the_same(one: Chain, other: Chain) {
+  require have_same_dates(one, other)
+  claim every number, _ in one.parts { due(one, number) == due(other, number) }
+
+  prove every number, _ in one.parts { due(one, number) == due(other, number) } by {
+    stays_the_same(one, other, number)
+  }
+}
+
+proof fn stays_the_same(one: Chain, other: Chain, number: Size) {
+  require have_same_dates(one, other) and number < one.parts.size
+  decreases number
+  claim due(one, number) == due(other, number)
+
+  if one.parts[number].parent is some(parent) { stays_the_same(one, other, parent) }
+}
+
 // Returns each part's deadline, by its number.
 pub fn of(chain: Chain) -> List<Day> {
   claim result.size == chain.parts.size

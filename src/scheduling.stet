@@ -68,9 +68,21 @@ fn record_moves(
   edit later: Chain,
   today: Day,
 ) {
+  require later.parts.size == earlier.parts.size
+  claim if succeeds {
+    every number, part in earlier.parts {
+      later.parts[number].status == (old later).parts[number].status
+        and (part.status is not :working | :returned
+          or deadlines.due(later, number) >= min(deadlines.due(earlier, number), today))
+    }
+  }
+
   (old_deadlines, new_deadlines) = (deadlines.of(earlier), deadlines.of(later))
   for number, part in earlier.parts {
     invariant history.is_added_to_by(old db, db, tx.user_id)
+    invariant every i in 0..number {
+      not earlier.parts[i].status.is_in_hand() or new_deadlines[i] >= min(old_deadlines[i], today)
+    }
 
     (from, to) = (old_deadlines[number], new_deadlines[number])
     if from == to or not part.status.is_in_hand() { continue }
@@ -83,4 +95,6 @@ fn record_moves(
     own_days.save(edit later.parts[number], from, today)
     history.record(edit db, edit tx, Place { chain_id, number }, :rescheduled(from, to), "")
   }
+
+  proof deadlines.stay_the_same(old later, later)
 }
