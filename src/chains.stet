@@ -19,6 +19,15 @@ pub data Plan { needed_by: FinalDate, review_days: ReviewDays }
 // A run of days, which includes both of its ends.
 pub data Stretch { first: Day, last: Day }
 
+pub type Stretches = List<Stretch> where are_in_order(it)
+
+// So no day is in two of them.
+pub fn are_in_order(stretches: [Stretch]) -> Bool {
+  every i, later in stretches {
+    every j in 0..i { stretches[j].last < later.first }
+  }
+}
+
 pub data Part {
   parent: Size?,  // This is none for part 0, which is the work that the director assigned.
   title: Title,
@@ -29,7 +38,7 @@ pub data Part {
   returned_on: Day? = none,  // The last time that it was returned or reopened.
 
   // The days that began with it overdue in its holder's hands, as far as `own_days.save` has got.
-  held_overdue: List<Stretch> = [],
+  held_overdue: Stretches = [],
 }
 
 pub data Chain { director_id: Text, plan: Plan, parts: List<Part> } where is_tree(parts)

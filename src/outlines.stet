@@ -86,6 +86,15 @@ pub fn outline_of(
       and card.days_late == review_time.lateness(part.status, card.holder.due, today)
   }
 
+  // It also says how many of those days its holder answers for, and when they were last given it.
+  claim every number, part in chain.parts {
+    card = result.cards[number]
+    card.own_days == own_days.answered_for(part, card.holder.due, today)
+      and 0 <= card.own_days <= card.days_late
+      and card.handed_on == part.handed_on
+      and card.returned_on == part.returned_on
+  }
+
   // Each person's loss and its causes follow from those days late, and are shown under their name.
   claim shows_loss(chain, result.cards, none, result.director)
   claim every number, card in result.cards { shows_loss(chain, result.cards, number, card.holder) }

@@ -6,11 +6,22 @@
 // out from the part's history, since everyone in the chain sees the figure and few may read that.
 import ../share/days { Day }
 import ./chains { Part, Stretch }
+import ./mornings
 import ./review_time
 
+// Goes through the part's late days one at a time, which end when it came in, or else today.
+pub spec fn answered_for(part: Part, due: Int, today: Int) -> Int {
+  last = if part.status is :submitted(came) | :accepted(came) { came.day } else { today }
+  mornings.counted(part, due, today, last - review_time.lateness(part.status, due, today) + 1, last)
+}
+
 pub fn count(part: Part, due: Day, today: Day) -> Int {
+  claim result == answered_for(part, due, today)
+  claim 0 <= result <= review_time.lateness(part.status, due, today)
+
   last = part.status.delivery()?.day else today
   late = Stretch { first: last - review_time.days_late(part.status, due, today) + 1, last }
+  proof counts_each_day_once(part, due, today, late.first, last)
   part.held_overdue.sum(saved => days_in_both(late, saved))
     + (unsaved(part, due, today).map(latest => days_in_both(late, latest)) else 0)
 }
@@ -22,6 +33,16 @@ pub fn save(edit part: Part, due: Day, today: Day) {
 
 // A result's deadline may have moved since it came in, so it goes by the one that it had then.
 fn unsaved(part: Part, due: Day, today: Day) -> Stretch? {
+  claim if result is some(latest) {
+    latest.first <= latest.last and every saved in part.held_overdue { saved.last < latest.first }
+  }
+
+  claim every day: Int {
+    mornings.is_held_against(part, due, today, day)
+      == (mornings.is_in(part.held_overdue, day)
+        or (result is some(latest) and latest.first <= day <= latest.last))
+  }
+
   (deadline, last) = match part.status {
     :working | :returned => (due, today)
     :submitted(came) | :accepted(came) => (came.due_then, came.day)
@@ -35,4 +56,33 @@ fn unsaved(part: Part, due: Day, today: Day) -> Stretch? {
 
 fn days_in_both(one: Stretch, other: Stretch) -> Int {
   max(0, min(one.last, other.last) - max(one.first, other.first) + 1)
+}
+
+// The rest shows that adding up stretches gives the same as counting their days one at a time.
+spec fn overlap(first: Int, last: Int, stretch: Stretch) -> Int {
+  max(0, min(last, stretch.last) - max(first, stretch.first) + 1)
+}
+
+proof fn counts_each_day_once(part: Part, due: Day, today: Day, first: Int, last: Int) {
+  decreases max(0, last - first + 1)
+  claim mornings.counted(part, due, today, first, last)
+    == part.held_overdue.sum(saved => overlap(first, last, saved))
+      + if unsaved(part, due, today) is some(latest) { overlap(first, last, latest) } else { 0 }
+
+  if first <= last {
+    counts_each_day_once(part, due, today, first, last - 1)
+    counts_last_day_once(part.held_overdue, first, last)
+  }
+}
+
+proof fn counts_last_day_once(stretches: [Stretch], first: Int, last: Int) {
+  require first <= last and chains.are_in_order(stretches)
+  decreases stretches.size
+  claim stretches.sum(saved => overlap(first, last, saved))
+    == stretches.sum(saved => overlap(first, last - 1, saved))
+      + Int(mornings.is_in(stretches, last))
+
+  if not stretches.is_empty() {
+    counts_last_day_once(stretches[..stretches.size - 1], first, last)
+  }
 }
