@@ -1,6 +1,6 @@
 # Passed Down the Line
 
-A delegation tracker. A director assigns work, whoever holds it can hand parts further down, and each of them reserves some days to review what comes back. The app works out every deadline, draws the chain as a map and a timeline, and shows whose review days a late part is eating. Results go back up with their files and comments, and are accepted or returned one level at a time. NOTES.md has the rules.
+A delegation tracker. A director assigns work, whoever holds it can hand parts further down, and each of them reserves some days to review what comes back. The app works out every deadline, draws the chain as a map and a timeline, and shows whose review days a late part is eating. A holder answers only for the late days that began with the part overdue in their hands. Results go back up with their files and comments, and are accepted or returned one level at a time. NOTES.md has the rules.
 
 ## Starting it
 
@@ -30,13 +30,15 @@ Everyone is an invited colleague, so the app trusts them in two ways.
 - It's worked out from a saved chain that the person is in, and the desk gets exactly those of theirs that are unfinished, apart from any whose top part is submitted to a director who is disabled. That each of the two queries passes in the saved data and accounts, and sends that answer, is only tested.
 - Each deadline is exactly the one above it minus the review days saved there, and is earlier than it.
 - Each part is exactly as many days late as NOTES.md says. A result is never called later than it was when it came in.
+- Its holder answers for exactly those of its late days that are held against them, and never for more days than it's late. A new day is held against them just if it begins with the part in their hands and overdue.
 - The review days that someone has lost are those of their latest part, up to all that they reserved, and they're sent under that person's name. They're marked to be drawn for everyone who has delegated.
 - The parts that are blamed are exactly the late ones that hold that person up and aren't waiting for another. Their order, and that none is listed twice, is only tested.
 - The part that the table of all work picks for a holder is one of their own, and an unfinished one if they have any.
 
 **Proved of today's mutations,** so a new one needs claims of its own:
 - Work goes only to an active account, and never back up its own line. New work is never assigned with a deadline that has passed.
-- A result is dated by the day in the server's time zone, and saved with the deadline that it had then.
+- A result is dated by the day in the server's time zone, and saved with the deadline that it had then. A return is dated in the same way.
+- No day is held against the holder of a new part, even one that starts out late. No step, such as a return or a new deadline, changes which past days are held against anyone, unless it takes their part back. This assumes that the office's date never goes backward, and says nothing of a return that an earlier release saved.
 - Rescheduling never brings a part that's being worked on, even a returned one, forward to a day that has passed. A part whose result is in can be moved to such a day, and then returned. Telling its holder of a move is only tested.
 
 **Proved about who may see and do what:**
@@ -51,7 +53,7 @@ Everyone is an invited colleague, so the app trusts them in two ways.
 The proofs trust Stet's libraries, such as its store and its sign-in. They say nothing of a call that panics, or of how long a reply takes.
 
 ## Finding your way
-- src/ is the server. Start with chains.stet, deadlines.stet and review_time.stet. state.stet and rules.stet hold the rules, access.stet says who may do what, and privacy.stet has the proofs about secrets. paper_office.tests is the plain model.
+- src/ is the server. Start with chains.stet, deadlines.stet, review_time.stet and own_days.stet. state.stet and rules.stet hold the rules, access.stet says who may do what, and privacy.stet and mornings.stet have the proofs about secrets and about a holder's own days. paper_office.tests is the plain model.
 - site/src/ is the page, which starts in app.stet. share/ is what both of them use.
 - src/screens/ tests the page against the real server. Its office.tests also sets the scene for screenshots, with `stet eval src/main.stet`.
 

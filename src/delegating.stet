@@ -10,8 +10,10 @@ import ./account
 import ./chains { Chain, Part, Place, Plan, ReviewDays, Title }
 import ./deadlines
 import ./history
+import ./mornings
 import ./parts
 import ./parts { Version }
+import ./rules
 import ./state { database, Note, State }
 
 // A chain is saved and drawn whole, so it mustn't grow without end.
@@ -96,13 +98,28 @@ export mutation hand_down(
       and not earlier.has_in_line_above(place.number, request.holder_id)
   }
 
+  // `State.invariants` shows that the condition here is always met.
+  claim if succeeds and is_orderly((old db).chains.row(place.chain_id)) {
+    mornings.are_kept(old db, db, place.chain_id, days.at(old tx.now, zone))
+  }
+
   var chain = access.chain_for(db, user, place, :hand_down)
+  spec earlier = chain
   check_is_available(tx, request.holder_id)
   check_fits(chain, place.number, request.holder_id, review_days)
 
   (today, number) = (days.at(tx.now, zone), chain.parts.size)
   chain.parts[place.number].review_days = review_days
   chain.parts.push(new_part(place.number, request, today))
+  prove every other, part in earlier.parts {
+    if is_orderly(earlier) and part.status.is_in_hand() {
+      deadlines.due(chain, other) == deadlines.due(earlier, other)
+    }
+  } by {
+    moves_no_work_in_hand(earlier, chain, other)
+  }
+
+  prove if is_orderly(earlier) { mornings.are_kept_in(earlier, chain, today) }
   db.chains.put(place.chain_id, chain)
 
   below = Place { ..place, number }
@@ -110,16 +127,37 @@ export mutation hand_down(
   below
 }
 
+spec fn is_orderly(chain: Chain?) -> Bool {
+  rules.submits_only_accepted_parts(chain) and rules.leaves_nobody_stranded(chain)
+}
+
+// A first part sets someone's review days, but then nothing else below them is being worked on.
+proof fn moves_no_work_in_hand(earlier: Chain, later: Chain, number: Size) {
+  require number < earlier.parts.size <= later.parts.size and later.plan == earlier.plan
+  require every i, part in earlier.parts {
+    later.parts[i].parent == part.parent
+      and (later.parts[i].review_days == part.review_days or not earlier.has_delegated(i))
+  }
+
+  decreases number
+  claim if is_orderly(earlier) and earlier.parts[number].status.is_in_hand() {
+    deadlines.due(later, number) == deadlines.due(earlier, number)
+  }
+
+  if earlier.parts[number].parent is some(parent) { moves_no_work_in_hand(earlier, later, parent) }
+}
+
 spec fn is_active(tx: Tx, person_id: Str) -> Bool {
   tx.members.get(person_id) is some(member) and not member.disabled
 }
 
-// The part at `place` went today to the person who was asked for.
+// The part at `place` went today to the person who was asked for, and they answer for no day yet.
 spec fn was_given(db: State, place: Place, request: Request, today: Int) -> Bool {
   db.chains.row(place.chain_id) is some(chain)
     and chain.parts.get(place.number) is some(part)
     and part.holder_id == request.holder_id
     and part.handed_on == today
+    and mornings.are_none(part, today)
 }
 
 // The people further down are told too, but the note is only for this part's holder.
@@ -130,10 +168,17 @@ export mutation take_back(
   seen: Seen<Version>,
   note: Note,
 ) {
+  claim if succeeds {
+    every today: Int {
+      mornings.are_kept(old db, db, seen.value.place.chain_id, today)
+    }
+  }
+
   place = seen.value.place
   earlier = parts.chain_as_seen(db, user, seen, :take_back)
   var chain = copy earlier
   chain.take_back(place.number)
+  proof deadlines.stay_the_same(earlier, chain)
   for number, part in chain.parts {
     invariant history.is_added_to_by(old db, db, tx.user_id)
 

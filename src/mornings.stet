@@ -1,8 +1,11 @@
 // Defines, for the proofs, which mornings a saved part holds against its holder, and shows that
 // those are the ones on which they really had it overdue. None of this runs.
 //
-// Each midnight adds just the right one, so long as the office's date never goes backward.
-import ./chains { Part, Stretch }
+// A new part has no such mornings, each midnight adds just the right one, and the mutations claim
+// to keep those that have gone by. That assumes that the office's date never goes backward.
+import ./chains { Chain, Part, Stretch }
+import ./deadlines
+import ./state { State }
 
 pub spec fn is_held_against(part: Part, due: Int, today: Int, day: Int) -> Bool {
   is_recent = day > (part.returned_on else part.handed_on)
@@ -37,6 +40,39 @@ pub proof fn at_midnight(part: Part, due: Int, today: Int, day: Int) {
     } else {
       is_held_against(part, due, today - 1, day)
     }
+}
+
+// Nothing is held against whoever has just been given this part, whenever it's due.
+pub spec fn are_none(part: Part, today: Int) -> Bool {
+  is_dated_by(part, today)
+    and every due: Int, day: Int { not is_held_against(part, due, today, day) }
+}
+
+// Whether a change that was made today leaves the same mornings held against everyone in a chain.
+pub spec fn are_kept(before: State, after: State, chain_id: Str, today: Int) -> Bool {
+  before.chains.row(chain_id) is some(earlier)
+    and after.chains.row(chain_id) is some(later)
+    and are_kept_in(earlier, later, today)
+}
+
+pub spec fn are_kept_in(earlier: Chain, later: Chain, today: Int) -> Bool {
+  every number, part in earlier.parts {
+    are_same(
+      part,
+      deadlines.due(earlier, number),
+      later.parts[number],
+      deadlines.due(later, number),
+      today,
+    )
+  }
+}
+
+// A part that's taken back is never late again, so its mornings don't matter.
+pub spec fn are_same(was: Part, was_due: Int, now: Part, now_due: Int, today: Int) -> Bool {
+  if not is_dated_by(was, today) or now.status is :taken_back { return true }
+  is_dated_by(now, today) and every day: Int {
+    is_held_against(now, now_due, today, day) == is_held_against(was, was_due, today, day)
+  }
 }
 
 // How many of the days from `first` to `last` are held against the part's holder.

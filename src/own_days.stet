@@ -28,6 +28,12 @@ pub fn count(part: Part, due: Day, today: Day) -> Int {
 
 // Call this before the part is returned, or its deadline moves from `due`.
 pub fn save(edit part: Part, due: Day, today: Day) {
+  claim every day: Int {
+    mornings.is_in(part.held_overdue, day) == mornings.is_held_against(old part, due, today, day)
+  }
+
+  claim if mornings.is_dated_by(old part, today) { mornings.is_dated_by(part, today) }
+
   if unsaved(part, due, today) is some(latest) { part.held_overdue.push(latest) }
 }
 

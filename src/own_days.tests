@@ -80,3 +80,14 @@ test "someone who can't open a part is sent the same figures for it" with scenar
     expect toms.returned_on == team.march(22).day_number()
   })
 }
+
+test "a return that an earlier release saved counts from the day that the part was handed down" {
+  part = Part { parent: 0, title: "Figures", holder_id: "sam", handed_on: 5, status: :returned }
+  expect count(part, 17, 22) == 5 and count(part, 2, 22) == 17
+}
+
+test "no day counts twice, even if the clock is put back" {
+  var part = Part { parent: 0, title: "Figures", holder_id: "sam", handed_on: 1 }
+  for today in [20, 19, 20] { save(edit part, 17, today) }
+  expect count(part, 17, 19) == 2 and count(part, 17, 21) == 4
+}

@@ -4,8 +4,10 @@ import server/backend { Tx, User }
 import ./access
 import ./access { Action }
 import ./chains { Chain, Place, Title }
+import ./deadlines
 import ./history
 import ./history { ShownEntry }
+import ./mornings
 import ./state { Entry, Note, State }
 
 pub data Wording { title: Title, brief: Note }
@@ -67,11 +69,17 @@ export mutation reword(
   place: Place,
   change: Edit<Wording>,
 ) -> Wording {
+  claim if succeeds {
+    every today: Int { mornings.are_kept(old db, db, place.chain_id, today) }
+  }
+
   var chain = access.chain_for(db, user, place, :reword)
+  spec earlier = chain
   saved = wording_of(chain, place.number, access.history(db, user, place))
   wording = change.over(saved)
   if wording != saved {
     chain.parts[place.number].title = wording.title
+    proof deadlines.stay_the_same(earlier, chain)
     db.chains.put(place.chain_id, chain)
     history.record(edit db, edit tx, place, :reworded, wording.brief)
   }

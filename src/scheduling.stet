@@ -4,9 +4,10 @@ import server/backend { ServerZone, Tx, User }
 import ../share/days
 import ../share/days { Day }
 import ./access
-import ./chains { Chain, Place, Plan, ReviewDays }
+import ./chains { Chain, Part, Place, Plan, ReviewDays }
 import ./deadlines
 import ./history
+import ./mornings
 import ./own_days
 import ./state { State }
 
@@ -19,6 +20,9 @@ export mutation set_plan(
   change: Edit<Plan>,
 ) -> Plan {
   claim if succeeds { leaves_time(old db, db, chain_id, days.at(old tx.now, zone)) }
+  claim if succeeds {
+    mornings.are_kept(old db, db, chain_id, days.at(old tx.now, zone))
+  }
 
   earlier = access.chain_for(db, user, Place { chain_id, number: 0 }, :set_plan)
   var chain = Chain { ..earlier, plan: change.over(earlier.plan) }
@@ -37,6 +41,10 @@ export mutation set_review_days(
 ) -> ReviewDays {
   claim if succeeds {
     leaves_time(old db, db, place.chain_id, days.at(old tx.now, zone))
+  }
+
+  claim if succeeds {
+    mornings.are_kept(old db, db, place.chain_id, days.at(old tx.now, zone))
   }
 
   earlier = access.chain_for(db, user, place, :hand_down)
@@ -69,6 +77,11 @@ fn record_moves(
   today: Day,
 ) {
   require later.parts.size == earlier.parts.size
+  proved require every number, part in later.parts {
+    identical(part, Part { ..earlier.parts[number], review_days: part.review_days })
+  }
+
+  claim if succeeds { mornings.are_kept_in(earlier, later, today) }
   claim if succeeds {
     every number, part in earlier.parts {
       later.parts[number].status == (old later).parts[number].status
@@ -84,6 +97,14 @@ fn record_moves(
       not earlier.parts[i].status.is_in_hand() or new_deadlines[i] >= min(old_deadlines[i], today)
     }
 
+    invariant every i, saved in later.parts {
+      if i < number {
+        mornings.are_same(earlier.parts[i], old_deadlines[i], saved, new_deadlines[i], today)
+      } else {
+        identical(saved, (old later).parts[i])
+      }
+    }
+
     (from, to) = (old_deadlines[number], new_deadlines[number])
     if from == to or not part.status.is_in_hand() { continue }
     if to < from and to < today {
@@ -93,6 +114,7 @@ fn record_moves(
     }
 
     own_days.save(edit later.parts[number], from, today)
+    prove mornings.are_same(part, from, later.parts[number], to, today)
     history.record(edit db, edit tx, Place { chain_id, number }, :rescheduled(from, to), "")
   }
 
