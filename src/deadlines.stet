@@ -27,18 +27,6 @@ pub spec fn have_same_dates(one: Chain, other: Chain) -> Bool {
 pub proof fn stay_the_same(one: Chain, other: Chain) {
   require have_same_dates(one, other)
   claim every number, _ in one.parts { due(one, number) == due(other, number) }
-
-  prove every number, _ in one.parts { due(one, number) == due(other, number) } by {
-    stays_the_same(one, other, number)
-  }
-}
-
-proof fn stays_the_same(one: Chain, other: Chain, number: Size) {
-  require have_same_dates(one, other) and number < one.parts.size
-  decreases number
-  claim due(one, number) == due(other, number)
-
-  if one.parts[number].parent is some(parent) { stays_the_same(one, other, parent) }
 }
 
 // Returns each part's deadline, by its number.

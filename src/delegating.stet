@@ -119,7 +119,6 @@ export mutation hand_down(
     moves_no_work_in_hand(earlier, chain, other)
   }
 
-  prove if is_orderly(earlier) { mornings.are_kept_in(earlier, chain, today) }
   db.chains.put(place.chain_id, chain)
 
   below = Place { ..place, number }

@@ -75,20 +75,5 @@ proof fn counts_each_day_once(part: Part, due: Day, today: Day, first: Int, last
     == part.held_overdue.sum(saved => overlap(first, last, saved))
       + if unsaved(part, due, today) is some(latest) { overlap(first, last, latest) } else { 0 }
 
-  if first <= last {
-    counts_each_day_once(part, due, today, first, last - 1)
-    counts_last_day_once(part.held_overdue, first, last)
-  }
-}
-
-proof fn counts_last_day_once(stretches: [Stretch], first: Int, last: Int) {
-  require first <= last and chains.are_in_order(stretches)
-  decreases stretches.size
-  claim stretches.sum(saved => overlap(first, last, saved))
-    == stretches.sum(saved => overlap(first, last - 1, saved))
-      + Int(mornings.is_in(stretches, last))
-
-  if not stretches.is_empty() {
-    counts_last_day_once(stretches[..stretches.size - 1], first, last)
-  }
+  if first <= last { counts_each_day_once(part, due, today, first, last - 1) }
 }

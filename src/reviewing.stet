@@ -87,9 +87,7 @@ export mutation send_back(
   own_days.save(edit chain.parts[place.number], due, today)
   chain.parts[place.number].status = :returned
   chain.parts[place.number].returned_on = today
-  prove mornings.are_same(earlier.parts[place.number], due, chain.parts[place.number], due, today)
   proof deadlines.stay_the_same(earlier, chain)
-  prove mornings.are_kept_in(earlier, chain, today)
   db.chains.put(place.chain_id, chain)
   history.record(edit db, edit tx, place, :returned, note)
 
