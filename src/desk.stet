@@ -11,6 +11,12 @@ import ./state { database, State }
 pub data Desk { today: Day, may_assign: Bool, chains: List<Outline> }
 
 export query mine(user: User, request: Request, now: Now, zone: ServerZone) -> Desk {
+  claim if succeeds {
+    any desk_of(_, _, reader, at, office) returned shown {
+      identical((shown, reader, at, office), (result, user, now, zone))
+    }
+  }
+
   accounts = database.members()
   database.read(request, db => desk_of(db, accounts, user, now, zone))
 }

@@ -20,6 +20,12 @@ export query around(
   zone: ServerZone,
   place: Place,
 ) -> Outline {
+  claim if succeeds {
+    any outline_around(_, _, reader, at, office, asked) returned shown {
+      identical((shown, reader, at, office, asked), (result, user, now, zone, place))
+    }
+  }
+
   accounts = database.members()
   database.read(request, db => outline_around(db, accounts, user, now, zone, place))
 }
