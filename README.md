@@ -38,7 +38,7 @@ Everyone is an invited colleague, so the app trusts them in two ways.
 **Proved of today's mutations,** so a new one needs claims of its own:
 - Work goes only to an active account, and never back up its own line. New work is never assigned with a deadline that has passed.
 - A result is dated by the day in the server's time zone, and saved with the deadline that it had then. A return is dated in the same way.
-- No day is held against the holder of a new part, even one that starts out late. No step, such as a return or a new deadline, changes which past days are held against anyone, unless it takes their part back. This assumes that the office's date never goes backward, and says nothing of a return that an earlier release saved.
+- No day is held against the holder of a new part, even one that starts out late. No step, such as a return or a new deadline, changes which past days are held against anyone, unless it takes their part back. This assumes that the office's date never goes backward, and says nothing of the steps that an earlier release saved.
 - Rescheduling never brings a part that's being worked on, even a returned one, forward to a day that has passed. A part whose result is in can be moved to such a day, and then returned. Telling its holder of a move is only tested.
 
 **Proved about who may see and do what:**

@@ -53,6 +53,21 @@ async function commentUntilRefused(cookie, place) {
   }
 }
 
+async function fillWithLateParts(director, manager, request, below) {
+  const { today } = await call(director, "desk/mine", {});
+  const plan = (day) => ({ needed_by: new Date(day * 86_400_000).toISOString().slice(0, 10), review_days: 1 });
+  const chain_id = await call(director, "delegating/assign", { request, plan: plan(today + 2) });
+  const part = { place: { chain_id, number: 0 }, request: below, review_days: 60 };
+  for (let count = 1; count < 200; count++) await call(manager, "delegating/hand_down", part);
+  await call(director, "scheduling/set_plan", { chain_id, change: { was: plan(today + 2), now: plan(today + 3) } });
+
+  const [chain] = (await call(manager, "desk/mine", {})).chains;
+  const last = chain.cards[199];
+  assert.equal(chain.cards[0].holder.causes.length, 199);
+  assert.equal(last.days_late, chain.today - (today - 58));
+  assert.equal(last.own_days, chain.today - last.handed_on);  // That's 0, unless midnight has just passed.
+}
+
 async function fillAndTakeBack() {
   const admin = await signIn("admin@example.com");
   const invite = (name) => call(admin, "people/invite", { name, email: `${name}@example.com`, role: "member" });
@@ -64,6 +79,8 @@ async function fillAndTakeBack() {
   const [marco, sam] = await call(admin, "delegating/colleagues", { below: null });
 
   const ask = (holder) => ({ title: "t".repeat(120), brief: "b".repeat(5000), holder_id: holder.id });
+  await fillWithLateParts(admin, manager, ask(marco), ask(sam));
+
   const plan = { needed_by: "2099-12-31", review_days: 60 };
   const place = { chain_id: await call(admin, "delegating/assign", { request: ask(marco), plan }), number: 0 };
   const part = { place, request: ask(sam), review_days: 60 };
