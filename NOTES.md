@@ -1,12 +1,12 @@
 # Notes
 
 ## Open questions about the spec
-- **What if a director and the holder of their top part have both left?** Nobody can submit that part, so the work stays on the desks of those below until one of the two is enabled. The alternative is to clear it as soon as both are disabled.
+- **Is a renamed holiday a difference to take up?** For now it is: one that's removed and added again under another name counts as a removal and an addition, so the director's desk mentions it, though no deadline would move.
 
 ## Rules that must always hold
 1. Only the person who handed a part down can accept it or return it, even after they have left.
 2. Nobody can submit work while a part that they've delegated is unaccepted.
-3. Each deadline is exactly the one above it, minus the review days reserved there, even for a part that starts out late.
+3. Each deadline is exactly the one above it, minus the review days reserved there, even for a part that starts out late. In working-day work, a part is due on a working day, with exactly that many working days after it, up to and including the deadline above.
 4. Each deadline is earlier than the one above it.
 5. Only the person who holds a part can submit it, or hand parts of it down.
 6. Nobody accepts their own work.
@@ -19,20 +19,35 @@
 13. A part's brief, results, comments and files are seen, and added to, only by its holder and the people in the line above them.
 14. Nobody removes someone else's file, and a part's files can't change while it's submitted or accepted.
 15. Nobody answers for a day unless it began with the part in their hands and overdue, nor for more days than it's late.
+16. No day off counts as late, as lost or against anyone.
+17. Once a day has begun, whether it's a day off for a piece of work never changes. Nor does whether the work counts working days or calendar days.
+18. Only an admin adds or removes a holiday, and that alters no deadline or figure of existing work until its director takes it up.
 
 ## What each person may see and do
 - **A member** does the work that they're given, or hands parts of it down. "Manager" and "staff" are places in a chain and not roles, so someone can be one in this chain and the other in the next.
 - **Everyone in a chain** sees all of its titles, people, deadlines and progress, even after their own part is taken back.
 - **A director** also assigns new work, and invites, disables and enables members, even one whom an admin disabled. One who is made a member keeps the work that they've assigned.
-- **An admin** also gives out roles. That gives them no power over other people's work.
+- **Everyone who's signed in** sees the office's holidays, in date order.
+- **An admin** also gives out roles, and keeps the list of holidays. That gives them no power over other people's work, and tells them nothing about it.
 - **A visitor** sees only the sign-in form. People join by invitation.
+
+## Working days and holidays
+- A director assigns work in working days, which is the default, or in calendar days. That covers the whole chain. Work that an earlier release saved is in calendar days.
+- Calendar-day work has no days off. Those of working-day work are Saturdays, Sundays and its own holidays. Its final date may be one.
+- In working-day work, days reserved, late, lost, left and answered for are working days. So a part isn't late until the first working day after its deadline begins. People can still act on a day off, and whether a deadline or a final date has passed goes by the date.
+- Previews, the deadline's subtraction, notices of late parts, the desk's countdown and the form that returns a part say "working days". Badges and meters just say "days". A countdown of zero reads "Today" on the day itself, and otherwise "Due now".
+- The timeline shades the work's days off and names its holidays. Its review, lost and late days begin and end on working days.
+- A holiday is a weekday from 2000 to 2099, past or future, with a name of up to 60 characters that isn't blank. The office has at most 500, and one to a date.
+- New work takes the office's list as it is then. While its director can change its dates, they can take up the current list, alone or with new dates. That takes additions and removals for the days after today.
+- The form first shows the holidays that differ and the top part's new deadline, and is refused if they've changed since. Otherwise it's a change of dates like any other, with the same refusals, history and mail.
+- While a director could take up a difference that falls on or before the final date, their desk and the work's screens tell them so.
 
 ## Other rules
 - Someone reserves from 1 to 60 review days, with the first part that they hand down. They can change them until they submit, and the deadlines below move at once.
-- Review days are calendar days, so a deadline can fall on a weekend, and each is shown with its weekday. They're reserved once for a level, so all the parts that someone hands down from one piece of work are due on the same day.
+- Each deadline is shown with its weekday, since in calendar days it can fall on a weekend. Review days are reserved once for a level, so all the parts that someone hands down from one piece of work are due on the same day.
 - Work is on time all through the day that it's due, in the server's time zone.
 - New work can't be assigned with a deadline that has passed. Nor can the deadline of a part that's still being worked on be brought forward to such a day.
-- A part can be handed down with a deadline that has passed. It starts out late, and the form warns by how many days.
+- A part can be handed down with a deadline that has passed. The form warns by how many days it will start out late, or if that's none, only that the day has passed.
 - A part can't go to the person handing it down, to anyone above them in that line, or to a disabled account.
 - Someone loses as many review days as their latest part is late, up to all of them. The blame goes to the lowest part that's late and isn't waiting for another.
 - A part stops getting later once it's submitted. A return doesn't move its deadline, and its days late are counted from that deadline, not from the return. So they include any that it spent in review. One that's taken back costs nobody any days.
@@ -48,6 +63,7 @@
 - When someone who holds a part leaves, the person above them takes it back and gives it to someone else.
 - While the account of whoever assigned unfinished work is disabled, the screen of each of its parts says that they have left, and that submitting the top part will clear it from desks. Until then it works as usual.
 - Once that top part is submitted, whether before or after they left, the work is on nobody's desk, notices included, and All work calls it "Director has left", even after its final date. It isn't accepted, and its people can still open it. Enabling the account puts it back as it was.
+- The same goes while the director and the holder of the unfinished top part are both disabled, and its screens then say that both have left. Enabling either puts it back as it was.
 - Whoever handed a part down can reword it while it's being worked on. Earlier briefs stay in its history.
 - A part's holder and its asker are mailed when anyone else adds to its history. The mail says who did what, with the title and a link, and never has a brief or a note. A date in it always has its year. Mails can arrive out of order.
 - No two accounts can be given the same name, ignoring case, extra spaces and invisible characters. A name that only looks like another, as in a different alphabet, is accepted. An admin that ADMIN_EMAIL adds is called "Admin", or if that's taken, "Admin 2" and so on.
