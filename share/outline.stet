@@ -36,11 +36,18 @@ pub data Outline {
   today: Day,
   director: Level,
   director_has_left: Bool,
+  both_have_left: Bool,  // The director, and the holder of the top part.
   cards: List<Card>,
 }
 
-// Whether the work is only waiting for a director who has left. It's then on nobody's desk.
-pub fn Outline.is_shelved(self) -> Bool { @director_has_left and @cards[0].status is :submitted(_) }
+// Whether the work can only end with people who have left. It's then on nobody's desk.
+pub fn Outline.is_shelved(self) -> Bool {
+  match @cards[0].status {
+    :working | :returned => @both_have_left
+    :submitted(_) => @director_has_left
+    :accepted(_) | :taken_back => false
+  }
+}
 
 // The level of whoever handed this part down.
 pub fn Outline.asker(self, card: Card) -> Level {

@@ -26,14 +26,16 @@ pub fn desk_of(db: State, accounts: Members, user: User, now: Now, zone: ServerZ
     outlines.is_current(db, accounts, user, days.at(now, zone), shown)
   }
 
-  // It has all their unfinished work, apart from what's submitted to a director who has left.
+  // It has all their unfinished work, apart from that of a director who has left, if its top part
+  // is submitted or its holder has left too.
   claim every id: Text {
     (any shown in result.chains { shown.chain_id == id })
       == (db.chains.row(id) is some(saved)
         and saved.has_in_it(user.id)
         and saved.is_unfinished()
-        and not (saved.parts[0].status is :submitted(_)
-          and outlines.has_left(accounts, saved.director_id)))
+        and not (outlines.has_left(accounts, saved.director_id)
+          and (saved.parts[0].status is :submitted(_)
+            or outlines.has_left(accounts, saved.parts[0].holder_id))))
   }
 
   today = days.at(now, zone)

@@ -117,6 +117,8 @@ pub fn outline_of(
   }
 
   claim result.director_has_left == has_left(accounts, chain.director_id)
+  claim result.both_have_left
+    == (has_left(accounts, chain.director_id) and has_left(accounts, chain.parts[0].holder_id))
 
   due = deadlines.of(chain)
   late = List.filled_by(
@@ -142,7 +144,8 @@ pub fn outline_of(
 
   director = level_of(db, user, chain, late, none, chain.plan.needed_by.day_number())
   director_has_left = accounts.get(chain.director_id)?.disabled == true
-  Outline { chain_id, today, director, director_has_left, cards }
+  both_have_left = director_has_left and accounts.get(chain.parts[0].holder_id)?.disabled == true
+  Outline { chain_id, today, director, director_has_left, both_have_left, cards }
 }
 
 pub spec fn has_left(accounts: Members, person_id: Str) -> Bool {

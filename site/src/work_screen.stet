@@ -72,11 +72,16 @@ view DirectorHasLeft(chain: Outline) {
   if not chain.director_has_left or not top.status.is_outstanding() { return }
 
   <div class="alert warning">
-    "{chain.director.name} has left, so nobody can accept “{top.title}”. "
-    if chain.is_shelved() {
-      "Submitting it has cleared it from everyone's desk."
+    if chain.both_have_left {
+      "{chain.director.name} and {top.holder.name} have both left, so nobody can finish “{top.title}”. "
+      "It's on nobody's desk."
     } else {
-      "Submitting it will clear it from everyone's desk."
+      "{chain.director.name} has left, so nobody can accept “{top.title}”. "
+      if chain.is_shelved() {
+        "Submitting it has cleared it from everyone's desk."
+      } else {
+        "Submitting it will clear it from everyone's desk."
+      }
     }
   </div>
 }

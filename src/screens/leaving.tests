@@ -107,3 +107,52 @@ test "a part that's submitted to a manager who has left stays on desks, and nobo
       == "Only the person who handed this down can do that."
   })
 }
+
+const both_left =
+  "dana and marco have both left, so nobody can finish “Report”. It's on nobody's desk."
+
+test "work leaves desks while its director and its top part's holder have both left"
+    with scenarios, test_tabs {
+  play(() => {
+    Line { dana, marco, lena, sam, figures, .. } = line_of_four()
+    (deadlines, sams) = (sam.deadlines(figures), sam.client.open_tab("/"))
+    skip_days(9)
+    set_disabled(marco, true)
+    expect states_in_all_work(sam) == ["On track"]
+    set_disabled(dana, true)
+    wait(3s)
+    for person in [lena, sam] {
+      expect person.client.open_tab("/").is_visible("Your desk is clear")
+      expect states_in_all_work(person) == ["Director has left"]
+    }
+
+    expect sam.open(figures).texts(css(".alert")) == [both_left]
+
+    (back, alerts) = each((copy marco, [Text(will_clear)].list()), (copy dana, List<Text>()))
+    set_disabled(back, false)
+    wait(3s)
+    expect sams.texts(css(".tray-to_do a")) == ["Figures"]
+    expect lena.client.open_tab("/").texts(css(".tray-to_do a")) == ["Budget"]
+    expect sam.open(figures).texts(css(".alert")) == alerts
+    expect sam.deadlines(figures) == deadlines and states_in_all_work(sam) == ["On track"]
+  })
+}
+
+test "when both have left, submitted work stays off desks, and work that's over is as it was"
+    with scenarios, test_tabs {
+  play(() => {
+    Line { dana, marco, lena, report, budget, .. } = line_of_four()
+    memo = dana.assign(marco, "Memo", by_march(26, 3))
+    draft = marco.hand_down(memo, lena, "Draft", 1)
+    dana.take_back(memo)
+    marco.take_back(budget)
+    marco.submit(report)
+    for person in [copy dana, copy marco] { set_disabled(person, true) }
+    expect states_in_all_work(lena) == ["Director has left", "Taken back"]
+    expect lena.open(budget).texts(css(".alert")) == [both_left]
+    expect lena.open(draft).count(css(".alert")) == 0
+
+    set_disabled(marco, false)
+    expect lena.send(Server.desk.mine()).chains.is_empty()
+  })
+}
