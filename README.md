@@ -27,7 +27,7 @@ Everyone is an invited colleague, so the app trusts them in two ways.
 - People add and remove only their own files, and only while the part is being worked on. Only its holder and those above them add one.
 
 **Proved of the chain that's sent to a part's screen and to the desk.** Its titles, drawing it, and summing it up in the table of all work, are only tested.
-- It's worked out from a saved chain that the person is in, and the desk gets exactly those of theirs that are unfinished, apart from any whose top part is submitted to a director who is disabled. That the data and the accounts are the store's latest is only tested.
+- It's worked out from the work and the accounts that the store gives during that request. It's a saved chain that the person is in, and the desk gets exactly those of theirs that are unfinished, apart from those of a disabled director whose top part is submitted, or is held by someone who is disabled too.
 - Each deadline is exactly the one above it minus the review days saved there, and is earlier than it.
 - Each part is exactly as many days late as NOTES.md says. A result is never called later than it was when it came in.
 - Its holder answers for exactly those of its late days that are held against them, and never for more days than it's late. A new day is held against them just if it begins with the part in their hands and overdue.

@@ -1,6 +1,7 @@
 // The unfinished chains that someone is in, from which the page picks what needs their attention.
 import server/backend { Now, Request, ServerZone, User }
 import server/members { Members }
+import server/saved_state { Store }
 import ../share/days
 import ../share/days { Day }
 import ../share/outline { Outline }
@@ -11,10 +12,15 @@ import ./state { database, State }
 pub data Desk { today: Day, may_assign: Bool, chains: List<Outline> }
 
 export query mine(user: User, request: Request, now: Now, zone: ServerZone) -> Desk {
+  // It sends what `desk_of` makes of the work and the accounts that the store has now.
   claim if succeeds {
-    any desk_of(_, _, reader, at, office) returned shown {
-      identical((shown, reader, at, office), (result, user, now, zone))
-    }
+    last Store<State>.state() returned saved
+      and last Store<State>.members() returned members
+      and any desk_of(db, accounts, reader, at, office) returned shown {
+        identical(db, saved.value)
+          and identical(accounts, members.value)
+          and identical((shown, reader, at, office), (result, user, now, zone))
+      }
   }
 
   accounts = database.members()

@@ -2,6 +2,7 @@
 import time
 import server/backend { Now, Request, ServerZone, User }
 import server/members { Members }
+import server/saved_state { Store }
 import ../share/days
 import ../share/days { Day }
 import ../share/outline { Card, Level, Outline }
@@ -20,10 +21,15 @@ export query around(
   zone: ServerZone,
   place: Place,
 ) -> Outline {
+  // It sends what `outline_around` makes of the work and the accounts that the store has now.
   claim if succeeds {
-    any outline_around(_, _, reader, at, office, asked) returned shown {
-      identical((shown, reader, at, office, asked), (result, user, now, zone, place))
-    }
+    last Store<State>.state() returned saved
+      and last Store<State>.members() returned members
+      and any outline_around(db, accounts, reader, at, office, asked) returned shown {
+        identical(db, saved.value)
+          and identical(accounts, members.value)
+          and identical((shown, reader, at, office, asked), (result, user, now, zone, place))
+      }
   }
 
   accounts = database.members()
