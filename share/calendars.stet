@@ -116,12 +116,15 @@ fn Calendar.number_of(self, day: Day) -> Int {
 // The rest shows that this gives the same as going through the days one at a time.
 spec fn number(calendar: Calendar, day: Int) -> Int {
   :working_days(holidays) = calendar else return day
-  5 * (day + 3).floor_div(7) + min((day + 3).floor_mod(7), 4)
+  5 * (day + 3).floor_div(7)
+    + min((day + 3).floor_mod(7), 4)
     - holidays.count(holiday => holiday.day <= day)
 }
 
 proof fn are_sorted(holidays: Holidays) {
-  claim every i, later in holidays { every j in 0..i { holidays[j].day < later.day } }
+  claim every i, later in holidays {
+    every j in 0..i { holidays[j].day < later.day }
+  }
 }
 
 proof fn is_numbered_in_turn(calendar: Calendar, day: Int) {

@@ -126,6 +126,12 @@ pub fn check_may_assign(rank: Int) {
   if not may_assign(rank) { fail calls.forbidden("Only a director can assign new work.") }
 }
 
+pub fn check_may_keep_holidays(rank: Int) {
+  if rank < Role.admin.rank() {
+    fail calls.forbidden("Only an admin can change the office's holidays.")
+  }
+}
+
 // Returns the chain if `user` may do `action` to this part of it. Someone who isn't in the chain
 // can't tell whether it exists.
 pub fn chain_for(db: State, user: User, place: Place, action: Action) -> Chain {

@@ -7,11 +7,12 @@ import ./attachments { attaching }
 import ./chains { Place }
 import ./delegating
 import ./history
+import ./holidays
 import ./main { play }
 import ./parts
 import ./people { invited }
 import ./scheduling
-import ./team { ask, by_march, hire, Line, line_of_four }
+import ./team { ask, by_march, hire, Line, line_of_four, march }
 
 // This fails if a user can see or change what's another's, or use what's only for staff. It finds
 // each export by itself, so only what the app is meant to share is listed here.
@@ -24,6 +25,9 @@ test "each route keeps users apart" with scenarios {
     // Work can go to anyone in the office.
     :shared_reply("/_calls/delegating/colleagues"),
     :shared_input("/_calls/delegating/hand_down", "holder_id"),
+
+    // The office has one list of holidays.
+    :shared_reply("/_calls/holidays/list"),
   ])
 }
 
@@ -123,11 +127,21 @@ fn set_up_users(name: Str) -> Customer {
   user.send_back(figures)
   user.take_back(user.hand_down(report, helper, "Photos for {name}", 2))
 
+  holiday = if name == access_test.names[0] { 29 } else { 30 }
+  admin.send(Server.holidays.add(march(holiday), "Closed"))
+
   Customer {
     people: [user.client, helper.client],
     staff: [copy admin, copy director.client],
-    staff_only: ["/_calls/people/*", "/_calls/delegating/assign", "/_calls/scheduling/set_plan"],
-    refused: [(signed_out, "/_calls/account/my_name"), (director.client, only_for_admins)],
+    staff_only: [
+      "/_calls/people/*", "/_calls/delegating/assign", "/_calls/scheduling/set_plan",
+      "/_calls/holidays/add", "/_calls/holidays/remove",
+    ],
+    refused: [
+      (signed_out, "/_calls/account/my_name"),
+      (copy director.client, only_for_admins),
+      (director.client, "/_calls/holidays/* except /_calls/holidays/list"),
+    ],
     leavers: [(leaver.client, admin.new_call(Server.people.set_disabled(leaver.id, true)))],
   }
 }

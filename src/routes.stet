@@ -8,6 +8,7 @@ import ./attachments
 import ./delegating
 import ./desk
 import ./history
+import ./holidays
 import ./outlines
 import ./overview
 import ./parts
@@ -32,6 +33,7 @@ pub fn add(edit router: backend.Router) {
   delegating.add_routes(edit router)
   desk.add_routes(edit router)
   history.add_routes(edit router)
+  holidays.add_routes(edit router)
   outlines.add_routes(edit router)
   overview.add_routes(edit router)
   parts.add_routes(edit router)

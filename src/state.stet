@@ -5,6 +5,7 @@ import server/members
 import server/private_rows { Private }
 import server/saved_state
 import server/store
+import ../share/calendars { HolidayDay, HolidayName }
 import ../share/days { Day }
 import ./chains { Chain, Place }
 import ./name_keys
@@ -76,6 +77,9 @@ pub type State {
   // By the key of the part's Place, which is also the row's owner, and then by position or id.
   pub history: store.Table<(Text, Int), Private<Entry>> = store.Table(),
   pub attachments: store.Table<(Text, Text), Private<Attachment>> = store.Table(),
+
+  // The office's list. Each chain has its own copy.
+  pub holidays: store.Table<HolidayDay, HolidayName> = store.Table(),
 }
 
 pub State is store.Tables
@@ -101,7 +105,7 @@ pub State is saved_state.Stored {
   // This runs after every change, whichever mutation, job or sign-up made it. If a rule is broken,
   // nothing is saved. Each `proved require` has `stet prove` show that no change ever breaks one.
   fn rules(before: State, after: State, edit tx: saved_state.Tx) {
-    State { names, chains, history, attachments } = after
+    State { names, chains, history, attachments, holidays } = after
 
     kept_deciding = tx.keeps_rule(
       "only the person who handed a part down accepts or returns it",
@@ -275,6 +279,12 @@ pub State is saved_state.Stored {
     kept_filing =
       tx.keeps_rule("a file goes on the part that it names, from someone in its line", in_own_line)
     proved require kept_filing
+
+    kept_holidays = tx.keeps_rule(
+      "only an admin changes the office's holidays",
+      holidays.all_changes(before.holidays, (_, _, _) => tx.role >= Role.admin.rank()),
+    )
+    proved require kept_holidays
   }
 
   // A new release also tests this on all the rows that it starts with.

@@ -253,3 +253,12 @@ test "a line of history is only written by someone who could do what it says" {
 }
 
 expect writers_of(:commented, accepted) == ["dana", "marco", "lena"]
+
+test "only an admin changes the office's holidays" {
+  (role, expected) =
+    each((Role.admin, allowed), (Role.director, "only an admin changes the office's holidays"))
+  var before = State {}
+  before.holidays.put(20_903, "Good Friday")
+  expect verdict(before, "omar", role, db => db.holidays.put(20_906, "Easter Monday")) == expected
+  expect verdict(before, "omar", role, db => db.holidays.remove(20_903)) == expected
+}

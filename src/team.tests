@@ -6,6 +6,7 @@ import server/scenarios { move_clock, TestClient }
 import ../share/status { Status }
 import ./chains { Place, Plan }
 import ./delegating { Request }
+import ./holidays
 import ./outlines
 import ./parts { Version }
 import ./people { invited }
@@ -72,6 +73,15 @@ pub fn Teammate.send_back(self, place: Place) {
 
 pub fn Teammate.take_back(self, place: Place) {
   @send(Server.delegating.take_back(@sees(place), "Not needed."))
+}
+
+pub fn Teammate.add_holiday(self, day: Int, name: Str) {
+  @send(Server.holidays.add(march(day), name))
+}
+
+pub fn Teammate.remove_holiday(self, day: Int) {
+  listed = @send(Server.holidays.list()).first_where(it => it.day == march(day).day_number())
+  @send(Server.holidays.remove(Seen.of(listed else panic("that isn't a holiday"))))
 }
 
 pub fn Teammate.status(self, place: Place) -> Status {

@@ -6,6 +6,7 @@ import site
 import ./layout { Layout }
 import ./account_screen
 import ./desk_screen
+import ./holidays_screen
 import ./overview_screen
 import ./people_screen
 import ./reset_screens

@@ -35,6 +35,9 @@ pub view Shell(children: view()) in Layout {
         <a href="/work" aria-current={if @section == "work" { "page" }}>
           <Icon name={icons.network}/>"All work"
         </a>
+        <a href="/holidays" aria-current={if @section == "holidays" { "page" }}>
+          <Icon name={icons.calendar_days}/>"Holidays"
+        </a>
         if @is_director {
           <a href="/people" aria-current={if @section == "people" { "page" }}>
             <Icon name={icons.users}/>"People"
