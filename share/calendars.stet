@@ -21,6 +21,13 @@ pub type Holidays = List<Holiday> where every i in 1..it.size { it[i - 1].day < 
 
 pub type Calendar = calendar_days | working_days(Holidays)
 
+pub fn for_new_work(counting: Counting, office: Holidays) -> Calendar {
+  match counting {
+    :working_days => :working_days(office)
+    :calendar_days => :calendar_days
+  }
+}
+
 // Day 0 was a Thursday.
 pub fn is_weekday(day: Day) -> Bool { day.floor_mod(7) is not 2 | 3 }
 
@@ -30,6 +37,11 @@ pub spec fn works_on(calendar: Calendar, day: Int) -> Bool {
     :calendar_days => true
     :working_days(holidays) => (day + 3).floor_mod(7) < 5 and not holidays.any(it => it.day == day)
   }
+}
+
+// Whether they have the same days off, up to and including that day.
+pub spec fn agree_through(one: Calendar, other: Calendar, last: Int) -> Bool {
+  every day: Int { day > last or works_on(one, day) == works_on(other, day) }
 }
 
 // Counts the working days that come after one day, up to and including another.

@@ -1,4 +1,5 @@
 // A chain as the screens draw it. The server works out every figure in it.
+import ./calendars { Calendar }
 import ./days { Day }
 import ./status { Status }
 
@@ -13,8 +14,6 @@ pub data Level {
   causes: List<Size>,  // The late parts that have cost them those days.
   may_reschedule: Bool,
 }
-
-pub fn Level.parts_due(self) -> Day { @due - @review_days }
 
 pub data Card {
   key number: Size,
@@ -34,6 +33,7 @@ pub fn Card.is_overdue(self) -> Bool { @status.is_in_hand() and @days_late > 0 }
 pub data Outline {
   key chain_id: Text,
   today: Day,
+  calendar: Calendar,
   director: Level,
   director_has_left: Bool,
   both_have_left: Bool,  // The director, and the holder of the top part.
@@ -52,6 +52,11 @@ pub fn Outline.is_shelved(self) -> Bool {
 // The level of whoever handed this part down.
 pub fn Outline.asker(self, card: Card) -> Level {
   if card.parent is some(parent) { @cards[parent].holder } else { @director }
+}
+
+// When the parts that this person hands down are due.
+pub fn Outline.parts_due(self, level: Level) -> Day {
+  @calendar.deadline(level.due, level.review_days)
 }
 
 // Everyone's level, starting with the director's.

@@ -12,31 +12,31 @@ pub table Kind | label: Str {
 
 pub data Span { key kind: Kind, first: Day, last: Day }
 
-pub fn review_spans(level: Level) -> List<Span> {
+pub fn review_spans(chain: Outline, level: Level) -> List<Span> {
   if not level.has_delegated { return [] }
-  last_lost = level.parts_due() + level.days_lost
+  last_lost = chain.parts_due(level) + level.days_lost
   spans = [
-    Span { kind: :lost, first: level.parts_due() + 1, last: last_lost },
+    Span { kind: :lost, first: chain.parts_due(level) + 1, last: last_lost },
     Span { kind: :review, first: last_lost + 1, last: level.due },
   ]
 
   spans.filter(span => span.first <= span.last)
 }
 
-pub fn spans_of(card: Card) -> List<Span> {
+pub fn spans_of(chain: Outline, card: Card) -> List<Span> {
   holder = card.holder
-  last_to_work = if holder.has_delegated { holder.parts_due() } else { holder.due }
+  last_to_work = if holder.has_delegated { chain.parts_due(holder) } else { holder.due }
   last_late = card.status.delivery()?.day else (holder.due + card.days_late)
   work = Span { kind: :work, first: card.handed_on, last: last_to_work }
   late = Span { kind: :late, first: last_late - card.days_late + 1, last: last_late }
-  ([work] + review_spans(holder) + [late]).filter(span => span.first <= span.last)
+  ([work] + review_spans(chain, holder) + [late]).filter(span => span.first <= span.last)
 }
 
 // The days that the drawing covers.
 pub data Scale { first: Day, last: Day }
 
 pub fn scale_of(chain: Outline) -> Scale {
-  spans = chain.cards.flat_map(card => spans_of(card)) + review_spans(chain.director)
+  spans = chain.cards.flat_map(card => spans_of(chain, card)) + review_spans(chain, chain.director)
   deliveries = chain.cards.filter_map(card => card.status.delivery()?.day)
   var scale = Scale { first: chain.cards[0].handed_on, last: chain.director.due }
   for day in spans.flat_map(span => [span.first, span.last]) + deliveries {

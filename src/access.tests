@@ -55,7 +55,9 @@ test "nobody outside a chain can tell that it exists, not even an admin" with sc
     assigned = worlds.secretly(
       owner: dana.client,
       outsiders: [omar.client, anonymous()],
-      () => dana.client.post_call(Server.delegating.assign(ask(marco, "Merger"), by_march(26, 3))),
+      () => dana.client.post_call(
+        Server.delegating.assign(ask(marco, "Merger"), by_march(26, 3), :calendar_days)
+      ),
     )
 
     for outsider in [omar.client, anonymous()] {

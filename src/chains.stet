@@ -1,6 +1,7 @@
 // A chain is a piece of work that a director has assigned, with every part that has been handed
 // down from it. A part is known by its number, which is its position in `parts`.
 import time
+import ../share/calendars { Calendar }
 import ../share/days { Day }
 import ../share/status { Status }
 
@@ -37,11 +38,17 @@ pub data Part {
   status: Status = :working,
   returned_on: Day? = none,  // The last time that it was returned or reopened.
 
-  // The days that began with it overdue in its holder's hands, as far as `own_days.save` has got.
+  // The days that began with it past its deadline in its holder's hands, as far as `own_days.save`
+  // has got. Only the working days among them count.
   held_overdue: Stretches = [],
 }
 
-pub data Chain { director_id: Text, plan: Plan, parts: List<Part> } where is_tree(parts)
+pub data Chain {
+  director_id: Text,
+  plan: Plan,
+  parts: List<Part>,
+  calendar: Calendar = :calendar_days,  // This has its own copy of the holidays.
+} where is_tree(parts)
 
 // Names one part of one chain.
 pub data Place { chain_id: Text, number: Size }

@@ -1,5 +1,7 @@
-// Works out each level's deadline. None is ever saved, so when a final date or someone's review
-// days change, no deadline below them can be left behind.
+// Works out each level's deadline. None is ever saved, so when a final date, someone's review days
+// or the work's holidays change, no deadline below can be left behind.
+import ../share/calendars
+import ../share/calendars { Calendar }
 import ../share/days { Day }
 import ./chains { Chain }
 
@@ -9,14 +11,24 @@ pub spec fn due(chain: Chain, number: Size) -> Int {
   decreases number
 
   match chain.parts[number].parent {
-    some(parent) => due(chain, parent) - chain.parts[parent].review_days
-    none => chain.plan.needed_by.day_number() - chain.plan.review_days
+    some(parent) =>
+      calendars.reserving(chain.calendar, due(chain, parent), chain.parts[parent].review_days)
+    none =>
+      calendars.reserving(chain.calendar, chain.plan.needed_by.day_number(), chain.plan.review_days)
   }
+}
+
+// Whether `day` is a working day with just that many after it, up to and including `above`.
+pub spec fn leaves_exactly(calendar: Calendar, day: Int, reserved: Int, above: Int) -> Bool {
+  calendars.works_on(calendar, day)
+    and calendars.counted(calendar, day, above) == reserved
+    and (calendar is not :calendar_days or day == above - reserved)
 }
 
 // Whether two chains agree on all that their deadlines are worked out from.
 pub spec fn have_same_dates(one: Chain, other: Chain) -> Bool {
   one.plan == other.plan
+    and one.calendar == other.calendar
     and one.parts.size == other.parts.size
     and every number, part in one.parts {
       other.parts[number].parent == part.parent
@@ -37,9 +49,19 @@ pub fn of(chain: Chain) -> List<Day> {
   // Each deadline is exactly the one above it, minus the review days reserved there.
   claim every number, part in chain.parts {
     if part.parent is some(parent) {
-      result[number] == result[parent] - chain.parts[parent].review_days
+      leaves_exactly(
+        chain.calendar,
+        result[number],
+        chain.parts[parent].review_days,
+        result[parent],
+      )
     } else {
-      result[number] == chain.plan.needed_by.day_number() - chain.plan.review_days
+      leaves_exactly(
+        chain.calendar,
+        result[number],
+        chain.plan.review_days,
+        chain.plan.needed_by.day_number(),
+      )
     }
   }
 
@@ -53,8 +75,8 @@ pub fn of(chain: Chain) -> List<Day> {
   var deadlines = List<Day>()
   for part in chain.parts {
     deadlines.push(match part.parent {
-      some(parent) => deadlines[parent] - chain.parts[parent].review_days
-      none => chain.plan.needed_by.day_number() - chain.plan.review_days
+      some(parent) => chain.calendar.deadline(deadlines[parent], chain.parts[parent].review_days)
+      none => chain.calendar.deadline(chain.plan.needed_by.day_number(), chain.plan.review_days)
     })
   }
 

@@ -3,6 +3,8 @@ import calls { Seen }
 import codec
 import unicode
 import server/backend { ServerZone, Tx, User }
+import ../share/calendars
+import ../share/calendars { Counting }
 import ../share/days
 import ../share/days { Day }
 import ./access
@@ -10,6 +12,7 @@ import ./account
 import ./chains { Chain, Part, Place, Plan, ReviewDays, Title }
 import ./deadlines
 import ./history
+import ./holidays
 import ./mornings
 import ./parts
 import ./parts { Version }
@@ -47,6 +50,7 @@ export mutation assign(
   zone: ServerZone,
   request: Request,
   plan: Plan,
+  counting: Counting,
 ) -> Text {
   claim if succeeds {
     is_active(old tx, request.holder_id)
@@ -58,6 +62,15 @@ export mutation assign(
     db.chains.row(result) is some(saved) and deadlines.due(saved, 0) >= days.at(old tx.now, zone)
   }
 
+  // It counts the days that were asked for, with the holidays that the office has now.
+  claim if succeeds {
+    db.chains.row(result) is some(saved) and every day: Int {
+      calendars.works_on(saved.calendar, day)
+        == (counting is :calendar_days
+          or (calendars.is_weekday(day) and not holidays.has(old db, day)))
+    }
+  }
+
   access.check_may_assign(tx.role)
   check_is_available(tx, request.holder_id)
   if request.holder_id == tx.user_id {
@@ -65,7 +78,8 @@ export mutation assign(
   }
 
   today = days.at(tx.now, zone)
-  chain = Chain { director_id: tx.user_id, plan, parts: [new_part(none, request, today)] }
+  calendar = calendars.for_new_work(counting, holidays.of_office(db))
+  chain = Chain { director_id: tx.user_id, plan, parts: [new_part(none, request, today)], calendar }
   check_not_past(deadlines.of(chain)[0], today)
 
   // An id from `tx` starts with a counter, which would tell people how much other work there is.
@@ -133,6 +147,7 @@ spec fn is_orderly(chain: Chain?) -> Bool {
 // A first part sets someone's review days, but then nothing else below them is being worked on.
 proof fn moves_no_work_in_hand(earlier: Chain, later: Chain, number: Size) {
   require number < earlier.parts.size <= later.parts.size and later.plan == earlier.plan
+  require later.calendar == earlier.calendar
   require every i, part in earlier.parts {
     later.parts[i].parent == part.parent
       and (later.parts[i].review_days == part.review_days or not earlier.has_delegated(i))

@@ -10,17 +10,17 @@ test "a director can assign work to any active colleague, and a member can't" wi
   play(() => {
     (dana, marco) = (hire("dana", :director), hire("marco"))
     plan = by_march(26, 3)
-    _ = dana.send(Server.delegating.assign(ask(marco, "Report"), plan))
-    expect marco.refusal(Server.delegating.assign(ask(dana, "Report"), plan))
+    _ = dana.send(Server.delegating.assign(ask(marco, "Report"), plan, :calendar_days))
+    expect marco.refusal(Server.delegating.assign(ask(dana, "Report"), plan, :calendar_days))
       == "Only a director can assign new work."
     expect marco.refusal(Server.delegating.colleagues(none))
       == "Only a director can assign new work."
-    expect dana.refusal(Server.delegating.assign(ask(dana, "Report"), plan))
+    expect dana.refusal(Server.delegating.assign(ask(dana, "Report"), plan, :calendar_days))
       == "You can't assign work to yourself."
 
     signed_in("admin").send(Server.people.set_disabled(marco.id, true))
     request = Request { ..ask(marco, "Report"), holder_id: each(copy marco.id, "nobody") }
-    expect dana.refusal(Server.delegating.assign(request, plan))
+    expect dana.refusal(Server.delegating.assign(request, plan, :calendar_days))
       == "That person has no active account."
   })
 }
@@ -28,9 +28,10 @@ test "a director can assign work to any active colleague, and a member can't" wi
 test "work can be due on the day that it's assigned, but not before" with scenarios {
   play(() => {
     (dana, marco) = (hire("dana", :director), hire("marco"))
-    _ = dana.send(Server.delegating.assign(ask(marco, "Report"), by_march(4, 3)))
-    expect dana.refusal(Server.delegating.assign(ask(marco, "Report"), by_march(4, 4)))
-      == "That would make it due on Sun, Feb 28, which has passed."
+    _ = dana.send(Server.delegating.assign(ask(marco, "Report"), by_march(4, 3), :calendar_days))
+    expect dana.refusal(
+      Server.delegating.assign(ask(marco, "Report"), by_march(4, 4), :calendar_days)
+    ) == "That would make it due on Sun, Feb 28, which has passed."
   })
 }
 
@@ -102,8 +103,9 @@ test "a part that starts out late has to be accepted, and can't be brought furth
       == "You can't submit this until you've accepted every part that you handed down."
     expect lena.refusal(Server.scheduling.set_review_days(budget, calls.Edit.of(2, 3)))
       == "That would make “Figures” due on Tue, Mar 16, which has passed."
-    expect dana.refusal(Server.delegating.assign(ask(marco, "Memo"), by_march(20, 3)))
-      == "That would make it due on Wed, Mar 17, which has passed."
+    expect dana.refusal(
+      Server.delegating.assign(ask(marco, "Memo"), by_march(20, 3), :calendar_days)
+    ) == "That would make it due on Wed, Mar 17, which has passed."
   })
 }
 

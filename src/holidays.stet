@@ -3,7 +3,7 @@ import calls { Seen }
 import time
 import server/backend { Tx, User }
 import ../share/calendars
-import ../share/calendars { Holiday, HolidayName, Holidays }
+import ../share/calendars { Holiday, HolidayDay, HolidayName, Holidays }
 import ./access
 import ./state { State }
 
@@ -13,7 +13,15 @@ pub type HolidayDate = time.Date where 2000 <= it.year <= 2099, "Choose a date f
 
 export query list(_user: User, db: State) -> Holidays { of_office(db) }
 
+pub spec fn has(db: State, day: Int) -> Bool {
+  any listed: HolidayDay { listed == day and db.holidays.row(listed) is not none }
+}
+
 pub fn of_office(db: State) -> Holidays {
+  claim every holiday: Holiday {
+    result.has(holiday) == (db.holidays.row(holiday.day) == holiday.name)
+  }
+
   db.holidays.all().to_list().map(((day, name)) => Holiday { day, name })
 }
 

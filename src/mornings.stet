@@ -3,6 +3,8 @@
 //
 // A new part has no such mornings, each midnight adds just the right one, and the mutations claim
 // to keep those that have gone by. That assumes that the office's date never goes backward.
+import ../share/calendars
+import ../share/calendars { Calendar }
 import ./chains { Chain, Part, Stretch }
 import ./deadlines
 import ./state { State }
@@ -48,7 +50,8 @@ pub spec fn are_none(part: Part, today: Int) -> Bool {
     and every due: Int, day: Int { not is_held_against(part, due, today, day) }
 }
 
-// Whether a change that was made today leaves the same mornings held against everyone in a chain.
+// Whether a change that was made today leaves the same mornings held against everyone in a chain,
+// and the same days off among those that have begun.
 pub spec fn are_kept(before: State, after: State, chain_id: Str, today: Int) -> Bool {
   before.chains.row(chain_id) is some(earlier)
     and after.chains.row(chain_id) is some(later)
@@ -56,15 +59,16 @@ pub spec fn are_kept(before: State, after: State, chain_id: Str, today: Int) -> 
 }
 
 pub spec fn are_kept_in(earlier: Chain, later: Chain, today: Int) -> Bool {
-  every number, part in earlier.parts {
-    are_same(
-      part,
-      deadlines.due(earlier, number),
-      later.parts[number],
-      deadlines.due(later, number),
-      today,
-    )
-  }
+  calendars.agree_through(earlier.calendar, later.calendar, today)
+    and every number, part in earlier.parts {
+      are_same(
+        part,
+        deadlines.due(earlier, number),
+        later.parts[number],
+        deadlines.due(later, number),
+        today,
+      )
+    }
 }
 
 // A part that's taken back is never late again, so its mornings don't matter.
@@ -75,11 +79,19 @@ pub spec fn are_same(was: Part, was_due: Int, now: Part, now_due: Int, today: In
   }
 }
 
-// How many of the days from `first` to `last` are held against the part's holder.
-pub spec fn counted(part: Part, due: Int, today: Int, first: Int, last: Int) -> Int {
+// How many of the working days from `first` to `last` are held against the part's holder.
+pub spec fn counted(
+  calendar: Calendar,
+  part: Part,
+  due: Int,
+  today: Int,
+  first: Int,
+  last: Int,
+) -> Int {
   decreases max(0, last - first + 1)
-  claim 0 <= result <= max(0, last - first + 1)
+  claim 0 <= result <= calendars.counted(calendar, first - 1, last)
 
   if last < first { return 0 }
-  counted(part, due, today, first, last - 1) + Int(is_held_against(part, due, today, last))
+  counted(calendar, part, due, today, first, last - 1)
+    + Int(calendars.works_on(calendar, last) and is_held_against(part, due, today, last))
 }

@@ -69,7 +69,9 @@ test "a deadline can be set for today until midnight in the office" with scenari
     // Each of these would make something due on the 17th.
     sooner = Edit.of(by_march(26, 3), by_march(20, 3))
     replies = [
-      dana.client.post_call(Server.delegating.assign(ask(marco, "Minutes"), by_march(20, 3))),
+      dana.client.post_call(
+        Server.delegating.assign(ask(marco, "Minutes"), by_march(20, 3), :calendar_days)
+      ),
       dana.client.post_call(Server.scheduling.set_plan(memo.chain_id, sooner)),
       marco.client.post_call(Server.scheduling.set_review_days(survey, Edit.of(1, 6))),
     ]

@@ -76,10 +76,12 @@ pub fn outline_of(
   // The rule about deadlines holds among the figures that the page is sent.
   claim every card in result.cards {
     above = if card.parent is some(parent) { result.cards[parent].holder } else { result.director }
-    card.holder.due == above.due - above.review_days and card.holder.due < above.due
+    deadlines.leaves_exactly(chain.calendar, card.holder.due, above.review_days, above.due)
+      and card.holder.due < above.due
   }
 
-  // Those figures start from the final date and the review days that were saved.
+  // Those figures start from the final date, the review days and the holidays that were saved.
+  claim result.calendar == chain.calendar
   claim result.director.due == chain.plan.needed_by.day_number()
   claim result.director.review_days == chain.plan.review_days
   claim every number, part in chain.parts {
@@ -95,13 +97,14 @@ pub fn outline_of(
     card.number == number
       and card.status == part.status
       and card.holder.due == deadlines.due(chain, number)
-      and card.days_late == review_time.lateness(part.status, card.holder.due, today)
+      and card.days_late
+        == review_time.lateness(chain.calendar, part.status, card.holder.due, today)
   }
 
   // It also says how many of those days its holder answers for, and when they were last given it.
   claim every number, part in chain.parts {
     card = result.cards[number]
-    card.own_days == own_days.answered_for(part, card.holder.due, today)
+    card.own_days == own_days.answered_for(chain.calendar, part, card.holder.due, today)
       and 0 <= card.own_days <= card.days_late
       and card.handed_on == part.handed_on
       and card.returned_on == part.returned_on
@@ -129,7 +132,7 @@ pub fn outline_of(
   due = deadlines.of(chain)
   late = List.filled_by(
     chain.parts.size,
-    number => review_time.days_late(chain.parts[number].status, due[number], today),
+    number => review_time.days_late(chain.calendar, chain.parts[number].status, due[number], today),
   )
 
   cards = List.filled_by(chain.parts.size, number => {
@@ -143,7 +146,7 @@ pub fn outline_of(
       returned_on: part.returned_on,
       status: part.status,
       days_late: late[number],
-      own_days: own_days.count(part, due[number], today),
+      own_days: own_days.count(chain.calendar, part, due[number], today),
       may_open: access.refusal(chain, number, user, :open) is none,
     }
   })
@@ -151,7 +154,15 @@ pub fn outline_of(
   director = level_of(db, user, chain, late, none, chain.plan.needed_by.day_number())
   director_has_left = accounts.get(chain.director_id)?.disabled == true
   both_have_left = director_has_left and accounts.get(chain.parts[0].holder_id)?.disabled == true
-  Outline { chain_id, today, director, director_has_left, both_have_left, cards }
+  Outline {
+    chain_id,
+    today,
+    calendar: chain.calendar,
+    director,
+    director_has_left,
+    both_have_left,
+    cards,
+  }
 }
 
 pub spec fn has_left(accounts: Members, person_id: Str) -> Bool {

@@ -1,29 +1,42 @@
-// How many of a part's late days its holder answers for: those that began with the part in their
-// hands, and past the deadline that it had at that moment.
+// How many of a part's late days its holder answers for: the working days that began with the part
+// in their hands, and past the deadline that it had at that moment.
 //
 // The latest run of such days follows from the part's status and deadline. A return or a new
 // deadline would lose it, so each of those saves it first. It's kept in the chain, and not worked
 // out from the part's history, since everyone in the chain sees the figure and few may read that.
+import ../share/calendars
+import ../share/calendars { Calendar }
 import ../share/days { Day }
 import ./chains { Part, Stretch }
 import ./mornings
 import ./review_time
 
 // Goes through the part's late days one at a time, which end when it came in, or else today.
-pub spec fn answered_for(part: Part, due: Int, today: Int) -> Int {
-  last = if part.status is :submitted(came) | :accepted(came) { came.day } else { today }
-  mornings.counted(part, due, today, last - review_time.lateness(part.status, due, today) + 1, last)
+pub spec fn answered_for(calendar: Calendar, part: Part, due: Int, today: Int) -> Int {
+  match part.status {
+    :working | :returned => mornings.counted(calendar, part, due, today, due + 1, today)
+    :submitted(came) | :accepted(came) =>
+      mornings.counted(calendar, part, due, today, max(due, came.due_then) + 1, came.day)
+    :taken_back => 0
+  }
 }
 
-pub fn count(part: Part, due: Day, today: Day) -> Int {
-  claim result == answered_for(part, due, today)
-  claim 0 <= result <= review_time.lateness(part.status, due, today)
+pub fn count(calendar: Calendar, part: Part, due: Day, today: Day) -> Int {
+  claim result == answered_for(calendar, part, due, today)
+  claim 0 <= result <= review_time.lateness(calendar, part.status, due, today)
 
-  last = part.status.delivery()?.day else today
-  late = Stretch { first: last - review_time.days_late(part.status, due, today) + 1, last }
-  proof counts_each_day_once(part, due, today, late.first, last)
-  part.held_overdue.sum(saved => days_in_both(late, saved))
-    + (unsaved(part, due, today).map(latest => days_in_both(late, latest)) else 0)
+  late = match part.status {
+    :working | :returned => Stretch { first: due + 1, last: today }
+    :submitted(came) | :accepted(came) => Stretch {
+      first: max(due, came.due_then) + 1,
+      last: came.day,
+    }
+    :taken_back => return 0
+  }
+
+  proof counts_each_day_once(calendar, part, due, today, late.first, late.last)
+  part.held_overdue.sum(saved => days_in_both(calendar, late, saved))
+    + (unsaved(part, due, today).map(latest => days_in_both(calendar, late, latest)) else 0)
 }
 
 // Call this before the part is returned, or its deadline moves from `due`.
@@ -60,20 +73,33 @@ fn unsaved(part: Part, due: Day, today: Day) -> Stretch? {
   if first <= last { Stretch { first, last } } else { none }
 }
 
-fn days_in_both(one: Stretch, other: Stretch) -> Int {
-  max(0, min(one.last, other.last) - max(one.first, other.first) + 1)
+fn days_in_both(calendar: Calendar, one: Stretch, other: Stretch) -> Int {
+  calendar.days_between(max(one.first, other.first) - 1, min(one.last, other.last))
 }
 
 // The rest shows that adding up stretches gives the same as counting their days one at a time.
-spec fn overlap(first: Int, last: Int, stretch: Stretch) -> Int {
-  max(0, min(last, stretch.last) - max(first, stretch.first) + 1)
+spec fn overlap(calendar: Calendar, first: Int, last: Int, stretch: Stretch) -> Int {
+  calendars.counted(calendar, max(first, stretch.first) - 1, min(last, stretch.last))
 }
 
-proof fn counts_each_day_once(part: Part, due: Day, today: Day, first: Int, last: Int) {
+proof fn counts_each_day_once(
+  calendar: Calendar,
+  part: Part,
+  due: Day,
+  today: Day,
+  first: Int,
+  last: Int,
+) {
   decreases max(0, last - first + 1)
-  claim mornings.counted(part, due, today, first, last)
-    == part.held_overdue.sum(saved => overlap(first, last, saved))
-      + if unsaved(part, due, today) is some(latest) { overlap(first, last, latest) } else { 0 }
+  claim mornings.counted(calendar, part, due, today, first, last)
+    == part.held_overdue.sum(saved => overlap(calendar, first, last, saved))
+      + if unsaved(part, due, today) is some(latest) {
+        overlap(calendar, first, last, latest)
+      } else {
+        0
+      }
 
-  if first <= last { counts_each_day_once(part, due, today, first, last - 1) }
+  if first <= last {
+    counts_each_day_once(calendar, part, due, today, first, last - 1)
+  }
 }

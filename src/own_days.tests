@@ -5,12 +5,6 @@ import ./outlines
 import ./scheduling
 import ./team { by_march, hire, Line, line_of_four, skip_days }
 
-// How many days late the figures are, and how many of those Sam answers for.
-fn late_and_own(line: Line) -> (Int, Int) {
-  card = copy line.dana.send(Server.outlines.around(line.report)).cards[2]
-  (card.days_late, card.own_days)
-}
-
 fn lena_reserves(line: Line, from: Int, to: Int) {
   _ = line.lena.send(Server.scheduling.set_review_days(line.budget, Edit.of(from, to)))
 }
@@ -24,12 +18,12 @@ test "a holder answers for the late days before a review and after it, even afte
     skip_days(3)
     line.lena.send_back(line.figures)
     skip_days(1)
-    expect late_and_own(line) == (6, 3)  // Those are March 18, 19 and 23.
+    expect line.late_and_own() == (6, 3)  // Those are March 18, 19 and 23.
     lena_reserves(line, 2, 1)
-    expect late_and_own(line) == (5, 2)
+    expect line.late_and_own() == (5, 2)
     kill()
     start([])
-    expect late_and_own(line) == (5, 2)
+    expect line.late_and_own() == (5, 2)
   })
 }
 
@@ -42,9 +36,9 @@ test "a deadline that's moved into the past while a result is in doesn't count a
     skip_days(1)
     lena_reserves(line, 2, 9)
     line.lena.send_back(line.figures)
-    expect late_and_own(line) == (6, 0)
+    expect line.late_and_own() == (6, 0)
     skip_days(1)
-    expect late_and_own(line) == (7, 1)
+    expect line.late_and_own() == (7, 1)
   })
 }
 
@@ -55,15 +49,15 @@ test "each day goes by the deadline that it began with, if that's put off and br
     skip_days(18)
     later = Edit.of(by_march(26, 3), by_march(31, 3))
     _ = line.dana.send(Server.scheduling.set_plan(line.report.chain_id, later))
-    expect late_and_own(line) == (0, 0)
+    expect line.late_and_own() == (0, 0)
     skip_days(2)
     line.sam.submit(line.figures)
     lena_reserves(line, 2, 7)  // The figures are due on the 17th again.
-    expect late_and_own(line) == (0, 0)
+    expect line.late_and_own() == (0, 0)
 
     // March 18 and 19 began with the figures overdue, and the 20th and 21st didn't.
     line.lena.send_back(line.figures)
-    expect late_and_own(line) == (4, 2)
+    expect line.late_and_own() == (4, 2)
   })
 }
 
@@ -83,11 +77,11 @@ test "someone who can't open a part is sent the same figures for it" with scenar
 
 test "a return that an earlier release saved counts from the day that the part was handed down" {
   part = Part { parent: 0, title: "Figures", holder_id: "sam", handed_on: 5, status: :returned }
-  expect count(part, 17, 22) == 5 and count(part, 2, 22) == 17
+  expect count(:calendar_days, part, 17, 22) == 5 and count(:calendar_days, part, 2, 22) == 17
 }
 
 test "no day counts twice, even if the clock is put back" {
   var part = Part { parent: 0, title: "Figures", holder_id: "sam", handed_on: 1 }
   for today in [20, 19, 20] { save(edit part, 17, today) }
-  expect count(part, 17, 19) == 2 and count(part, 17, 21) == 4
+  expect count(:calendar_days, part, 17, 19) == 2 and count(:calendar_days, part, 17, 21) == 4
 }

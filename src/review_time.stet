@@ -2,38 +2,46 @@
 // parts' deadline, and they lose each one that begins while a part is still out.
 //
 // A `level` here is a part's number, for its holder's review, or none for the director's.
+import ../share/calendars
+import ../share/calendars { Calendar, counted }
 import ../share/days { Day }
 import ../share/status { Status }
 import ./chains { Chain }
 
 // How late a part is, as NOTES.md defines it.
-pub spec fn lateness(status: Status, due: Int, today: Int) -> Int {
+pub spec fn lateness(calendar: Calendar, status: Status, due: Int, today: Int) -> Int {
   match status {
     // A return doesn't restart the count.
-    :working | :returned => if today > due { today - due } else { 0 }
+    :working | :returned => counted(calendar, due, today)
 
     // A result is judged by its deadline then or its deadline now, whichever is kinder.
-    :submitted(came) | :accepted(came) => max(0, min(came.day - came.due_then, came.day - due))
+    :submitted(came) | :accepted(came) =>
+      min(counted(calendar, came.due_then, came.day), counted(calendar, due, came.day))
     :taken_back => 0
   }
 }
 
-pub fn days_late(status: Status, due: Day, today: Day) -> Int {
-  claim result == lateness(status, due, today)
+pub fn days_late(calendar: Calendar, status: Status, due: Day, today: Day) -> Int {
+  claim result == lateness(calendar, status, due, today)
   claim result >= 0
-  claim if status.is_in_hand() { (result > 0) == (today > due) }
+
+  // It isn't late until the first working day after its deadline begins, and then it is.
+  claim if status.is_in_hand() {
+    (result > 0) == any day in due + 1..=today { calendars.works_on(calendar, day) }
+  }
 
   // Nobody who delivered on time is called late, however their deadline is moved afterward.
   claim if status.delivery() is some(came) and came.day <= came.due_then { result == 0 }
 
   // Nor is a result ever called later than it was on the day that it came in.
   claim if status is :submitted(came) | :accepted(came) {
-    result <= max(0, came.day - came.due_then)
+    result <= counted(calendar, came.due_then, came.day)
   }
 
   match status {
-    :working | :returned => max(0, today - due)
-    :submitted(delivery) | :accepted(delivery) => max(0, delivery.day - max(due, delivery.due_then))
+    :working | :returned => calendar.days_between(due, today)
+    :submitted(delivery) | :accepted(delivery) =>
+      calendar.days_between(max(due, delivery.due_then), delivery.day)
     :taken_back => 0
   }
 }

@@ -23,7 +23,7 @@ test "the days lost are those that begin with a part still out" (
   })
 
   chain = Chain { director_id: "dana", plan: by_march(26, 3), parts: [top] + below }
-  late = chain.parts.map(part => days_late(part.status, due, today))
+  late = chain.parts.map(part => days_late(:calendar_days, part.status, due, today))
 
   var counted = 0
   for day in due + 1..=min(due + reserved, today) {

@@ -122,6 +122,11 @@ pub fn only_own_dates_change(was: Chain?, now: Chain?, user_id: Str) -> Bool {
   }
 }
 
+pub fn keeps_its_counting(was: Chain?, now: Chain?) -> Bool {
+  (some(earlier), some(new)) = (was, now) else return true
+  (new.calendar is :calendar_days) == (earlier.calendar is :calendar_days)
+}
+
 pub fn is_unsubmitted(found: Chain?, number: Size) -> Bool {
   status_in(found, number) is :working | :returned
 }

@@ -219,6 +219,12 @@ pub State is saved_state.Stored {
     )
     proved require kept_dates
 
+    kept_counting = tx.keeps_rule(
+      "work never changes between working days and calendar days",
+      chains.all_changes(before.chains, (_, was, now) => rules.keeps_its_counting(was, now)),
+    )
+    proved require kept_counting
+
     kept_titles = tx.keeps_rule(
       "only its asker retitles a part, and only while it's being worked on",
       chains.all_changes(

@@ -96,6 +96,13 @@ test "nobody changes someone else's review days or final date" {
   expect editing(chain, "marco", it => { it.plan = by_march(30, 3) }) == rule
 }
 
+test "work never changes between working days and calendar days" {
+  rule = "work never changes between working days and calendar days"
+  working = Chain { ..sample_chain(), calendar: :working_days([]) }
+  expect editing(sample_chain(), "dana", it => { it.calendar = :working_days([]) }) == rule
+  expect editing(working, "dana", it => { it.calendar = :calendar_days }) == rule
+}
+
 test "history is never rewritten, or written under another's name" {
   entry = Entry { author_id: "sam", at: Moment.epoch(), event: :commented, text: "Done." }
   var before = State {}

@@ -3,6 +3,7 @@ import calls { ExportCall, Seen }
 import test_tabs { BrowserTab }
 import time
 import server/scenarios { move_clock, TestClient }
+import ../share/calendars { Counting }
 import ../share/status { Status }
 import ./chains { Place, Plan }
 import ./delegating { Request }
@@ -38,8 +39,14 @@ pub fn Teammate.refusal<T: Owned>(self, call: ExportCall<T>) -> Text {
   "It wasn't refused."
 }
 
-pub fn Teammate.assign(self, holder: Teammate, title: Str, plan: Plan) -> Place {
-  Place { chain_id: @send(Server.delegating.assign(ask(holder, title), plan)), number: 0 }
+pub fn Teammate.assign(
+  self,
+  holder: Teammate,
+  title: Str,
+  plan: Plan,
+  counting: Counting = :calendar_days,
+) -> Place {
+  Place { chain_id: @send(Server.delegating.assign(ask(holder, title), plan, counting)), number: 0 }
 }
 
 pub fn Teammate.hand_down(
@@ -110,4 +117,31 @@ pub fn line_of_four() -> Line {
   budget = marco.hand_down(report, lena, "Budget", 4)
   figures = lena.hand_down(budget, sam, "Figures", 2)
   Line { dana, marco, lena, sam, report, budget, figures }
+}
+
+// Here Lena reserves 3, so in working days they're due on Tuesday the 23rd, Wednesday the 17th and
+// Friday the 12th.
+pub fn working_line() -> Line {
+  (dana, marco, lena, sam) = (hire("Dana", :director), hire("Marco"), hire("Lena"), hire("Sam"))
+  report = dana.assign(marco, "Report", by_march(26, 3), :working_days)
+  budget = marco.hand_down(report, lena, "Budget", 4)
+  figures = lena.hand_down(budget, sam, "Figures", 3)
+  Line { dana, marco, lena, sam, report, budget, figures }
+}
+
+// Assigns the same three parts again, and returns their deadlines.
+pub fn Line.deadlines_of_more(self, plan: Plan, counting: Counting) -> List<Int> {
+  top = @dana.assign(@marco, "More", plan, counting)
+  @sam.deadlines(@lena.hand_down(@marco.hand_down(top, @lena, "Part", 4), @sam, "Piece", 3))
+}
+
+// How many days late the figures are, and how many of those their holder answers for.
+pub fn Line.late_and_own(self, number: Size = 2) -> (Int, Int) {
+  card = copy @dana.send(Server.outlines.around(@report)).cards[number]
+  (card.days_late, card.own_days)
+}
+
+// How many review days Dana, Marco and Lena have each lost.
+pub fn Line.days_lost(self) -> List<Int> {
+  @dana.send(Server.outlines.around(@report)).levels()[..3].map(level => level.days_lost)
 }

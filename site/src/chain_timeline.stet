@@ -94,7 +94,7 @@ view Calendar(scale: Scale, today: Day) {
 }
 
 fn spans_in_row(chain: Outline, card: Card?) -> List<Span> {
-  card.map(part => timeline.spans_of(part)) else timeline.review_spans(chain.director)
+  card.map(part => timeline.spans_of(chain, part)) else timeline.review_spans(chain, chain.director)
 }
 
 view Track(chain: Outline, card: Card?, scale: Scale, ...span) {

@@ -19,7 +19,7 @@ pub view DeadlineSum(chain: Outline, card: Card) {
     }
     if card.holder.has_delegated {
       <Reserved chain={chain} own={copy card}/>
-      <Date label="Parts due" day={card.holder.parts_due()} today={chain.today}/>
+      <Date label="Parts due" day={chain.parts_due(card.holder)} today={chain.today}/>
     }
   </ol>
 }

@@ -29,6 +29,7 @@ pub view AssignDialog(today: Day, wording: Wording? = none, on.close) {
       }
     >
       <RequestFields below={none} wording={wording}/>
+      <input type="hidden" name="counting" value="calendar_days"/>
       <div class="field-pair">
         <Field
           label="You need it by"

@@ -38,7 +38,7 @@ pub fn busy_office() -> Office {
   brief = "Forty pages for the April shareholders' meeting. Follow last year's outline, and add a section on the Lisbon office."
   request = Request { title: "Annual report", brief, holder_id: marco.id }
   report = Place {
-    chain_id: dana.send(Server.delegating.assign(request, by_march(26, 3))),
+    chain_id: dana.send(Server.delegating.assign(request, by_march(26, 3), :calendar_days)),
     number: 0,
   }
 

@@ -56,7 +56,7 @@ async function commentUntilRefused(cookie, place) {
 async function fillWithLateParts(director, manager, request, below) {
   const { today } = await call(director, "desk/mine", {});
   const plan = (day) => ({ needed_by: new Date(day * 86_400_000).toISOString().slice(0, 10), review_days: 1 });
-  const chain_id = await call(director, "delegating/assign", { request, plan: plan(today + 2) });
+  const chain_id = await call(director, "delegating/assign", { request, plan: plan(today + 2), counting: "calendar_days" });
   const part = { place: { chain_id, number: 0 }, request: below, review_days: 60 };
   for (let count = 1; count < 200; count++) await call(manager, "delegating/hand_down", part);
   await call(director, "scheduling/set_plan", { chain_id, change: { was: plan(today + 2), now: plan(today + 3) } });
@@ -82,7 +82,7 @@ async function fillAndTakeBack() {
   await fillWithLateParts(admin, manager, ask(marco), ask(sam));
 
   const plan = { needed_by: "2099-12-31", review_days: 60 };
-  const place = { chain_id: await call(admin, "delegating/assign", { request: ask(marco), plan }), number: 0 };
+  const place = { chain_id: await call(admin, "delegating/assign", { request: ask(marco), plan, counting: "calendar_days" }), number: 0 };
   const part = { place, request: ask(sam), review_days: 60 };
   for (let count = 1; count < 200; count++) await call(manager, "delegating/hand_down", part);
   assert.match(await (await post(manager, "delegating/hand_down", part)).text(), /more than 200 parts/);
