@@ -1,9 +1,11 @@
 // Shows, in a form, the deadline that someone is about to set for the people below them.
+import ../../share/calendars { Calendar }
 import ../../share/days
 import ../../share/days { Day }
 import ../../src/chains { ReviewDays }
 
 pub view DeadlinePreview(
+  calendar: Calendar?,  // This is none until the office's holidays have come.
   above: Day?,
   review_days: ReviewDays?,
   today: Day,
@@ -11,17 +13,20 @@ pub view DeadlinePreview(
 ) {
   <output class="preview">
     // A date field holds the year 2 while someone is still typing 2027.
-    if above is some(due) and due > 0 and review_days is some(reserved) {
-      <span>"{days.label(due, today)} − {days.count(reserved)} for your review"</span>
-      <strong>"Due back on {days.label(due - reserved, today)}"</strong>
-      days_past = today - (due - reserved)
-      if days_past > 0 and may_start_late {
+    if calendar is some(counting) and above is some(own) and own > 0 and review_days is some(reserved) {
+      due = counting.deadline(own, reserved)
+      days_late = counting.days_between(due, today)
+      <span>"{days.label(own, today)} − {counting.count(reserved)} for your review"</span>
+      <strong>"Due back on {days.label(due, today)}"</strong>
+      if days_late > 0 and may_start_late {
         <span class="danger">
-          "That day has passed, so it will start out {days.count(days_past)} late."
+          "That day has passed, so it will start out {counting.count(days_late)} late."
         </span>
-      } else if days_past > 0 {
+      } else if due < today {
         <span class="danger">"That day has passed."</span>
-        <span>"To make it later, you need fewer review days or a later date of your own."</span>
+        if not may_start_late {
+          <span>"To make it later, you need fewer review days or a later date of your own."</span>
+        }
       }
     } else {
       <span>"Their deadline will be yours, minus your review days."</span>

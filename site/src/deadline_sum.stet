@@ -34,7 +34,7 @@ view Reserved(chain: Outline, own: Card?) {
   var is_changing = false
 
   <li class="reserved">
-    <span>"− {days.count(@level.review_days)} to review"</span>
+    <span>"− {chain.calendar.count(@level.review_days)} to review"</span>
     if @level.may_reschedule {
       <button class="link" on.click={@is_changing = true}>"Change"</button>
     }

@@ -54,12 +54,14 @@ pub view DecisionDialog(
 }
 
 fn consequence(decision: Decision, chain: Outline, card: Card) -> Text {
+  days_past = chain.calendar.days_between(card.holder.due, chain.today)
   match decision {
     :submit if card.parent is none and chain.director_has_left => "{chain.director.name} has left, so nobody can accept it. This clears it from everyone's desk."
     :submit => "It goes to {chain.asker(card).name}, who will accept it or return it."
     :accept if card.parent is none => "This finishes the whole piece of work."
     :accept => "Once you've accepted all of your parts, you can submit your own work."
-    :send_back if card.holder.due < chain.today => "It goes back to {card.holder.name}, and will be {days.count(chain.today - card.holder.due)} late at once."
+    :send_back if days_past > 0 => "It goes back to {card.holder.name}, and will be {chain.calendar.count(days_past)} late at once."
+    :send_back if card.holder.due < chain.today => "It goes back to {card.holder.name}, and is due now."
     :send_back => "It goes back to {card.holder.name}, and is due on {days.label(card.holder.due, chain.today)}."
     :take_back => "This calls it off, along with anything unfinished that {card.holder.name} has handed down. It can't be undone."
   }

@@ -4,10 +4,13 @@ import text_search
 import time
 import widgets/combobox
 import widgets/toasts
+import ../../share/calendars
+import ../../share/calendars { Counting }
 import ../../share/days { Day }
 import ../../share/outline { Card, Outline }
 import ../../src/chains { Place, ReviewDays }
 import ../../src/delegating
+import ../../src/holidays
 import ../../src/parts { Wording }
 import ./deadline_preview { DeadlinePreview }
 import ./form_dialog { FormButtons, FormDialog }
@@ -19,6 +22,9 @@ const usual_review_days = 2
 pub view AssignDialog(today: Day, wording: Wording? = none, on.close) {
   var needed_by: time.Date? = none
   var review_days: ReviewDays? = usual_review_days
+  var counting = Counting.working_days
+  live office = Server.holidays.list()
+  live calendar = @office.map(listed => calendars.for_new_work(@counting, listed))
 
   <FormDialog title="Assign work" on.close={on.close()}>
     // allow(unchecked-edit): the fields only suggest values for something new.
@@ -29,7 +35,6 @@ pub view AssignDialog(today: Day, wording: Wording? = none, on.close) {
       }
     >
       <RequestFields below={none} wording={wording}/>
-      <input type="hidden" name="counting" value="calendar_days"/>
       <div class="field-pair">
         <Field
           label="You need it by"
@@ -40,7 +45,16 @@ pub view AssignDialog(today: Day, wording: Wording? = none, on.close) {
         />
         <ReviewDaysField initial="{usual_review_days}" on.enter={@review_days = value}/>
       </div>
-      <DeadlinePreview above={@needed_by?.day_number()} review_days={@review_days} today={today}/>
+      <div>
+        <label>
+          "Count in"
+          <select name="counting" value={edit @counting}>
+            for choice in Counting.all { <option value={choice.name}>{choice.label}</option> }
+          </select>
+        </label>
+        <small class="muted">"Working days skip weekends and holidays. You can't change this later."</small>
+      </div>
+      <DeadlinePreview calendar={@calendar} above={@needed_by?.day_number()} review_days={@review_days} today={today}/>
       <FormButtons label="Assign" on.cancel={on.close()}/>
     </form>
   </FormDialog>
@@ -68,6 +82,7 @@ pub view HandDownDialog(chain: Outline, parent: Card, wording: Wording? = none, 
         <ReviewDaysField initial="{@me.review_days}" on.enter={@typed_days = value}/>
       }
       <DeadlinePreview
+        calendar={chain.calendar}
         above={@me.due}
         review_days={@review_days}
         today={chain.today}

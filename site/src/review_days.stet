@@ -44,7 +44,7 @@ pub view Squeeze(chain: Outline, level: Level, names_the_work: Bool = false) {
 // The rest of a notice, after the part's title.
 fn delay(chain: Outline, card: Card) -> Text {
   verb = if card.status.is_in_hand() { "is" } else { "came in" }
-  how_late = "{verb} {days.count(card.days_late)} late"
+  how_late = "{verb} {chain.calendar.count(card.days_late)} late"
   share = own_share(card) else return ", from {card.holder.name}, {how_late}."
   gave_it = if card.returned_on is none { "handed it down" } else { "returned it" }
   given_on = days.label(card.returned_on else card.handed_on, chain.today)

@@ -1,5 +1,6 @@
 // The forms that change a director's final date, and anyone's own review days.
 import editing { Draft }
+import ../../share/calendars { Calendar }
 import ../../share/days
 import ../../share/outline { Card, Outline }
 import ../../src/chains { Place, Plan, ReviewDays }
@@ -8,7 +9,10 @@ import ./deadline_preview { DeadlinePreview }
 import ./form_dialog { FormButtons, FormDialog }
 import ./layout { Field }
 
-const warning = "Every deadline below yours moves by the same number of days."
+table warning(calendar: Calendar) -> Str {
+  :calendar_days => "Every deadline below yours moves by the same number of days."
+  :working_days(_) => "Every deadline below yours is worked out again, in working days."
+}
 
 pub view PlanDialog(chain: Outline, on.close) {
   var draft = Draft.of(Plan {
@@ -25,12 +29,12 @@ pub view PlanDialog(chain: Outline, on.close) {
         await on.close()
       }
     >
-      <p class="muted">{warning}</p>
+      <p class="muted">{warning(chain.calendar)}</p>
       <div class="field-pair">
         <Field label="You need it by" type="date" value={edit @draft.needed_by} required/>
         <Field label="Your review days" type="number" value={edit @draft.review_days} required/>
       </div>
-      <DeadlinePreview
+      <DeadlinePreview calendar={chain.calendar}
         above={@draft.needed_by.value()?.day_number()}
         review_days={@draft.review_days.value()}
         today={chain.today}
@@ -53,9 +57,9 @@ pub view ReviewDaysDialog(chain: Outline, card: Card, on.close) {
         await on.close()
       }
     >
-      <p class="muted">{warning}</p>
+      <p class="muted">{warning(chain.calendar)}</p>
       <Field label="Your review days" type="number" value={edit @draft} required/>
-      <DeadlinePreview above={card.holder.due} review_days={@draft.value()} today={chain.today}/>
+      <DeadlinePreview calendar={chain.calendar} above={card.holder.due} review_days={@draft.value()} today={chain.today}/>
       <FormButtons label="Save" on.cancel={on.close()}/>
     </form>
   </FormDialog>

@@ -21,7 +21,7 @@ table tray_for(state: Status, is_holder: Bool, is_asker: Bool) -> Tray? {
   _                     | _    | _    => none
 }
 
-data Slip { chain_id: Text, card: Card, person: Text, about: Text, due: Day, today: Day }
+data Slip { chain_id: Text, card: Card, person: Text, about: Text, due: Day, today: Day, days_left: Int, countdown: Text }
 
 // The most urgent comes first.
 fn slips_in(tray: Tray, chains: [Outline]) -> List<Slip> {
@@ -51,7 +51,8 @@ fn slip_of(chain: Outline, card: Card) -> Slip {
 
   // Once a result is in, what's due is its review.
   due = if card.status.is_in_hand() { card.holder.due } else { asker.due }
-  Slip { chain_id: chain.chain_id, card, person, about: about.join(" · "), due, today: chain.today }
+  days_left = chain.calendar.days_between(chain.today, due) - chain.calendar.days_between(due, chain.today)
+  Slip { chain_id: chain.chain_id, card, person, about: about.join(" · "), due, today: chain.today, days_left, countdown: countdown(chain, due, days_left) }
 }
 
 pub view TrayCard(tray: Tray, chains: List<Outline>) {
@@ -67,8 +68,6 @@ pub view TrayCard(tray: Tray, chains: List<Outline>) {
 }
 
 view SlipRow(slip: Slip) {
-  live days_left = slip.due - slip.today
-
   <li>
     <Avatar name={slip.person}/>
     <div>
@@ -80,8 +79,8 @@ view SlipRow(slip: Slip) {
       <OwnDays card={slip.card} names_holder={true}/>
     </div>
     <div class="when">
-      <strong class.danger={@days_left < 0} class.warning={0 <= @days_left <= 1}>
-        {countdown(@days_left)}
+      <strong class.danger={slip.days_left < 0} class.warning={0 <= slip.days_left <= 1}>
+        {slip.countdown}
       </strong>
       <small class="muted">
         if slip.card.status.is_in_hand() { "Due " } else { "Review by " }
@@ -91,7 +90,8 @@ view SlipRow(slip: Slip) {
   </li>
 }
 
-fn countdown(days_left: Int) -> Text {
-  if days_left == 0 { return "Today" }
-  if days_left > 0 { "{days.count(days_left)} left" } else { "{days.count(-days_left)} late" }
+fn countdown(chain: Outline, due: Day, days_left: Int) -> Text {
+  if days_left > 0 { return "{chain.calendar.count(days_left)} left" }
+  if days_left < 0 { return "{chain.calendar.count(-days_left)} late" }
+  if due == chain.today { "Today" } else { "Due now" }
 }

@@ -5,7 +5,7 @@ import /src/main { play }
 import /src/people
 import /src/team { hire, Line, line_of_four, skip_days }
 
-fn fill_in(tab: BrowserTab, title: Str, name: Str) {
+pub fn fill_in(tab: BrowserTab, title: Str, name: Str) {
   tab.type("Title", title)
   tab.type("Give it to", name.first_bytes(2))
   tab.click(role(:option, name))
@@ -19,6 +19,7 @@ test "a director assigns work, and sees its deadline as they type" with scenario
     tab = dana.client.open_tab("/")
     tab.click("Assign work")
     fill_in(tab, "Report", "Marco")
+    tab.type("Count in", "Calendar days")
     tab.type("You need it by", "2027-03-03")
     tab.type("Your review days", "0")
     tab.click("Assign")
