@@ -1,4 +1,5 @@
 // Lays a chain out against the calendar. Each day is a cell, and a span includes both of its ends.
+import ./calendars { Calendar, Holiday }
 import ./days
 import ./days { Day }
 import ./outline { Card, Level, Outline }
@@ -14,22 +15,36 @@ pub data Span { key kind: Kind, first: Day, last: Day }
 
 pub fn review_spans(chain: Outline, level: Level) -> List<Span> {
   if not level.has_delegated { return [] }
-  last_lost = chain.parts_due(level) + level.days_lost
+  last_lost = chain.calendar.deadline(level.due, level.review_days - level.days_lost)
   spans = [
     Span { kind: :lost, first: chain.parts_due(level) + 1, last: last_lost },
     Span { kind: :review, first: last_lost + 1, last: level.due },
   ]
 
-  spans.filter(span => span.first <= span.last)
+  spans.filter_map(span => trimmed(chain.calendar, span))
 }
 
 pub fn spans_of(chain: Outline, card: Card) -> List<Span> {
   holder = card.holder
   last_to_work = if holder.has_delegated { chain.parts_due(holder) } else { holder.due }
-  last_late = card.status.delivery()?.day else (holder.due + card.days_late)
   work = Span { kind: :work, first: card.handed_on, last: last_to_work }
-  late = Span { kind: :late, first: last_late - card.days_late + 1, last: last_late }
-  ([work] + review_spans(chain, holder) + [late]).filter(span => span.first <= span.last)
+  var spans = [work].filter(span => span.first <= span.last) + review_spans(chain, holder)
+  if card.days_late > 0 {
+    last = card.status.delivery()?.day else chain.today
+    on_time = max(holder.due, card.status.delivery()?.due_then else holder.due)
+    late = Span { kind: :late, first: on_time + 1, last }
+    spans += [late].filter_map(span => trimmed(chain.calendar, span))
+  }
+
+  spans
+}
+
+// Leaves off the days off at each end. That gives none if it has no working day.
+fn trimmed(calendar: Calendar, span: Span) -> Span? {
+  var first = span.first
+  while not calendar.is_working(first) { first += 1 }
+  last = calendar.last_working_day(span.last)
+  if first <= last { Span { ..span, first, last } } else { none }
 }
 
 // The days that the drawing covers.
@@ -39,6 +54,7 @@ pub fn scale_of(chain: Outline) -> Scale {
   spans = chain.cards.flat_map(card => spans_of(chain, card)) + review_spans(chain, chain.director)
   deliveries = chain.cards.filter_map(card => card.status.delivery()?.day)
   var scale = Scale { first: chain.cards[0].handed_on, last: chain.director.due }
+  if chain.cards.any(card => card.is_overdue()) { scale.last = max(scale.last, chain.today) }
   for day in spans.flat_map(span => [span.first, span.last]) + deliveries {
     scale = Scale { first: min(scale.first, day), last: max(scale.last, day) }
   }
@@ -60,3 +76,24 @@ pub fn Scale.mondays(self) -> List<Day> {
 }
 
 const max_labels = 7
+
+// Each run of days off.
+pub fn Scale.days_off(self, calendar: Calendar) -> List<Scale> {
+  if calendar is :calendar_days { return [] }
+  var runs = List<Scale>()
+  for day in @first..=@last {
+    if calendar.is_working(day) { continue }
+    if runs.last()?.last == day - 1 {
+      runs[runs.size - 1].last = day
+    } else {
+      runs.push(Scale { first: day, last: day })
+    }
+  }
+
+  runs
+}
+
+pub fn Scale.holidays(self, calendar: Calendar) -> List<Holiday> {
+  :working_days(holidays) = calendar else return []
+  holidays.filter(holiday => @first <= holiday.day <= @last)
+}

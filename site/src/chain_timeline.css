@@ -23,6 +23,8 @@
 
 .calendar { font-size: .8rem; white-space: nowrap; pointer-events: none }
 .week { inset-block: 0 1.5rem; border-left: 1px solid var(--border); color: var(--muted-foreground); text-indent: .3rem }
+.off { background: color-mix(in srgb, var(--muted-foreground) 18%, transparent) }
+.placed.off { z-index: 1; inset-block: 1.5rem; min-width: 0 }
 .today {
   z-index: 1;
   inset-block: 1.5rem;
@@ -47,6 +49,7 @@
 
 .legend { display: flex; flex-wrap: wrap; gap: .5rem 1.25rem; margin: 0; padding: 0; color: var(--muted-foreground) }
 .legend li { display: flex; align-items: center; gap: .4rem; margin: 0 }
+.legend.holidays { margin-top: .5rem; overflow-wrap: anywhere }
 .swatch { width: 1.5rem; height: .8rem }
 
 /* On a phone, each row's track goes under its title. */

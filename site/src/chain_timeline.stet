@@ -12,6 +12,7 @@ import ./labels { OwnDays, status_name }
 
 pub view ChainTimeline(chain: Outline, selected: Size) {
   live scale = timeline.scale_of(chain)
+  live holidays = @scale.holidays(chain.calendar)
   live root = tree_view.Item {
     id: "director",
     label: "Final date",
@@ -26,7 +27,7 @@ pub view ChainTimeline(chain: Outline, selected: Size) {
   }
 
   <div class="timeline" style.--days={@scale.day_count()}>
-    <Calendar scale={@scale} today={chain.today}/>
+    <Calendar scale={@scale} days_off={@scale.days_off(chain.calendar)} today={chain.today}/>
     <tree_view.Tree
       items={[@root]}
       label="The timeline"
@@ -67,7 +68,15 @@ pub view ChainTimeline(chain: Outline, selected: Size) {
       <li><span class="swatch kind-{kind.name}"></span>{kind.label}</li>
     }
     <li><span class="dot"></span>"Submitted"</li>
+    if chain.calendar is :working_days(_) { <li><span class="swatch off"></span>"Days off"</li> }
   </ul>
+  if not @holidays.is_empty() {
+    <ul class="legend holidays" aria-label="Holidays">
+      for holiday in @holidays {
+        <li><Icon name={icons.calendar_off}/>"{days.label(holiday.day, chain.today)}: {holiday.name}"</li>
+      }
+    </ul>
+  }
 }
 
 fn item_of(chain: Outline, card: Card) -> tree_view.Item {
@@ -79,9 +88,12 @@ fn item_of(chain: Outline, card: Card) -> tree_view.Item {
 // This is none for the director's row.
 fn card_for(chain: Outline, id: Str) -> Card? { chain.cards.get(try id.to_int()) }
 
-// The dates and the line for today, behind all of the rows.
-view Calendar(scale: Scale, today: Day) {
+// The dates, the days off and the line for today, across all of the rows.
+view Calendar(scale: Scale, days_off: List<Scale>, today: Day) {
   <div class="calendar" aria-hidden="true">
+    for run in days_off key run.first {
+      <span class="placed off" style.--from={run.first - scale.first} style.--length={run.day_count()}></span>
+    }
     for monday in scale.mondays() {
       <span class="placed week" style.--from={monday - scale.first}>
         {locale.date(days.date_of(monday), :month_and_day)}

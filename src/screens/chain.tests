@@ -1,7 +1,7 @@
 import test_tabs { BrowserTab, css, wait }
 import server/scenarios
 import /src/main { play }
-import /src/team { line_of_four, skip_days }
+import /src/team { by_march, hire, Line, line_of_four, skip_days, working_line }
 import ./office { busy_office, Office }
 
 test "the map has each part under its asker, with its deadline and progress"
@@ -90,6 +90,7 @@ test "the timeline puts work, review, lost and late days on their dates" with sc
     expect position(tab, "4", "kind-work") == "--from: 2; --length: 14;"
     expect position(tab, "4", "kind-late") == "--from: 16; --length: 6;"
     expect tab.count(css(".track .kind-late")) == 2 and tab.count(css(".track .kind-lost")) == 2
+    expect tab.count(css(".off")) == 0
     expect tab.name_of(css("[data-part='4'] .kind-late")) == "Late: Wed, Mar 17 to Mon, Mar 22"
 
     tab.click(css(".who strong", text: "Regional sales figures"))
@@ -159,5 +160,56 @@ test "whatever the pointer can read in a row of the timeline, the keyboard can"
 
       expect tab.texts(css("[role=tooltip]")) == [tips.join(" · ")]
     }
+  })
+}
+
+// What each mark in a part's row says of itself.
+fn marks(tab: BrowserTab, row: Str) -> List<Text> {
+  List.filled_by(tab.count(css("[data-part='{row}'] > *")), i => {
+    tab.name_of(css("[data-part='{row}'] > :nth-child({i + 1})"))
+  })
+}
+
+fn shading(tab: BrowserTab) -> List<Text?> {
+  List.filled_by(tab.count(css(".calendar .off")), i => {
+    tab.attribute(css(".calendar .off:nth-child({i + 1})"), "style")
+  })
+}
+
+test "the timeline shades weekends, and lost days end on the last working day lost"
+    with scenarios, test_tabs {
+  play(() => {
+    Line { marco, report, .. } = working_line()
+    skip_days(21)
+    tab = marco.open(report)
+    tab.click("Timeline")
+    expect shading(tab) == [5, 12, 19].map(from => some("--from: {from}; --length: 2;"))
+    expect position(tab, "0", "kind-lost") == "--from: 17; --length: 5;"
+    expect marks(tab, "0") == [
+      "Time to work: Mon, Mar 1 to Wed, Mar 17",
+      "Review days lost: Thu, Mar 18 to Mon, Mar 22",
+      "Review days: Tue, Mar 23",
+    ]
+    expect marks(tab, "1")[1..]
+      == ["Review days lost: Mon, Mar 15 to Wed, Mar 17", "Late: Thu, Mar 18 to Mon, Mar 22"]
+    expect marks(tab, "2")[1..] == ["Late: Mon, Mar 15 to Mon, Mar 22"]
+  })
+}
+
+test "the timeline names the work's holidays, and draws no day off as late or left for review"
+    with scenarios, test_tabs {
+  play(() => {
+    (dana, marco, omar) = (hire("Dana", :director), hire("Marco"), hire("Omar", :admin))
+    omar.add_holiday(12, "Founders' Day")
+    omar.add_holiday(26, "Good Friday")
+    memo = dana.assign(marco, "Memo", by_march(13, 2), :working_days)
+    skip_days(13)
+    tab = dana.open(memo)
+    tab.click("Timeline")
+    expect tab.texts(css(".holidays li")) == ["Fri, Mar 12: Founders' Day"]
+    expect shading(tab) == [some("--from: 5; --length: 2;"), some("--from: 11; --length: 3;")]
+    expect tab.attribute(css(".today"), "style") == "--from: 13;"
+    expect marks(tab, "director") == ["Review days lost: Wed, Mar 10 to Thu, Mar 11"]
+    expect marks(tab, "0")[1..] == ["Late: Wed, Mar 10 to Thu, Mar 11"]
   })
 }
