@@ -107,6 +107,31 @@ pub fn Calendar.last_working_day(self, latest: Day) -> Day {
   day
 }
 
+// Has the office's holidays after today, and its own until then.
+pub fn Calendar.taking_up(self, office: Holidays, today: Day) -> Calendar {
+  claim (result is :calendar_days) == (self is :calendar_days)
+  claim agree_through(self, result, today)
+  claim self is :calendar_days or every day: Int {
+    day <= today or works_on(result, day) == works_on(:working_days(office), day)
+  }
+
+  :working_days(own) = self else return :calendar_days
+  :working_days(own.filter(it => it.day <= today) + office.filter(it => it.day > today))
+}
+
+pub data Difference { holiday: Holiday, is_added: Bool }
+
+// What `taking_up` would change, in date order. A holiday that has a new name is there twice.
+pub fn Calendar.differences(self, office: Holidays, today: Day) -> List<Difference> {
+  :working_days(own) = self else return []
+  (had, listed) = (Set.of(own), Set.of(office))
+  removed =
+    own.filter(it => not listed.has(it)).map(holiday => Difference { holiday, is_added: false })
+  added =
+    office.filter(it => not had.has(it)).map(holiday => Difference { holiday, is_added: true })
+  (removed + added).filter(it => it.holiday.day > today).sorted_by(it => it.holiday.day)
+}
+
 // Such as "3 working days".
 pub fn Calendar.count(self, count: Int) -> Text {
   if self is :calendar_days { return days.count(count) }

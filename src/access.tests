@@ -1,4 +1,4 @@
-import calls { Edit }
+import calls { Edit, Seen }
 import server/access_test { Customer }
 import server/scenarios { anonymous, TestClient }
 import server/two_worlds
@@ -88,6 +88,7 @@ fn pry_into(outsider: TestClient, place: Place, file_id: Str) {
   later = Edit.of(by_march(26, 3), by_march(30, 3))
   _ = outsider.post_call(Server.parts.details(place))
   _ = outsider.post_call(Server.scheduling.set_plan(place.chain_id, later))
+  _ = outsider.post_call(Server.scheduling.take_up_holidays(place.chain_id, Seen.of([]), later))
   _ = outsider.post_call(Server.attachments.list(place))
   _ = outsider.post_call(attaching(place, "salaries.csv", "sam,100"))
   _ = outsider.get("/files/{place.key()}/{file_id}")
@@ -129,6 +130,7 @@ fn set_up_users(name: Str) -> Customer {
   user.send_back(figures)
   user.take_back(user.hand_down(report, helper, "Photos for {name}", 2))
 
+  director.take_up(director.assign(user, "Memo by {name}", plan, :working_days), plan)
   holiday = if name == access_test.names[0] { 29 } else { 30 }
   admin.send(Server.holidays.add(march(holiday), "Closed"))
 
@@ -137,7 +139,7 @@ fn set_up_users(name: Str) -> Customer {
     staff: [copy admin, copy director.client],
     staff_only: [
       "/_calls/people/*", "/_calls/delegating/assign", "/_calls/scheduling/set_plan",
-      "/_calls/holidays/add", "/_calls/holidays/remove",
+      "/_calls/scheduling/take_up_holidays", "/_calls/holidays/add", "/_calls/holidays/remove",
     ],
     refused: [
       (signed_out, "/_calls/account/my_name"),

@@ -66,8 +66,7 @@ export mutation assign(
   claim if succeeds {
     db.chains.row(result) is some(saved) and every day: Int {
       calendars.works_on(saved.calendar, day)
-        == (counting is :calendar_days
-          or (calendars.is_weekday(day) and not holidays.has(old db, day)))
+        == (counting is :calendar_days or holidays.is_open_on(old db, day))
     }
   }
 

@@ -4,6 +4,7 @@ import time
 import server/backend { Tx, User }
 import ../share/calendars
 import ../share/calendars { Holiday, HolidayDay, HolidayName, Holidays }
+import ../share/days { Day }
 import ./access
 import ./state { State }
 
@@ -13,8 +14,10 @@ pub type HolidayDate = time.Date where 2000 <= it.year <= 2099, "Choose a date f
 
 export query list(_user: User, db: State) -> Holidays { of_office(db) }
 
-pub spec fn has(db: State, day: Int) -> Bool {
-  any listed: HolidayDay { listed == day and db.holidays.row(listed) is not none }
+// Whether this is a weekday that isn't on the list.
+pub spec fn is_open_on(db: State, day: Day) -> Bool {
+  calendars.is_weekday(day)
+    and not (HolidayDay.of(day) is some(listed) and db.holidays.row(listed) is not none)
 }
 
 pub fn of_office(db: State) -> Holidays {

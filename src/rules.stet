@@ -127,6 +127,11 @@ pub fn keeps_its_counting(was: Chain?, now: Chain?) -> Bool {
   (new.calendar is :calendar_days) == (earlier.calendar is :calendar_days)
 }
 
+pub fn only_director_changes_holidays(was: Chain?, now: Chain?, user_id: Str) -> Bool {
+  (some(earlier), some(new)) = (was, now) else return true
+  new.calendar == earlier.calendar or (earlier.director_id == user_id and is_unsubmitted(was, 0))
+}
+
 pub fn is_unsubmitted(found: Chain?, number: Size) -> Bool {
   status_in(found, number) is :working | :returned
 }

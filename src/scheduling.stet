@@ -1,12 +1,15 @@
-// Changing a final date or someone's review days, which moves every deadline below.
-import calls { Edit }
+// Changing a final date, someone's review days or the work's holidays, which moves deadlines below.
+import calls { Edit, Seen }
 import server/backend { ServerZone, Tx, User }
+import ../share/calendars
+import ../share/calendars { Difference }
 import ../share/days
 import ../share/days { Day }
 import ./access
 import ./chains { Chain, Part, Place, Plan, ReviewDays }
 import ./deadlines
 import ./history
+import ./holidays
 import ./mornings
 import ./own_days
 import ./state { State }
@@ -27,6 +30,44 @@ export mutation set_plan(
   earlier = access.chain_for(db, user, Place { chain_id, number: 0 }, :set_plan)
   var chain = Chain { ..earlier, plan: change.over(earlier.plan) }
   record_moves(edit db, edit tx, chain_id, earlier, edit chain, days.at(tx.now, zone))
+  db.chains.put(chain_id, chain)
+  chain.plan
+}
+
+// Like `set_plan`, and also takes up the office's holidays. `seen` is how the form said they
+// differ.
+export mutation take_up_holidays(
+  user: User,
+  edit db: State,
+  edit tx: Tx,
+  zone: ServerZone,
+  chain_id: Text,
+  seen: Seen<List<Difference>>,
+  change: Edit<Plan>,
+) -> Plan {
+  claim if succeeds { leaves_time(old db, db, chain_id, days.at(old tx.now, zone)) }
+  claim if succeeds {
+    mornings.are_kept(old db, db, chain_id, days.at(old tx.now, zone))
+  }
+
+  // After today, the work has just the office's days off.
+  claim if succeeds {
+    db.chains.row(chain_id) is some(saved) and every day: Int {
+      day <= days.at(old tx.now, zone)
+        or calendars.works_on(saved.calendar, day) == holidays.is_open_on(old db, day)
+    }
+  }
+
+  earlier = access.chain_for(db, user, Place { chain_id, number: 0 }, :set_plan)
+  if earlier.calendar is :calendar_days {
+    fail calls.invalid("This work is counted in calendar days, so it has no holidays.")
+  }
+
+  (office, today) = (holidays.of_office(db), days.at(tx.now, zone))
+  seen.check_unchanged(earlier.calendar.differences(office, today))
+  calendar = earlier.calendar.taking_up(office, today)
+  var chain = Chain { ..earlier, plan: change.over(earlier.plan), calendar }
+  record_moves(edit db, edit tx, chain_id, earlier, edit chain, today)
   db.chains.put(chain_id, chain)
   chain.plan
 }
@@ -77,6 +118,7 @@ fn record_moves(
   today: Day,
 ) {
   require later.parts.size == earlier.parts.size
+  proved require calendars.agree_through(earlier.calendar, later.calendar, today)
   proved require every number, part in later.parts {
     identical(part, Part { ..earlier.parts[number], review_days: part.review_days })
   }

@@ -1,8 +1,10 @@
-import server/scenarios { wait }
+import tasks
+import server/scenarios { kill, start, wait }
 import ./main { play }
 import ./parts
-import ./team { by_march, Line, line_of_four, march, skip_days }
+import ./team { by_march, hire, Line, line_of_four, march, skip_days, working_line }
 import ./work_mail { news_for, settled }
+import ./outlines
 
 test "a new final date or new review days move every deadline below, and none above"
     with scenarios {
@@ -104,5 +106,126 @@ test "someone who gets a part back hears of a move that was made while it was in
       "The deadline of “Figures” has moved to Wed, Mar 3, 2027 since you submitted it.",
       "lena returned “Figures”.",
     ]
+  })
+}
+
+// Who has moved each of the three deadlines.
+fn movers(line: Line) -> List<Text> {
+  [line.report, line.budget, line.figures].map(place => {
+    entries = line.dana.send(Server.parts.details(place)).history
+    entries.filter(it => it.event is :rescheduled(_, _)).map(it => it.author).join(" ")
+  })
+}
+
+test "a holiday moves nothing until the director takes it up, and nor does removing it"
+    with scenarios {
+  play(() => {
+    (line, omar, plan) = (working_line(), hire("omar", :admin), by_march(26, 3))
+    Line { dana, marco, report, .. } = copy line
+    skip_days(1)
+    since = settled()
+    omar.add_holiday(26, "Good Friday")
+    call = dana.taking_up(report, plan)
+    expect marco.refusal(call) == "Only the person who handed this down can do that."
+    expect omar.refusal(call) == "That work doesn't exist, or you have no part in it."
+    wait(1m)
+    expect dana.deadlines(report) == [23, 17, 12] and since.outgoing_calls("MAIL").is_empty()
+
+    dana.take_up(report, plan)
+    wait(1m)
+    expect dana.deadlines(report) == [22, 16, 11] and movers(line) == ["Dana"; 3]
+    expect since.outgoing_calls("MAIL").size == 5  // Each holder, and the two askers below her.
+    expect news_for("marco", since).has("Dana moved the deadline of “Report” to Mon, Mar 22, 2027.")
+    expect news_for("lena", since).has("Dana moved the deadline of “Budget” to Tue, Mar 16, 2027.")
+    expect news_for("sam", since) == ["Dana moved the deadline of “Figures” to Thu, Mar 11, 2027."]
+
+    omar.remove_holiday(26)
+    kill()
+    start([])
+    _ = dana.send(Server.scheduling.set_plan(report.chain_id, Edit.of(plan, plan)))
+    expect dana.deadlines(report) == [22, 16, 11]
+    dana.take_up(report, plan)
+    expect dana.deadlines(report) == [23, 17, 12]
+  })
+}
+
+test "a holiday that would put a deadline in the past can only be taken up with a later date"
+    with scenarios {
+  play(() => {
+    (line, omar) = (working_line(), hire("omar", :admin))
+    Line { dana, report, .. } = copy line
+    skip_days(14)
+    omar.add_holiday(19, "Outing")
+    before = dana.send(Server.outlines.around(report))
+    expect dana.refusal(dana.taking_up(report, by_march(26, 3)))
+      == "That would make “Figures” due on Thu, Mar 11, which has passed."
+    expect dana.send(Server.outlines.around(report)) == before and movers(line) == [""; 3]
+
+    dana.take_up(report, by_march(29, 3))
+    expect dana.deadlines(report) == [24, 17, 12] and movers(line) == ["Dana", "", ""]
+    skip_days(7)
+    expect line.late_and_own() == (5, 5) and line.days_lost() == [0, 2, 3]
+  })
+}
+
+test "a day that has begun stays a working day, whatever is taken up" with scenarios {
+  play(() => {
+    (line, omar) = (working_line(), hire("omar", :admin))
+    skip_days(1)
+    for day in [15, 29] { omar.add_holiday(day, "Closed") }
+    skip_days(13)
+    expect line.late_and_own() == (1, 1)
+    is_same_day = each(false, true)
+    if not is_same_day { skip_days(1) }
+    line.dana.take_up(line.report, by_march(30, 3))
+    if is_same_day { skip_days(1) }
+    expect line.dana.deadlines(line.report) == [24, 18, 15] and line.late_and_own() == (1, 1)
+  })
+}
+
+test "a holiday that has begun stays one, even if the office drops it" with scenarios {
+  play(() => {
+    (line, omar) = (working_line(), hire("omar", :admin))
+    omar.add_holiday(15, "Closed")
+    line.dana.take_up(line.report, by_march(26, 3))
+    skip_days(14)
+    omar.remove_holiday(15)
+    line.dana.take_up(line.report, by_march(26, 3))
+    expect line.dana.deadlines(line.report) == [23, 17, 11] and line.late_and_own() == (1, 1)
+  })
+}
+
+test "holidays aren't taken up in calendar days, after a submission, or from a screen that's behind"
+    with scenarios {
+  play(() => {
+    (dana, marco, omar) = (hire("dana", :director), hire("marco"), hire("omar", :admin))
+    plan = by_march(26, 3)
+    (memo, report) =
+      (dana.assign(marco, "Memo", plan), dana.assign(marco, "Report", plan, :working_days))
+    omar.add_holiday(26, "Good Friday")
+    expect dana.refusal(dana.taking_up(memo, plan))
+      == "This work is counted in calendar days, so it has no holidays."
+
+    stale = dana.taking_up(report, plan)
+    omar.add_holiday(25, "Outing")
+    expect dana.send(stale) fails e and e.code == "changed_elsewhere"
+    marco.submit(report)
+    expect dana.refusal(dana.taking_up(report, plan)) == "This has already been submitted."
+    expect dana.deadlines(report) == [23]
+  })
+}
+
+test "a holiday that's added just as the list is taken up never gets in unseen" with scenarios {
+  play(() => {
+    (Line { dana, report, .. }, omar) = (working_line(), hire("omar", :admin))
+    omar.add_holiday(26, "Good Friday")
+    racing = [
+      dana.client.new_call(dana.taking_up(report, by_march(26, 3))),
+      omar.client.new_call(Server.holidays.add(march(25), "Outing")),
+    ]
+    replies = simulate(only: [], () => tasks.map_index(2, i => racing[i].send()))
+    expect replies[1].status() == 200
+    expect (replies[0].status(), dana.deadlines(report)) is (200, [22, 16, 11])
+      | (400, [23, 17, 12])
   })
 }

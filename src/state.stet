@@ -225,6 +225,15 @@ pub State is saved_state.Stored {
     )
     proved require kept_counting
 
+    kept_days_off = tx.keeps_rule(
+      "only its director changes the holidays of work, and only while it's being worked on",
+      chains.all_changes(
+        before.chains,
+        (_, was, now) => rules.only_director_changes_holidays(was, now, tx.user_id),
+      ),
+    )
+    proved require kept_days_off
+
     kept_titles = tx.keeps_rule(
       "only its asker retitles a part, and only while it's being worked on",
       chains.all_changes(

@@ -1,6 +1,7 @@
 // These tests break each rule in `State.rules` on purpose. The mutations never do, so nothing else
 // would notice if a rule were weakened or removed.
 import server/attachments { fake_file }
+import ../share/calendars { Calendar, Holiday }
 import ../share/status { Delivery, Status }
 import ./chains { Part }
 import ./team { by_march }
@@ -101,6 +102,17 @@ test "work never changes between working days and calendar days" {
   working = Chain { ..sample_chain(), calendar: :working_days([]) }
   expect editing(sample_chain(), "dana", it => { it.calendar = :working_days([]) }) == rule
   expect editing(working, "dana", it => { it.calendar = :calendar_days }) == rule
+}
+
+test "only its director changes the holidays of work, and only while it's being worked on" {
+  rule = "only its director changes the holidays of work, and only while it's being worked on"
+  easter = Calendar.working_days([Holiday { day: 20_903, name: "Good Friday" }])
+  chain = Chain { ..sample_chain(), calendar: :working_days([]) }
+  expect editing(chain, "dana", it => { it.calendar = easter }) == allowed
+  expect editing(chain, each("marco", "omar"), it => { it.calendar = easter }) == rule
+
+  done = Chain { ..chain, parts: [Part { ..part(none, "marco"), status: submitted }] }
+  expect editing(done, "dana", it => { it.calendar = easter }) == rule
 }
 
 test "history is never rewritten, or written under another's name" {

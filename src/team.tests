@@ -1,9 +1,10 @@
 // The people and the steps that scenes share. Every scene starts on Monday, March 1, 2027.
-import calls { ExportCall, Seen }
+import calls { Edit, ExportCall, Seen }
 import test_tabs { BrowserTab }
 import time
 import server/scenarios { move_clock, TestClient }
 import ../share/calendars { Counting }
+import ../share/days
 import ../share/status { Status }
 import ./chains { Place, Plan }
 import ./delegating { Request }
@@ -13,6 +14,7 @@ import ./parts { Version }
 import ./people { invited }
 import ./reviewing
 import ./roles { Role }
+import ./scheduling
 
 pub data Teammate { client: TestClient, id: Text }
 
@@ -90,6 +92,20 @@ pub fn Teammate.remove_holiday(self, day: Int) {
   listed = @send(Server.holidays.list()).first_where(it => it.day == march(day).day_number())
   @send(Server.holidays.remove(Seen.of(listed else panic("that isn't a holiday"))))
 }
+
+// The call that their form would send now, to take up the office's holidays with this plan.
+pub fn Teammate.taking_up(self, top: Place, plan: Plan) -> ExportCall<Plan> {
+  chain = @send(Server.outlines.around(top))
+  differences = chain.calendar.differences(@send(Server.holidays.list()), chain.today)
+  was = Plan {
+    needed_by: days.date_of(chain.director.due),
+    review_days: chain.director.review_days,
+  }
+
+  Server.scheduling.take_up_holidays(top.chain_id, Seen.of(differences), Edit.of(was, plan))
+}
+
+pub fn Teammate.take_up(self, top: Place, plan: Plan) { _ = @send(@taking_up(top, plan)) }
 
 pub fn Teammate.status(self, place: Place) -> Status {
   @send(Server.outlines.around(place)).cards[place.number].status

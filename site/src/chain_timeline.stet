@@ -73,7 +73,9 @@ pub view ChainTimeline(chain: Outline, selected: Size) {
   if not @holidays.is_empty() {
     <ul class="legend holidays" aria-label="Holidays">
       for holiday in @holidays {
-        <li><Icon name={icons.calendar_off}/>"{days.label(holiday.day, chain.today)}: {holiday.name}"</li>
+        <li>
+          <Icon name={icons.calendar_off}/>"{days.label(holiday.day, chain.today)}: {holiday.name}"
+        </li>
       }
     </ul>
   }
@@ -92,7 +94,11 @@ fn card_for(chain: Outline, id: Str) -> Card? { chain.cards.get(try id.to_int())
 view Calendar(scale: Scale, days_off: List<Scale>, today: Day) {
   <div class="calendar" aria-hidden="true">
     for run in days_off key run.first {
-      <span class="placed off" style.--from={run.first - scale.first} style.--length={run.day_count()}></span>
+      <span
+        class="placed off"
+        style.--from={run.first - scale.first}
+        style.--length={run.day_count()}
+      ></span>
     }
     for monday in scale.mondays() {
       <span class="placed week" style.--from={monday - scale.first}>

@@ -13,7 +13,10 @@ pub view DeadlinePreview(
 ) {
   <output class="preview">
     // A date field holds the year 2 while someone is still typing 2027.
-    if calendar is some(counting) and above is some(own) and own > 0 and review_days is some(reserved) {
+    if calendar is some(counting)
+        and above is some(own)
+        and own > 0
+        and review_days is some(reserved) {
       due = counting.deadline(own, reserved)
       days_late = counting.days_between(due, today)
       <span>"{days.label(own, today)} − {counting.count(reserved)} for your review"</span>

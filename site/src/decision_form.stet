@@ -61,7 +61,8 @@ fn consequence(decision: Decision, chain: Outline, card: Card) -> Text {
     :accept if card.parent is none => "This finishes the whole piece of work."
     :accept => "Once you've accepted all of your parts, you can submit your own work."
     :send_back if days_past > 0 => "It goes back to {card.holder.name}, and will be {chain.calendar.count(days_past)} late at once."
-    :send_back if card.holder.due < chain.today => "It goes back to {card.holder.name}, and is due now."
+    :send_back if card.holder.due < chain.today =>
+      "It goes back to {card.holder.name}, and is due now."
     :send_back => "It goes back to {card.holder.name}, and is due on {days.label(card.holder.due, chain.today)}."
     :take_back => "This calls it off, along with anything unfinished that {card.holder.name} has handed down. It can't be undone."
   }

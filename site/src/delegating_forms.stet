@@ -52,9 +52,16 @@ pub view AssignDialog(today: Day, wording: Wording? = none, on.close) {
             for choice in Counting.all { <option value={choice.name}>{choice.label}</option> }
           </select>
         </label>
-        <small class="muted">"Working days skip weekends and holidays. You can't change this later."</small>
+        <small class="muted">
+          "Working days skip weekends and holidays. You can't change this later."
+        </small>
       </div>
-      <DeadlinePreview calendar={@calendar} above={@needed_by?.day_number()} review_days={@review_days} today={today}/>
+      <DeadlinePreview
+        calendar={@calendar}
+        above={@needed_by?.day_number()}
+        review_days={@review_days}
+        today={today}
+      />
       <FormButtons label="Assign" on.cancel={on.close()}/>
     </form>
   </FormDialog>

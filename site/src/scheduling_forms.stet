@@ -10,7 +10,7 @@ import ./form_dialog { FormButtons, FormDialog }
 import ./layout { Field }
 
 table warning(calendar: Calendar) -> Str {
-  :calendar_days => "Every deadline below yours moves by the same number of days."
+  :calendar_days   => "Every deadline below yours moves by the same number of days."
   :working_days(_) => "Every deadline below yours is worked out again, in working days."
 }
 
@@ -34,7 +34,8 @@ pub view PlanDialog(chain: Outline, on.close) {
         <Field label="You need it by" type="date" value={edit @draft.needed_by} required/>
         <Field label="Your review days" type="number" value={edit @draft.review_days} required/>
       </div>
-      <DeadlinePreview calendar={chain.calendar}
+      <DeadlinePreview
+        calendar={chain.calendar}
         above={@draft.needed_by.value()?.day_number()}
         review_days={@draft.review_days.value()}
         today={chain.today}
@@ -59,7 +60,12 @@ pub view ReviewDaysDialog(chain: Outline, card: Card, on.close) {
     >
       <p class="muted">{warning(chain.calendar)}</p>
       <Field label="Your review days" type="number" value={edit @draft} required/>
-      <DeadlinePreview calendar={chain.calendar} above={card.holder.due} review_days={@draft.value()} today={chain.today}/>
+      <DeadlinePreview
+        calendar={chain.calendar}
+        above={card.holder.due}
+        review_days={@draft.value()}
+        today={chain.today}
+      />
       <FormButtons label="Save" on.cancel={on.close()}/>
     </form>
   </FormDialog>

@@ -21,7 +21,16 @@ table tray_for(state: Status, is_holder: Bool, is_asker: Bool) -> Tray? {
   _                     | _    | _    => none
 }
 
-data Slip { chain_id: Text, card: Card, person: Text, about: Text, due: Day, today: Day, days_left: Int, countdown: Text }
+data Slip {
+  chain_id: Text,
+  card: Card,
+  person: Text,
+  about: Text,
+  due: Day,
+  today: Day,
+  days_left: Int,
+  countdown: Text,
+}
 
 // The most urgent comes first.
 fn slips_in(tray: Tray, chains: [Outline]) -> List<Slip> {
@@ -51,8 +60,18 @@ fn slip_of(chain: Outline, card: Card) -> Slip {
 
   // Once a result is in, what's due is its review.
   due = if card.status.is_in_hand() { card.holder.due } else { asker.due }
-  days_left = chain.calendar.days_between(chain.today, due) - chain.calendar.days_between(due, chain.today)
-  Slip { chain_id: chain.chain_id, card, person, about: about.join(" · "), due, today: chain.today, days_left, countdown: countdown(chain, due, days_left) }
+  days_left =
+    chain.calendar.days_between(chain.today, due) - chain.calendar.days_between(due, chain.today)
+  Slip {
+    chain_id: chain.chain_id,
+    card,
+    person,
+    about: about.join(" · "),
+    due,
+    today: chain.today,
+    days_left,
+    countdown: countdown(chain, due, days_left),
+  }
 }
 
 pub view TrayCard(tray: Tray, chains: List<Outline>) {
