@@ -37,3 +37,20 @@ test "the sums agree with a wall calendar" (offsets: List<u8>, from: u8, length:
   expect calendar.days_between(first + length, first) == 0
   expect calendar.deadline(first + length, reserved) == open[open.size - 1 - reserved]
 }
+
+test "a holiday that has a new name differs, and one that has begun doesn't" {
+  renamed = Holiday { day: march(26), name: "Good Friday" }
+  (own, office) = (
+    closed_on([march(1), march(26), march(29)]),
+    [
+      Holiday { day: march(2), name: "Outing" },
+      renamed,
+      Holiday { day: march(29), name: "Closed" },
+    ].list(),
+  )
+  expect own.differences(office, march(2)) == [
+    Difference { holiday: Holiday { ..renamed, name: "Closed" }, is_added: false },
+    Difference { holiday: renamed, is_added: true },
+  ]
+  expect own.taking_up(office, march(2)).differences(office, march(2)).is_empty()
+}

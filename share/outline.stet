@@ -1,5 +1,5 @@
 // A chain as the screens draw it. The server works out every figure in it.
-import ./calendars { Calendar }
+import ./calendars { Calendar, Holidays }
 import ./days { Day }
 import ./status { Status }
 
@@ -47,6 +47,12 @@ pub fn Outline.is_shelved(self) -> Bool {
     :submitted(_) => @director_has_left
     :accepted(_) | :taken_back => false
   }
+}
+
+// Whether the reader could take up a difference that falls on or before the final date.
+pub fn Outline.has_old_holidays(self, office: Holidays) -> Bool {
+  @director.may_reschedule
+    and @calendar.differences(office, @today).any(it => it.holiday.day <= @director.due)
 }
 
 // The level of whoever handed this part down.

@@ -30,11 +30,8 @@ pub fn of_office(db: State) -> Holidays {
 
 export mutation add(edit db: State, edit tx: Tx, date: HolidayDate, name: HolidayName) {
   access.check_may_keep_holidays(tx.role)
-  day = date.day_number()
-  if not calendars.is_weekday(day) {
-    fail calls.invalid("That's on a weekend, which is already off.", field: "date")
-  }
-
+  day = HolidayDay.of(date.day_number())
+    else fail calls.invalid("That's on a weekend, which is already off.", field: "date")
   if db.holidays.has(day) {
     fail calls.invalid("That date is already listed.", field: "date")
   }

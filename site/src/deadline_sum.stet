@@ -1,15 +1,18 @@
 // Shows where a deadline comes from, as a subtraction that starts at the director's final date.
+import ../../share/calendars { Holidays }
 import ../../share/days
 import ../../share/days { Day }
 import ../../share/outline { Card, Level, Outline }
 import ./scheduling_forms { PlanDialog, ReviewDaysDialog }
 
-pub view DeadlineSum(chain: Outline, card: Card) {
+pub view DeadlineSum(chain: Outline, card: Card, office: Holidays) {
+  var is_taking_up = false
+
   <h2>"Deadline"</h2>
   <ol class="sum">
     <Date label="Needed by {chain.director.name}" day={chain.director.due} today={chain.today}/>
     for step in chain.line_to(card.number) {
-      <Reserved chain={chain} own={step.parent.map(parent => chain.cards[parent])}/>
+      <Reserved chain={chain} own={step.parent.map(parent => chain.cards[parent])} office={office}/>
       <Date
         label="Due from {step.holder.name}"
         day={step.holder.due}
@@ -18,10 +21,26 @@ pub view DeadlineSum(chain: Outline, card: Card) {
       />
     }
     if card.holder.has_delegated {
-      <Reserved chain={chain} own={copy card}/>
+      <Reserved chain={chain} own={copy card} office={office}/>
       <Date label="Parts due" day={chain.parts_due(card.holder)} today={chain.today}/>
     }
   </ol>
+  if chain.has_old_holidays(office) {
+    <div class="alert warning">
+      <span>
+        "This work's holidays are out of date. "
+        <button class="link" on.click={@is_taking_up = true}>"See what differs"</button>
+      </span>
+    </div>
+  }
+  if @is_taking_up {
+    <PlanDialog
+      chain={chain}
+      office={office}
+      starts_ticked={true}
+      on.close={@is_taking_up = false}
+    />
+  }
 }
 
 view Date(label: Str, day: Day, today: Day, ...li) {
@@ -29,7 +48,7 @@ view Date(label: Str, day: Day, today: Day, ...li) {
 }
 
 // The review days of whoever holds `own`, or with none, the director's.
-view Reserved(chain: Outline, own: Card?) {
+view Reserved(chain: Outline, own: Card?, office: Holidays) {
   live level = own?.holder else chain.director
   var is_changing = false
 
@@ -41,7 +60,7 @@ view Reserved(chain: Outline, own: Card?) {
     if @is_changing {
       match own {
         some(card) => <ReviewDaysDialog chain={chain} card={card} on.close={@is_changing = false}/>
-        none => <PlanDialog chain={chain} on.close={@is_changing = false}/>
+        none => <PlanDialog chain={chain} office={office} on.close={@is_changing = false}/>
       }
     }
   </li>

@@ -89,7 +89,7 @@ pub view HandDownDialog(chain: Outline, parent: Card, wording: Wording? = none, 
         <ReviewDaysField initial="{@me.review_days}" on.enter={@typed_days = value}/>
       }
       <DeadlinePreview
-        calendar={chain.calendar}
+        calendar={copy chain.calendar}
         above={@me.due}
         review_days={@review_days}
         today={chain.today}

@@ -4,13 +4,16 @@ import locale
 import ../../share/days
 import ../../share/outline { Level, Outline }
 import ../../src/desk
+import ../../src/holidays
 import ./delegating_forms { AssignDialog }
+import ./labels { PartLink }
 import ./review_days { Squeeze }
 import ./shell { Shell }
 import ./trays { Tray, TrayCard }
 
 view DeskScreen() at "/" in Shell {
   live mine = await Server.desk.mine()
+  live office = await Server.holidays.list()
   var is_assigning = false
 
   <title>"My desk"</title>
@@ -23,6 +26,15 @@ view DeskScreen() at "/" in Shell {
         </button>
       }
     </header>
+    for chain in @mine.chains if chain.has_old_holidays(@office) {
+      <div class="alert warning">
+        <span>
+          "The holidays of "
+          <PartLink chain_id={chain.chain_id} card={chain.cards[0]}/>
+          " are out of date."
+        </span>
+      </div>
+    }
     <div class="squeezes">
       for chain in @mine.chains.sorted_by(it => it.director.due) {
         for i, level in chain.squeezed() key i {

@@ -4,6 +4,7 @@ import ../../share/days
 import ../../share/outline { Card, Outline }
 import ../../src/attachments
 import ../../src/chains { Place }
+import ../../src/holidays
 import ../../src/outlines
 import ../../src/parts { Details }
 import ./chain_section { ChainSection }
@@ -18,6 +19,7 @@ view WorkScreen(chain_id: Text, number: Size) at "/work/{chain_id}/{number}" in 
   live chain = await Server.outlines.around(Place { chain_id, number })
   live details = await Server.parts.details(Place { chain_id, number })
   live files = await Server.attachments.list(Place { chain_id, number })
+  live office = await Server.holidays.list()
   live card = @chain.cards[number]
 
   <title>{@card.title}</title>
@@ -47,7 +49,7 @@ view WorkScreen(chain_id: Text, number: Size) at "/work/{chain_id}/{number}" in 
         />
         <AwaitedParts chain={@chain} card={@card}/>
       </div>
-      <div class="card stack"><DeadlineSum chain={@chain} card={@card}/></div>
+      <div class="card stack"><DeadlineSum chain={@chain} card={@card} office={@office}/></div>
     </div>
     <ChainSection chain={@chain} selected={number}/>
     <History place={@details.version.place} entries={@details.history} today={@chain.today}/>

@@ -1,7 +1,8 @@
 import test_tabs { BrowserTab, css, wait }
-import server/scenarios
+import server/scenarios { kill, start }
 import /src/main { play }
-import /src/team { hire }
+import /src/outlines
+import /src/team { by_march, hire, Line, skip_days, Teammate, working_line }
 
 fn add(tab: BrowserTab, date: Str, name: Str) {
   tab.type("Date", date)
@@ -36,5 +37,122 @@ test "an admin adds and removes holidays, and the others only see them" with sce
     omars.click("Remove")
     wait(3s)
     expect listed(danas) == ["Fri, Mar 26, 2027", "Good Friday"]
+  })
+}
+
+const out_of_date = "The holidays of Report are out of date."
+
+fn messages(person: Teammate) -> List<Text> {
+  tab = person.client.open_tab("/")
+  texts = tab.texts(css(".alert"))
+  tab.close()
+  texts
+}
+
+fn differences(tab: BrowserTab) -> List<Text> {
+  tab.texts(css("dialog li")).map(row => row.words().list().map(word => Text(word)).join(" "))
+}
+
+fn previewed(tab: BrowserTab) -> List<Text> { tab.texts(css(".preview strong")) }
+
+test "a director's desk says that holidays are out of date, until she takes them up"
+    with scenarios, test_tabs {
+  set_time_limit(2m)
+  play(() => {
+    (Line { dana, marco, lena, sam, report, .. }, omar) = (working_line(), hire("Omar", :admin))
+    _ = dana.assign(marco, "Memo", by_march(26, 3), :calendar_days)
+    skip_days(1)
+    omar.add_holiday(26, "Good Friday")
+    expect messages(dana) == [out_of_date]
+    for other in [copy marco, lena, sam, copy omar] { expect messages(other).is_empty() }
+    expect marco.open(report).count(css(".alert")) == 0
+
+    tab = dana.client.open_tab("/")
+    tab.click(css(".alert a"))
+    tab.click("See what differs")
+    expect differences(tab) == ["Good Friday Fri, Mar 26 Added"]
+    expect previewed(tab) == ["Due back on Mon, Mar 22"]
+    tab.click("Save")
+    expect dana.deadlines(report) == [22, 16, 11] and tab.count(css("dialog, .alert")) == 0
+    expect messages(dana).is_empty()
+    tab.close()
+
+    omar.remove_holiday(26)
+    kill()
+    start([])
+    later = dana.open(report)
+    later.click("Timeline")
+    expect later.texts(css(".holidays li")) == ["Fri, Mar 26: Good Friday"]
+    later.click("See what differs")
+    expect differences(later) == ["Good Friday Fri, Mar 26 Removed"]
+    later.click("Save")
+    expect dana.deadlines(report) == [23, 17, 12] and later.count(css(".holidays")) == 0
+  })
+}
+
+test "the desk leaves out a holiday that has begun or is after the final date, but the form offers the later one"
+    with scenarios, test_tabs {
+  play(() => {
+    (Line { dana, report, .. }, omar) = (working_line(), hire("Omar", :admin))
+    skip_days(1)
+    omar.add_holiday(15, "Outing")
+    omar.add_holiday(29, "Easter Monday")
+    skip_days(12)
+    expect messages(dana) == [out_of_date]
+    skip_days(1)
+    expect messages(dana).is_empty()
+
+    skip_days(1)
+    tab = dana.open(report)
+    tab.click("Change")
+    expect differences(tab) == ["Easter Monday Mon, Mar 29 Added"]
+    tab.type("You need it by", "2027-03-30")
+    expect previewed(tab) == ["Due back on Thu, Mar 25"]
+    is_taken_up = each(true, false)
+    if is_taken_up {
+      tab.click("Take up the office's current holidays")
+      expect previewed(tab) == ["Due back on Wed, Mar 24"]
+    }
+
+    tab.click("Save")
+    expect dana.deadlines(report) == if is_taken_up { [24, 18, 15] } else { [25, 19, 16] }
+    expect messages(dana).size == Int(not is_taken_up)
+  })
+}
+
+test "the desk only mentions holidays while the director could take them up"
+    with scenarios, test_tabs {
+  play(() => {
+    (dana, marco, omar) = (hire("Dana", :director), hire("Marco"), hire("Omar", :admin))
+    report = dana.assign(marco, "Report", by_march(26, 3), :working_days)
+    omar.add_holiday(26, "Good Friday")
+    marco.submit(report)
+    expect messages(dana).is_empty()
+    dana.send_back(report)
+    expect messages(dana) == [out_of_date]
+  })
+}
+
+test "the form says why a holiday can't be taken up alone, and stops once if the list changes"
+    with scenarios, test_tabs {
+  play(() => {
+    (Line { dana, report, .. }, omar) = (working_line(), hire("Omar", :admin))
+    skip_days(14)
+    omar.add_holiday(19, "Outing")
+    tab = dana.open(report)
+    tab.click("See what differs")
+    tab.click("Save")
+    expect tab.is_visible("That would make “Figures” due on Thu, Mar 11, which has passed.")
+
+    tab.type("You need it by", "2027-03-29")
+    omar.remove_holiday(19)
+    omar.add_holiday(26, "Good Friday")
+    wait(3s)
+    tab.click("Save")
+    expect dana.send(Server.outlines.around(report)).calendar == :working_days([])
+    expect differences(tab) == ["Good Friday Fri, Mar 26 Added"]
+    wait(1s)
+    tab.click("Save")
+    expect tab.texts(css(".sum strong")) == ["Mon, Mar 29", "Tue, Mar 23", "Wed, Mar 17"]
   })
 }
