@@ -3,6 +3,7 @@
 import calls { Edit }
 import random
 import server/scenarios { kill, move_clock, Reply, start, wait }
+import ../share/calendars { Counting }
 import ../share/outline { Level, Outline }
 import ./chains { Place }
 import ./delegating
@@ -27,6 +28,7 @@ type Deed =
   | comment
   | reserve(review_days: Int)
   | set_plan(needed_by: Int, review_days: Int)
+  | take_up(needed_by: Int, review_days: Int)
 
 // Each date is a day of March.
 data Sheet {
@@ -38,29 +40,66 @@ data Sheet {
   review_days: Int = 2,
   stage: Stage = :working,
   came_on: Int = 0,
-  came_late_by: Int = 0,
+  due_then: Int = 0,
   overdue_mornings: List<Int> = [],
   entries: Int = 0,
 }
 
 data Paper {
+  counting: Counting,
   hour: Int = 9,
   needed_by: Int = 16,
   review_days: Int = 2,
-  sheets: List<Sheet> = [
-    Sheet { parent: none, holder: :marco, above: [:dana], first_due: 14, due: 14, entries: 1 },
-  ],
+  holidays: List<Int> = [],
+  office_holidays: List<Int> = [],
+  sheets: List<Sheet> = [],
   mailed: List<Person> = [],
+}
+
+fn Paper.new(counting: Counting) -> Paper {
+  var paper = Paper { counting }
+  due = paper.due_before(paper.needed_by, paper.review_days)
+  paper.sheets.push(Sheet {
+    parent: none,
+    holder: :marco,
+    above: [:dana],
+    first_due: due,
+    due,
+    entries: 1,
+  })
+
+  paper
+}
+
+// March 1 is a Monday.
+fn is_weekend(day: Int) -> Bool { day.floor_mod(7) is 6 | 0 }
+
+fn Paper.is_off(self, day: Int) -> Bool {
+  @counting == :working_days and (is_weekend(day) or @holidays.has(day))
+}
+
+fn Paper.working_days(self, after: Int, through: Int) -> Int {
+  var count = 0
+  for day in after + 1..=through { count += Int(not @is_off(day)) }
+  count
+}
+
+// Tries each day in turn, until one is a working day that leaves just the reserved number after it.
+fn Paper.due_before(self, above: Int, reserved: Int) -> Int {
+  var due = above
+  while @is_off(due) or @working_days(due, above) != reserved { due -= 1 }
+  due
 }
 
 fn Sheet.is_in_hand(self) -> Bool { @stage is :working | :returned }
 
 fn Paper.today(self) -> Int { 1 + @hour / 24 }
 
-// Each midnight, a clerk goes round and notes who is holding a part that's past its deadline.
+// As each working day begins, a clerk goes round and notes who is holding a part that's past its
+// deadline.
 fn Paper.pass_hour(edit self) {
   @hour += 1
-  if @hour % 24 != 0 { return }
+  if @hour % 24 != 0 or @is_off(@today()) { return }
   today = @today()
   for edit sheet in @sheets {
     if sheet.is_in_hand() and today > sheet.due { sheet.overdue_mornings.push(today) }
@@ -80,7 +119,7 @@ fn Paper.apply(edit self, who: Person, number: Int, deed: Deed) -> Bool {
   delegated = @below(number).map(it => @sheets[it].stage).filter(stage => stage != :taken_back)
   match deed {
     :hand_down(to, review_days) => {
-      (above, due) = ([sheet.holder] + sheet.above, sheet.due - review_days)
+      (above, due) = ([sheet.holder] + sheet.above, @due_before(sheet.due, review_days))
       _ = @reserve(who, number, review_days)
       @sheets.push(Sheet { parent: number, holder: to, above, first_due: due, due })
       @note(who, @sheets.size - 1)
@@ -90,7 +129,7 @@ fn Paper.apply(edit self, who: Person, number: Int, deed: Deed) -> Bool {
     }
     :submit => {
       @sheets[number].came_on = @today()
-      @sheets[number].came_late_by = @today() - sheet.due
+      @sheets[number].due_then = sheet.due
       @set_stage(who, number, :submitted)
       is_working_on_it and delegated.all(stage => stage == :accepted)
     }
@@ -100,7 +139,7 @@ fn Paper.apply(edit self, who: Person, number: Int, deed: Deed) -> Bool {
     }
     :send_back => {
       @set_stage(who, number, :returned)
-      if sheet.due != sheet.came_on - sheet.came_late_by { @note(who, number) }
+      if sheet.due != sheet.due_then { @note(who, number) }
       is_asker
         and sheet.stage is :submitted | :accepted
         and (sheet.parent.map(parent => @sheets[parent].is_in_hand()) else true)
@@ -117,7 +156,13 @@ fn Paper.apply(edit self, who: Person, number: Int, deed: Deed) -> Bool {
     :set_plan(needed_by, review_days) => {
       @needed_by = needed_by
       @review_days = review_days
-      @shift(who, 0, needed_by - review_days - sheet.due) and is_asker and sheet.is_in_hand()
+      @move(who, 0, @due_before(needed_by, review_days)) and is_asker and sheet.is_in_hand()
+    }
+    :take_up(needed_by, review_days) => {
+      today = @today()
+      @holidays.retain(day => day <= today)
+      @holidays += @office_holidays.filter(day => day > today)
+      @apply(who, number, :set_plan(needed_by, review_days))
     }
   }
 }
@@ -139,24 +184,25 @@ fn Paper.call_off(edit self, who: Person, number: Int) {
 }
 
 fn Paper.reserve(edit self, who: Person, number: Int, review_days: Int) -> Bool {
-  freed = replace(edit @sheets[number].review_days, review_days) - review_days
-  @shift_below(who, number, freed)
+  @sheets[number].review_days = review_days
+  @move_below(who, number)
 }
 
 // Moves a deadline, and all those below it. Returns false if that leaves someone no time.
-fn Paper.shift(edit self, who: Person, number: Int, days: Int) -> Bool {
-  @sheets[number].due += days
-  if days != 0 and @sheets[number].is_in_hand() {
-    if days < 0 and @sheets[number].due < @today() { return false }
+fn Paper.move(edit self, who: Person, number: Int, due: Int) -> Bool {
+  was = replace(edit @sheets[number].due, due)
+  if due != was and @sheets[number].is_in_hand() {
+    if due < was and due < @today() { return false }
     @note(who, number)
   }
 
-  @shift_below(who, number, days)
+  @move_below(who, number)
 }
 
-fn Paper.shift_below(edit self, who: Person, number: Int, days: Int) -> Bool {
+fn Paper.move_below(edit self, who: Person, number: Int) -> Bool {
+  due = @due_before(@sheets[number].due, @sheets[number].review_days)
   for part in @below(number) {
-    if not @shift(who, part, days) { return false }
+    if not @move(who, part, due) { return false }
   }
 
   true
@@ -165,15 +211,15 @@ fn Paper.shift_below(edit self, who: Person, number: Int, days: Int) -> Bool {
 fn Paper.days_late(self, number: Int) -> Int {
   sheet = @sheets[number]
   if sheet.stage == :taken_back { return 0 }
-  if sheet.is_in_hand() { return max(0, @today() - sheet.due) }
-  max(0, min(sheet.came_late_by, sheet.came_on - sheet.due))
+  if sheet.is_in_hand() { return @working_days(sheet.due, @today()) }
+  min(@working_days(sheet.due_then, sheet.came_on), @working_days(sheet.due, sheet.came_on))
 }
 
 // Of the days that a part is late, its holder answers for those that the clerk noted.
 fn Paper.own_days(self, number: Int) -> Int {
   sheet = @sheets[number]
   last = if sheet.is_in_hand() { @today() } else { sheet.came_on }
-  sheet.overdue_mornings.count(day => last - @days_late(number) < day <= last)
+  sheet.overdue_mornings.count(day => day <= last and @working_days(day, last) < @days_late(number))
 }
 
 fn Paper.blame(self, number: Int) -> List<Int> {
@@ -276,6 +322,30 @@ fn Paper.draw_rework(self, step: Int, edit dice: random.Rng) -> (Person, Int, De
   }
 }
 
+// Now and then, Dana takes up the office's holidays in place of the step that was drawn.
+fn Paper.or_take_up(
+  self,
+  drawn: (Person, Int, Deed),
+  edit dice: random.Rng,
+) -> (Person, Int, Deed) {
+  if @sheets.size < 3 or dice.below(8) != 0 { return drawn }
+  needed_by = if dice.below(2) == 0 { @needed_by } else { min(@today() + 2 + dice.below(16), 31) }
+  (if dice.below(8) == 0 { :marco } else { :dana }, 0, :take_up(needed_by, @review_days))
+}
+
+// An admin adds or removes a holiday near today, which may have passed.
+fn Paper.change_a_holiday(edit self, admin: Teammate, edit dice: random.Rng) {
+  day = (@today() - 2 + dice.below(12)).clamp(1, 31)
+  if is_weekend(day) { return }
+  if @office_holidays.has(day) {
+    admin.remove_holiday(day)
+    @office_holidays.retain(other => other != day)
+  } else {
+    admin.add_holiday(day, "Closed")
+    @office_holidays.push(day)
+  }
+}
+
 fn perform(people: [Teammate], paper: Paper, who: Person, place: Place, deed: Deed) -> Reply {
   (client, seen) = (people[Int(who)].client, people[0].sees(place))
   match deed {
@@ -298,27 +368,52 @@ fn perform(people: [Teammate], paper: Paper, who: Person, place: Place, deed: De
         Edit.of(by_march(paper.needed_by, paper.review_days), by_march(needed_by, review_days))
       client.post_call(Server.scheduling.set_plan(place.chain_id, change))
     }
+    :take_up(needed_by, review_days) =>
+      client.post_call(people[0].taking_up(place, by_march(needed_by, review_days)))
   }
 }
 
 test "the server agrees with an office that keeps everything on paper" with scenarios {
   set_time_limit(5m)
-  compare_for_weeks(each(0..16), (paper, step, dice) => paper.draw(step, edit dice))
+  compare_for_weeks(:calendar_days, each(0..16), (paper, step, dice) => paper.draw(step, edit dice))
 }
 
 test "however results come back and deadlines move, people answer only for their own days"
     with scenarios {
   set_time_limit(5m)
-  compare_for_weeks(each(0..12), (paper, step, dice) => paper.draw_rework(step, edit dice))
+  compare_for_weeks(
+    :calendar_days,
+    each(0..12),
+    (paper, step, dice) => paper.draw_rework(step, edit dice),
+  )
 }
 
-fn compare_for_weeks(seed: Int, draw: fn(Paper, Int, edit random.Rng) -> (Person, Int, Deed)) {
+test "they agree in working days too, while holidays come and go and are taken up" with scenarios {
+  set_time_limit(5m)
+  seed = each(0..16)
+  compare_for_weeks(:working_days, seed, (paper, step, dice) => {
+    drawn = if seed % 2 == 0 {
+      paper.draw(step, edit dice)
+    } else {
+      paper.draw_rework(step, edit dice)
+    }
+
+    paper.or_take_up(drawn, edit dice)
+  })
+}
+
+fn compare_for_weeks(
+  counting: Counting,
+  seed: Int,
+  draw: fn(Paper, Int, edit random.Rng) -> (Person, Int, Deed),
+) {
   play(() => {
     people = Person.all.map(who => hire(who.name, if who == :dana { :director } else { :member }))
     dana = people[0]
-    top = dana.assign(people[1], "Report", by_march(16, 2))
+    top = dana.assign(people[1], "Report", by_march(16, 2), counting)
+    admin = hire("omar", :admin)
     since = settled()
-    var paper = Paper {}, dice = random.new(seed)
+    var paper = Paper(counting), dice = random.new(seed)
     for step in 1..=250 {
       (who, number, deed) = draw(paper, step, edit dice)
       var tried = copy paper
@@ -341,6 +436,7 @@ fn compare_for_weeks(seed: Int, draw: fn(Paper, Int, edit random.Rng) -> (Person
         for _ in 0..hours { paper.pass_hour() }
       }
 
+      if counting == :working_days and step % 6 == 0 { paper.change_a_holiday(admin, edit dice) }
       paper.compare(dana.send(Server.outlines.around(top)))
     }
 
