@@ -6,6 +6,7 @@ import ../share/calendars
 import ../share/calendars { Holiday, HolidayDay, HolidayName, Holidays }
 import ../share/days { Day }
 import ./access
+import ./roles { Role }
 import ./state { State }
 
 const max_holidays = 500
@@ -29,6 +30,14 @@ pub fn of_office(db: State) -> Holidays {
 }
 
 export mutation add(edit db: State, edit tx: Tx, date: HolidayDate, name: HolidayName) {
+  // It's refused for just the reasons that NOTES.md gives.
+  claim succeeds == (old tx.role >= Role.admin.rank()
+    and is_open_on(old db, date.day_number())
+    and (old db).holidays.size() < 500)
+  claim if succeeds {
+    every day: Int { is_open_on(db, day) == (is_open_on(old db, day) and day != date.day_number()) }
+  }
+
   access.check_may_keep_holidays(tx.role)
   day = HolidayDay.of(date.day_number())
     else fail calls.invalid("That's on a weekend, which is already off.", field: "date")

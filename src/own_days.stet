@@ -39,6 +39,14 @@ pub fn count(calendar: Calendar, part: Part, due: Day, today: Day) -> Int {
     + (unsaved(part, due, today).map(latest => days_in_both(calendar, late, latest)) else 0)
 }
 
+// When a day off begins, no part gets any later, so nobody loses it, and nobody answers for it.
+pub proof fn a_day_off_costs_nothing(calendar: Calendar, part: Part, due: Int, today: Int) {
+  require mornings.is_dated_by(part, today - 1) and not calendars.works_on(calendar, today)
+  claim review_time.lateness(calendar, part.status, due, today)
+    == review_time.lateness(calendar, part.status, due, today - 1)
+  claim answered_for(calendar, part, due, today) == answered_for(calendar, part, due, today - 1)
+}
+
 // Call this before the part is returned, or its deadline moves from `due`.
 pub fn save(edit part: Part, due: Day, today: Day) {
   claim every day: Int {

@@ -300,6 +300,13 @@ pub State is saved_state.Stored {
       holidays.all_changes(before.holidays, (_, _, _) => tx.role >= Role.admin.rank()),
     )
     proved require kept_holidays
+
+    kept_work = tx.keeps_rule(
+      "a change to the office's holidays changes no work",
+      holidays.all_changes(before.holidays, (_, _, _) => false)
+        or chains.all_changes(before.chains, (_, _, _) => false),
+    )
+    proved require kept_work
   }
 
   // A new release also tests this on all the rows that it starts with.

@@ -281,3 +281,13 @@ test "only an admin changes the office's holidays" {
   expect verdict(before, "omar", role, db => db.holidays.put(20_906, "Easter Monday")) == expected
   expect verdict(before, "omar", role, db => db.holidays.remove(20_903)) == expected
 }
+
+test "a change to the office's holidays changes no work" {
+  var before = State {}
+  before.chains.put("c", Chain { ..sample_chain(), calendar: :working_days([]) })
+  expect verdict(before, "dana", :admin, db => {
+    db.holidays.put(20_903, "Good Friday")
+    calendar = Calendar.working_days([Holiday { day: 20_903, name: "Good Friday" }])
+    db.chains.put("c", Chain { ..sample_chain(), calendar })
+  }) == "a change to the office's holidays changes no work"
+}
