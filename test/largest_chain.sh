@@ -1,5 +1,6 @@
 #!/bin/sh
 # Builds a chain of the most parts allowed on the real server, gives its top part the longest
-# history that its holder can, and takes it all back at once. In another, every part starts out late.
+# history that its holder can, and takes it all back at once. In another, every part starts out late,
+# and a third is in working days, with the most holidays allowed.
 cd "$(dirname "$0")" || exit
 exec node support/largest_chain.mjs

@@ -68,6 +68,31 @@ async function fillWithLateParts(director, manager, request, below) {
   assert.equal(last.own_days, chain.today - last.handed_on);  // That's 0, unless midnight has just passed.
 }
 
+// Every deadline has to step over 500 holidays, and then all of them are taken up under new names.
+async function fillWithHolidays(admin, manager, request, below) {
+  const dateOf = (day) => new Date(day * 86_400_000);
+  const weekdays = [];  // These run back from Thursday, December 31, 2099.
+  for (let day = 47_481; weekdays.length < 621; day--) if (dateOf(day).getUTCDay() % 6) weekdays.push(day);
+  const closed = weekdays.slice(100, 600).reverse();
+  const [before, after] = ["\u0001", "\u0002"].map((letter) => closed.map((day) => ({ day, name: letter.repeat(60) })));
+  const add = ({ day, name }) => call(admin, "holidays/add", { date: dateOf(day).toISOString().slice(0, 10), name });
+  for (const holiday of before) await add(holiday);
+
+  const plan = { needed_by: "2099-12-31", review_days: 60 };
+  const chain_id = await call(admin, "delegating/assign", { request, plan, counting: "working_days" });
+  const place = { chain_id, number: 0 };
+  for (let count = 1; count < 200; count++) await call(manager, "delegating/hand_down", { place, request: below, review_days: 60 });
+  const lastDeadline = async () => (await call(manager, "outlines/around", { place })).cards[199].holder.due;
+  assert.equal(await lastDeadline(), weekdays[620]);
+
+  for (const seen of before) await call(admin, "holidays/remove", { seen });
+  for (const holiday of after) await add(holiday);
+  const seen = before.flatMap((holiday, i) => [{ holiday, is_added: false }, { holiday: after[i], is_added: true }]);
+  const change = { was: plan, now: { ...plan, review_days: 59 } };
+  await call(admin, "scheduling/take_up_holidays", { chain_id, seen, change });
+  assert.equal(await lastDeadline(), weekdays[619]);
+}
+
 async function fillAndTakeBack() {
   const admin = await signIn("admin@example.com");
   const invite = (name) => call(admin, "people/invite", { name, email: `${name}@example.com`, role: "member" });
@@ -80,6 +105,7 @@ async function fillAndTakeBack() {
 
   const ask = (holder) => ({ title: "t".repeat(120), brief: "b".repeat(5000), holder_id: holder.id });
   await fillWithLateParts(admin, manager, ask(marco), ask(sam));
+  await fillWithHolidays(admin, manager, ask(marco), ask(sam));
 
   const plan = { needed_by: "2099-12-31", review_days: 60 };
   const place = { chain_id: await call(admin, "delegating/assign", { request: ask(marco), plan, counting: "calendar_days" }), number: 0 };
