@@ -1,8 +1,9 @@
 // Work that's counted in working days. paper_office.tests has weeks more of it.
 import server/scenarios
+import ./chains { Part }
 import ./delegating
 import ./main { play }
-import ./team { ask, by_march, hire, skip_days, working_line }
+import ./team { ask, by_march, hire, march, skip_days, working_line }
 
 test "each deadline leaves the reserved working days, whether or not the final date is one"
     with scenarios {
@@ -60,4 +61,12 @@ test "a result that was due on Friday and comes on Sunday is on time" with scena
     skip_days(2)
     expect line.late_and_own() == (0, 0) and line.days_lost() == [0, 0, 0]
   })
+}
+
+test "a chain that was saved with no calendar, as by an earlier release, is in calendar days" {
+  top = Part { parent: none, title: "Report", holder_id: "marco", handed_on: 0, review_days: 4 }
+  budget = Part { ..top, parent: 0, holder_id: "lena", review_days: 3 }
+  parts: List<Part> = [copy top, budget, Part { ..top, parent: 1, holder_id: "sam" }]
+  expect of(Chain { director_id: "dana", plan: by_march(26, 3), parts })
+    == [23, 19, 16].map(day => Int(march(day).day_number()))
 }
