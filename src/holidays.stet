@@ -31,11 +31,14 @@ pub fn of_office(db: State) -> Holidays {
 
 export mutation add(edit db: State, edit tx: Tx, date: HolidayDate, name: HolidayName) {
   // It's refused for just the reasons that NOTES.md gives.
-  claim succeeds == (old tx.role >= Role.admin.rank()
-    and is_open_on(old db, date.day_number())
-    and (old db).holidays.size() < 500)
+  claim succeeds
+    == (old tx.role >= Role.admin.rank()
+      and is_open_on(old db, date.day_number())
+      and (old db).holidays.size() < 500)
   claim if succeeds {
-    every day: Int { is_open_on(db, day) == (is_open_on(old db, day) and day != date.day_number()) }
+    every day: Int {
+      is_open_on(db, day) == (is_open_on(old db, day) and day != date.day_number())
+    }
   }
 
   access.check_may_keep_holidays(tx.role)
