@@ -1,12 +1,12 @@
 # Passed Down the Line
 
-A delegation tracker. A director assigns work, whoever holds it can hand parts further down, and each of them reserves some days to review what comes back. The app works out every deadline, draws the chain as a map and a timeline, and shows whose review days a late part is eating. A holder answers only for the late days that began with the part overdue in their hands. Results go back up with their files and comments, and are accepted or returned one level at a time. NOTES.md has the rules.
+A delegation tracker. A director assigns work, whoever holds it can hand parts further down, and each of them reserves some days to review what comes back. The app works out every deadline, draws the chain as a map and a timeline, and shows whose review days a late part is eating. Work is counted in working days, which skip weekends and the office's holidays, or else in calendar days. A holder answers only for the late days that began with the part overdue in their hands. Results go back up with their files and comments, and are accepted or returned one level at a time. NOTES.md has the rules.
 
 ## Starting it
 
     ADMIN_EMAIL=you@example.com ADMIN_PASSWORD='a long password' stet run
 
-Open http://127.0.0.1:8080, sign in, and invite your colleagues under People. Until mail is set up, their links are printed in the terminal. Then press "Assign work" on your desk. Any admin can demote or disable another.
+Open http://127.0.0.1:8080, sign in, and invite your colleagues under People. Until mail is set up, their links are printed in the terminal. List the office's days off under Holidays. Then press "Assign work" on your desk. Any admin can demote or disable another.
 
 `stet prove --thorough` and `stet test --thorough --scripts` check it. The tests need Node 22.15 or later, and a few need Chromium.
 
@@ -23,23 +23,26 @@ Everyone is an invited colleague, so the app trusts them in two ways.
 - Below work that's submitted, accepted or taken back, every part has been accepted, or else taken back.
 - Only a director or an admin assigns work, only a part's holder hands parts of it down, and a part is only taken back from above.
 - Nobody changes someone else's review days or final date. Only a part's asker changes its title, and only while it's being worked on.
+- Only an admin adds or removes a holiday, and no work changes when they do. Only its director changes the holidays that a piece of work has, and only while it's being worked on. It never changes between working days and calendar days.
 - No part is deleted, and who asked whom never changes. No line of history is edited, removed, or written under another's name.
 - People add and remove only their own files, and only while the part is being worked on. Only its holder and those above them add one.
 
 **Proved of the chain that's sent to a part's screen and to the desk.** Its titles, drawing it, and summing it up in the table of all work, are only tested.
 - It's worked out from the work and the accounts that the store gives during that request. It's a saved chain that the person is in, and the desk gets exactly those of theirs that are unfinished, apart from those of a disabled director whose top part is submitted, or is held by someone who is disabled too.
-- Each deadline is exactly the one above it minus the review days saved there, and is earlier than it.
-- Each part is exactly as many days late as NOTES.md says. A result is never called later than it was when it came in.
-- Its holder answers for exactly those of its late days that are held against them, and never for more days than it's late. A new day is held against them just if it begins with the part in their hands and overdue.
+- Each deadline is exactly the one above it minus the review days saved there, and is earlier than it. In working-day work, it's a working day with just that many after it, up to and including the deadline above. That goes by the work's own holidays, and never by the office's list.
+- Each part is exactly as many days late as NOTES.md says. A result is never called later than it was when it came in. When a day off begins, no part gets any later, and nobody answers for it.
+- Its holder answers for exactly those of its late days that are held against them, and never for more days than it's late. A new working day is held against them just if it begins with the part in their hands and overdue.
 - The review days that someone has lost are those of their latest part, up to all that they reserved, and they're sent under that person's name. They're marked to be drawn for everyone who has delegated.
 - The parts that are blamed are exactly the late ones that hold that person up and aren't waiting for another. Their order, and that none is listed twice, is only tested.
 - The part that the table of all work picks for a holder is one of their own, and an unfinished one if they have any.
 
 **Proved of today's mutations,** so a new one needs claims of its own:
 - Work goes only to an active account, and never back up its own line. New work is never assigned with a deadline that has passed.
+- New work counts the days that were asked for, and in working days it has just the office's days off. Taking up the list gives it just those after today. No step changes whether today or an earlier day is a day off. The holidays' names, and the differences that the form lists, are only tested.
+- A holiday is refused just if its sender isn't an admin, it's on a weekend or a listed date, or there are 500 already. The limits on its year and its name, and removing one, are only tested.
 - A result is dated by the day in the server's time zone, and saved with the deadline that it had then. A return is dated in the same way.
 - No day is held against the holder of a new part, even one that starts out late. No step, such as a return or a new deadline, changes which past days are held against anyone, unless it takes their part back. This assumes that the office's date never goes backward, and says nothing of the steps that an earlier release saved.
-- Rescheduling never brings a part that's being worked on, even a returned one, forward to a day that has passed. A part whose result is in can be moved to such a day, and then returned. Telling its holder of a move is only tested.
+- Rescheduling, which includes taking up holidays, never brings a part that's being worked on, even a returned one, forward to a day that has passed. A part whose result is in can be moved to such a day, and then returned. Telling its holder of a move is only tested.
 
 **Proved about who may see and do what:**
 - The permission check for a part lets in exactly the people that NOTES.md names, at exactly the stages that it names, so it refuses no fair request either. That each route asks it for the right action is only tested, apart from the rules above.
@@ -48,13 +51,13 @@ Everyone is an invited colleague, so the app trusts them in two ways.
 
 **Checked on every change, but not proved:** only a director or an admin sets someone else's name, and nobody is given another account's name. A line of history, such as a brief, a result or a comment, is only written by someone who could do what it says.
 
-**Only tested:** that a request which is permitted then goes through, that outsiders can't tell that a chain exists, which day is today, the limits on parts, files and history, that each step is recorded in the history, which names count as the same, mail, accounts and invitations, and all that the screens show. The tests compare the server with a plain model over weeks of random work. They also include midnight in three time zones, screens that are behind, people acting at once, lost replies, crashes and restarts.
+**Only tested:** that a request which is permitted then goes through, that outsiders can't tell that a chain exists, which day is today, which days are Saturdays and Sundays, the limits on parts, files and history, that each step is recorded in the history, which names count as the same, mail, accounts and invitations, and all that the screens show, including previews, countdowns and the desk's message about holidays. The tests compare the server with a plain model over weeks of random work, in both kinds of day. They also include midnight in three time zones, screens that are behind, people acting at once, lost replies, crashes and restarts.
 
 The proofs trust Stet's libraries, such as its store and its sign-in. They say nothing of a call that panics, or of how long a reply takes.
 
 ## Finding your way
 - src/ is the server. Start with chains.stet, deadlines.stet, review_time.stet and own_days.stet. state.stet and rules.stet hold the rules, access.stet says who may do what, and privacy.stet and mornings.stet have the proofs about secrets and about a holder's own days. paper_office.tests is the plain model.
-- site/src/ is the page, which starts in app.stet. share/ is what both of them use.
+- site/src/ is the page, which starts in app.stet. share/ is what both of them use, and its calendars.stet has the sums on working days.
 - src/screens/ tests the page against the real server. Its office.tests also sets the scene for screenshots, with `stet eval src/main.stet`.
 
 The page uses Stet's look, data table, tree view, uploads, dialogs, toasts, tabs, menus, tooltips and combobox. The timeline is a tree view, but the map isn't, since that only draws indented rows, and the map has a column of cards for each level.
