@@ -1,7 +1,7 @@
 # Notes
 
 ## Open questions about the spec
-- **Is a renamed holiday a difference to take up?** For now it is: one that's removed and added again under another name counts as a removal and an addition, so the director's desk mentions it, though no deadline would move.
+- **Should the line under a name count work that the reader has no part in?** For now it doesn't, since rule 12 says that only the people in a chain can see it, and even a count would give it away. So someone who is swamped with another team's work can have no line. Showing more means changing that rule.
 
 ## Rules that must always hold
 1. Only the person who handed a part down can accept it or return it, even after they have left.
@@ -35,12 +35,21 @@
 - A director assigns work in working days, which is the default, or in calendar days. That covers the whole chain. Work that an earlier release saved is in calendar days.
 - Calendar-day work has no days off. Those of working-day work are Saturdays, Sundays and its own holidays. Its final date may be one.
 - In working-day work, days reserved, late, lost, left and answered for are working days. So a part isn't late until the first working day after its deadline begins. People can still act on a day off, and whether a deadline or a final date has passed goes by the date.
-- Previews, the deadline's subtraction, notices of late parts, the desk's countdown and the form that returns a part say "working days". Badges and meters just say "days". A countdown of zero reads "Today" on the day itself, and otherwise "Due now".
+- Previews, the deadline's subtraction, notices of late parts, the desk's countdown and the form that returns a part say "working days". So do badges, but meters just say "days". A countdown of zero reads "Today" on the day itself, and otherwise "Due now".
 - The timeline shades the work's days off and names its holidays. Its review, lost and late days begin and end on working days.
 - A holiday is a weekday from 2000 to 2099, past or future, with a name of up to 60 characters that isn't blank. The office has at most 500, and one to a date.
 - New work takes the office's list as it is then. While its director can change its dates, they can take up the current list, alone or with new dates. That takes additions and removals for the days after today.
 - The form first shows the holidays that differ and the top part's new deadline, and is refused if they've changed since. Otherwise it's a change of dates like any other, with the same refusals, history and mail.
-- While a director could take up a difference that falls on or before the final date, their desk and the work's screens tell them so.
+- While a director could take up a day off that's been added or removed, on or before the final date, their desk and the work's screens tell them so. A holiday that differs only in its name doesn't count, but the form still offers it, as a removal and an addition.
+
+## What someone has in hand
+- Under "Give it to", each name has a second line, such as "2 parts in hand. Next: Figures, due Fri, Mar 12". The chosen person's line stays below the field. Someone with no parts to show has none.
+- It only draws on the chains that the reader is in, so two readers can see different lines for one person.
+- A part is in hand while it's in progress or returned, even if its holder is waiting for parts of their own. Work that's on nobody's desk, because its director has left, is left out.
+- "Next" is the part with the earliest deadline, even one that has passed. A tie goes to the title that comes first in the alphabet, ignoring case, accents and spaces around it.
+- Its title, deadline and days late are those on its own screen. If it's late, the line ends with how late, in its own work's days.
+- A long title never hides the date. Typing searches names alone.
+- The lines don't change who is listed or in what order, and being busy never stops anyone from being given work.
 
 ## Other rules
 - Someone reserves from 1 to 60 review days, with the first part that they hand down. They can change them until they submit, and the deadlines below move at once.
