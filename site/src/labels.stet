@@ -1,5 +1,5 @@
 // Small pieces that several screens show.
-import ../../share/days
+import ../../share/calendars { Calendar }
 import ../../share/outline { Card }
 import ../../share/status { Status }
 
@@ -18,10 +18,10 @@ table status_tone(state: Status) -> Literal {
   :working or :taken_back => ""
 }
 
-pub view StatusBadges(status: Status, days_late: Int) {
+pub view StatusBadges(status: Status, days_late: Int, calendar: Calendar) {
   <span class="badge {status_tone(status)}">{status_name(status)}</span>
   if days_late > 0 {
-    <span class="badge" class.danger={status.is_in_hand()}>"{days.count(days_late)} late"</span>
+    <span class="badge" class.danger={status.is_in_hand()}>"{calendar.count(days_late)} late"</span>
   }
 }
 

@@ -29,7 +29,7 @@ view WorkScreen(chain_id: Text, number: Size) at "/work/{chain_id}/{number}" in 
         <Breadcrumbs chain={@chain} card={@card}/>
         <h1>{@card.title}</h1>
         <p class="row byline">
-          <StatusBadges status={@card.status} days_late={@card.days_late}/>
+          <StatusBadges status={@card.status} days_late={@card.days_late} calendar={@chain.calendar}/>
           <span class="muted">
             "{@chain.asker(@card).name} asked {@card.holder.name} on {days.label(@card.handed_on, @chain.today)}"
           </span>
@@ -120,7 +120,7 @@ view AwaitedParts(chain: Outline, card: Card) {
             <PartLink chain_id={chain.chain_id} card={part}/><small>{part.holder.name}</small>
             <OwnDays card={part}/>
           </div>
-          <StatusBadges status={part.status} days_late={part.days_late}/>
+          <StatusBadges status={part.status} days_late={part.days_late} calendar={chain.calendar}/>
         </li>
       }
     </ul>

@@ -102,6 +102,24 @@ test "work that's due on Friday is due now over the weekend, and late on Monday"
   })
 }
 
+test "a badge says how late a part is in its own work's days" with scenarios, test_tabs {
+  play(() => {
+    Line { dana, sam, report, budget, .. } = working_line()
+    memo = dana.assign(sam, "Memo", by_march(8, 2), :calendar_days)
+    skip_days(8)
+    memos = dana.open(memo)
+    expect memos.texts(css(".byline .badge")) == ["In progress", "3 days late"]
+    expect memos.texts(css(".map .badge.danger")) == ["3 days late"]
+    memos.close()
+
+    skip_days(13)
+    tab = dana.open(report)
+    expect tab.texts(css(".map .badge.danger")) == ["3 working days late", "6 working days late"]
+    expect tab.texts(css(".awaited .badge")) == ["In progress", "3 working days late"]
+    expect dana.open(budget).texts(css(".byline .badge")) == ["In progress", "3 working days late"]
+  })
+}
+
 test "a final date on a Sunday is due now from Friday, and passes by the date"
     with scenarios, test_tabs {
   play(() => {
