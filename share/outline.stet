@@ -49,10 +49,14 @@ pub fn Outline.is_shelved(self) -> Bool {
   }
 }
 
-// Whether the reader could take up a difference that falls on or before the final date.
+// Whether the reader could take up a change to the days off, on or before the final date. A holiday
+// that only has a new name isn't one.
 pub fn Outline.has_old_holidays(self, office: Holidays) -> Bool {
-  @director.may_reschedule
-    and @calendar.differences(office, @today).any(it => it.holiday.day <= @director.due)
+  if not @director.may_reschedule { return false }
+  current = @calendar.taking_up(office, @today)
+  @calendar.differences(office, @today)
+    .map(it => it.holiday.day)
+    .any(day => day <= @director.due and current.is_working(day) != @calendar.is_working(day))
 }
 
 // The level of whoever handed this part down.

@@ -3,6 +3,7 @@ import server/scenarios { kill, start }
 import /src/main { play }
 import /src/outlines
 import /src/team { by_march, hire, Line, skip_days, Teammate, working_line }
+import /src/work_mail { news_for, settled }
 
 fn add(tab: BrowserTab, date: Str, name: Str) {
   tab.type("Date", date)
@@ -117,6 +118,42 @@ test "the desk leaves out a holiday that has begun or is after the final date, b
     tab.click("Save")
     expect dana.deadlines(report) == if is_taken_up { [24, 18, 15] } else { [25, 19, 16] }
     expect messages(dana).size == Int(not is_taken_up)
+  })
+}
+
+test "a holiday that only has a new name isn't out of date, but can still be taken up"
+    with scenarios, test_tabs {
+  play(() => {
+    (Line { dana, report, .. }, omar) = (working_line(), hire("Omar", :admin))
+    skip_days(1)
+    before_the_moves = settled()
+    omar.add_holiday(26, "Good Friday")
+    dana.take_up(report, by_march(26, 3))
+    omar.remove_holiday(26)
+    expect messages(dana) == [out_of_date]
+    omar.add_holiday(26, "Easter Friday")
+    expect messages(dana).is_empty()
+
+    // A real difference isn't hidden by the new name beside it.
+    omar.add_holiday(25, "Outing")
+    expect messages(dana) == [out_of_date]
+    omar.remove_holiday(25)
+
+    since = settled()
+    tab = dana.open(report)
+    expect tab.count(css(".alert")) == 0
+    tab.click("Change")
+    expect differences(tab)
+      == ["Good Friday Fri, Mar 26 Removed", "Easter Friday Fri, Mar 26 Added"]
+    tab.click("Take up the office's current holidays")
+    tab.click("Save")
+    tab.click("Timeline")
+    expect tab.texts(css(".holidays li")) == ["Fri, Mar 26: Easter Friday"]
+    expect dana.deadlines(report) == [22, 16, 11]
+
+    wait(1m)
+    expect news_for("marco", before_the_moves).size == 2
+    for name in ["dana", "marco", "lena", "sam"] { expect news_for(name, since).is_empty() }
   })
 }
 
