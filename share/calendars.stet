@@ -132,8 +132,14 @@ pub fn Calendar.differences(self, office: Holidays, today: Day) -> List<Differen
   (removed + added).filter(it => it.holiday.day > today).sorted_by(it => it.holiday.day)
 }
 
+pub fn Calendar.counting(self) -> Counting {
+  if self is :calendar_days { :calendar_days } else { :working_days }
+}
+
+pub fn Calendar.count(self, count: Int) -> Text { @counting().count(count) }
+
 // Such as "3 working days".
-pub fn Calendar.count(self, count: Int) -> Text {
+pub fn Counting.count(self, count: Int) -> Text {
   if self is :calendar_days { return days.count(count) }
   count.with_noun("working day", "working days")
 }

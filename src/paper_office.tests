@@ -15,6 +15,7 @@ import ./reviewing
 import ./scheduling
 import ./team { ask, by_march, hire, march, Teammate }
 import ./work_mail { news_for, settled }
+import ./workloads { Workloads }
 
 type Person = dana | marco | lena | sam | tom
 type Stage = working | returned | submitted | accepted | taken_back
@@ -264,6 +265,23 @@ fn Paper.compare(self, shown: Outline) {
   }
 }
 
+// Someone who is in the chain is told how many sheets each person has in hand, and which is due
+// first. Anyone else is told nothing.
+fn Paper.compare_workloads(self, people: [Teammate], reader: Person, shown: Workloads) {
+  is_in_chain = reader == :dana or @sheets.any(sheet => sheet.holder == reader)
+  for who in Person.all {
+    held = @sheets.filter(sheet => is_in_chain and sheet.holder == who and sheet.is_in_hand())
+    workload = shown.by_holder.get(people[Int(who)].id)
+    expect (workload is none) == held.is_empty()
+    if workload is some(told) {
+      due = held.map(sheet => sheet.due).min() else panic("they have a sheet")
+      expect told.part_count == held.size and day_of_march(told.next.due) == due
+      expect told.next.title == if who == :marco { "Report" } else { "Part" }
+      expect told.next.days_late == @working_days(due, @today()) and told.next.counting == @counting
+    }
+  }
+}
+
 // Nobody is held to a deadline that they haven't been told of. So the moves in the history of a
 // part that's being worked on lead, with no gap, from its first deadline to the one that it has
 // now.
@@ -438,6 +456,7 @@ fn compare_for_weeks(
 
       if counting == :working_days and step % 6 == 0 { paper.change_a_holiday(admin, edit dice) }
       paper.compare(dana.send(Server.outlines.around(top)))
+      paper.compare_workloads(people, who, people[Int(who)].send(Server.workloads.visible()))
     }
 
     wait(5m)

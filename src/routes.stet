@@ -18,6 +18,7 @@ import ./reviewing
 import ./scheduling
 import ./state { database }
 import ./work_mail
+import ./workloads
 
 // To keep one user from filling the server, add `calls_per_tenant` (`stet doc OVERLOAD`).
 pub fn config() -> http.Config {
@@ -41,6 +42,7 @@ pub fn add(edit router: backend.Router) {
   reset.add_routes(edit router)
   reviewing.add_routes(edit router)
   scheduling.add_routes(edit router)
+  workloads.add_routes(edit router)
   router.stream("GET /files/:chain_id/:number/:id", attachments.send)
   backend.add_sign_out(edit router, database)
   router.background(() => account_mail.send_codes(database))
