@@ -113,3 +113,64 @@ test "the people on offer leave out those above, and those who've left" with sce
     expect tab.texts(role(:option)) == ["Admin", "sam"]
   })
 }
+
+fn field_errors(tab: BrowserTab) -> List<Text> { tab.texts(css(".field-error")) }
+
+test "work goes to someone who was picked or named in full, and never to a guess"
+    with scenarios, test_tabs {
+  play(() => {
+    Line { lena, budget, .. } = line_of_four()
+    _ = hire("Samantha")
+    tab = lena.open(budget)
+    tab.click("Hand down a part")
+    tab.type("Title", "Totals")
+    tab.click("Hand down")
+    expect field_errors(tab) == ["This is required."]
+
+    tab.type("Give it to", "Sama")
+    tab.press("enter")
+    expect tab.value("Give it to") == "Samantha"
+    tab.press("down")
+    expect tab.count(role(:option)) == 3
+    tab.type("Give it to", "Saman")
+    tab.press("tab")
+    tab.click("Hand down")
+    expect field_errors(tab) == ["Choose someone from the list."]
+
+    tab.type("Give it to", "SAM")
+    tab.press("tab")
+    tab.click("Hand down")
+    expect tab.texts(css(".awaited small")) == ["sam", "sam"]
+  })
+}
+
+test "Escape closes the list of people, then takes back what was typed, and only then leaves"
+    with scenarios, test_tabs {
+  play(() => {
+    Line { lena, budget, .. } = line_of_four()
+    tab = lena.open(budget)
+    tab.click("Hand down a part")
+    picked = each("", "sam")
+    if picked != "" { fill_in(tab, "Totals", picked) }
+    tab.type("Give it to", "Ad")
+    tab.press("escape")
+    expect tab.value("Give it to") == "Ad" and tab.count(role(:option)) == 0
+    tab.press("escape")
+    expect tab.value("Give it to") == picked and not tab.is_visible("Keep writing")
+    tab.press("escape")
+    expect tab.is_visible("Keep writing")
+  })
+}
+
+test "someone who leaves after they were picked is refused at the field" with scenarios, test_tabs {
+  play(() => {
+    Line { lena, sam, budget, .. } = line_of_four()
+    tab = lena.open(budget)
+    tab.click("Hand down a part")
+    fill_in(tab, "Totals", "sam")
+    signed_in("admin").send(Server.people.set_disabled(sam.id, true))
+    test_tabs.wait(3s)
+    tab.click("Hand down")
+    expect field_errors(tab) == ["That person has no active account."]
+  })
+}
