@@ -47,7 +47,9 @@ view Node(chain: Outline, card: Card, is_selected: Bool) {
   >
     <h3><PartLink chain_id={chain.chain_id} card={card}/></h3>
     <Holder level={card.holder} today={chain.today}/>
-    <p class="badges"><StatusBadges status={card.status} days_late={card.days_late} calendar={chain.calendar}/></p>
+    <p class="badges">
+      <StatusBadges status={card.status} days_late={card.days_late} calendar={chain.calendar}/>
+    </p>
     <OwnDays card={card}/>
     if card.holder.has_delegated { <ReviewMeter level={card.holder}/> }
   </article>

@@ -29,7 +29,11 @@ view WorkScreen(chain_id: Text, number: Size) at "/work/{chain_id}/{number}" in 
         <Breadcrumbs chain={@chain} card={@card}/>
         <h1>{@card.title}</h1>
         <p class="row byline">
-          <StatusBadges status={@card.status} days_late={@card.days_late} calendar={@chain.calendar}/>
+          <StatusBadges
+            status={@card.status}
+            days_late={@card.days_late}
+            calendar={@chain.calendar}
+          />
           <span class="muted">
             "{@chain.asker(@card).name} asked {@card.holder.name} on {days.label(@card.handed_on, @chain.today)}"
           </span>
