@@ -1,8 +1,6 @@
 // The forms that assign new work and hand a part down. Each shows the deadline as it's typed.
 import router
-import text_search
 import time
-import widgets/combobox
 import widgets/toasts
 import ../../share/calendars
 import ../../share/calendars { Counting }
@@ -14,6 +12,7 @@ import ../../src/holidays
 import ../../src/parts { Wording }
 import ./deadline_preview { DeadlinePreview }
 import ./form_dialog { FormButtons, FormDialog }
+import ./holder_field { HolderField }
 import ./layout { Field }
 
 const usual_review_days = 2
@@ -101,14 +100,6 @@ pub view HandDownDialog(chain: Outline, parent: Card, wording: Wording? = none, 
 }
 
 view RequestFields(below: Place?, wording: Wording?) {
-  var typed = ""
-  live colleagues = Server.delegating.colleagues(below)
-  live options = @colleagues.map(everyone => {
-    everyone
-      .filter(colleague => text_search.contains(colleague.name, @typed))
-      .map(colleague => combobox.Option { value: colleague.id, label: colleague.name })
-  })
-
   <Field
     label="Title"
     name="title"
@@ -127,21 +118,7 @@ view RequestFields(below: Place?, wording: Wording?) {
       ></textarea>
     </label>
   </div>
-  <div>
-    <label>
-      "Give it to"
-      <combobox.SearchableSelect
-        name="holder_id"
-        options={@options}
-        mode={:auto_highlight}
-        placeholder="Type a name"
-        no_options="There's nobody to choose. A director can invite more people."
-        not_an_option="Choose someone from the list."
-        required
-        on.search={@typed = value}
-      />
-    </label>
-  </div>
+  <HolderField below={below}/>
 }
 
 view ReviewDaysField(initial: Text, on.enter: ReviewDays?) {

@@ -7,8 +7,12 @@ import /src/team { hire, Line, line_of_four, skip_days }
 
 pub fn fill_in(tab: BrowserTab, title: Str, name: Str) {
   tab.type("Title", title)
+  choose(tab, name)
+}
+
+pub fn choose(tab: BrowserTab, name: Str) {
   tab.type("Give it to", name.first_bytes(2))
-  tab.click(role(:option, name))
+  tab.click(css("[role=option] .colleague > span", text: name))
 }
 
 test "a director assigns work, and sees its deadline as they type" with scenarios, test_tabs {
@@ -110,7 +114,8 @@ test "the people on offer leave out those above, and those who've left" with sce
     tab = lena.open(budget)
     tab.click("Hand down a part")
     tab.type("Give it to", "a")
-    expect tab.texts(role(:option)) == ["Admin", "sam"]
+    expect tab.texts(role(:option))
+      == ["Admin", "sam 1 part in hand. Next: Figures, due Wed, Mar 17"]
   })
 }
 
@@ -137,7 +142,7 @@ test "work goes to someone who was picked or named in full, and never to a guess
     tab.click("Hand down")
     expect field_errors(tab) == ["Choose someone from the list."]
 
-    tab.type("Give it to", "SAM")
+    tab.type("Give it to", " SAM")
     tab.press("tab")
     tab.click("Hand down")
     expect tab.texts(css(".awaited small")) == ["sam", "sam"]
