@@ -11,3 +11,9 @@
 }
 
 .awaited { margin-top: .5rem }
+
+/* On a phone, a part's badges go below its title, which they would otherwise crush. */
+@media (width < 30rem) {
+  .awaited li { flex-wrap: wrap; row-gap: .25rem }
+  .awaited li > div { flex-basis: 100% }
+}

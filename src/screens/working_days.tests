@@ -120,6 +120,16 @@ test "a badge says how late a part is in its own work's days" with scenarios, te
   })
 }
 
+test "on a phone, a late part's badges leave room for its title" with scenarios, test_tabs {
+  play(() => {
+    Line { dana, report, .. } = working_line()
+    skip_days(21)
+    tab = dana.open(report)
+    tab.resize(340, 800)
+    expect tab.bounding_box(css(".awaited li > div")).width > 200.0
+  })
+}
+
 test "a final date on a Sunday is due now from Friday, and passes by the date"
     with scenarios, test_tabs {
   play(() => {
