@@ -114,6 +114,11 @@ async function fillAndTakeBack() {
   assert.match(await (await post(manager, "delegating/hand_down", part)).text(), /more than 200 parts/);
   await commentUntilRefused(manager, place);
 
+  const { by_holder } = await call(manager, "workloads/visible", {});
+  assert.equal(by_holder[marco.id].part_count, 3);
+  assert.equal(by_holder[sam.id].part_count, 3 * 199);
+  assert.ok(by_holder[sam.id].next.days_late >= 58);
+
   const { version } = await call(admin, "parts/details", { place });
   await call(admin, "delegating/take_back", { seen: version, note: "" });
   const { cards, director } = await call(admin, "outlines/around", { place });
