@@ -1,5 +1,5 @@
 // A chain as the screens draw it. The server works out every figure in it.
-import ./calendars { Calendar, Holidays }
+import ./calendars { Calendar, Holidays, works_on }
 import ./days { Day }
 import ./status { Status }
 
@@ -52,11 +52,19 @@ pub fn Outline.is_shelved(self) -> Bool {
 // Whether the reader could take up a change to the days off, on or before the final date. A holiday
 // that only has a new name isn't one.
 pub fn Outline.has_old_holidays(self, office: Holidays) -> Bool {
+  claim result
+    == (@director.may_reschedule
+      and @calendar is :working_days(_)
+      and any day in @today + 1..=@director.due {
+        works_on(@calendar, day) != works_on(:working_days(office), day)
+      })
+
   if not @director.may_reschedule { return false }
-  current = @calendar.taking_up(office, @today)
-  @calendar.differences(office, @today)
-    .map(it => it.holiday.day)
-    .any(day => day <= @director.due and current.is_working(day) != @calendar.is_working(day))
+  :working_days(own) = @calendar else return false
+  current = Calendar.working_days(office)
+  (own + office).any(it => {
+    @today < it.day <= @director.due and current.is_working(it.day) != @calendar.is_working(it.day)
+  })
 }
 
 // The level of whoever handed this part down.
