@@ -89,12 +89,13 @@ pub fn outline_of(
       and result.cards[number].holder.review_days == part.review_days
   }
 
-  // There's a card for each part, which has its status and says how late it is today.
+  // There's a card for each part, which has its title and status, and says how late it is today.
   claim result.chain_id == chain_id and result.today == today
   claim result.cards.size == chain.parts.size
   claim every number, part in chain.parts {
     card = result.cards[number]
     card.number == number
+      and card.title == part.title
       and card.status == part.status
       and card.holder.due == deadlines.due(chain, number)
       and card.days_late
@@ -152,17 +153,21 @@ pub fn outline_of(
   })
 
   director = level_of(db, user, chain, late, none, chain.plan.needed_by.day_number())
-  director_has_left = accounts.get(chain.director_id)?.disabled == true
-  both_have_left = director_has_left and accounts.get(chain.parts[0].holder_id)?.disabled == true
   Outline {
     chain_id,
     today,
     calendar: chain.calendar,
     director,
-    director_has_left,
-    both_have_left,
+    director_has_left: accounts.get(chain.director_id)?.disabled == true,
+    both_have_left: both_have_left(accounts, chain),
     cards,
   }
+}
+
+// Whether the director and the holder of the top part are both disabled.
+pub fn both_have_left(accounts: Members, chain: Chain) -> Bool {
+  accounts.get(chain.director_id)?.disabled == true
+    and accounts.get(chain.parts[0].holder_id)?.disabled == true
 }
 
 pub spec fn has_left(accounts: Members, person_id: Str) -> Bool {

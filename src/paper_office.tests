@@ -271,7 +271,7 @@ fn Paper.compare_workloads(self, people: [Teammate], reader: Person, shown: Work
   is_in_chain = reader == :dana or @sheets.any(sheet => sheet.holder == reader)
   for who in Person.all {
     held = @sheets.filter(sheet => is_in_chain and sheet.holder == who and sheet.is_in_hand())
-    workload = shown.by_holder.get(people[Int(who)].id)
+    workload = shown.people.first_where(it => it.next.holder_id == people[Int(who)].id)
     expect (workload is none) == held.is_empty()
     if workload is some(told) {
       due = held.map(sheet => sheet.due).min() else panic("they have a sheet")

@@ -13,6 +13,7 @@ import ./outlines
 import ./parts
 import ./parts { Version }
 import ./state { Attachment, Entry, State }
+import ./workloads
 
 pub type Content = entry(position: Int, entry: Entry) | file(Attachment)
 
@@ -72,6 +73,23 @@ pub fn desk_keeps(
   before = desk.desk_of(db, accounts, user, now, zone)
   secret.save(edit db)
   after = desk.desk_of(db, accounts, user, now, zone)
+  proof_only(identical(before, after))
+}
+
+pub fn workloads_keep(
+  edit db: State,
+  accounts: Members,
+  user: User,
+  secret: Secret,
+  now: Now,
+  zone: ServerZone,
+) -> ProofOnly<Bool> fails nothing {
+  claim result
+
+  if not secret.is_kept_from(db, user) { return proof_only(true) }
+  before = workloads.visible_to(db, accounts, user, now, zone)
+  secret.save(edit db)
+  after = workloads.visible_to(db, accounts, user, now, zone)
   proof_only(identical(before, after))
 }
 

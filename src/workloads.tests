@@ -7,7 +7,8 @@ import ./workloads
 
 // How many parts the reader is told that the holder has, and the title of the next.
 fn Teammate.is_told(self, holder: Teammate) -> (Int, Text)? {
-  workload = try copy @send(Server.workloads.visible()).by_holder.get(holder.id)
+  workload = try copy @send(Server.workloads.visible()).people
+    .first_where(it => it.next.holder_id == holder.id)
   (workload.part_count, workload.next.title)
 }
 
@@ -43,7 +44,8 @@ test "the earliest deadline is next, and not the part that's the most days late"
       counting: :working_days,
     }
 
-    expect dana.send(Server.workloads.visible()).by_holder.get(sam.id)
+    expect dana.send(Server.workloads.visible()).people
+        .first_where(it => it.next.holder_id == sam.id)
       == Workload { part_count: 3, next }
   })
 }
@@ -72,7 +74,7 @@ test "nobody is told of work that they have no part in, not even by a count" wit
     for insider in [copy dana, copy marco, lena] { expect insider.is_told(sam) == (1, "Figures") }
     expect priya.is_told(sam) == (1, "Merger") and priya.is_told(marco) is none
     for outsider in [omar, copy tom] {
-      expect outsider.send(Server.workloads.visible()).by_holder.is_empty()
+      expect outsider.send(Server.workloads.visible()).people.is_empty()
     }
 
     // Everyone in a chain sees its titles, even beside their part, or after that's taken back.

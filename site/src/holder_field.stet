@@ -68,7 +68,7 @@ const nobody = "There's nobody to choose. A director can invite more people."
 
 view InHand(loads: Workloads?, holder_id: Str, ...small) {
   all = loads else return
-  load = all.by_holder.get(holder_id) else return
+  load = all.people.first_where(it => it.next.holder_id == holder_id) else return
 
   <small class="in-hand muted" ...>
     "{load.part_count.with_noun("part", "parts")} in hand. Next: {load.next.title}, "

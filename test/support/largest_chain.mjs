@@ -114,10 +114,9 @@ async function fillAndTakeBack() {
   assert.match(await (await post(manager, "delegating/hand_down", part)).text(), /more than 200 parts/);
   await commentUntilRefused(manager, place);
 
-  const { by_holder } = await call(manager, "workloads/visible", {});
-  assert.equal(by_holder[marco.id].part_count, 3);
-  assert.equal(by_holder[sam.id].part_count, 3 * 199);
-  assert.ok(by_holder[sam.id].next.days_late >= 58);
+  const { people } = await call(manager, "workloads/visible", {});
+  assert.deepEqual(people.map((it) => [it.next.holder_id, it.part_count]), [[marco.id, 3], [sam.id, 3 * 199]]);
+  assert.ok(people[1].next.days_late >= 58);
 
   const { version } = await call(admin, "parts/details", { place });
   await call(admin, "delegating/take_back", { seen: version, note: "" });
