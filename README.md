@@ -1,6 +1,6 @@
 # Passed Down the Line
 
-A delegation tracker. A director assigns work, whoever holds it can hand parts further down, and each of them reserves some days to review what comes back. The app works out every deadline, draws the chain as a map and a timeline, and shows whose review days a late part is eating. Work is counted in working days, which skip weekends and the office's holidays, or else in calendar days. A holder answers only for the late days that began with the part overdue in their hands. Results go back up with their files and comments, and are accepted or returned one level at a time. NOTES.md has the rules.
+A delegation tracker. A director assigns work, whoever holds it can hand parts further down, and each of them reserves some days to review what comes back. The app works out every deadline, draws the chain as a map and a timeline, and shows whose review days a late part is eating. Work is counted in working days, which skip weekends and the office's holidays, or else in calendar days. A holder answers only for the late days that began with the part overdue in their hands. Whoever is choosing who gets work sees what each person has in hand, in the chains that the chooser is in. Results go back up with their files and comments, and are accepted or returned one level at a time. NOTES.md has the rules.
 
 ## Starting it
 
@@ -27,14 +27,18 @@ Everyone is an invited colleague, so the app trusts them in two ways.
 - No part is deleted, and who asked whom never changes. No line of history is edited, removed, or written under another's name.
 - People add and remove only their own files, and only while the part is being worked on. Only its holder and those above them add one.
 
-**Proved of the chain that's sent to a part's screen and to the desk.** Its titles, drawing it, and summing it up in the table of all work, are only tested.
-- It's worked out from the work and the accounts that the store gives during that request. It's a saved chain that the person is in, and the desk gets exactly those of theirs that are unfinished, apart from those of a disabled director whose top part is submitted, or is held by someone who is disabled too.
+**Proved of the chain that's sent to a part's screen and to the desk.** Drawing it, and summing it up in the table of all work, are only tested.
+- It's worked out from the work and the accounts that the store gives during that request. It's a saved chain that the person is in, with its saved titles, and the desk gets exactly those of theirs that are unfinished, apart from those of a disabled director whose top part is submitted, or is held by someone who is disabled too.
 - Each deadline is exactly the one above it minus the review days saved there, and is earlier than it. In working-day work, it's a working day with just that many after it, up to and including the deadline above. That goes by the work's own holidays, and never by the office's list.
 - Each part is exactly as many days late as NOTES.md says. A result is never called later than it was when it came in. When a day off begins, no part gets any later, and nobody answers for it.
 - Its holder answers for exactly those of its late days that are held against them, and never for more days than it's late. A new working day is held against them just if it begins with the part in their hands and overdue.
 - The review days that someone has lost are those of their latest part, up to all that they reserved, and they're sent under that person's name. They're marked to be drawn for everyone who has delegated.
 - The parts that are blamed are exactly the late ones that hold that person up and aren't waiting for another. Their order, and that none is listed twice, is only tested.
 - The part that the table of all work picks for a holder is one of their own, and an unfinished one if they have any.
+
+**Proved of what's sent for the lines under "Give it to".** The number of parts, which title wins a tie, the wording, and who is listed and in what order, are only tested.
+- A line's next part is one that its person has in hand, in unfinished work that the reader is in, and whose director and top part's holder haven't both left. Its title, deadline and days late are those that its own screen is sent.
+- Everyone who has such a part has a line, and none of those parts is due before the one that it names.
 
 **Proved of today's mutations,** so a new one needs claims of its own:
 - Work goes only to an active account, and never back up its own line. New work is never assigned with a deadline that has passed.
@@ -47,20 +51,22 @@ Everyone is an invited colleague, so the app trusts them in two ways.
 **Proved about who may see and do what:**
 - The permission check for a part lets in exactly the people that NOTES.md names, at exactly the stages that it names, so it refuses no fair request either. That each route asks it for the right action is only tested, apart from the rules above.
 - Queries and mutations can only look inside a part's history and files through one function, which refuses anyone but its holder, the director, and the holders of the parts that it came from.
-- For anyone else, adding to a part's history or files makes no difference to the chain that they're sent, their desk, which file a download finds, or their refusal when they open that part, list its files or decide on it. That it doesn't show in other replies, such as another part's history or the table of all work, is only tested.
+- For anyone else, adding to a part's history or files makes no difference to the chain that they're sent, their desk, what they're told that people have in hand, which file a download finds, or their refusal when they open that part, list its files or decide on it. That it doesn't show in other replies, such as another part's history or the table of all work, is only tested.
+
+**Proved of the page's check for old holidays:** it finds them just if the reader may change the work's dates, and the work and the office disagree on whether a day is off, after today and up to the final date. So a new name alone never counts.
 
 **Checked on every change, but not proved:** only a director or an admin sets someone else's name, and nobody is given another account's name. A line of history, such as a brief, a result or a comment, is only written by someone who could do what it says.
 
-**Only tested:** that a request which is permitted then goes through, that outsiders can't tell that a chain exists, which day is today, which days are Saturdays and Sundays, the limits on parts, files and history, that each step is recorded in the history, which names count as the same, mail, accounts and invitations, and all that the screens show, including previews, countdowns and the desk's message about holidays. The tests compare the server with a plain model over weeks of random work, in both kinds of day. They also include midnight in three time zones, screens that are behind, people acting at once, lost replies, crashes and restarts.
+**Only tested:** that a request which is permitted then goes through, that outsiders can't tell that a chain exists, which day is today, which days are Saturdays and Sundays, the limits on parts, files and history, that each step is recorded in the history, which names count as the same, mail, accounts and invitations, and all that the screens show, including previews, countdowns, badges and the desk's message about holidays. The tests compare the server with a plain model over weeks of random work, in both kinds of day. They also include midnight in three time zones, screens that are behind, people acting at once, lost replies, crashes and restarts.
 
 The proofs trust Stet's libraries, such as its store and its sign-in. They say nothing of a call that panics, or of how long a reply takes.
 
 ## Finding your way
-- src/ is the server. Start with chains.stet, deadlines.stet, review_time.stet and own_days.stet. state.stet and rules.stet hold the rules, access.stet says who may do what, and privacy.stet and mornings.stet have the proofs about secrets and about a holder's own days. paper_office.tests is the plain model.
+- src/ is the server. Start with chains.stet, deadlines.stet, review_time.stet and own_days.stet. state.stet and rules.stet hold the rules, access.stet says who may do what, and privacy.stet and mornings.stet have the proofs about secrets and about a holder's own days. workloads.stet works out what people have in hand. paper_office.tests is the plain model.
 - site/src/ is the page, which starts in app.stet. share/ is what both of them use, and its calendars.stet has the sums on working days.
 - src/screens/ tests the page against the real server. Its office.tests also sets the scene for screenshots, with `stet eval src/main.stet`.
 
-The page uses Stet's look, data table, tree view, uploads, dialogs, toasts, tabs, menus, tooltips and combobox. The timeline is a tree view, but the map isn't, since that only draws indented rows, and the map has a column of cards for each level.
+The page uses Stet's look, data table, tree view, uploads, dialogs, toasts, tabs, menus, tooltips and combobox. The timeline is a tree view, but the map isn't, since that only draws indented rows, and the map has a column of cards for each level. "Give it to" is a plain Combobox and not a SearchableSelect, which can't draw a second line under a name.
 
 ## Putting it online
 Stet's pages are experimental, and `stet doc KNOWN.pages` lists their known bugs.
