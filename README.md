@@ -19,7 +19,7 @@ Everyone is an invited colleague, so the app trusts them in two ways.
 ## What's proved, and what's only tested
 
 **Proved of every change that the server saves,** even by a route that's added later, and checked again as it runs:
-- Only the person who handed a part down accepts or returns it, and only after its holder has submitted it. Accepting a result doesn't change its date. Nobody is asked for work by themselves.
+- Only the person who handed a part down accepts or returns it, and only after its holder has submitted it. Accepting a result doesn't change its date. Nobody gives work to themselves.
 - Below work that's submitted, accepted or taken back, every part has been accepted, or else taken back.
 - Only a director or an admin assigns work, only a part's holder hands parts of it down, and a part is only taken back from above.
 - Nobody changes someone else's review days or final date. Only a part's asker changes its title, and only while it's being worked on.
@@ -27,23 +27,25 @@ Everyone is an invited colleague, so the app trusts them in two ways.
 - No part is deleted, and who asked whom never changes. No line of history is edited, removed, or written under another's name.
 - People add and remove only their own files, and only while the part is being worked on. Only its holder and those above them add one.
 
-**Proved of the chain that's sent to a part's screen and to the desk.** Drawing it, and summing it up in the table of all work, are only tested.
-- It's worked out from the work and the accounts that the store gives during that request. It's a saved chain that the person is in, with its saved titles, and the desk gets exactly those of theirs that are unfinished, apart from those of a disabled director whose top part is submitted, or is held by someone who is disabled too.
+**Proved of the chain that's sent to a part's screen and to the desk.** Drawing it, choosing which notices to show, and summing it up in the table of all work, are only tested.
+- It's a chain that the person is in, with its titles, worked out from what's saved at the time of the request.
+- The desk gets all of the person's unfinished chains and no others, with one exception. It leaves out a chain whose director is disabled, if its top part is submitted or that part's holder is disabled too.
 - Each deadline is exactly the one above it minus the review days saved there, and is earlier than it. In working-day work, it's a working day with just that many after it, up to and including the deadline above. That goes by the work's own holidays, and never by the office's list.
 - Each part is exactly as many days late as NOTES.md says. A result is never called later than it was when it came in. When a day off begins, no part gets any later, and nobody answers for it.
-- Its holder answers for exactly those of its late days that are held against them, and never for more days than it's late. A new working day is held against them just if it begins with the part in their hands and overdue.
-- The review days that someone has lost are those of their latest part, up to all that they reserved, and they're sent under that person's name. They're marked to be drawn for everyone who has delegated.
+- Its holder answers for exactly those of its late days that are held against them, and never for more days than it's late. A working day is held against them if it begins with the part in their hands and overdue, and not otherwise.
+- Someone loses as many review days as their most delayed part is late, up to all that they reserved. The loss is sent under their name, and the page is told exactly who has handed parts down.
 - The parts that are blamed are exactly the late ones that hold that person up and aren't waiting for another. Their order, and that none is listed twice, is only tested.
 - The part that the table of all work picks for a holder is one of their own, and an unfinished one if they have any.
 
-**Proved of what's sent for the lines under "Give it to".** The number of parts, which title wins a tie, the wording, and who is listed and in what order, are only tested.
-- A line's next part is one that its person has in hand, in unfinished work that the reader is in, and whose director and top part's holder haven't both left. Its title, deadline and days late are those that its own screen is sent.
-- Everyone who has such a part has a line, and none of those parts is due before the one that it names.
+**Proved of what's sent for the lines under "Give it to".** The number of parts, and that it leaves out other people's chains, are only tested. So are which title wins a tie, the wording, and who is listed and in what order.
+- A line's next part is one that its person has in hand, in an unfinished chain that the reader is in. A chain doesn't count if its director and its top part's holder have both left.
+- That part's title, deadline and days late are those that its own screen is sent.
+- Everyone with a part in hand in those chains has a line, and none of their parts there is due before the one that it names.
 
-**Proved of today's mutations,** so a new one needs claims of its own:
-- Work goes only to an active account, and never back up its own line. New work is never assigned with a deadline that has passed.
-- New work counts the days that were asked for, and in working days it has just the office's days off. Taking up the list gives it just those after today. No step changes whether today or an earlier day is a day off. The holidays' names, and the differences that the form lists, are only tested.
-- A holiday is refused just if its sender isn't an admin, it's on a weekend or a listed date, or there are 500 already. The limits on its year and its name, and removing one, are only tested.
+**Proved of the steps that the app has today,** so a new mutation needs claims of its own:
+- Work never goes to a disabled account, or back up its own line. It can go to someone who hasn't accepted their invitation. New work is never assigned with a deadline that has passed.
+- New work is in working days or calendar days, as was asked, and in working days it starts with the office's days off. Taking up the list makes its days off after today the same as the office's. No step changes whether today or an earlier day is a day off. The holidays' names, and the differences that the form lists, are only tested.
+- A new holiday is refused if its sender isn't an admin, it's on a weekend or a listed date, or there are 500 already, and otherwise it's added. The limits on its year and its name, and removing one, are only tested.
 - A result is dated by the day in the server's time zone, and saved with the deadline that it had then. A return is dated in the same way.
 - No day is held against the holder of a new part, even one that starts out late. No step, such as a return or a new deadline, changes which past days are held against anyone, unless it takes their part back. This assumes that the office's date never goes backward, and says nothing of the steps that an earlier release saved.
 - Rescheduling, which includes taking up holidays, never brings a part that's being worked on, even a returned one, forward to a day that has passed. A part whose result is in can be moved to such a day, and then returned. Telling its holder of a move is only tested.
@@ -51,15 +53,15 @@ Everyone is an invited colleague, so the app trusts them in two ways.
 **Proved about who may see and do what:**
 - The permission check for a part lets in exactly the people that NOTES.md names, at exactly the stages that it names, so it refuses no fair request either. That each route asks it for the right action is only tested, apart from the rules above.
 - Queries and mutations can only look inside a part's history and files through one function, which refuses anyone but its holder, the director, and the holders of the parts that it came from.
-- For anyone else, adding to a part's history or files makes no difference to the chain that they're sent, their desk, what they're told that people have in hand, which file a download finds, or their refusal when they open that part, list its files or decide on it. That it doesn't show in other replies, such as another part's history or the table of all work, is only tested.
+- For anyone else, what's in a part's history and files makes no difference to the chain that they're sent, their desk, what they're told that people have in hand, which file a download finds, or their refusal when they open that part, list its files or decide on it. That it doesn't show anywhere else, as in another part's history, the table of all work or a mail, is only tested.
 
-**Proved of the page's check for old holidays:** it finds them just if the reader may change the work's dates, and the work and the office disagree on whether a day is off, after today and up to the final date. So a new name alone never counts.
+**Proved of the page's check for old holidays:** it calls them out of date exactly when the work and the office disagree on whether a day is off, after today and up to the final date. So a new name alone never counts. It only does so for a reader whom the server marks as able to change the dates, and that mark is only tested.
 
 **Checked on every change, but not proved:** only a director or an admin sets someone else's name, and nobody is given another account's name. A line of history, such as a brief, a result or a comment, is only written by someone who could do what it says.
 
-**Only tested:** that a request which is permitted then goes through, that outsiders can't tell that a chain exists, which day is today, which days are Saturdays and Sundays, the limits on parts, files and history, that each step is recorded in the history, which names count as the same, mail, accounts and invitations, and all that the screens show, including previews, countdowns, badges and the desk's message about holidays. The tests compare the server with a plain model over weeks of random work, in both kinds of day. They also include midnight in three time zones, screens that are behind, people acting at once, lost replies, crashes and restarts.
+**Only tested:** that a request which is permitted then goes through, that the dates, review days and words which are saved are those that were entered, that outsiders can't tell that a chain exists, which day is today, which days are Saturdays and Sundays, the limits on parts, files and history, that each step is recorded in the history, which names count as the same, mail, accounts and invitations, and all that the screens show and do, including which person a form chooses, previews, countdowns, badges and the desk's message about holidays. The tests compare the server with a plain model over weeks of random work, in both kinds of day. They also include midnight in three time zones, screens that are behind, people acting at once, lost replies, crashes and restarts.
 
-The proofs trust Stet's libraries, such as its store and its sign-in. They say nothing of a call that panics, or of how long a reply takes.
+The proofs trust Stet's libraries, such as its store and its sign-in. They say nothing of a call that panics or runs out of memory, or of how long a reply takes.
 
 ## Finding your way
 - src/ is the server. Start with chains.stet, deadlines.stet, review_time.stet and own_days.stet. state.stet and rules.stet hold the rules, access.stet says who may do what, and privacy.stet and mornings.stet have the proofs about secrets and about a holder's own days. workloads.stet works out what people have in hand. paper_office.tests is the plain model.
