@@ -41,6 +41,14 @@ pub fn Teammate.refusal<T: Owned>(self, call: ExportCall<T>) -> Text {
   "It wasn't refused."
 }
 
+// Invites someone who doesn't accept, and returns their id.
+pub fn Teammate.invite(self, name: Str) -> Text {
+  email = "invited.{@send(Server.people.list()).size}@example.com"
+  @send(Server.people.invite(name, email, :member))
+  invitee = @send(Server.people.list()).first_where(it => it.email == email)
+  copy (invitee else panic("not listed")).id
+}
+
 pub fn Teammate.assign(
   self,
   holder: Teammate,

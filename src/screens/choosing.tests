@@ -3,6 +3,7 @@ import test_tabs { BrowserTab, css }
 import server/scenarios
 import /src/chains { Place }
 import /src/main { play }
+import /src/outlines
 import /src/parts
 import /src/team { hire, Line, Teammate, working_line }
 
@@ -47,5 +48,79 @@ test "a whole name and Enter give that person the work, and a click gives it to 
     more.click(css("[role=option] .colleague > span", text: "Elena"))
     more.click("Assign")
     expect more.is_visible("Dana asked Elena on Mon, Mar 1")
+  })
+}
+
+fn highlighted(tab: BrowserTab) -> List<Text> {
+  tab.texts(css("[role=option][aria-selected=true] .colleague > span"))
+}
+
+// Each name, and the ways to write it in full. Most are inside another that comes before them in
+// the alphabet, or differ from another only by an accent.
+const namesakes: List<(Text, List<Text>)> = [
+  ("Ann", ["ann", "ANN"]),
+  ("Ann Lee", ["ann lee"]),
+  ("Anna", ["aNNa"]),
+  ("Aanna", []),
+  ("Lee", ["lee"]),
+  ("Ana José", ["ANA JOSÉ"]),
+  ("Jose", ["jose"]),
+  ("José", ["josé", "Jose\u{301}"]),
+  ("Zoe\u{308}", ["Zoë"]),
+  ("Ann Zoë", []),
+  ("Strauß", ["STRAUSS"]),
+  ("Anna Strauss", []),
+  ("Ri\u{200b}ta", ["Rita"]),
+  ("Amrita", []),
+  ("İpek", []),
+  ("Ipek", ["ipek"]),
+  ("İrem", ["irem"]),
+  ("Ali İrem", []),
+  ("Ян", ["ЯН"]),
+  ("Ульяна", []),
+]
+
+type Ending = enter | tab_away | come_back
+
+test "whoever else is listed, work goes to the person whose whole name is in the field"
+    with scenarios, test_tabs {
+  set_time_limit(5m)
+  ending = each(Ending.all)
+  play(() => {
+    Line { dana, sam, figures, .. } = working_line()
+    for (name, _) in namesakes { _ = dana.invite(name) }
+    tab = sam.open(figures)
+    for (name, spellings) in namesakes {
+      for typed in [copy name] + spellings {
+        tab.click("Hand down a part")
+        tab.type("Title", "Totals")
+        tab.type("Give it to", typed)
+        expect (copy typed, highlighted(tab)) == (typed, [copy name])
+        tab.press(if ending is :tab_away { "tab" } else { "enter" })
+        if ending is :come_back {
+          for field in ["Title", "Give it to"] { tab.click(field) }
+          tab.press("enter")
+        }
+
+        tab.click("Hand down")
+        expect sam.send(Server.outlines.around(figures)).cards.last()?.holder.name == name
+      }
+    }
+  })
+}
+
+test "the arrows pick anyone else, and part of a name goes to whoever is highlighted"
+    with scenarios, test_tabs {
+  (typed, keys, holder) =
+    each(("Lena", ["down"].list(), "Elena"), ("Len", [], "Elena"), ("Len", ["down"].list(), "Lena"))
+  play(() => {
+    dana = working_line().dana
+    _ = hire("Elena")
+    tab = dana.assigning("Pay review")
+    tab.type("Give it to", typed)
+    for key in keys { tab.press(key) }
+    expect highlighted(tab) == [holder]
+    enter_twice(tab)
+    expect tab.is_visible("Dana asked {holder} on Mon, Mar 1")
   })
 }
