@@ -22,6 +22,7 @@
 16. No day off counts as late, as lost or against anyone.
 17. Once a day has begun, whether it's a day off for a piece of work never changes. Nor does whether the work counts working days or calendar days.
 18. Only an admin adds or removes a holiday, and that alters no deadline or figure of existing work until its director takes it up.
+19. Work goes to the listed person whose whole name was typed, unless another is picked from the list.
 
 ## What each person may see and do
 - **A member** does the work that they're given, or hands parts of it down. "Manager" and "staff" are places in a chain and not roles, so someone can be one in this chain and the other in the next.
@@ -41,6 +42,10 @@
 - New work takes the office's list as it is then. While its director can change its dates, they can take up the current list, alone or with new dates. That takes additions and removals for the days after today.
 - The form first shows the holidays that differ and the top part's new deadline, and is refused if they've changed since. Otherwise it's a change of dates like any other, with the same refusals, history and mail.
 - While a director could take up a day off that's been added or removed, on or before the final date, their desk and the work's screens tell them so. A holiday that differs only in its name doesn't count, but the form still offers it, as a removal and an addition.
+
+## Choosing who gets work
+- Under "Give it to", typing a listed person's whole name chooses them. It's compared as accounts' names are, so case and invisible characters don't count, and accents do.
+- Whoever is chosen comes first in the list, and is highlighted. A click or the arrows pick anyone else. With part of a name, Enter picks whoever is highlighted.
 
 ## What someone has in hand
 - Under "Give it to", each name has a second line, such as "2 parts in hand. Next: Figures, due Fri, Mar 12". The chosen person's line stays below the field. Someone with no parts to show has none.

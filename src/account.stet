@@ -2,8 +2,8 @@
 import calls { Edit }
 import server/backend { Password, Session, Tx, User }
 import ../share/joining { anyone_may_join }
+import ../share/name_keys
 import ./account_mail
-import ./name_keys
 import ./roles { Role }
 import ./state { database, State }
 

@@ -7,8 +7,8 @@ import server/saved_state
 import server/store
 import ../share/calendars { HolidayDay, HolidayName }
 import ../share/days { Day }
+import ../share/name_keys
 import ./chains { Chain, Place }
-import ./name_keys
 import ./roles { Role }
 import ./rules
 

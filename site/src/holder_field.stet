@@ -3,6 +3,7 @@
 import text_search
 import widgets/combobox
 import ../../share/days
+import ../../share/name_keys
 import ../../src/chains { Place }
 import ../../src/delegating { Colleague }
 import ../../src/workloads { Workloads }
@@ -12,14 +13,14 @@ pub view HolderField(below: Place?) {
   var typed: Text? = none  // What has been typed over that person's name.
   live colleagues = Server.delegating.colleagues(below)
   live loads = Server.workloads.visible()
-  live matches = (@colleagues else []).filter(it => text_search.contains(it.name, @typed else ""))
 
   // Typing someone's whole name chooses them too.
   live chosen: Colleague? = match @typed {
-    some(text) => @matches.first_where(it => text_search.equals_no_case(it.name, text))
+    some(text) => named(@colleagues else [], text)
     none => @picked
   }
 
+  live matches = listed(@colleagues else [], @typed else "", @chosen)
   live text = @typed else @picked?.name else ""
 
   // The list takes the first Escape, to close. The next one takes back what was typed.
@@ -62,6 +63,20 @@ pub view HolderField(below: Place?) {
       <InHand id="chosen-workload" loads={@loads} holder_id={person.id}/>
     }
   </div>
+}
+
+// The person whose whole name this is. No two have the same key, so that goes first, but a key
+// doesn't pair the Turkish İ with i.
+fn named(people: [Colleague], typed: Str) -> Colleague? {
+  key = name_keys.of(typed)
+  people.first_where(it => name_keys.of(it.name) == key)
+    else people.first_where(it => text_search.equals_no_case(it.name, typed))
+}
+
+// Enter picks the first in the list, so that has to be whoever is already chosen.
+fn listed(people: [Colleague], typed: Str, chosen: Colleague?) -> List<Colleague> {
+  people.filter(it => it.id == chosen?.id)
+    + people.filter(it => it.id != chosen?.id and text_search.contains(it.name, typed))
 }
 
 const nobody = "There's nobody to choose. A director can invite more people."

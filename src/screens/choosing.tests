@@ -1,5 +1,5 @@
 // Who is listed under "Give it to", and who gets the work, for what's typed there.
-import test_tabs { BrowserTab, css }
+import test_tabs { BrowserTab, css, wait }
 import server/scenarios
 import /src/chains { Place }
 import /src/main { play }
@@ -80,12 +80,12 @@ const namesakes: List<(Text, List<Text>)> = [
   ("Ульяна", []),
 ]
 
-type Ending = enter | tab_away | come_back
-
 test "whoever else is listed, work goes to the person whose whole name is in the field"
     with scenarios, test_tabs {
   set_time_limit(5m)
-  ending = each(Ending.all)
+
+  // The last opens the list again after they've been picked.
+  keys = each("enter", "tab", "enter down enter")
   play(() => {
     Line { dana, sam, figures, .. } = working_line()
     for (name, _) in namesakes { _ = dana.invite(name) }
@@ -96,16 +96,35 @@ test "whoever else is listed, work goes to the person whose whole name is in the
         tab.type("Title", "Totals")
         tab.type("Give it to", typed)
         expect (copy typed, highlighted(tab)) == (typed, [copy name])
-        tab.press(if ending is :tab_away { "tab" } else { "enter" })
-        if ending is :come_back {
-          for field in ["Title", "Give it to"] { tab.click(field) }
-          tab.press("enter")
-        }
-
+        for key in keys.split(' ') { tab.press(key) }
         tab.click("Hand down")
         expect sam.send(Server.outlines.around(figures)).cards.last()?.holder.name == name
       }
     }
+  })
+}
+
+test "a click back in the field, and Enter, keep the person who was picked"
+    with scenarios, test_tabs {
+  play(() => {
+    tab = working_line().dana.assigning("Pay review")
+    tab.type("Give it to", "Marco")
+    tab.press("enter")
+    for field in ["Title", "Give it to"] { tab.click(field) }
+    enter_twice(tab)
+    expect tab.is_visible("Dana asked Marco on Mon, Mar 1")
+  })
+}
+
+test "a whole name is highlighted even if its person is only listed after it's typed"
+    with scenarios, test_tabs {
+  play(() => {
+    (dana, _) = (hire("Dana", :director), hire("Elena"))
+    tab = dana.assigning("Pay review")
+    tab.type("Give it to", "Lena")
+    _ = dana.invite("Lena")
+    wait(3s)
+    expect highlighted(tab) == ["Lena"]
   })
 }
 
