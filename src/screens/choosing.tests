@@ -143,3 +143,24 @@ test "the arrows pick anyone else, and part of a name goes to whoever is highlig
     expect tab.is_visible("Dana asked {holder} on Mon, Mar 1")
   })
 }
+
+fn listed(tab: BrowserTab) -> List<Text> { tab.texts(css("[role=option] .colleague > span")) }
+
+test "a space after a name still finds them, and stays for the next word"
+    with scenarios, test_tabs {
+  play(() => {
+    dana = working_line().dana
+    for name in ["Elena", "Rosamund", "Tom", "Sam Patel"] { _ = dana.invite(name) }
+    tab = dana.assigning("Pay review")
+    tab.type("Give it to", "Sam ")
+    expect listed(tab) == ["Sam", "Rosamund", "Sam Patel"] and highlighted(tab) == ["Sam"]
+    tab.press("P")
+    expect tab.value("Give it to") == "Sam P" and listed(tab) == ["Sam Patel"]
+
+    tab.type("Give it to", " sam  patel ")
+    tab.press("enter")
+    expect tab.value("Give it to") == "Sam Patel"
+    tab.press("enter")
+    expect tab.is_visible("Dana asked Sam Patel on Mon, Mar 1")
+  })
+}
