@@ -5,7 +5,7 @@ import /src/chains { Place }
 import /src/main { play }
 import /src/outlines
 import /src/parts
-import /src/team { hire, Line, Teammate, working_line }
+import /src/team { by_march, hire, Line, Teammate, working_line }
 
 // Opens "Assign work", and fills in all but "Give it to".
 fn Teammate.assigning(self, title: Str) -> BrowserTab {
@@ -162,5 +162,37 @@ test "a space after a name still finds them, and stays for the next word"
     expect tab.value("Give it to") == "Sam Patel"
     tab.press("enter")
     expect tab.is_visible("Dana asked Sam Patel on Mon, Mar 1")
+  })
+}
+
+test "extra spaces, typed or in an account's name, don't change who is listed or chosen"
+    with scenarios, test_tabs {
+  (words, found, is_whole) = each(
+    ("sam", "Sam, Kim Sam Lee, Sam Patel", true),
+    ("sam patel", "Sam Patel", true),
+    ("sam p", "Sam Patel", false),
+    ("sam lee", "Kim Sam Lee", false),
+    ("kim sam lee", "Kim Sam Lee", true),
+    ("irem kaya", "İrem Kaya, Ali İrem Kaya", true),
+    ("sa m", "", false),
+  )
+
+  play(() => {
+    dana = hire("Dana", :director)
+    for name in ["Sam ", "Sam Patel", "Kim  Sam\u{a0}Lee ", "İrem  Kaya", "Ali İrem Kaya"] {
+      id = dana.invite(name)
+      _ = dana.assign(Teammate { ..dana, id }, "Memo", by_march(26, 3))
+    }
+
+    tab = dana.assigning("Pay review")
+    for around in ["", " ", "  ", "\u{a0}"] {
+      for between in [" ", "   ", "\u{a0}", "\u{3000} "] {
+        tab.type("Give it to", "{around}{words.replace(" ", between)}{around}")
+        expect listed(tab).join(", ").replace("\u{a0}", " ") == found
+
+        // Everyone here has work, so whoever is chosen has a line below the field.
+        expect tab.is_visible(css("#chosen-workload")) == is_whole
+      }
+    }
   })
 }
