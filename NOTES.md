@@ -46,6 +46,7 @@
 ## Choosing who gets work
 - Under "Give it to", typing a listed person's whole name chooses them. It's compared as accounts' names are, so case and invisible characters don't count, and accents do.
 - Whoever is chosen comes first in the list, and is highlighted. A click or the arrows pick anyone else. With part of a name, Enter picks whoever is highlighted.
+- Extra spaces, whether typed or in an account's name, make no difference to who is listed or chosen.
 
 ## What someone has in hand
 - Under "Give it to", each name has a second line, such as "2 parts in hand. Next: Figures, due Fri, Mar 12". The chosen person's line stays below the field. Someone with no parts to show has none.

@@ -1,6 +1,7 @@
 // The field that chooses who gets work, and shows what each person has in hand. It works like a
 // combobox.SearchableSelect, which can only draw a name in each row.
 import text_search
+import unicode
 import widgets/combobox
 import ../../share/days
 import ../../share/name_keys
@@ -68,16 +69,21 @@ pub view HolderField(below: Place?) {
 // The person whose whole name this is. No two have the same key, so that goes first, but a key
 // doesn't pair the Turkish İ with i.
 fn named(people: [Colleague], typed: Str) -> Colleague? {
-  key = name_keys.of(typed)
+  (key, words) = (name_keys.of(typed), single_spaced(typed))
+  if words.is_empty() { return none }
   people.first_where(it => name_keys.of(it.name) == key)
-    else people.first_where(it => text_search.equals_no_case(it.name, typed))
+    else people.first_where(it => text_search.equals_no_case(single_spaced(it.name), words))
 }
 
 // Enter picks the first in the list, so that has to be whoever is already chosen.
 fn listed(people: [Colleague], typed: Str, chosen: Colleague?) -> List<Colleague> {
+  words = single_spaced(typed)
+  others = people.filter(it => it.id != chosen?.id)
   people.filter(it => it.id == chosen?.id)
-    + people.filter(it => it.id != chosen?.id and text_search.contains(it.name, typed))
+    + others.filter(it => text_search.contains(single_spaced(it.name), words))
 }
+
+fn single_spaced(text: Str) -> Text { unicode.words(text).join(" ") }
 
 const nobody = "There's nobody to choose. A director can invite more people."
 

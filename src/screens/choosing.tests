@@ -196,3 +196,17 @@ test "extra spaces, typed or in an account's name, don't change who is listed or
     }
   })
 }
+
+test "a field that's blank chooses nobody, even if someone's name is invisible"
+    with scenarios, test_tabs {
+  play(() => {
+    dana = hire("Dana", :director)
+    _ = dana.invite("\u{200e}")
+    tab = dana.assigning("Pay review")
+    tab.type("Give it to", "\u{a0}")
+    expect highlighted(tab) == ["Admin"]
+    tab.press("tab")
+    tab.click("Assign")
+    expect tab.texts(css(".field-error")) == ["Choose someone from the list."]
+  })
+}
