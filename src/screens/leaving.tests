@@ -9,7 +9,7 @@ import /src/people
 import /src/reviewing
 import /src/team { by_march, hire, Line, line_of_four, skip_days, Teammate }
 
-fn set_disabled(person: Teammate, is_disabled: Bool) {
+pub fn set_disabled(person: Teammate, is_disabled: Bool) {
   signed_in("admin").send(Server.people.set_disabled(person.id, is_disabled))
 }
 
