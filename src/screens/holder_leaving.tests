@@ -1,6 +1,7 @@
 // Parts whose holder's account has been disabled, or whose invitation has been withdrawn.
 import test_tabs { BrowserTab, css, wait }
 import server/scenarios
+import /src/chains { Place }
 import /src/main { play }
 import /src/people
 import /src/reviewing
@@ -88,5 +89,76 @@ test "work that's on nobody's desk gets no notice about a holder" with scenarios
     set_disabled(marco, false)
     wait(3s)
     expect alerts(desk) == ["Sam has left, so nobody can finish “Figures”. {advice}"]
+  })
+}
+
+type Stage = begun | figures_in | figures_returned | figures_taken_back | budget_in | report_in
+
+// Takes the work that far, and returns the numbers of the parts that are still to be done.
+fn Line.advance(self, stage: Stage) -> List<Int> {
+  if stage is :begun { return [0, 1, 2] }
+  @sam.submit(@figures)
+  match stage {
+    :figures_in => return [0, 1]
+    :figures_returned => {
+      @lena.send_back(@figures)
+      return [0, 1, 2]
+    }
+    :figures_taken_back => {
+      @lena.take_back(@figures)
+      return [0, 1]
+    }
+    else => @lena.accept(@figures)
+  }
+
+  @lena.submit(@budget)
+  if stage is :budget_in { return [0] }
+  @marco.accept(@budget)
+  @marco.submit(@report)
+  []
+}
+
+// The notices about a holder. Those about a director are tested in leaving.tests.
+fn about_holders(tab: BrowserTab) -> List<Text> {
+  found = alerts(tab).filter(alert => alert.contains("has left, so nobody can finish"))
+  tab.close()
+  found
+}
+
+test "whoever leaves, and at whatever stage, just the parts that are stuck say so, to the right people"
+    with scenarios, test_tabs {
+  set_time_limit(5m)
+  stage = each(Stage.all)
+  has_left = [each(false, true), each(false, true), each(false, true), each(false, true)]
+  play(() => {
+    line = working_line()
+    to_do = line.advance(stage)
+
+    // Each of these hands a part to the next.
+    people = [copy line.dana, copy line.marco, copy line.lena, copy line.sam]
+    parts = [("Marco", "Report"), ("Lena", "Budget"), ("Sam", "Figures")]
+    for level, person in people {
+      if has_left[level] { set_disabled(person, true) }
+    }
+
+    is_on_desks = not (has_left[0] and has_left[1])
+    for level, reader in people {
+      if has_left[level] { continue }
+      var on_desk = List<Text>()
+      for number, (holder, title) in parts {
+        var expected = List<Text>()
+        if is_on_desks and to_do.has(number) and has_left[number + 1] {
+          notice = "{holder} has left, so nobody can finish “{title}”."
+          expected.push(if level == number { "{notice} {advice}" } else { notice })
+        }
+
+        if level == number { on_desk += expected }
+        if level <= number + 1 {
+          expect about_holders(reader.open(Place { ..line.report, number })) == expected
+        }
+      }
+
+      expect about_holders(reader.desk()) == on_desk
+    }
   })
 }
