@@ -23,6 +23,7 @@
 17. Once a day has begun, whether it's a day off for a piece of work never changes. Nor does whether the work counts working days or calendar days.
 18. Only an admin adds or removes a holiday, and that alters no deadline or figure of existing work until its director takes it up.
 19. Work goes to the listed person whose whole name was typed, unless another is picked from the list.
+20. A holder's leaving changes no deadline or count of days, nor who may accept a part or see it.
 
 ## What each person may see and do
 - **A member** does the work that they're given, or hands parts of it down. "Manager" and "staff" are places in a chain and not roles, so someone can be one in this chain and the other in the next.
@@ -75,7 +76,7 @@
 - Whoever accepted a part can reopen it, as long as they're still working on their own. A director always can.
 - Whoever handed a part down can take it back until it's accepted, even if it has been submitted. It then doesn't stop them from submitting.
 - Taking a part back also takes back whatever is unaccepted below it. It can't be undone, but the same brief can be given to someone else.
-- When someone who holds a part leaves, the person above them takes it back and gives it to someone else.
+- While a part is in progress or returned, and its holder is disabled or their invitation has been withdrawn, its screen says that they have left and nobody can finish it. So does the desk of whoever handed it down, with a link, and that person is told to take it back and give it to someone else. Work that's on nobody's desk has no such notice, and nobody is mailed.
 - While the account of whoever assigned unfinished work is disabled, the screen of each of its parts says that they have left, and that submitting the top part will clear it from desks. Until then it works as usual.
 - Once that top part is submitted, whether before or after they left, the work is on nobody's desk, notices included, and All work calls it "Director has left", even after its final date. It isn't accepted, and its people can still open it. Enabling the account puts it back as it was.
 - The same goes while the director and the holder of the unfinished top part are both disabled, and its screens then say that both have left. Enabling either puts it back as it was.

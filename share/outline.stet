@@ -20,6 +20,7 @@ pub data Card {
   parent: Size?,
   title: Text,
   holder: Level,
+  holder_has_left: Bool,  // They're disabled, or their invitation was withdrawn.
   handed_on: Day,
   returned_on: Day?,
   status: Status,
@@ -47,6 +48,11 @@ pub fn Outline.is_shelved(self) -> Bool {
     :submitted(_) => @director_has_left
     :accepted(_) | :taken_back => false
   }
+}
+
+// Whether this part is waiting for a holder who has left, in work that's still on people's desks.
+pub fn Outline.is_stuck(self, card: Card) -> Bool {
+  card.holder_has_left and card.status.is_in_hand() and not @is_shelved()
 }
 
 // Whether the reader could take up a change to the days off, on or before the final date. A holiday

@@ -130,6 +130,15 @@ pub fn outline_of(
   claim result.both_have_left
     == (has_left(accounts, chain.director_id) and has_left(accounts, chain.parts[0].holder_id))
 
+  // A part is called stuck just when it's still to be done by someone with no account to sign in
+  // to, unless the work is on nobody's desk.
+  claim every number, part in chain.parts {
+    result.is_stuck(result.cards[number])
+      == (part.status is :working | :returned
+        and (accounts.get(part.holder_id) is none or has_left(accounts, part.holder_id))
+        and not result.is_shelved())
+  }
+
   due = deadlines.of(chain)
   late = List.filled_by(
     chain.parts.size,
@@ -143,6 +152,7 @@ pub fn outline_of(
       parent: part.parent,
       title: part.title,
       holder: level_of(db, user, chain, late, number, due[number]),
+      holder_has_left: accounts.get(part.holder_id)?.disabled != false,
       handed_on: part.handed_on,
       returned_on: part.returned_on,
       status: part.status,

@@ -6,7 +6,7 @@ import ../../share/outline { Level, Outline }
 import ../../src/desk
 import ../../src/holidays
 import ./delegating_forms { AssignDialog }
-import ./labels { PartLink }
+import ./labels { HolderHasLeft, PartLink }
 import ./review_days { Squeeze }
 import ./shell { Shell }
 import ./trays { Tray, TrayCard }
@@ -26,6 +26,11 @@ view DeskScreen() at "/" in Shell {
         </button>
       }
     </header>
+    for chain in @mine.chains {
+      for card in chain.cards if chain.asker(card).is_me {
+        <HolderHasLeft chain={chain} card={card} links_to_part={true}/>
+      }
+    }
     for chain in @mine.chains if chain.has_old_holidays(@office) {
       <div class="alert warning">
         <span>

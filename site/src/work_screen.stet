@@ -11,7 +11,7 @@ import ./chain_section { ChainSection }
 import ./deadline_sum { DeadlineSum }
 import ./file_list { FileList }
 import ./history_list { History, Outcome }
-import ./labels { OwnDays, PartLink, StatusBadges }
+import ./labels { HolderHasLeft, OwnDays, PartLink, StatusBadges }
 import ./shell { Shell }
 import ./work_actions { WorkActions }
 
@@ -43,6 +43,7 @@ view WorkScreen(chain_id: Text, number: Size) at "/work/{chain_id}/{number}" in 
       <WorkActions key={number} chain={@chain} card={@card} details={@details}/>
     </header>
     <DirectorHasLeft chain={@chain}/>
+    <HolderHasLeft chain={@chain} card={@card}/>
     <div class="overview">
       <div class="card stack">
         <Brief details={@details}/>
