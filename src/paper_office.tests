@@ -5,12 +5,14 @@ import random
 import server/scenarios { kill, move_clock, Reply, start, wait }
 import ../share/calendars { Counting }
 import ../share/outline { Level, Outline }
+import ./account { signed_in }
 import ./chains { Place }
 import ./delegating
 import ./history
 import ./main { play }
 import ./outlines
 import ./parts
+import ./people
 import ./reviewing
 import ./scheduling
 import ./team { ask, by_march, hire, march, Teammate }
@@ -55,6 +57,7 @@ data Paper {
   office_holidays: List<Int> = [],
   sheets: List<Sheet> = [],
   mailed: List<Person> = [],
+  has_left: Person? = none,  // This is never Dana, so the work stays on people's desks.
 }
 
 fn Paper.new(counting: Counting) -> Paper {
@@ -254,6 +257,7 @@ fn Paper.compare(self, shown: Outline) {
     card = shown.cards[number]
     expect card.holder.name == sheet.holder.name and card.days_late == @days_late(number)
     expect card.own_days == @own_days(number)
+    expect shown.is_stuck(card) == (sheet.holder == @has_left and sheet.is_in_hand())
     expect review_in(card.holder) == @review(number, sheet.due, sheet.review_days)
     expect sheet.stage == match card.status {
       :working => Stage.working
@@ -426,8 +430,9 @@ fn compare_for_weeks(
   draw: fn(Paper, Int, edit random.Rng) -> (Person, Int, Deed),
 ) {
   play(() => {
-    people = Person.all.map(who => hire(who.name, if who == :dana { :director } else { :member }))
-    dana = people[0]
+    var people =
+      Person.all.map(who => hire(who.name, if who == :dana { :director } else { :member }))
+    dana = copy people[0]
     top = dana.assign(people[1], "Report", by_march(16, 2), counting)
     admin = hire("omar", :admin)
     since = settled()
@@ -448,10 +453,19 @@ fn compare_for_weeks(
         expect status == 404
       }
 
+      // While the hours pass, someone has left. That changes none of the figures.
       if step % 10 == 0 {
-        hours = 5 + dice.below(23)
+        (hours, leaver) = (5 + dice.below(23), Person.all[1 + step / 10 % 4])
+        wait(5s)  // Any mail that's still queued for them would be dropped.
+        admin.send(Server.people.set_disabled(people[Int(leaver)].id, true))
+        paper.has_left = leaver
         move_clock(1h * hours)
         for _ in 0..hours { paper.pass_hour() }
+        paper.compare(dana.send(Server.outlines.around(top)))
+
+        admin.send(Server.people.set_disabled(people[Int(leaver)].id, false))
+        paper.has_left = none
+        people[Int(leaver)].client = signed_in(leaver.name)
       }
 
       if counting == :working_days and step % 6 == 0 { paper.change_a_holiday(admin, edit dice) }
