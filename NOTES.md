@@ -24,6 +24,7 @@
 18. Only an admin adds or removes a holiday, and that alters no deadline or figure of existing work until its director takes it up.
 19. Work goes to the listed person whose whole name was typed, unless another is picked from the list.
 20. A holder's leaving changes no deadline or count of days, nor who may accept a part or see it.
+21. A form's preview uses the review days that the form then saves.
 
 ## What each person may see and do
 - **A member** does the work that they're given, or hands parts of it down. "Manager" and "staff" are places in a chain and not roles, so someone can be one in this chain and the other in the next.
@@ -60,6 +61,7 @@
 
 ## Other rules
 - Someone reserves from 1 to 60 review days, with the first part that they hand down. They can change them until they submit, and the deadlines below move at once.
+- An open "Hand down a part" keeps the review days in its field, whatever is reserved elsewhere meanwhile. While its sender has another part handed down, it has no such field, and uses the days that they've reserved.
 - Each deadline is shown with its weekday, since in calendar days it can fall on a weekend. Review days are reserved once for a level, so all the parts that someone hands down from one piece of work are due on the same day.
 - Work is on time all through the day that it's due, in the server's time zone.
 - New work can't be assigned with a deadline that has passed. Nor can the deadline of a part that's still being worked on be brought forward to such a day.

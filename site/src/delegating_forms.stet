@@ -42,7 +42,7 @@ pub view AssignDialog(today: Day, wording: Wording? = none, on.close) {
           required
           on.input={@needed_by = time.Date.parse(value)}
         />
-        <ReviewDaysField initial="{usual_review_days}" on.enter={@review_days = value}/>
+        <ReviewDaysField review_days={edit @review_days}/>
       </div>
       <div>
         <label>
@@ -85,7 +85,7 @@ pub view HandDownDialog(chain: Outline, parent: Card, wording: Wording? = none, 
       if @me.has_delegated {
         <input type="hidden" name="review_days" value="{@me.review_days}"/>
       } else {
-        <ReviewDaysField initial="{@me.review_days}" on.enter={@typed_days = value}/>
+        <ReviewDaysField review_days={edit @typed_days}/>
       }
       <DeadlinePreview
         calendar={copy chain.calendar}
@@ -121,13 +121,7 @@ view RequestFields(below: Place?, wording: Wording?) {
   <HolderField below={below}/>
 }
 
-view ReviewDaysField(initial: Text, on.enter: ReviewDays?) {
-  <Field
-    label="Your review days"
-    name="review_days"
-    type="number"
-    value={initial}
-    required
-    on.input={on.enter(ReviewDays.of(value.to_int() else 0))}
-  />
+// This is tied to the var that the preview reads, so the form can't send any other number.
+view ReviewDaysField(edit review_days: ReviewDays?) {
+  <Field label="Your review days" name="review_days" type="number" value={edit @review_days} required/>
 }
