@@ -102,7 +102,7 @@ view Calendar(scale: Scale, days_off: List<Scale>, today: Day) {
     }
     for monday in scale.mondays() {
       <span class="placed week" style.--from={monday - scale.first}>
-        {locale.date(days.date_of(monday), :month_and_day)}
+        <span>{locale.date(days.date_of(monday), :month_and_day)}</span>
       </span>
     }
     if scale.first <= today <= scale.last {
