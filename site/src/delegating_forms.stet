@@ -123,5 +123,11 @@ view RequestFields(below: Place?, wording: Wording?) {
 
 // This is tied to the var that the preview reads, so the form can't send any other number.
 view ReviewDaysField(edit review_days: ReviewDays?) {
-  <Field label="Your review days" name="review_days" type="number" value={edit @review_days} required/>
+  <Field
+    label="Your review days"
+    name="review_days"
+    type="number"
+    value={edit @review_days}
+    required
+  />
 }
