@@ -39,6 +39,7 @@
 - Calendar-day work has no days off. Those of working-day work are Saturdays, Sundays and its own holidays. Its final date may be one.
 - In working-day work, days reserved, late, lost, left and answered for are working days. So a part isn't late until the first working day after its deadline begins. People can still act on a day off, and whether a deadline or a final date has passed goes by the date.
 - Previews, the deadline's subtraction, notices of late parts, the desk's countdown and the form that returns a part say "working days". So do badges, but meters just say "days". A countdown of zero reads "Today" on the day itself, and otherwise "Due now".
+- Each date along the top of the timeline is shown whole, or not at all. One that would pass the edge, or run into the one before it, is left out.
 - The timeline shades the work's days off and names its holidays. Its review, lost and late days begin and end on working days.
 - A holiday is a weekday from 2000 to 2099, past or future, with a name of up to 60 characters that isn't blank. The office has at most 500, and one to a date.
 - New work takes the office's list as it is then. While its director can change its dates, they can take up the current list, alone or with new dates. That takes additions and removals for the days after today.

@@ -77,6 +77,30 @@ pub fn Scale.mondays(self) -> List<Day> {
 
 const max_labels = 7
 
+// Where a day's label begins and ends on the screen, in pixels.
+pub data Label { day: Day, left: Int, right: Int }
+
+// The labels that can be read whole, from left to right. Part of one could read as another date.
+pub fn legible(labels: [Label], edge: Int) -> List<Label> {
+  claim every label in result { labels.has(label) and label.right <= edge }
+  claim every i in 1..result.size { result[i - 1].right <= result[i].left }
+
+  // A label is only left out if it passes the edge, or begins before an earlier one has ended.
+  claim every i, label in labels {
+    result.has(label)
+      or label.right > edge
+      or any j in 0..i { result.has(labels[j]) and label.left < labels[j].right }
+  }
+
+  var kept = List<Label>()
+  for label in labels {
+    is_clear = kept.last().map(before => before.right <= label.left) else true
+    if is_clear and label.right <= edge { kept.push(label) }
+  }
+
+  kept
+}
+
 // Each run of days off.
 pub fn Scale.days_off(self, calendar: Calendar) -> List<Scale> {
   if calendar is :calendar_days { return [] }

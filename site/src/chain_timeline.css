@@ -22,7 +22,10 @@
 }
 
 .calendar { font-size: .8rem; white-space: nowrap; pointer-events: none }
-.week { inset-block: 0 1.5rem; border-left: 1px solid var(--border); color: var(--muted-foreground); text-indent: .3rem }
+.week { inset-block: 0 1.5rem; border-left: 1px solid var(--border); color: var(--muted-foreground) }
+.week > span { display: inline-block; padding-left: .3rem }
+.undated { top: 1.5rem }
+.undated > span { visibility: hidden }
 .off { background: color-mix(in srgb, var(--muted-foreground) 18%, transparent) }
 .placed.off { z-index: 1; inset-block: 1.5rem; min-width: 0 }
 .today {

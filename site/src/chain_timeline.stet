@@ -1,4 +1,5 @@
 // Draws a chain against the calendar, with a row for each level.
+import browser
 import icons { Icon }
 import locale
 import router
@@ -7,7 +8,7 @@ import ../../share/days
 import ../../share/days { Day }
 import ../../share/outline { Card, Level, Outline }
 import ../../share/timeline
-import ../../share/timeline { Kind, Scale, Span }
+import ../../share/timeline { Kind, Label, Scale, Span }
 import ./labels { OwnDays, status_name }
 
 pub view ChainTimeline(chain: Outline, selected: Size) {
@@ -100,16 +101,49 @@ view Calendar(scale: Scale, days_off: List<Scale>, today: Day) {
         style.--length={run.day_count()}
       ></span>
     }
-    for monday in scale.mondays() {
-      <span class="placed week" style.--from={monday - scale.first}>
-        <span>{locale.date(days.date_of(monday), :month_and_day)}</span>
-      </span>
-    }
+    <Weeks key={(scale.first, scale.last)} scale={scale}/>
     if scale.first <= today <= scale.last {
       <span class="placed today" style.--from={today - scale.first}><span>"Today"</span></span>
     }
   </div>
 }
+
+// A line for each of the scale's Mondays, with its date if there's room. How wide a date is depends
+// on the reader's language and font, so each is measured.
+view Weeks(scale: Scale) {
+  var legible = List<Label>()
+
+  fn watch(weeks: HTMLElement) {
+    observer = ResizeObserver(_ => @legible = measure(weeks, scale.mondays()))
+    observer.observe(weeks)
+    for date in weeks.query_selector_all(".week > span") { observer.observe(date) }
+  }
+
+  <div on.mount={watch(element)}>
+    for monday in scale.mondays() {
+      <span
+        class="placed week"
+        class.undated={not @legible.any(label => label.day == monday)}
+        style.--from={monday - scale.first}
+      >
+        <span>{locale.date(days.date_of(monday), :month_and_day)}</span>
+      </span>
+    }
+  </div>
+}
+
+fn measure(weeks: HTMLElement, mondays: [Day]) -> List<Label> {
+  frame = weeks.closest(".timeline") else return []
+  dates = weeks.query_selector_all(".week > span")
+  labels = List.filled_by(dates.size, i => {
+    box = dates[i].get_bounding_client_rect()
+    Label { day: mondays[i], left: pixel(box.left.floor()), right: pixel(box.right.ceil()) }
+  })
+
+  timeline.legible(labels, pixel(frame.get_bounding_client_rect().right.floor()))
+}
+
+fn pixel(x: F64) -> Int { x.to_int() else panic("a box has a finite position") }
 
 fn spans_in_row(chain: Outline, card: Card?) -> List<Span> {
   card.map(part => timeline.spans_of(chain, part)) else timeline.review_spans(chain, chain.director)
