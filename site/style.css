@@ -10,7 +10,7 @@
   --lost: repeating-linear-gradient(135deg, var(--destructive) 0 4px, var(--destructive-soft) 4px 6px);
 }
 
-h1, h2 { overflow-wrap: anywhere }
+h1, h2, .alert { overflow-wrap: anywhere }
 h1 { font-size: 2rem; letter-spacing: -.01em }
 h2 { font-size: 1.25rem; letter-spacing: 0 }
 h3 { font-family: var(--font-sans); font-size: 1em }

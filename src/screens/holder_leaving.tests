@@ -162,3 +162,17 @@ test "whoever leaves, and at whatever stage, just the parts that are stuck say s
     }
   })
 }
+
+test "the longest title and name stay inside the notice, even on a phone"
+    with scenarios, test_tabs {
+  play(() => {
+    dana = hire("Dana", :director)
+    id = dana.invite("N".repeat(100))
+    _ = dana.assign(Teammate { ..dana, id }, "W".repeat(120), by_march(26, 3))
+    dana.send(Server.people.withdraw(id))
+    tab = dana.desk()
+    tab.resize(320, 700)
+    notice = tab.bounding_box(css(".alert"))
+    expect notice.x + notice.width <= 320.0 and not tab.overflows_horizontally(css(".alert"))
+  })
+}
