@@ -118,6 +118,10 @@ async function fillAndTakeBack() {
   assert.deepEqual(people.map((it) => [it.next.holder_id, it.part_count]), [[marco.id, 3], [sam.id, 3 * 199]]);
   assert.ok(people[1].next.days_late >= 58);
 
+  await call(admin, "people/withdraw", { id: sam.id });
+  const { chains } = await call(manager, "desk/mine", {});
+  assert.deepEqual(chains.map((chain) => chain.cards.filter((card) => card.holder_has_left).length), [199, 199, 199]);
+
   const { version } = await call(admin, "parts/details", { place });
   await call(admin, "delegating/take_back", { seen: version, note: "" });
   const { cards, director } = await call(admin, "outlines/around", { place });
