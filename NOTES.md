@@ -1,7 +1,7 @@
 # Notes
 
 ## Open questions about the spec
-- **Should the line under a name count work that the reader has no part in?** For now it doesn't, since rule 12 says that only the people in a chain can see it, and even a count would give it away. So someone who is swamped with another team's work can have no line. Showing more means changing that rule.
+- **What should Enter do after the whole name of someone who isn't listed?** Lena isn't listed for Sam if she's above him, or has left. For now, his "Lena" is then just part of "Elena", who is highlighted, and whom Enter picks. Telling the two apart means sending the page the names of people who can't be chosen.
 
 ## Rules that must always hold
 1. Only the person who handed a part down can accept it or return it, even after they have left.
@@ -53,7 +53,7 @@
 
 ## What someone has in hand
 - Under "Give it to", each name has a second line, such as "2 parts in hand. Next: Figures, due Fri, Mar 12". The chosen person's line stays below the field. Someone with no parts to show has none.
-- It only draws on the chains that the reader is in, so two readers can see different lines for one person.
+- It only draws on the chains that the reader is in, so two readers can see different lines for one person, and someone who is busy with other people's work can have none.
 - A part is in hand while it's in progress or returned, even if its holder is waiting for parts of their own. Work that's on nobody's desk, because its director has left, is left out.
 - "Next" is the part with the earliest deadline, even one that has passed. A tie goes to the title that comes first in the alphabet, ignoring case, accents and spaces around it.
 - Its title, deadline and days late are those on its own screen. If it's late, the line ends with how late, in its own work's days.

@@ -35,6 +35,7 @@ Everyone is an invited colleague, so the app trusts them in two ways.
 - Its holder answers for exactly those of its late days that are held against them, and never for more days than it's late. A working day is held against them if it begins with the part in their hands and overdue, and not otherwise.
 - Someone loses as many review days as their most delayed part is late, up to all that they reserved. The loss is sent under their name, and the page is told exactly who has handed parts down.
 - The parts that are blamed are exactly the late ones that hold that person up and aren't waiting for another. Their order, and that none is listed twice, is only tested.
+- A part counts as stuck exactly when it's in progress or returned, its holder is disabled or no longer has an account, and its work is still on desks. The deadlines and counts of days above are the same whoever has left. That withdrawing an invitation removes the account, and who is shown the notice, are only tested.
 - The part that the table of all work picks for a holder is one of their own, and an unfinished one if they have any.
 
 **Proved of what's sent for the lines under "Give it to".** The number of parts, and that it leaves out other people's chains, are only tested. So are which title wins a tie, the wording, and who is listed and in what order.
@@ -57,15 +58,17 @@ Everyone is an invited colleague, so the app trusts them in two ways.
 
 **Proved of the page's check for old holidays:** it calls them out of date exactly when the work and the office disagree on whether a day is off, after today and up to the final date. So a new name alone never counts. It only does so for a reader whom the server marks as able to change the dates, and that mark is only tested.
 
+**Proved of the timeline's choice of dates,** given where each one begins and ends: none passes the right edge or runs into the one before, and none is left out for any other reason. Measuring them, and hiding the rest, are only tested.
+
 **Checked on every change, but not proved:** only a director or an admin sets someone else's name, and nobody is given another account's name. A line of history, such as a brief, a result or a comment, is only written by someone who could do what it says.
 
-**Only tested:** that a request which is permitted then goes through, that the dates, review days and words which are saved are those that were entered, that outsiders can't tell that a chain exists, which day is today, which days are Saturdays and Sundays, the limits on parts, files and history, that each step is recorded in the history, which names count as the same, mail, accounts and invitations, and all that the screens show and do, including which person a form chooses, previews, countdowns, badges and the desk's message about holidays. The tests compare the server with a plain model over weeks of random work, in both kinds of day. They also include midnight in three time zones, screens that are behind, people acting at once, lost replies, crashes and restarts.
+**Only tested:** that a request which is permitted then goes through, that the dates, review days and words which are saved are those that were entered, that outsiders can't tell that a chain exists, which day is today, which days are Saturdays and Sundays, the limits on parts, files and history, that each step is recorded in the history, which names count as the same, mail, accounts and invitations, and all that the screens show and do, including which person a form chooses, previews, countdowns, badges and the desk's message about holidays. The tests compare the server with a plain model over weeks of random work, in both kinds of day, while people leave and come back. They also include midnight in three time zones, screens that are behind, people acting at once, lost replies, crashes and restarts.
 
 The proofs trust Stet's libraries, such as its store and its sign-in. They say nothing of a call that panics or runs out of memory, or of how long a reply takes.
 
 ## Finding your way
 - src/ is the server. Start with chains.stet, deadlines.stet, review_time.stet and own_days.stet. state.stet and rules.stet hold the rules, access.stet says who may do what, and privacy.stet and mornings.stet have the proofs about secrets and about a holder's own days. workloads.stet works out what people have in hand. paper_office.tests is the plain model.
-- site/src/ is the page, which starts in app.stet. share/ is what both of them use, and its calendars.stet has the sums on working days.
+- site/src/ is the page, which starts in app.stet. share/ is what both of them use, where calendars.stet has the sums on working days, and name_keys.stet says which names are the same.
 - src/screens/ tests the page against the real server. Its office.tests also sets the scene for screenshots, with `stet eval src/main.stet`.
 
 The page uses Stet's look, data table, tree view, uploads, dialogs, toasts, tabs, menus, tooltips and combobox. The timeline is a tree view, but the map isn't, since that only draws indented rows, and the map has a column of cards for each level. "Give it to" is a plain Combobox and not a SearchableSelect, which can't draw a second line under a name.
