@@ -1,10 +1,8 @@
 import server/scenarios
-import ./account { signed_in }
 import ./main { play }
-import ./people
 import ./reviewing
 import ./scheduling
-import ./team { ask, by_march, hire, Line, line_of_four, skip_days }
+import ./team { ask, ask_by_id, by_march, hire, Line, line_of_four, set_disabled, skip_days }
 
 test "a director can assign work to any active colleague, and a member can't" with scenarios {
   play(() => {
@@ -18,8 +16,8 @@ test "a director can assign work to any active colleague, and a member can't" wi
     expect dana.refusal(Server.delegating.assign(ask(dana, "Report"), plan, :calendar_days))
       == "You can't assign work to yourself."
 
-    signed_in("admin").send(Server.people.set_disabled(marco.id, true))
-    request = Request { ..ask(marco, "Report"), holder_id: each(copy marco.id, "nobody") }
+    set_disabled(marco.id, true)
+    request = ask_by_id(each(copy marco.id, "nobody"), "Report")
     expect dana.refusal(Server.delegating.assign(request, plan, :calendar_days))
       == "That person has no active account."
   })
@@ -62,10 +60,10 @@ test "a part can't be handed down to a disabled account, or to an id that's nobo
     with scenarios {
   play(() => {
     Line { lena, budget, .. } = line_of_four()
-    (admin, tom) = (signed_in("admin"), hire("tom"))
-    admin.send(Server.people.set_disabled(tom.id, true))
+    tom = hire("tom")
+    set_disabled(tom.id, true)
     for holder_id in [copy tom.id, "nobody", ""] {
-      request = Request { ..ask(tom, "Totals"), holder_id }
+      request = ask_by_id(holder_id, "Totals")
       expect lena.refusal(Server.delegating.hand_down(budget, request, 2))
         == "That person has no active account."
     }
@@ -73,7 +71,7 @@ test "a part can't be handed down to a disabled account, or to an id that's nobo
     choosing = Server.delegating.colleagues(budget)
     expect lena.send(choosing).map(it => it.name) == ["Admin", "sam"]
 
-    admin.send(Server.people.set_disabled(tom.id, false))
+    set_disabled(tom.id, false)
     expect lena.send(choosing).map(it => it.name) == ["Admin", "sam", "tom"]
     expect lena.hand_down(budget, tom, "Totals", 2).number == 3
   })

@@ -12,10 +12,9 @@ import ./history
 import ./main { play }
 import ./outlines
 import ./parts
-import ./people
 import ./reviewing
 import ./scheduling
-import ./team { ask, by_march, hire, march, Teammate }
+import ./team { ask, by_march, hire, march, set_disabled, Teammate }
 import ./work_mail { news_for, settled }
 import ./workloads { Workloads }
 
@@ -457,13 +456,13 @@ fn compare_for_weeks(
       if step % 10 == 0 {
         (hours, leaver) = (5 + dice.below(23), Person.all[1 + step / 10 % 4])
         wait(5s)  // Any mail that's still queued for them would be dropped.
-        admin.send(Server.people.set_disabled(people[Int(leaver)].id, true))
+        set_disabled(people[Int(leaver)].id, true)
         paper.has_left = leaver
         move_clock(1h * hours)
         for _ in 0..hours { paper.pass_hour() }
         paper.compare(dana.send(Server.outlines.around(top)))
 
-        admin.send(Server.people.set_disabled(people[Int(leaver)].id, false))
+        set_disabled(people[Int(leaver)].id, false)
         paper.has_left = none
         people[Int(leaver)].client = signed_in(leaver.name)
       }

@@ -1,5 +1,5 @@
 import calls { Edit }
-import test_tabs { open_tab }
+import test_tabs
 import server/scenarios { TestClient, anonymous, checkpoint, start }
 import ./account { mailed_code, signed_in }
 import ./delegating { Request }

@@ -6,6 +6,7 @@ import server/scenarios { move_clock, TestClient }
 import ../share/calendars { Counting }
 import ../share/days
 import ../share/status { Status }
+import ./account { signed_in }
 import ./chains { Place, Plan }
 import ./delegating { Request }
 import ./holidays
@@ -23,14 +24,21 @@ pub fn hire(name: Str, role: Role = :member) -> Teammate {
   Teammate { client, id }
 }
 
+// The admin disables their account, which signs them out, or enables it again.
+pub fn set_disabled(person_id: Str, is_disabled: Bool) {
+  signed_in("admin").send(Server.people.set_disabled(person_id, is_disabled))
+}
+
 pub fn march(day: Int) -> time.Date { time.Date.of(2027, 3, day) else panic("not in March") }
 
 pub fn by_march(day: Int, review_days: Int) -> Plan { Plan { needed_by: march(day), review_days } }
 
 pub fn skip_days(count: Int) { move_clock(24h * count) }
 
-pub fn ask(holder: Teammate, title: Str) -> Request {
-  Request { title, brief: "The brief for {title}", holder_id: holder.id }
+pub fn ask(holder: Teammate, title: Str) -> Request { ask_by_id(holder.id, title) }
+
+pub fn ask_by_id(holder_id: Str, title: Str) -> Request {
+  Request { title, brief: "The brief for {title}", holder_id }
 }
 
 pub fn Teammate.send<T: Owned>(self, call: ExportCall<T>) -> T { @client.send(call) }
@@ -56,7 +64,19 @@ pub fn Teammate.assign(
   plan: Plan,
   counting: Counting = :calendar_days,
 ) -> Place {
-  Place { chain_id: @send(Server.delegating.assign(ask(holder, title), plan, counting)), number: 0 }
+  @assign_by_id(holder.id, title, plan, counting)
+}
+
+// For someone who has only been invited. They have no session, so they aren't a Teammate.
+pub fn Teammate.assign_by_id(
+  self,
+  holder_id: Str,
+  title: Str,
+  plan: Plan,
+  counting: Counting = :calendar_days,
+) -> Place {
+  chain_id = @send(Server.delegating.assign(ask_by_id(holder_id, title), plan, counting))
+  Place { chain_id, number: 0 }
 }
 
 pub fn Teammate.hand_down(

@@ -1,15 +1,13 @@
 import calls { Edit }
 import time
 import server/scenarios { Checkpoint, checkpoint, kill, start, wait }
-import ./account { signed_in }
 import ./chains { Plan }
 import ./history
 import ./main { play }
 import ./parts { Wording }
-import ./people
 import ./reviewing
 import ./scheduling
-import ./team { hire, Line, line_of_four }
+import ./team { hire, Line, line_of_four, set_disabled }
 
 // The first line of each mail that they've been sent.
 pub fn news_for(name: Str, since: Checkpoint) -> List<Text> {
@@ -44,7 +42,7 @@ test "mail survives a restart and an odd title, and stops for someone who's left
   play(() => {
     Line { marco, lena, sam, report, budget, .. } = line_of_four()
     since = settled()
-    signed_in("admin").send(Server.people.set_disabled(lena.id, true))
+    set_disabled(lena.id, true)
     marco.send(Server.history.comment(budget, "Are you there?"))
     _ = marco.hand_down(report, sam, "Photos\r\nBcc: x@example.com", 4)
     kill()

@@ -1,8 +1,6 @@
 import server/scenarios
-import ./account { signed_in }
 import ./main { play }
-import ./people
-import ./team { by_march, hire, Line, march, skip_days, Teammate, working_line }
+import ./team { by_march, hire, Line, march, set_disabled, skip_days, Teammate, working_line }
 import ./workloads
 
 // How many parts the reader is told that the holder has, and the title of the next.
@@ -88,9 +86,8 @@ test "work is only left out once both its director and its top part's holder hav
   play(() => {
     Line { dana, marco, lena, sam, .. } = working_line()
     (dana_left, marco_left) = (each(false, true), each(false, true))
-    admin = signed_in("admin")
-    admin.send(Server.people.set_disabled(dana.id, dana_left))
-    admin.send(Server.people.set_disabled(marco.id, marco_left))
+    set_disabled(dana.id, dana_left)
+    set_disabled(marco.id, marco_left)
     expect (lena.is_told(sam) is none) == (dana_left and marco_left)
   })
 }

@@ -181,7 +181,7 @@ test "extra spaces, typed or in an account's name, don't change who is listed or
     dana = hire("Dana", :director)
     for name in ["Sam ", "Sam Patel", "Kim  Sam\u{a0}Lee ", "İrem  Kaya", "Ali İrem Kaya"] {
       id = dana.invite(name)
-      _ = dana.assign(Teammate { ..dana, id }, "Memo", by_march(26, 3))
+      _ = dana.assign_by_id(id, "Memo", by_march(26, 3))
     }
 
     tab = dana.assigning("Pay review")

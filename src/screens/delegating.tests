@@ -1,9 +1,7 @@
 import test_tabs { BrowserTab, css, role }
 import server/scenarios
-import /src/account { signed_in }
 import /src/main { play }
-import /src/people
-import /src/team { hire, Line, line_of_four, skip_days }
+import /src/team { hire, Line, line_of_four, set_disabled, skip_days }
 
 pub fn fill_in(tab: BrowserTab, title: Str, name: Str) {
   tab.type("Title", title)
@@ -110,7 +108,7 @@ test "there's no warning for a part that will be due today" with scenarios, test
 test "the people on offer leave out those above, and those who've left" with scenarios, test_tabs {
   play(() => {
     Line { lena, budget, .. } = line_of_four()
-    signed_in("admin").send(Server.people.set_disabled(hire("tamara").id, true))
+    set_disabled(hire("tamara").id, true)
     tab = lena.open(budget)
     tab.click("Hand down a part")
     tab.type("Give it to", "a")
@@ -173,7 +171,7 @@ test "someone who leaves after they were picked is refused at the field" with sc
     tab = lena.open(budget)
     tab.click("Hand down a part")
     fill_in(tab, "Totals", "sam")
-    signed_in("admin").send(Server.people.set_disabled(sam.id, true))
+    set_disabled(sam.id, true)
     test_tabs.wait(3s)
     tab.click("Hand down")
     expect field_errors(tab) == ["That person has no active account."]

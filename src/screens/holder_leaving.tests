@@ -5,9 +5,8 @@ import /src/chains { Place }
 import /src/main { play }
 import /src/people
 import /src/reviewing
-import /src/team { by_march, hire, Line, Teammate, working_line }
+import /src/team { by_march, hire, Line, set_disabled, Teammate, working_line }
 import /src/work_mail { news_for, settled }
-import ./leaving { set_disabled }
 
 fn alerts(tab: BrowserTab) -> List<Text> { tab.texts(css(".alert")) }
 
@@ -22,7 +21,7 @@ test "a part whose holder has left says so, until they're back or it's taken bac
     sam.submit(figures)
     (desk, screen, danas) = (marco.desk(), marco.open(budget), dana.open(budget))
     since = settled()
-    set_disabled(lena, true)
+    set_disabled(lena.id, true)
     wait(3s)
     notice = "Lena has left, so nobody can finish “Budget”."
     expect alerts(desk) == ["{notice} {advice}"] and alerts(screen) == ["{notice} {advice}"]
@@ -33,11 +32,11 @@ test "a part whose holder has left says so, until they're back or it's taken bac
     wait(5m)
     for name in ["dana", "marco", "lena", "sam"] { expect news_for(name, since).is_empty() }
 
-    set_disabled(lena, false)
+    set_disabled(lena.id, false)
     wait(3s)
     for tab in [desk, screen, danas] { expect alerts(tab).is_empty() }
 
-    set_disabled(lena, true)
+    set_disabled(lena.id, true)
     wait(3s)
     expect alerts(desk) == ["{notice} {advice}"]
     marco.take_back(budget)
@@ -51,7 +50,7 @@ test "a result from someone who has left has no notice, until it's returned"
   play(() => {
     Line { lena, sam, figures, .. } = working_line()
     sam.submit(figures)
-    set_disabled(sam, true)
+    set_disabled(sam.id, true)
     expect alerts(lena.desk()).is_empty()
     lena.send_back(figures)
     for tab in [lena.desk(), lena.open(figures)] {
@@ -64,7 +63,7 @@ test "someone who is invited has only left once that's withdrawn" with scenarios
   play(() => {
     dana = hire("Dana", :director)
     nina_id = dana.invite("Nina")
-    _ = dana.assign(Teammate { ..dana, id: nina_id }, "Memo", by_march(26, 3), :working_days)
+    _ = dana.assign_by_id(nina_id, "Memo", by_march(26, 3), :working_days)
     desk = dana.desk()
     expect alerts(desk).is_empty()
     dana.send(Server.people.withdraw(nina_id))
@@ -80,13 +79,13 @@ test "someone who is invited has only left once that's withdrawn" with scenarios
 test "work that's on nobody's desk gets no notice about a holder" with scenarios, test_tabs {
   play(() => {
     Line { dana, marco, lena, sam, figures, .. } = working_line()
-    for person in [dana, copy marco, sam] { set_disabled(person, true) }
+    for person in [dana, copy marco, sam] { set_disabled(person.id, true) }
     desk = lena.desk()
     expect desk.is_visible("Your desk is clear") and alerts(desk).is_empty()
     expect alerts(lena.open(figures))
       == ["Dana and Marco have both left, so nobody can finish “Report”. It's on nobody's desk."]
 
-    set_disabled(marco, false)
+    set_disabled(marco.id, false)
     wait(3s)
     expect alerts(desk) == ["Sam has left, so nobody can finish “Figures”. {advice}"]
   })
@@ -138,7 +137,7 @@ test "whoever leaves, and at whatever stage, just the parts that are stuck say s
     people = [copy line.dana, copy line.marco, copy line.lena, copy line.sam]
     parts = [("Marco", "Report"), ("Lena", "Budget"), ("Sam", "Figures")]
     for level, person in people {
-      if has_left[level] { set_disabled(person, true) }
+      if has_left[level] { set_disabled(person.id, true) }
     }
 
     is_on_desks = not (has_left[0] and has_left[1])
@@ -168,7 +167,7 @@ test "the longest title and name stay inside the notice, even on a phone"
   play(() => {
     dana = hire("Dana", :director)
     id = dana.invite("N".repeat(100))
-    _ = dana.assign(Teammate { ..dana, id }, "W".repeat(120), by_march(26, 3))
+    _ = dana.assign_by_id(id, "W".repeat(120), by_march(26, 3))
     dana.send(Server.people.withdraw(id))
     tab = dana.desk()
     tab.resize(320, 700)

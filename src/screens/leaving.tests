@@ -5,13 +5,8 @@ import /src/account { signed_in }
 import /src/desk
 import /src/main { play }
 import /src/parts
-import /src/people
 import /src/reviewing
-import /src/team { by_march, hire, Line, line_of_four, skip_days, Teammate }
-
-pub fn set_disabled(person: Teammate, is_disabled: Bool) {
-  signed_in("admin").send(Server.people.set_disabled(person.id, is_disabled))
-}
+import /src/team { by_march, hire, Line, line_of_four, set_disabled, skip_days, Teammate }
 
 fn states_in_all_work(person: Teammate) -> List<Text> {
   person.client.open_tab("/work").texts(css("tbody .badge"))
@@ -25,7 +20,7 @@ test "work leaves desks once it's submitted to a director who has left, until th
   play(() => {
     Line { dana, marco, lena, sam, report, budget, figures } = line_of_four()
     skip_days(9)
-    set_disabled(dana, true)
+    set_disabled(dana.id, true)
     (marcos, sams) = (marco.client.open_tab("/"), sam.open(figures))
     marcos.click(css(".tray-to_do a", text: "Report"))
     for tab in [marcos, sams] {
@@ -61,7 +56,7 @@ test "work leaves desks once it's submitted to a director who has left, until th
     expect marco.client.post_call(accepting).status() == 403
     expect dana.client.post_call(accepting).status() == 401
 
-    set_disabled(dana, false)
+    set_disabled(dana.id, false)
     wait(1s)
     expect watching.texts(css(".tray-sent_up a")) == ["Report"] and tab.count(css(".alert")) == 0
     expect states_in_all_work(marco) == ["In final review"]
@@ -84,7 +79,7 @@ test "work that was submitted before its director left goes too, and no other wo
     dana.accept(memo)
     dana.take_back(photos)
 
-    set_disabled(dana, true)
+    set_disabled(dana.id, true)
     skip_days(9)
     kill()
     start([])
@@ -100,7 +95,7 @@ test "a part that's submitted to a manager who has left stays on desks, and nobo
   play(() => {
     Line { marco, lena, sam, figures, .. } = line_of_four()
     sam.submit(figures)
-    set_disabled(lena, true)
+    set_disabled(lena.id, true)
     expect sam.client.open_tab("/").texts(css(".tray-sent_up a")) == ["Figures"]
     expect sam.open(figures).count(css(".alert")) == 0
     expect marco.refusal(Server.reviewing.accept(marco.sees(figures), ""))
@@ -117,9 +112,9 @@ test "work leaves desks while its director and its top part's holder have both l
     Line { dana, marco, lena, sam, figures, .. } = line_of_four()
     (deadlines, sams) = (sam.deadlines(figures), sam.client.open_tab("/"))
     skip_days(9)
-    set_disabled(marco, true)
+    set_disabled(marco.id, true)
     expect states_in_all_work(sam) == ["On track"]
-    set_disabled(dana, true)
+    set_disabled(dana.id, true)
     wait(3s)
     for person in [lena, sam] {
       expect person.client.open_tab("/").is_visible("Your desk is clear")
@@ -129,7 +124,7 @@ test "work leaves desks while its director and its top part's holder have both l
     expect sam.open(figures).texts(css(".alert")) == [both_left]
 
     (back, alerts) = each((copy marco, [Text(will_clear)].list()), (copy dana, List<Text>()))
-    set_disabled(back, false)
+    set_disabled(back.id, false)
     wait(3s)
     expect sams.texts(css(".tray-to_do a")) == ["Figures"]
     expect lena.client.open_tab("/").texts(css(".tray-to_do a")) == ["Budget"]
@@ -147,12 +142,12 @@ test "when both have left, submitted work stays off desks, and work that's over 
     dana.take_back(memo)
     marco.take_back(budget)
     marco.submit(report)
-    for person in [copy dana, copy marco] { set_disabled(person, true) }
+    for person in [copy dana, copy marco] { set_disabled(person.id, true) }
     expect states_in_all_work(lena) == ["Director has left", "Taken back"]
     expect lena.open(budget).texts(css(".alert")) == [both_left]
     expect lena.open(draft).count(css(".alert")) == 0
 
-    set_disabled(marco, false)
+    set_disabled(marco.id, false)
     expect lena.send(Server.desk.mine()).chains.is_empty()
   })
 }

@@ -1,11 +1,10 @@
 // The line under each name, in the forms that assign work and hand a part down.
 import test_tabs { BrowserTab, css, wait }
 import server/scenarios
-import /src/account { signed_in }
 import /src/chains { Place }
 import /src/main { play }
 import /src/people
-import /src/team { by_march, hire, Line, skip_days, Teammate, working_line }
+import /src/team { by_march, hire, Line, set_disabled, skip_days, Teammate, working_line }
 import ./delegating { choose }
 
 const figures_line = "1 part in hand. Next: Figures, due Fri, Mar 12"
@@ -145,10 +144,10 @@ test "a new holiday only moves a line once it's taken up" with scenarios, test_t
 
 test "work that's on nobody's desk is in nobody's line" with scenarios, test_tabs {
   play(() => {
-    (Line { dana, marco, lena, budget, .. }, admin) = (working_line(), signed_in("admin"))
-    for leaver in [dana, copy marco] { admin.send(Server.people.set_disabled(leaver.id, true)) }
+    Line { dana, marco, lena, budget, .. } = working_line()
+    for leaver in [dana, copy marco] { set_disabled(leaver.id, true) }
     expect lena.line_for_sam(budget) is none
-    admin.send(Server.people.set_disabled(marco.id, false))
+    set_disabled(marco.id, false)
     expect lena.line_for_sam(budget) == figures_line
   })
 }
@@ -168,10 +167,9 @@ test "someone who is invited under a freed name doesn't inherit its work"
     with scenarios, test_tabs {
   play(() => {
     dana = hire("Dana", :director)
-    dana.send(Server.people.invite("Sam", "first.sam@example.com", :member))
-    first = dana.send(Server.people.list()).first_where(it => it.name == "Sam") else panic("no Sam")
-    _ = dana.assign(Teammate { ..dana, id: first.id }, "Memo", by_march(8, 2))
-    dana.send(Server.people.withdraw(first.id))
+    first_id = dana.invite("Sam")
+    _ = dana.assign_by_id(first_id, "Memo", by_march(8, 2))
+    dana.send(Server.people.withdraw(first_id))
     _ = hire("Sam")
     expect dana.line_for_sam() is none
   })
