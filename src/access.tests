@@ -12,7 +12,7 @@ import ./main { play }
 import ./parts
 import ./people { invited }
 import ./scheduling
-import ./team { ask, by_march, hire, Line, line_of_four, march }
+import ./team { ask, by_march, calendar_line, hire, Line, march }
 
 // This fails if a user can see or change what's another's, or use what's only for staff. It finds
 // each export by itself, so only what the app is meant to share is listed here.
@@ -70,7 +70,7 @@ test "nobody outside a chain can tell that it exists, not even an admin" with sc
 test "nobody below or beside a part can tell that it has a comment or a file" with scenarios {
   set_time_limit(5m)
   two_worlds.run(play, worlds => {
-    Line { marco, lena, sam, report, budget, .. } = line_of_four()
+    Line { marco, lena, sam, report, budget, .. } = calendar_line()
     tom = hire("tom")
     _ = marco.hand_down(report, tom, "Photos", 4)
     listed = worlds.secretly(owner: lena.client, outsiders: [sam.client, tom.client], () => {

@@ -2,7 +2,7 @@ import calls { ExportCall }
 import test_tabs { css }
 import server/scenarios { anonymous }
 import ./main { play }
-import ./team { hire, Line, line_of_four }
+import ./team { calendar_line, hire, Line }
 
 pub fn attaching(place: Place, name: Str, text: Str) -> ExportCall<()> {
   file = calls.Upload<10_000_000> {
@@ -16,7 +16,7 @@ pub fn attaching(place: Place, name: Str, text: Str) -> ExportCall<()> {
 
 test "a file is sent only to its part's holder and those above" with scenarios {
   play(() => {
-    Line { dana, lena, sam, budget, figures, .. } = line_of_four()
+    Line { dana, lena, sam, budget, figures, .. } = calendar_line()
     lena.send(attaching(budget, "budget.csv", "rent,900"))
     id = copy lena.send(Server.attachments.list(budget))[0].id
     address = "/files/{budget.key()}/{id}"
@@ -30,7 +30,7 @@ test "a file is sent only to its part's holder and those above" with scenarios {
 
 test "only its uploader removes a file, and none changes after a submission" with scenarios {
   play(() => {
-    Line { lena, sam, figures, .. } = line_of_four()
+    Line { lena, sam, figures, .. } = calendar_line()
     for number in 0..20 { sam.send(attaching(figures, "{number}.csv", "1,2")) }
     expect sam.refusal(attaching(figures, "more.csv", "3"))
       == "A part can't have more than 20 files."
@@ -45,7 +45,7 @@ test "only its uploader removes a file, and none changes after a submission" wit
 
 test "files that are dropped on a part go up with its result" with scenarios, test_tabs {
   play(() => {
-    Line { lena, sam, figures, .. } = line_of_four()
+    Line { lena, sam, figures, .. } = calendar_line()
     tab = sam.open(figures)
     for name in ["north.csv", "draft.csv"] { tab.add_file(name, "text/csv", "1,2") }
     tab.drop_files(css(".drop-zone"), ["north.csv", "draft.csv"])

@@ -2,11 +2,11 @@ import server/scenarios
 import ./main { play }
 import ./reviewing
 import ./scheduling
-import ./team { ask, ask_by_id, by_march, hire, Line, line_of_four, set_disabled, skip_days }
+import ./team { ask, ask_by_id, by_march, calendar_line, hire, Line, set_disabled, skip_days }
 
 test "a director can assign work to any active colleague, and a member can't" with scenarios {
   play(() => {
-    (dana, marco) = (hire("dana", :director), hire("marco"))
+    (dana, marco) = (hire("Dana", :director), hire("Marco"))
     plan = by_march(26, 3)
     _ = dana.send(Server.delegating.assign(ask(marco, "Report"), plan, :calendar_days))
     expect marco.refusal(Server.delegating.assign(ask(dana, "Report"), plan, :calendar_days))
@@ -25,7 +25,7 @@ test "a director can assign work to any active colleague, and a member can't" wi
 
 test "work can be due on the day that it's assigned, but not before" with scenarios {
   play(() => {
-    (dana, marco) = (hire("dana", :director), hire("marco"))
+    (dana, marco) = (hire("Dana", :director), hire("Marco"))
     _ = dana.send(Server.delegating.assign(ask(marco, "Report"), by_march(4, 3), :calendar_days))
     expect dana.refusal(
       Server.delegating.assign(ask(marco, "Report"), by_march(4, 4), :calendar_days)
@@ -35,7 +35,7 @@ test "work can be due on the day that it's assigned, but not before" with scenar
 
 test "each deadline is the one above it, minus the review days reserved there" with scenarios {
   play(() => {
-    Line { marco, sam, report, figures, .. } = line_of_four()
+    Line { marco, sam, report, figures, .. } = calendar_line()
     _ = marco.hand_down(report, sam, "Photos", 4)
     expect sam.deadlines(figures) == [23, 19, 17, 19]
   })
@@ -43,7 +43,7 @@ test "each deadline is the one above it, minus the review days reserved there" w
 
 test "only its holder hands work down, and never back up the line" with scenarios {
   play(() => {
-    Line { dana, marco, lena, sam, budget, .. } = line_of_four()
+    Line { dana, marco, lena, sam, budget, .. } = calendar_line()
     tom = hire("tom")
     to_tom = Server.delegating.hand_down(budget, ask(tom, "Totals"), 2)
     expect marco.refusal(to_tom) == "Only the person who holds this work can do that."
@@ -59,7 +59,7 @@ test "only its holder hands work down, and never back up the line" with scenario
 test "a part can't be handed down to a disabled account, or to an id that's nobody's"
     with scenarios {
   play(() => {
-    Line { lena, budget, .. } = line_of_four()
+    Line { lena, budget, .. } = calendar_line()
     tom = hire("tom")
     set_disabled(tom.id, true)
     for holder_id in [copy tom.id, "nobody", ""] {
@@ -69,17 +69,17 @@ test "a part can't be handed down to a disabled account, or to an id that's nobo
     }
 
     choosing = Server.delegating.colleagues(budget)
-    expect lena.send(choosing).map(it => it.name) == ["Admin", "sam"]
+    expect lena.send(choosing).map(it => it.name) == ["Admin", "Sam"]
 
     set_disabled(tom.id, false)
-    expect lena.send(choosing).map(it => it.name) == ["Admin", "sam", "tom"]
+    expect lena.send(choosing).map(it => it.name) == ["Admin", "Sam", "tom"]
     expect lena.hand_down(budget, tom, "Totals", 2).number == 3
   })
 }
 
 test "handing down a part can't move another's deadline, but it can start out late" with scenarios {
   play(() => {
-    Line { lena, sam, budget, figures, .. } = line_of_four()
+    Line { lena, sam, budget, figures, .. } = calendar_line()
     totals = ask(hire("tom"), "Totals")
     expect lena.refusal(Server.delegating.hand_down(budget, totals, 5))
       == "You've already reserved 2 days to review the parts of this work."
@@ -92,7 +92,7 @@ test "handing down a part can't move another's deadline, but it can start out la
 test "a part that starts out late has to be accepted, and can't be brought further forward"
     with scenarios {
   play(() => {
-    Line { dana, marco, lena, budget, figures, .. } = line_of_four()
+    Line { dana, marco, lena, budget, figures, .. } = calendar_line()
     skip_days(18)
     lena.take_back(figures)
     _ = lena.hand_down(budget, hire("tom"), "Figures", 2)
@@ -129,7 +129,7 @@ test "a chain has room for 200 parts" {
 
 test "taking a part back calls off what's unfinished below it, and nothing else" with scenarios {
   play(() => {
-    Line { dana, marco, lena, sam, report, budget, figures } = line_of_four()
+    Line { dana, marco, lena, sam, report, budget, figures } = calendar_line()
     tom = hire("tom")
     receipts = sam.hand_down(figures, tom, "Receipts", 1)
     photos = marco.hand_down(report, tom, "Photos", 4)
@@ -155,7 +155,7 @@ test "taking a part back calls off what's unfinished below it, and nothing else"
 
 test "someone who takes back their only part can do the work themselves" with scenarios {
   play(() => {
-    Line { marco, lena, budget, figures, .. } = line_of_four()
+    Line { marco, lena, budget, figures, .. } = calendar_line()
     lena.take_back(figures)
     lena.submit(budget)
     marco.accept(budget)

@@ -3,7 +3,7 @@ import server/scenarios
 import ./main { play }
 import ./parts { Wording }
 import ./scheduling
-import ./team { by_march, Line, line_of_four }
+import ./team { by_march, calendar_line, Line }
 
 // Does whatever adds this event to the history of Sam's part. A new kind of event has to be listed.
 fn cause(event: Event, line: Line, round: Int) {
@@ -51,7 +51,7 @@ test "whatever people repeat, a history stays short enough to read, and its part
   )
 
   play(() => {
-    line = line_of_four()
+    line = calendar_line()
     Line { lena, sam, budget, figures, .. } = line
     expect repeat_until_refused(event, line).contains("is full")
     expect lena.send(Server.parts.details(figures)).history.size == size

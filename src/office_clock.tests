@@ -9,15 +9,15 @@ import ./main { play_in_zone }
 import ./outlines
 import ./overview
 import ./scheduling
-import ./team { ask, by_march, Line, line_of_four, march }
+import ./team { ask, by_march, calendar_line, Line, march }
 
-// Starts the line of four, and runs the scene on the last evening of Sam's part, which is March 17,
-// or else ten minutes later. It's given the day.
+// Starts the line in calendar days, and runs the scene on the last evening of Sam's part, which is
+// March 17, or else ten minutes later. It's given the day.
 fn around_midnight(scene: fn(Line, Int)) {
   (time_zone, hours_ahead) = each(("UTC0", 0), ("JST-9", 9), ("HST10", -10))
   (day, past_midnight) = each((17, -5m), (18, 5m))
   play_in_zone(time_zone, () => {
-    line = line_of_four()
+    line = calendar_line()
     move_clock(24h * 17 - 1h * (9 + hours_ahead) + past_midnight)
     scene(line, day)
   })

@@ -3,7 +3,7 @@ import server/scenarios { kill, start }
 import ./main { play }
 import ./outlines
 import ./scheduling
-import ./team { by_march, hire, Line, line_of_four, skip_days }
+import ./team { by_march, calendar_line, hire, Line, skip_days }
 
 fn lena_reserves(line: Line, from: Int, to: Int) {
   _ = line.lena.send(Server.scheduling.set_review_days(line.budget, Edit.of(from, to)))
@@ -12,7 +12,7 @@ fn lena_reserves(line: Line, from: Int, to: Int) {
 test "a holder answers for the late days before a review and after it, even after a restart"
     with scenarios {
   play(() => {
-    line = line_of_four()
+    line = calendar_line()
     skip_days(18)
     line.sam.submit(line.figures)
     skip_days(3)
@@ -30,7 +30,7 @@ test "a holder answers for the late days before a review and after it, even afte
 test "a deadline that's moved into the past while a result is in doesn't count against its holder"
     with scenarios {
   play(() => {
-    line = line_of_four()
+    line = calendar_line()
     skip_days(14)
     line.sam.submit(line.figures)
     skip_days(1)
@@ -45,7 +45,7 @@ test "a deadline that's moved into the past while a result is in doesn't count a
 test "each day goes by the deadline that it began with, if that's put off and brought back"
     with scenarios {
   play(() => {
-    line = line_of_four()
+    line = calendar_line()
     skip_days(18)
     later = Edit.of(by_march(26, 3), by_march(31, 3))
     _ = line.dana.send(Server.scheduling.set_plan(line.report.chain_id, later))
@@ -63,7 +63,7 @@ test "each day goes by the deadline that it began with, if that's put off and br
 
 test "someone who can't open a part is sent the same figures for it" with scenarios {
   play(() => {
-    (line, tom) = (line_of_four(), hire("tom"))
+    (line, tom) = (calendar_line(), hire("tom"))
     photos = line.marco.hand_down(line.report, tom, "Photos", 4)
     line.sam.submit(line.figures)
     skip_days(21)

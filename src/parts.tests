@@ -1,16 +1,16 @@
 import server/scenarios
 import ./main { play }
 import ./outlines
-import ./team { by_march, hire, Line, line_of_four, Teammate }
+import ./team { by_march, calendar_line, hire, Line, Teammate }
 
 test "a part's history is open to its holder and those above, and not below" with scenarios {
   play(() => {
-    Line { dana, marco, lena, sam, budget, .. } = line_of_four()
+    Line { dana, marco, lena, sam, budget, .. } = calendar_line()
     lena.send(Server.history.comment(budget, "Which year?"))
     dana.send(Server.history.comment(budget, "This one."))
     entries = marco.send(Server.parts.details(budget)).history
     expect entries.map(entry => "{entry.author}: {entry.text}")
-      == ["marco: The brief for Budget", "lena: Which year?", "dana: This one."]
+      == ["Marco: The brief for Budget", "Lena: Which year?", "Dana: This one."]
 
     closed = "Only its holder and the people above them can open that part."
     expect sam.refusal(Server.parts.details(budget)) == closed
@@ -22,7 +22,7 @@ test "a part's history is open to its holder and those above, and not below" wit
 
 test "only the asker can reword a part, and its first brief stays on record" with scenarios {
   play(() => {
-    Line { dana, marco, lena, budget, .. } = line_of_four()
+    Line { dana, marco, lena, budget, .. } = calendar_line()
     first = lena.send(Server.parts.details(budget)).wording
     second = Wording { title: "Next year's budget", brief: "In euros." }
     rewording = Server.parts.reword(budget, Edit.of(first, second))
@@ -40,7 +40,7 @@ test "only the asker can reword a part, and its first brief stays on record" wit
 
 test "only the director who took work back is offered to give it again" with scenarios {
   play(() => {
-    (dana, omar) = (hire("dana", :director), hire("omar", :director))
+    (dana, omar) = (hire("Dana", :director), hire("omar", :director))
     memo = dana.assign(omar, "Memo", by_march(26, 3))
     dana.take_back(memo)
     expect dana.send(Server.parts.details(memo)).may_give_again
@@ -50,7 +50,7 @@ test "only the director who took work back is offered to give it again" with sce
 
 test "holding one branch opens all that's below it, and nothing in another" with scenarios {
   play(() => {
-    Line { dana, marco, lena, sam, report, figures, .. } = line_of_four()
+    Line { dana, marco, lena, sam, report, figures, .. } = calendar_line()
     tom = hire("tom")
     receipts = sam.hand_down(figures, tom, "Receipts", 1)
     photos = marco.hand_down(report, tom, "Photos", 4)

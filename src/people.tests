@@ -8,7 +8,7 @@ import ./outlines
 import ./people
 import ./reset
 import ./roles { Role }
-import ./team { Line, line_of_four }
+import ./team { calendar_line, Line }
 
 // Returns someone whom the admin has invited, and their account's id. Their address is made from
 // their first name.
@@ -176,7 +176,7 @@ test "an invitation is only withdrawn by a higher rank, and before it's accepted
 test "someone whose invitation is withdrawn is still named on their work, and gets no more"
     with scenarios {
   play(() => {
-    Line { dana, lena, budget, .. } = line_of_four()
+    Line { dana, lena, budget, .. } = calendar_line()
     (ann_id, _) = invitation("ann")
     request = Request { title: "Totals", brief: "", holder_id: ann_id }
     totals = lena.send(Server.delegating.hand_down(budget, request, 2))

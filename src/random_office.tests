@@ -11,7 +11,7 @@ import ./main { play }
 import ./parts { Details }
 import ./reviewing
 import ./scheduling
-import ./team { ask, by_march, hire, Line, line_of_four, Teammate }
+import ./team { ask, by_march, calendar_line, hire, Line, Teammate }
 
 fn attempt(person: Teammate, action: Action, details: Details, helper: Teammate) -> Reply {
   (client, place, seen) = (person.client, details.version.place, Seen.of(details.version))
@@ -38,7 +38,7 @@ test "the server does just what the page offers, and refuses the rest" with scen
   set_time_limit(5m)
   seed = each(0..8)
   play(() => {
-    Line { dana, marco, lena, sam, report, .. } = line_of_four()
+    Line { dana, marco, lena, sam, report, .. } = calendar_line()
     (people, tom) = ([copy dana, marco, lena, sam], hire("tom"))
     var dice = random.new(seed)
     for _ in 0..150 {

@@ -5,7 +5,7 @@ import ./chains { Part }
 import ./main { play }
 import ./outlines
 import ./scheduling
-import ./team { by_march, hire, Line, line_of_four, skip_days }
+import ./team { by_march, calendar_line, hire, Line, skip_days }
 
 // Marco has handed down parts that are due on day 10. Each arrives on the day given, if ever.
 test "the days lost are those that begin with a part still out" (
@@ -46,27 +46,27 @@ fn losses(line: Line) -> List<Text> {
 
 test "a late part eats its asker's review days first, and then those further up" with scenarios {
   play(() => {
-    line = line_of_four()
+    line = calendar_line()
     skip_days(16)
     expect losses(line).is_empty()
     skip_days(1)
-    expect losses(line) == ["lena 1: Figures"]
+    expect losses(line) == ["Lena 1: Figures"]
     skip_days(1)
-    expect losses(line) == ["lena 2: Figures"]
+    expect losses(line) == ["Lena 2: Figures"]
     skip_days(1)
-    expect losses(line) == ["marco 1: Figures", "lena 2: Figures"]
+    expect losses(line) == ["Marco 1: Figures", "Lena 2: Figures"]
     skip_days(8)
-    expect losses(line) == ["dana 3: Figures", "marco 4: Figures", "lena 2: Figures"]
+    expect losses(line) == ["Dana 3: Figures", "Marco 4: Figures", "Lena 2: Figures"]
   })
 }
 
 test "once a late part is in, the delay belongs to whoever has it" with scenarios {
   play(() => {
-    line = line_of_four()
+    line = calendar_line()
     skip_days(17)
     line.sam.submit(line.figures)
     skip_days(3)
-    expect losses(line) == ["marco 2: Budget", "lena 1: Figures"]
+    expect losses(line) == ["Marco 2: Budget", "Lena 1: Figures"]
 
     later = Edit.of(by_march(26, 3), by_march(28, 3))
     _ = line.dana.send(Server.scheduling.set_plan(line.report.chain_id, later))
@@ -77,14 +77,14 @@ test "once a late part is in, the delay belongs to whoever has it" with scenario
 test "every branch that's stuck is blamed, once, and one that came in on time isn't"
     with scenarios {
   play(() => {
-    (line, tom) = (line_of_four(), hire("tom"))
+    (line, tom) = (calendar_line(), hire("tom"))
     _ = line.marco.hand_down(line.report, tom, "Photos", 4)
     _ = line.sam.hand_down(line.figures, tom, "Receipts", 1)
     _ = line.lena.hand_down(line.budget, tom, "Totals", 2)
     tom.submit(line.lena.hand_down(line.budget, tom, "Rents", 2))
     skip_days(19)
     expect losses(line)
-      == ["marco 1: Receipts, Totals, Photos", "lena 2: Receipts, Totals", "sam 1: Receipts"]
+      == ["Marco 1: Receipts, Totals, Photos", "Lena 2: Receipts, Totals", "Sam 1: Receipts"]
   })
 }
 
@@ -96,7 +96,7 @@ fn lateness_in(line: Line) -> List<Int> {
 test "a returned part is late from its deadline, and gets later until it's in again"
     with scenarios {
   play(() => {
-    line = line_of_four()
+    line = calendar_line()
     line.sam.submit(line.figures)
     skip_days(19)
     expect lateness_in(line) == [0, 1, 0]
@@ -104,7 +104,7 @@ test "a returned part is late from its deadline, and gets later until it's in ag
     // It's March 20, and the figures were due on the 17th.
     line.lena.send_back(line.figures)
     expect lateness_in(line) == [0, 1, 3]
-    expect losses(line) == ["marco 1: Figures", "lena 2: Figures"]
+    expect losses(line) == ["Marco 1: Figures", "Lena 2: Figures"]
     skip_days(2)
     expect lateness_in(line) == [0, 3, 5]
 
@@ -117,9 +117,9 @@ test "a returned part is late from its deadline, and gets later until it's in ag
 
 test "a late part that's taken back costs nobody any days" with scenarios {
   play(() => {
-    line = line_of_four()
+    line = calendar_line()
     skip_days(18)
-    expect losses(line) == ["lena 2: Figures"]
+    expect losses(line) == ["Lena 2: Figures"]
     line.lena.take_back(line.figures)
     expect lateness_in(line) == [0, 0, 0] and losses(line).is_empty()
   })
@@ -127,7 +127,7 @@ test "a late part that's taken back costs nobody any days" with scenarios {
 
 test "however its deadline moves, a result is never later than when it came in" with scenarios {
   play(() => {
-    line = line_of_four()
+    line = calendar_line()
     skip_days(18)
     line.sam.submit(line.figures)
     expect lateness_in(line) == [0, 0, 2]

@@ -2,14 +2,14 @@ import tasks
 import server/scenarios { kill, start }
 import ./delegating
 import ./main { play }
-import ./team { ask, hire, Line, line_of_four }
+import ./team { ask, calendar_line, hire, Line }
 
 const only_asker = "Only the person who handed this down can do that."
 const parts_first = "You can't submit this until you've accepted every part that you handed down."
 
 test "acceptance travels back up, one level at a time" with scenarios {
   play(() => {
-    Line { dana, marco, lena, sam, report, budget, figures } = line_of_four()
+    Line { dana, marco, lena, sam, report, budget, figures } = calendar_line()
     expect lena.refusal(Server.reviewing.submit(lena.sees(budget), "Done.")) == parts_first
     sam.submit(figures)
     expect lena.refusal(Server.reviewing.submit(lena.sees(budget), "Done.")) == parts_first
@@ -29,7 +29,7 @@ test "acceptance travels back up, one level at a time" with scenarios {
 
 test "nobody but its asker can accept or return a part, not even the director" with scenarios {
   play(() => {
-    Line { dana, marco, lena, sam, figures, .. } = line_of_four()
+    Line { dana, marco, lena, sam, figures, .. } = calendar_line()
     expect lena.refusal(Server.reviewing.submit(lena.sees(figures), "Done."))
       == "Only the person who holds this work can do that."
     expect lena.refusal(Server.reviewing.accept(lena.sees(figures), ""))
@@ -47,7 +47,7 @@ test "nobody but its asker can accept or return a part, not even the director" w
 
 test "submitted work can't gain an unaccepted part until it has been returned" with scenarios {
   play(() => {
-    Line { marco, lena, sam, budget, figures, .. } = line_of_four()
+    Line { marco, lena, sam, budget, figures, .. } = calendar_line()
     sam.submit(figures)
     lena.accept(figures)
     lena.submit(budget)
@@ -65,7 +65,7 @@ test "submitted work can't gain an unaccepted part until it has been returned" w
 test "a result that the asker hasn't seen isn't accepted, but a comment stops nothing"
     with scenarios {
   play(() => {
-    Line { lena, sam, figures, .. } = line_of_four()
+    Line { lena, sam, figures, .. } = calendar_line()
     sam.submit(figures)
     first_result = lena.sees(figures)
     lena.send_back(figures)
@@ -81,7 +81,7 @@ test "a result that the asker hasn't seen isn't accepted, but a comment stops no
 
 test "of a submission and a new part that are sent at once, just one is saved" with scenarios {
   play(() => {
-    Line { sam, figures, .. } = line_of_four()
+    Line { sam, figures, .. } = calendar_line()
     racing = [
       sam.client.new_call(Server.reviewing.submit(sam.sees(figures), "Done.")),
       sam.client.new_call(Server.delegating.hand_down(figures, ask(hire("tom"), "Totals"), 1)),
@@ -93,7 +93,7 @@ test "of a submission and a new part that are sent at once, just one is saved" w
 
 test "two people who submit parts of one chain at once are both saved" with scenarios {
   play(() => {
-    Line { lena, sam, budget, figures, .. } = line_of_four()
+    Line { lena, sam, budget, figures, .. } = calendar_line()
     tom = hire("tom")
     totals = lena.hand_down(budget, tom, "Totals", 2)
     racing = [
@@ -108,7 +108,7 @@ test "two people who submit parts of one chain at once are both saved" with scen
 test "an acceptance is saved once, through lost replies, crashes and a restart" with scenarios {
   set_time_limit(5m)
   play(() => {
-    Line { lena, sam, figures, .. } = line_of_four()
+    Line { lena, sam, figures, .. } = calendar_line()
     sam.submit(figures)
     accepting = Server.reviewing.accept(lena.sees(figures), "Thanks.")
     same_call = lena.client.with_header("idempotency-key", "first-acceptance")
@@ -123,7 +123,7 @@ test "an acceptance is saved once, through lost replies, crashes and a restart" 
 
 test "a submission and a return each need a note, whatever the page sends" with scenarios {
   play(() => {
-    Line { lena, sam, figures, .. } = line_of_four()
+    Line { lena, sam, figures, .. } = calendar_line()
     for (person, route) in [(sam, "submit"), (lena, "send_back")] {
       seen = person.client.post_call(Server.parts.details(figures)).json_at("version")
       for (note, status) in [(" ", 400), ("Done.", 200)] {
@@ -136,7 +136,7 @@ test "a submission and a return each need a note, whatever the page sends" with 
 
 test "a part isn't taken back over a result that its asker hasn't seen" with scenarios {
   play(() => {
-    Line { lena, sam, figures, .. } = line_of_four()
+    Line { lena, sam, figures, .. } = calendar_line()
     unfinished = lena.sees(figures)
     sam.submit(figures)
     expect lena.send(Server.delegating.take_back(unfinished, "")) fails e

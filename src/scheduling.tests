@@ -2,14 +2,14 @@ import tasks
 import server/scenarios { kill, start, wait }
 import ./main { play }
 import ./parts
-import ./team { by_march, hire, Line, line_of_four, march, skip_days, working_line }
+import ./team { by_march, calendar_line, hire, Line, march, skip_days, working_line }
 import ./work_mail { news_for, settled }
 import ./outlines
 
 test "a new final date or new review days move every deadline below, and none above"
     with scenarios {
   play(() => {
-    Line { dana, marco, sam, report, figures, .. } = line_of_four()
+    Line { dana, marco, sam, report, figures, .. } = calendar_line()
     _ = dana.send(
       Server.scheduling.set_plan(report.chain_id, Edit.of(by_march(26, 3), by_march(30, 2)))
     )
@@ -18,7 +18,7 @@ test "a new final date or new review days move every deadline below, and none ab
     expect sam.deadlines(figures) == [28, 18, 16]
 
     moved = copy sam.send(Server.parts.details(figures)).history[2]
-    expect moved.author == "marco"
+    expect moved.author == "Marco"
     expect moved.event == :rescheduled(march(22).day_number(), march(16).day_number())
     expect marco.send(Server.parts.details(report)).history.size == 2
   })
@@ -26,7 +26,7 @@ test "a new final date or new review days move every deadline below, and none ab
 
 test "people change only their own dates, and not from a screen that's behind" with scenarios {
   play(() => {
-    Line { dana, marco, report, .. } = line_of_four()
+    Line { dana, marco, report, .. } = calendar_line()
     later = Server.scheduling.set_plan(report.chain_id, Edit.of(by_march(26, 3), by_march(30, 3)))
     fewer = Server.scheduling.set_review_days(report, Edit.of(4, 1))
     expect marco.refusal(later) == "Only the person who handed this down can do that."
@@ -40,7 +40,7 @@ test "people change only their own dates, and not from a screen that's behind" w
 
 test "no deadline is moved back into the past, but a late part can be given a day" with scenarios {
   play(() => {
-    Line { marco, sam, report, figures, .. } = line_of_four()
+    Line { marco, sam, report, figures, .. } = calendar_line()
     expect marco.refusal(Server.scheduling.set_review_days(report, Edit.of(4, 21)))
       == "That would make “Figures” due on Sun, Feb 28, which has passed."
     _ = marco.send(Server.scheduling.set_review_days(report, Edit.of(4, 20)))
@@ -54,7 +54,7 @@ test "no deadline is moved back into the past, but a late part can be given a da
 test "a returned part can't be brought forward into the past, and its holder hears of each move"
     with scenarios {
   play(() => {
-    Line { dana, lena, sam, budget, figures, .. } = line_of_four()
+    Line { dana, lena, sam, budget, figures, .. } = calendar_line()
     sam.submit(figures)
     lena.send_back(figures)
     skip_days(15)
@@ -70,15 +70,15 @@ test "a returned part can't be brought forward into the past, and its holder hea
     _ = dana.send(Server.scheduling.set_plan(budget.chain_id, Edit.of(plan, by_march(28, 3))))
     wait(1m)
     expect news_for("sam", since) == [
-      "lena moved the deadline of “Figures” to Tue, Mar 16, 2027.",
-      "dana moved the deadline of “Figures” to Thu, Mar 18, 2027.",
+      "Lena moved the deadline of “Figures” to Tue, Mar 16, 2027.",
+      "Dana moved the deadline of “Figures” to Thu, Mar 18, 2027.",
     ]
   })
 }
 
 test "a part that's no longer being worked on doesn't stop a move, or hear of it" with scenarios {
   play(() => {
-    Line { lena, sam, budget, figures, .. } = line_of_four()
+    Line { lena, sam, budget, figures, .. } = calendar_line()
     sam.submit(figures)
     match each("submitted", "accepted", "taken back") {
       "accepted" => lena.accept(figures)
@@ -95,7 +95,7 @@ test "a part that's no longer being worked on doesn't stop a move, or hear of it
 
 test "someone who gets a part back hears of a move that was made while it was in" with scenarios {
   play(() => {
-    Line { dana, lena, sam, figures, .. } = line_of_four()
+    Line { dana, lena, sam, figures, .. } = calendar_line()
     sam.submit(figures)
     if each(false, true) { lena.accept(figures) }
     (since, sooner) = (settled(), Edit.of(by_march(26, 3), by_march(12, 3)))
@@ -103,8 +103,8 @@ test "someone who gets a part back hears of a move that was made while it was in
     lena.send_back(figures)
     wait(1m)
     expect news_for("sam", since).sorted() == [
+      "Lena returned “Figures”.",
       "The deadline of “Figures” has moved to Wed, Mar 3, 2027 since you submitted it.",
-      "lena returned “Figures”.",
     ]
   })
 }
@@ -198,7 +198,7 @@ test "a holiday that has begun stays one, even if the office drops it" with scen
 test "holidays aren't taken up in calendar days, after a submission, or from a screen that's behind"
     with scenarios {
   play(() => {
-    (dana, marco, omar) = (hire("dana", :director), hire("marco"), hire("omar", :admin))
+    (dana, marco, omar) = (hire("Dana", :director), hire("Marco"), hire("omar", :admin))
     plan = by_march(26, 3)
     (memo, report) =
       (dana.assign(marco, "Memo", plan), dana.assign(marco, "Report", plan, :working_days))

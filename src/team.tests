@@ -145,31 +145,29 @@ pub fn Teammate.deadlines(self, place: Place) -> List<Int> {
     .map(card => card.holder.due - march(1).day_number() + 1)
 }
 
+// Dana assigns the report to Marco, who hands the budget to Lena, who hands the figures to Sam.
 pub data Line {
-  dana: Teammate,   // The director needs the report by March 26, and reserves 3 days.
-  marco: Teammate,  // So the report is due on the 23rd, and he reserves 4.
-  lena: Teammate,   // So the budget is due on the 19th, and she reserves 2.
-  sam: Teammate,    // So the figures are due on the 17th.
+  dana: Teammate,
+  marco: Teammate,
+  lena: Teammate,
+  sam: Teammate,
   report: Place,
   budget: Place,
   figures: Place,
 }
 
-pub fn line_of_four() -> Line {
-  (dana, marco, lena, sam) = (hire("dana", :director), hire("marco"), hire("lena"), hire("sam"))
-  report = dana.assign(marco, "Report", by_march(26, 3))
-  budget = marco.hand_down(report, lena, "Budget", 4)
-  figures = lena.hand_down(budget, sam, "Figures", 2)
-  Line { dana, marco, lena, sam, report, budget, figures }
-}
+// The three parts are due on Tuesday the 23rd, Friday the 19th and Wednesday the 17th.
+pub fn calendar_line() -> Line { line_of_four(:calendar_days, lena_reserves: 2) }
 
-// Here Lena reserves 3, so in working days they're due on Tuesday the 23rd, Wednesday the 17th and
-// Friday the 12th.
-pub fn working_line() -> Line {
+// They're due on Tuesday the 23rd, Wednesday the 17th and Friday the 12th.
+pub fn working_line() -> Line { line_of_four(:working_days, lena_reserves: 3) }
+
+// Dana needs the report by Friday, March 26, and reserves 3 days. Marco reserves 4.
+fn line_of_four(counting: Counting, lena_reserves: Int) -> Line {
   (dana, marco, lena, sam) = (hire("Dana", :director), hire("Marco"), hire("Lena"), hire("Sam"))
-  report = dana.assign(marco, "Report", by_march(26, 3), :working_days)
+  report = dana.assign(marco, "Report", by_march(26, 3), counting)
   budget = marco.hand_down(report, lena, "Budget", 4)
-  figures = lena.hand_down(budget, sam, "Figures", 3)
+  figures = lena.hand_down(budget, sam, "Figures", lena_reserves)
   Line { dana, marco, lena, sam, report, budget, figures }
 }
 

@@ -7,7 +7,7 @@ import ./main { play }
 import ./parts { Wording }
 import ./reviewing
 import ./scheduling
-import ./team { hire, Line, line_of_four, set_disabled }
+import ./team { calendar_line, hire, Line, set_disabled }
 
 // The first line of each mail that they've been sent.
 pub fn news_for(name: Str, since: Checkpoint) -> List<Text> {
@@ -23,7 +23,7 @@ pub fn settled() -> Checkpoint {
 test "a part's holder and asker hear what others do, with a link and no private text"
     with scenarios {
   play(() => {
-    Line { dana, sam, figures, .. } = line_of_four()
+    Line { dana, sam, figures, .. } = calendar_line()
     since = settled()
     sam.submit(figures)
     wait(1m)
@@ -31,16 +31,16 @@ test "a part's holder and asker hear what others do, with a link and no private 
     wait(1m)
 
     expect news_for("lena", since)
-      == ["sam submitted “Figures” for your review.", "dana commented on “Figures”."]
+      == ["Sam submitted “Figures” for your review.", "Dana commented on “Figures”."]
     expect news_for("dana", since).is_empty() and news_for("marco", since).is_empty()
     expect since.outgoing_calls("MAIL sam@example.com").map(sent => Text(sent.body.trim()))
-      == ["dana commented on “Figures”.\n\nhttps://app.example/work/{figures.key()}"]
+      == ["Dana commented on “Figures”.\n\nhttps://app.example/work/{figures.key()}"]
   })
 }
 
 test "mail survives a restart and an odd title, and stops for someone who's left" with scenarios {
   play(() => {
-    Line { marco, lena, sam, report, budget, .. } = line_of_four()
+    Line { marco, lena, sam, report, budget, .. } = calendar_line()
     since = settled()
     set_disabled(lena.id, true)
     marco.send(Server.history.comment(budget, "Are you there?"))
@@ -49,14 +49,14 @@ test "mail survives a restart and an odd title, and stops for someone who's left
     start([])
     wait(2m)
 
-    expect news_for("sam", since).has("marco handed you “Photos Bcc: x@example.com”.")
+    expect news_for("sam", since).has("Marco handed you “Photos Bcc: x@example.com”.")
     expect news_for("lena", since).is_empty()
   })
 }
 
 test "each step's note goes in the history, and reaches no mail or log" with scenarios {
   play(() => {
-    Line { lena, sam, budget, .. } = line_of_four()
+    Line { lena, sam, budget, .. } = calendar_line()
     since = settled()
     totals = lena.hand_down(budget, sam, "Totals", 2)
     first = lena.send(Server.parts.details(totals)).wording
@@ -72,8 +72,8 @@ test "each step's note goes in the history, and reaches no mail or log" with sce
     wait(1m)
 
     expect news_for("sam", since).sorted() == [
-      "lena accepted “Sums”.", "lena handed you “Totals”.", "lena returned “Sums”.",
-      "lena reworded “Sums”.", "lena took back “Sums”.",
+      "Lena accepted “Sums”.", "Lena handed you “Totals”.", "Lena returned “Sums”.",
+      "Lena reworded “Sums”.", "Lena took back “Sums”.",
     ]
     notes = sam.send(Server.parts.details(totals)).history.map(entry => entry.text)
     expect notes == [
@@ -90,7 +90,7 @@ test "each step's note goes in the history, and reaches no mail or log" with sce
 
 // Returns what Sam is mailed when his deadline moves from December 1 to the 2nd, in these years.
 fn news_of_move(from_year: Int, to_year: Int, is_submitted: Bool = false) -> List<Text> {
-  (dana, marco, sam) = (hire("dana", :director), hire("marco"), hire("sam"))
+  (dana, marco, sam) = (hire("Dana", :director), hire("Marco"), hire("Sam"))
   (first, second) = (due_in_december(1, from_year), due_in_december(2, to_year))
   audit = marco.hand_down(dana.assign(marco, "Report", first), sam, "Audit", 1)
   if is_submitted { sam.submit(audit) }
@@ -107,7 +107,7 @@ fn due_in_december(day: Int, year: Int) -> Plan {
 
 test "a mail doesn't pass off next year's deadline as this year's" with scenarios {
   play(() => {
-    expect news_of_move(2028, 2028) == ["dana moved the deadline of “Audit” to Sat, Dec 2, 2028."]
+    expect news_of_move(2028, 2028) == ["Dana moved the deadline of “Audit” to Sat, Dec 2, 2028."]
   })
 }
 

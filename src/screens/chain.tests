@@ -1,7 +1,7 @@
 import test_tabs { BrowserTab, css, wait }
 import server/scenarios
 import /src/main { play }
-import /src/team { by_march, hire, Line, line_of_four, skip_days, working_line }
+import /src/team { by_march, calendar_line, hire, Line, skip_days, working_line }
 import ./office { busy_office, Office }
 
 test "the map has each part under its asker, with its deadline and progress"
@@ -57,7 +57,7 @@ test "the chain says whose review time is being eaten, until the cause is accept
 
 test "a screen that's left open overnight shows what has become late" with scenarios, test_tabs {
   play(() => {
-    line = line_of_four()
+    line = calendar_line()
     skip_days(16)
     scenarios.move_clock(14h + 55m)
     tab = line.lena.open(line.budget)
@@ -117,7 +117,7 @@ test "a part that came in late isn't drawn any later when its deadline moves"
 
 test "the timeline gives the dates of a part that started out late" with scenarios, test_tabs {
   play(() => {
-    line = line_of_four()
+    line = calendar_line()
     skip_days(18)
     tab = line.lena.open(line.lena.hand_down(line.budget, line.sam, "Totals", 2))
     tab.press_in("Timeline", "enter")

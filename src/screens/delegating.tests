@@ -1,7 +1,7 @@
 import test_tabs { BrowserTab, css, role }
 import server/scenarios
 import /src/main { play }
-import /src/team { hire, Line, line_of_four, set_disabled, skip_days }
+import /src/team { calendar_line, hire, Line, set_disabled, skip_days }
 
 pub fn fill_in(tab: BrowserTab, title: Str, name: Str) {
   tab.type("Title", title)
@@ -44,7 +44,7 @@ test "a director assigns work, and sees its deadline as they type" with scenario
 test "review days are asked for with the first part, and kept for the next"
     with scenarios, test_tabs {
   play(() => {
-    Line { sam, figures, .. } = line_of_four()
+    Line { sam, figures, .. } = calendar_line()
     _ = hire("Tom")
     tab = sam.open(figures)
     tab.click("Hand down a part")
@@ -66,7 +66,7 @@ test "review days are asked for with the first part, and kept for the next"
 test "a late part can be given to someone else, who answers only for the days after that"
     with scenarios, test_tabs {
   play(() => {
-    Line { lena, figures, .. } = line_of_four()
+    Line { lena, figures, .. } = calendar_line()
     _ = hire("Tom")
     skip_days(18)
     lena.take_back(figures)
@@ -85,19 +85,19 @@ test "a late part can be given to someone else, who answers only for the days af
     tab.click("Hand down")
     expect tab.texts(css(".squeeze strong, .squeeze p")) == [
       "You've lost 2 of 2 review days",
-      "Figures is 2 days late. lena handed it down on Fri, Mar 19. Tom answers for none of those days.",
+      "Figures is 2 days late. Lena handed it down on Fri, Mar 19. Tom answers for none of those days.",
     ]
 
     tab.close()
     skip_days(3)
     expect lena.open(figures).texts(css(".squeeze p")).last()
-      == "Figures is 5 days late. lena handed it down on Fri, Mar 19. Tom answers for 3 of those days."
+      == "Figures is 5 days late. Lena handed it down on Fri, Mar 19. Tom answers for 3 of those days."
   })
 }
 
 test "there's no warning for a part that will be due today" with scenarios, test_tabs {
   play(() => {
-    Line { lena, budget, .. } = line_of_four()
+    Line { lena, budget, .. } = calendar_line()
     skip_days(16)
     tab = lena.open(budget)
     tab.click("Hand down a part")
@@ -107,13 +107,13 @@ test "there's no warning for a part that will be due today" with scenarios, test
 
 test "the people on offer leave out those above, and those who've left" with scenarios, test_tabs {
   play(() => {
-    Line { lena, budget, .. } = line_of_four()
+    Line { lena, budget, .. } = calendar_line()
     set_disabled(hire("tamara").id, true)
     tab = lena.open(budget)
     tab.click("Hand down a part")
     tab.type("Give it to", "a")
     expect tab.texts(role(:option))
-      == ["Admin", "sam 1 part in hand. Next: Figures, due Wed, Mar 17"]
+      == ["Admin", "Sam 1 part in hand. Next: Figures, due Wed, Mar 17"]
   })
 }
 
@@ -122,7 +122,7 @@ fn field_errors(tab: BrowserTab) -> List<Text> { tab.texts(css(".field-error")) 
 test "work goes to someone who was picked or named in full, and never to a guess"
     with scenarios, test_tabs {
   play(() => {
-    Line { lena, budget, .. } = line_of_four()
+    Line { lena, budget, .. } = calendar_line()
     _ = hire("Samantha")
     tab = lena.open(budget)
     tab.click("Hand down a part")
@@ -143,17 +143,17 @@ test "work goes to someone who was picked or named in full, and never to a guess
     tab.type("Give it to", " SAM")
     tab.press("tab")
     tab.click("Hand down")
-    expect tab.texts(css(".awaited small")) == ["sam", "sam"]
+    expect tab.texts(css(".awaited small")) == ["Sam", "Sam"]
   })
 }
 
 test "Escape closes the list of people, then takes back what was typed, and only then leaves"
     with scenarios, test_tabs {
   play(() => {
-    Line { lena, budget, .. } = line_of_four()
+    Line { lena, budget, .. } = calendar_line()
     tab = lena.open(budget)
     tab.click("Hand down a part")
-    picked = each("", "sam")
+    picked = each("", "Sam")
     if picked != "" { fill_in(tab, "Totals", picked) }
     tab.type("Give it to", "Ad")
     tab.press("escape")
@@ -167,10 +167,10 @@ test "Escape closes the list of people, then takes back what was typed, and only
 
 test "someone who leaves after they were picked is refused at the field" with scenarios, test_tabs {
   play(() => {
-    Line { lena, sam, budget, .. } = line_of_four()
+    Line { lena, sam, budget, .. } = calendar_line()
     tab = lena.open(budget)
     tab.click("Hand down a part")
-    fill_in(tab, "Totals", "sam")
+    fill_in(tab, "Totals", "Sam")
     set_disabled(sam.id, true)
     test_tabs.wait(3s)
     tab.click("Hand down")

@@ -1,7 +1,7 @@
 import test_tabs { BrowserTab, css }
 import server/scenarios
 import /src/main { play }
-import /src/team { by_march, hire, Line, line_of_four, skip_days }
+import /src/team { by_march, calendar_line, hire, Line, skip_days }
 import ./office { busy_office, Office }
 
 // Each row's title, what it says about the part, and its two lines about the date.
@@ -73,7 +73,7 @@ test "a desk is clear before any work, and again once it's accepted" with scenar
 test "a returned part shows as late and still out, beside one that came in late"
     with scenarios, test_tabs {
   play(() => {
-    Line { lena, sam, budget, figures, .. } = line_of_four()
+    Line { lena, sam, budget, figures, .. } = calendar_line()
     tom = hire("tom")
     totals = lena.hand_down(budget, tom, "Totals", 2)
     sam.submit(figures)
@@ -84,13 +84,13 @@ test "a returned part shows as late and still out, beside one that came in late"
     lena.send_back(figures)
 
     expect tray(sam.client.open_tab("/"), "to_do")
-      == ["Figures | For lena · Report | 2 days late | Due Wed, Mar 17"]
+      == ["Figures | For Lena · Report | 2 days late | Due Wed, Mar 17"]
     tab = lena.client.open_tab("/")
     expect tray(tab, "handed_down")
-      == ["Figures | From sam · Report | 2 days late | Due Wed, Mar 17"]
+      == ["Figures | From Sam · Report | 2 days late | Due Wed, Mar 17"]
     expect tab.texts(css(".squeeze strong, .squeeze p")) == [
       "You've lost 2 of 2 review days on “Report”",
-      "Figures is 2 days late. lena returned it on Fri, Mar 19. sam answers for none of those days.",
+      "Figures is 2 days late. Lena returned it on Fri, Mar 19. Sam answers for none of those days.",
       "Totals, from tom, came in 1 day late.",
     ]
 

@@ -1,11 +1,11 @@
 import test_tabs { css }
 import server/scenarios
 import /src/main { play }
-import /src/team { by_march, hire, Line, line_of_four }
+import /src/team { by_march, calendar_line, hire, Line }
 
 test "a result that's being written isn't lost to a press of Escape" with scenarios, test_tabs {
   play(() => {
-    Line { sam, figures, .. } = line_of_four()
+    Line { sam, figures, .. } = calendar_line()
     tab = sam.open(figures)
     tab.click("Submit result")
     tab.type("What are you handing in?", "An hour's writing.")
@@ -31,7 +31,7 @@ test "every form asks before it drops what was typed, and closes at once if noth
   )
 
   play(() => {
-    Line { dana, report, .. } = line_of_four()
+    Line { dana, report, .. } = calendar_line()
     _ = hire("omar", :director).assign(dana, "Memo", by_march(26, 3))
     tab = dana.open(report)
     for step in steps.split_text(" > ") { tab.click(step) }

@@ -6,19 +6,19 @@ import /src/desk
 import /src/main { play }
 import /src/parts
 import /src/reviewing
-import /src/team { by_march, hire, Line, line_of_four, set_disabled, skip_days, Teammate }
+import /src/team { by_march, calendar_line, hire, Line, set_disabled, skip_days, Teammate }
 
 fn states_in_all_work(person: Teammate) -> List<Text> {
   person.client.open_tab("/work").texts(css("tbody .badge"))
 }
 
 const will_clear =
-  "dana has left, so nobody can accept “Report”. Submitting it will clear it from everyone's desk."
+  "Dana has left, so nobody can accept “Report”. Submitting it will clear it from everyone's desk."
 
 test "work leaves desks once it's submitted to a director who has left, until they're back"
     with scenarios, test_tabs {
   play(() => {
-    Line { dana, marco, lena, sam, report, budget, figures } = line_of_four()
+    Line { dana, marco, lena, sam, report, budget, figures } = calendar_line()
     skip_days(9)
     set_disabled(dana.id, true)
     (marcos, sams) = (marco.client.open_tab("/"), sam.open(figures))
@@ -31,13 +31,13 @@ test "work leaves desks once it's submitted to a director who has left, until th
     skip_days(15)
     marco.take_back(budget)
     watching = marco.client.open_tab("/")
-    expect watching.is_visible("dana has lost 2 of 3 review days on “Report”")
+    expect watching.is_visible("Dana has lost 2 of 3 review days on “Report”")
     expect states_in_all_work(marco) == ["Running late"]
 
     tab = marco.open(report)
     tab.click("Submit result")
     expect tab.is_visible(
-      "dana has left, so nobody can accept it. This clears it from everyone's desk."
+      "Dana has left, so nobody can accept it. This clears it from everyone's desk."
     )
     tab.type("What are you handing in?", "All that we have.")
     tab.click("Submit")
@@ -70,7 +70,7 @@ test "work leaves desks once it's submitted to a director who has left, until th
 test "work that was submitted before its director left goes too, and no other work does"
     with scenarios, test_tabs {
   play(() => {
-    (dana, omar, marco) = (hire("dana", :director), hire("omar", :director), hire("marco"))
+    (dana, omar, marco) = (hire("Dana", :director), hire("omar", :director), hire("Marco"))
     marco.submit(dana.assign(marco, "Report", by_march(5, 1)))
     marco.submit(omar.assign(marco, "Survey", by_march(5, 1)))
     (memo, photos) =
@@ -93,7 +93,7 @@ test "work that was submitted before its director left goes too, and no other wo
 test "a part that's submitted to a manager who has left stays on desks, and nobody else accepts it"
     with scenarios, test_tabs {
   play(() => {
-    Line { marco, lena, sam, figures, .. } = line_of_four()
+    Line { marco, lena, sam, figures, .. } = calendar_line()
     sam.submit(figures)
     set_disabled(lena.id, true)
     expect sam.client.open_tab("/").texts(css(".tray-sent_up a")) == ["Figures"]
@@ -104,12 +104,12 @@ test "a part that's submitted to a manager who has left stays on desks, and nobo
 }
 
 const both_left =
-  "dana and marco have both left, so nobody can finish “Report”. It's on nobody's desk."
+  "Dana and Marco have both left, so nobody can finish “Report”. It's on nobody's desk."
 
 test "work leaves desks while its director and its top part's holder have both left"
     with scenarios, test_tabs {
   play(() => {
-    Line { dana, marco, lena, sam, figures, .. } = line_of_four()
+    Line { dana, marco, lena, sam, figures, .. } = calendar_line()
     (deadlines, sams) = (sam.deadlines(figures), sam.client.open_tab("/"))
     skip_days(9)
     set_disabled(marco.id, true)
@@ -136,7 +136,7 @@ test "work leaves desks while its director and its top part's holder have both l
 test "when both have left, submitted work stays off desks, and work that's over is as it was"
     with scenarios, test_tabs {
   play(() => {
-    Line { dana, marco, lena, report, budget, .. } = line_of_four()
+    Line { dana, marco, lena, report, budget, .. } = calendar_line()
     memo = dana.assign(marco, "Memo", by_march(26, 3))
     draft = marco.hand_down(memo, lena, "Draft", 1)
     dana.take_back(memo)

@@ -2,7 +2,7 @@ import test_tabs { css }
 import server/scenarios
 import /src/main { play }
 import /src/overview { Health }
-import /src/team { by_march, hire, Line, line_of_four, skip_days, Teammate }
+import /src/team { by_march, calendar_line, hire, Line, skip_days, Teammate }
 import ./office { busy_office, Office }
 
 test "the table has each of someone's chains, with the worst first" with scenarios, test_tabs {
@@ -50,7 +50,7 @@ test "work is overdue from the day after its final date, until it's over" with s
 
 test "a line leads to someone's current part, before one that was taken back" with scenarios {
   play(() => {
-    Line { lena, sam, budget, figures, .. } = line_of_four()
+    Line { lena, sam, budget, figures, .. } = calendar_line()
     lena.take_back(figures)
     _ = lena.hand_down(budget, sam, "Totals", 2)
     expect sam.send(Server.overview.all()).map(summary => summary.own_title) == ["Totals"]
@@ -60,7 +60,7 @@ test "a line leads to someone's current part, before one that was taken back" wi
 test "a line leads to someone's own unfinished part, and never to one that they handed down"
     with scenarios {
   play(() => {
-    Line { marco, lena, sam, report, budget, figures, .. } = line_of_four()
+    Line { marco, lena, sam, report, budget, figures, .. } = calendar_line()
     sam.submit(figures)
     lena.accept(figures)
     marco.take_back(budget)

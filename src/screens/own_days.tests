@@ -1,7 +1,7 @@
 import test_tabs { css }
 import server/scenarios
 import /src/main { play }
-import /src/team { Line, line_of_four, skip_days, Teammate }
+import /src/team { calendar_line, Line, skip_days, Teammate }
 
 fn notices_for(person: Teammate) -> List<Text> {
   person.client.open_tab("/").texts(css(".squeeze strong, .squeeze p"))
@@ -10,37 +10,37 @@ fn notices_for(person: Teammate) -> List<Text> {
 test "someone whose result was on time doesn't answer for the days before it came back"
     with scenarios, test_tabs {
   play(() => {
-    Line { marco, lena, sam, figures, .. } = line_of_four()
+    Line { marco, lena, sam, figures, .. } = calendar_line()
     skip_days(4)
     sam.submit(figures)
     if each(false, true) { lena.accept(figures) }
     skip_days(17)
     lena.send_back(figures)
     notice =
-      "Figures is 5 days late. lena returned it on Mon, Mar 22. sam answers for none of those days."
+      "Figures is 5 days late. Lena returned it on Mon, Mar 22. Sam answers for none of those days."
     expect notices_for(marco) == [
       "You've lost 3 of 4 review days on “Report”",
       notice,
-      "lena has lost 2 of 2 review days on “Report”",
+      "Lena has lost 2 of 2 review days on “Report”",
       notice,
     ]
 
     skip_days(2)
     sam.submit(figures)
     expect notices_for(lena).last()
-      == "Figures came in 7 days late. lena returned it on Mon, Mar 22. sam answers for 2 of those days."
+      == "Figures came in 7 days late. Lena returned it on Mon, Mar 22. Sam answers for 2 of those days."
   })
 }
 
 test "a notice leaves out the return if the holder answers for every day"
     with scenarios, test_tabs {
   play(() => {
-    Line { lena, sam, figures, .. } = line_of_four()
+    Line { lena, sam, figures, .. } = calendar_line()
     skip_days(18)
     sam.submit(figures)
     lena.send_back(figures)
     skip_days(3)
-    expect notices_for(lena).last() == "Figures, from sam, is 5 days late."
+    expect notices_for(lena).last() == "Figures, from Sam, is 5 days late."
   })
 }
 
@@ -59,7 +59,7 @@ test "each screen says how many late days are the holder's, unless they all are"
     with scenarios, test_tabs {
   set_time_limit(5m)
   play(() => {
-    line = line_of_four()
+    line = calendar_line()
     skip_days(18)
     line.sam.submit(line.figures)
     skip_days(3)
@@ -68,7 +68,7 @@ test "each screen says how many late days are the holder's, unless they all are"
     line.lena.send_back(line.figures)
     skip_days(1)
     if each(false, true) { line.sam.submit(line.figures) }
-    (named, brief) = ("sam answers for 3 of 6 late days", "Answers for 3 of 6 late days")
+    (named, brief) = ("Sam answers for 3 of 6 late days", "Answers for 3 of 6 late days")
     expect own_days_shown(line) == [named, named, brief, brief, brief]
     expect line.sam.client.open_tab("/").texts(css(".tray .own-days")) == [named]
   })

@@ -4,7 +4,7 @@ import server/scenarios
 import /src/chains { Place }
 import /src/main { play }
 import /src/scheduling
-import /src/team { hire, Line, line_of_four }
+import /src/team { calendar_line, hire, Line }
 
 fn buttons(tab: BrowserTab) -> List<Text> {
   tab.texts(css(".actions > button")).filter(label => not label.is_empty())
@@ -13,7 +13,7 @@ fn buttons(tab: BrowserTab) -> List<Text> {
 test "a result is returned, sent again and accepted, which frees the level above"
     with scenarios, test_tabs {
   play(() => {
-    Line { marco, lena, sam, budget, figures, .. } = line_of_four()
+    Line { marco, lena, sam, budget, figures, .. } = calendar_line()
     (sams, lenas, lenas_own) = (sam.open(figures), lena.open(figures), lena.open(budget))
     expect buttons(lenas).is_empty() and buttons(lenas_own) == ["Hand down a part"]
     expect lenas_own.texts(css(".awaited a")) == ["Figures"]
@@ -23,7 +23,7 @@ test "a result is returned, sent again and accepted, which frees the level above
     sams.click("Submit")
     wait(1s)
     expect buttons(sams).is_empty() and buttons(marco.open(figures)).is_empty()
-    expect lenas.texts(css(".outcome > *")) == ["Result from sam", "First try."]
+    expect lenas.texts(css(".outcome > *")) == ["Result from Sam", "First try."]
 
     lenas.click("Return")
     lenas.click("Return it")
@@ -31,7 +31,7 @@ test "a result is returned, sent again and accepted, which frees the level above
     lenas.type("What needs to change?", "Add March.")
     lenas.click("Return it")
     wait(1s)
-    expect sams.texts(css(".outcome > *")) == ["Returned by lena", "Add March."]
+    expect sams.texts(css(".outcome > *")) == ["Returned by Lena", "Add March."]
 
     sams.click("Submit result")
     sams.type("What are you handing in?", "Second try.")
@@ -49,7 +49,7 @@ test "a result is returned, sent again and accepted, which frees the level above
 test "someone who is submitting is stopped once if the brief has just changed"
     with scenarios, test_tabs {
   play(() => {
-    Line { lena, sam, figures, .. } = line_of_four()
+    Line { lena, sam, figures, .. } = calendar_line()
     (sams, lenas) = (sam.open(figures), lena.open(figures))
     sams.click("Submit result")
     sams.type("What are you handing in?", "Done.")
@@ -69,7 +69,7 @@ test "someone who is submitting is stopped once if the brief has just changed"
 test "a part is taken back, and given to someone else with the same brief"
     with scenarios, test_tabs {
   play(() => {
-    Line { lena, sam, budget, figures, .. } = line_of_four()
+    Line { lena, sam, budget, figures, .. } = calendar_line()
     tom = hire("Tom")
     (sams, lenas) = (sam.open(figures), lena.open(figures))
     sams.click("Submit result")
@@ -102,15 +102,15 @@ test "both people see the deadline that a part goes back with" with scenarios, t
   )
 
   play(() => {
-    Line { lena, sam, budget, figures, .. } = line_of_four()
+    Line { lena, sam, budget, figures, .. } = calendar_line()
     sam.submit(figures)
     _ = lena.send(Server.scheduling.set_review_days(budget, Edit.of(2, review_days)))
     tab = lena.open(figures)
     tab.click("Return")
-    expect tab.is_visible("It goes back to sam, and {warning}.")
+    expect tab.is_visible("It goes back to Sam, and {warning}.")
     tab.type("What needs to change?", "Add March.")
     tab.click("Return it")
     expect sam.open(figures).texts(css(".deed")).last()
-      == "lena passed on a new deadline: {due}, in place of Wed, Mar 17"
+      == "Lena passed on a new deadline: {due}, in place of Wed, Mar 17"
   })
 }

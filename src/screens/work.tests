@@ -1,7 +1,7 @@
 import test_tabs { css }
 import server/scenarios
 import /src/main { play }
-import /src/team { hire, Line, line_of_four }
+import /src/team { calendar_line, hire, Line }
 import ./office { busy_office, Office }
 
 test "a part shows its deadline as a subtraction from the final date" with scenarios, test_tabs {
@@ -47,7 +47,7 @@ test "someone who follows a link that isn't for them is told why" with scenarios
 
 test "a director and a manager each change their own step of the sum" with scenarios, test_tabs {
   play(() => {
-    Line { dana, marco, sam, figures, .. } = line_of_four()
+    Line { dana, marco, sam, figures, .. } = calendar_line()
     (danas, marcos, sams) = (dana.open(figures), marco.open(figures), sam.open(figures))
     expect not sams.is_visible("Change")
 
@@ -66,7 +66,7 @@ test "a director and a manager each change their own step of the sum" with scena
     expect sams.texts(css(".sum strong"))
       == ["Wed, Mar 31", "Sun, Mar 28", "Mon, Mar 22", "Sat, Mar 20"]
     expect sams.texts(css(".deed")).last()
-      == "marco moved the deadline from Mon, Mar 22 to Sat, Mar 20"
+      == "Marco moved the deadline from Mon, Mar 22 to Sat, Mar 20"
   })
 }
 
