@@ -1,6 +1,7 @@
-// The people and the steps that scenes share. Every scene starts on Monday, March 1, 2027.
+// The people that scenes share, the calls that they make and the screens that they open.
+// screens/steps.tests has the steps on those screens. Every scene starts on Monday, March 1, 2027.
 import calls { Edit, ExportCall, Seen }
-import test_tabs { BrowserTab }
+import test_tabs { BrowserTab, css }
 import time
 import server/scenarios { move_clock, TestClient }
 import ../share/calendars { Counting }
@@ -91,6 +92,35 @@ pub fn Teammate.hand_down(
 
 pub fn Teammate.open(self, place: Place) -> BrowserTab {
   @client.open_tab("/work/{place.chain_id}/{place.number}")
+}
+
+pub fn Teammate.open_desk(self) -> BrowserTab { @client.open_tab("/") }
+
+// Opens the form that hands down a part of `below`, or with none, the one that assigns work.
+pub fn Teammate.open_form(self, below: Place? = none) -> BrowserTab {
+  tab = if below is some(place) { @open(place) } else { @open_desk() }
+  tab.click(if below is none { "Assign work" } else { "Hand down a part" })
+  tab
+}
+
+// Reads their desk, and closes it so that days can pass.
+pub fn Teammate.read_desk(self, selector: Str) -> List<Text> {
+  tab = @open_desk()
+  texts = tab.texts(css(selector))
+  tab.close()
+  texts
+}
+
+pub fn Teammate.desk_alerts(self) -> List<Text> { @read_desk(".alert") }
+
+// Each heading that says who has lost review days, followed by its causes.
+pub fn Teammate.desk_losses(self) -> List<Text> { @read_desk(".squeeze strong, .squeeze p") }
+
+pub fn Teammate.states_in_all_work(self) -> List<Text> {
+  tab = @client.open_tab("/work")
+  states = tab.texts(css("tbody .badge"))
+  tab.close()
+  states
 }
 
 // The part as it would be on their screen now.

@@ -6,11 +6,11 @@ import /src/main { play }
 import /src/outlines
 import /src/parts
 import /src/team { by_march, hire, Line, Teammate, working_line }
+import ./steps { field_errors, listed_names }
 
-// Opens "Assign work", and fills in all but "Give it to".
-fn Teammate.assigning(self, title: Str) -> BrowserTab {
-  tab = @client.open_tab("/")
-  tab.click("Assign work")
+// "Assign work", with all but "Give it to" filled in.
+fn Teammate.open_filled_form(self, title: Str) -> BrowserTab {
+  tab = @open_form()
   tab.type("Title", title)
   tab.type("You need it by", "2027-03-26")
   tab
@@ -30,20 +30,19 @@ test "a whole name and Enter give that person the work, and a click gives it to 
   play(() => {
     Line { dana, marco, report, .. } = working_line()
     (elena, _, _) = (hire("Elena"), hire("Rosamund"), hire("Tom"))
-    tab = dana.assigning("Pay review")
+    tab = dana.open_filled_form("Pay review")
     tab.type("Give it to", "lena")
     enter_twice(tab)
     expect tab.is_visible("Dana asked Lena on Mon, Mar 1")
     expect elena.client.post_call(Server.parts.details(top_part(tab))).status() == 404
 
-    marcos = marco.open(report)
-    marcos.click("Hand down a part")
+    marcos = marco.open_form(report)
     marcos.type("Title", "Totals")
     marcos.type("Give it to", "Sam")
     enter_twice(marcos)
     expect marcos.texts(css(".awaited li > div")) == ["Budget Lena", "Totals Sam"]
 
-    more = dana.assigning("More")
+    more = dana.open_filled_form("More")
     more.type("Give it to", "Lena")
     more.click(css("[role=option] .colleague > span", text: "Elena"))
     more.click("Assign")
@@ -107,7 +106,7 @@ test "whoever else is listed, work goes to the person whose whole name is in the
 test "a click back in the field, and Enter, keep the person who was picked"
     with scenarios, test_tabs {
   play(() => {
-    tab = working_line().dana.assigning("Pay review")
+    tab = working_line().dana.open_filled_form("Pay review")
     tab.type("Give it to", "Marco")
     tab.press("enter")
     for field in ["Title", "Give it to"] { tab.click(field) }
@@ -120,7 +119,7 @@ test "a whole name is highlighted even if its person is only listed after it's t
     with scenarios, test_tabs {
   play(() => {
     (dana, _) = (hire("Dana", :director), hire("Elena"))
-    tab = dana.assigning("Pay review")
+    tab = dana.open_filled_form("Pay review")
     tab.type("Give it to", "Lena")
     _ = dana.invite("Lena")
     wait(3s)
@@ -135,7 +134,7 @@ test "the arrows pick anyone else, and part of a name goes to whoever is highlig
   play(() => {
     dana = working_line().dana
     _ = hire("Elena")
-    tab = dana.assigning("Pay review")
+    tab = dana.open_filled_form("Pay review")
     tab.type("Give it to", typed)
     for key in keys { tab.press(key) }
     expect highlighted(tab) == [holder]
@@ -144,18 +143,16 @@ test "the arrows pick anyone else, and part of a name goes to whoever is highlig
   })
 }
 
-fn listed(tab: BrowserTab) -> List<Text> { tab.texts(css("[role=option] .colleague > span")) }
-
 test "a space after a name still finds them, and stays for the next word"
     with scenarios, test_tabs {
   play(() => {
     dana = working_line().dana
     for name in ["Elena", "Rosamund", "Tom", "Sam Patel"] { _ = dana.invite(name) }
-    tab = dana.assigning("Pay review")
+    tab = dana.open_filled_form("Pay review")
     tab.type("Give it to", "Sam ")
-    expect listed(tab) == ["Sam", "Rosamund", "Sam Patel"] and highlighted(tab) == ["Sam"]
+    expect listed_names(tab) == ["Sam", "Rosamund", "Sam Patel"] and highlighted(tab) == ["Sam"]
     tab.press("P")
-    expect tab.value("Give it to") == "Sam P" and listed(tab) == ["Sam Patel"]
+    expect tab.value("Give it to") == "Sam P" and listed_names(tab) == ["Sam Patel"]
 
     tab.type("Give it to", " sam  patel ")
     tab.press("enter")
@@ -184,11 +181,11 @@ test "extra spaces, typed or in an account's name, don't change who is listed or
       _ = dana.assign_by_id(id, "Memo", by_march(26, 3))
     }
 
-    tab = dana.assigning("Pay review")
+    tab = dana.open_filled_form("Pay review")
     for around in ["", " ", "  ", "\u{a0}"] {
       for between in [" ", "   ", "\u{a0}", "\u{3000} "] {
         tab.type("Give it to", "{around}{words.replace(" ", between)}{around}")
-        expect listed(tab).join(", ").replace("\u{a0}", " ") == found
+        expect listed_names(tab).join(", ").replace("\u{a0}", " ") == found
 
         // Everyone here has work, so whoever is chosen has a line below the field.
         expect tab.is_visible(css("#chosen-workload")) == is_whole
@@ -202,11 +199,11 @@ test "a field that's blank chooses nobody, even if someone's name is invisible"
   play(() => {
     dana = hire("Dana", :director)
     _ = dana.invite("\u{200e}")
-    tab = dana.assigning("Pay review")
+    tab = dana.open_filled_form("Pay review")
     tab.type("Give it to", "\u{a0}")
     expect highlighted(tab) == ["Admin"]
     tab.press("tab")
     tab.click("Assign")
-    expect tab.texts(css(".field-error")) == ["Choose someone from the list."]
+    expect field_errors(tab) == ["Choose someone from the list."]
   })
 }

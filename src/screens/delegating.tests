@@ -1,25 +1,15 @@
-import test_tabs { BrowserTab, css, role }
+import test_tabs { css, role }
 import server/scenarios
 import /src/main { play }
 import /src/team { calendar_line, hire, Line, set_disabled, skip_days }
-
-pub fn fill_in(tab: BrowserTab, title: Str, name: Str) {
-  tab.type("Title", title)
-  choose(tab, name)
-}
-
-pub fn choose(tab: BrowserTab, name: Str) {
-  tab.type("Give it to", name.first_bytes(2))
-  tab.click(css("[role=option] .colleague > span", text: name))
-}
+import ./steps { field_errors, fill_in, preview }
 
 test "a director assigns work, and sees its deadline as they type" with scenarios, test_tabs {
   play(() => {
     (dana, marco) = (hire("Dana", :director), hire("Marco"))
-    expect not marco.client.open_tab("/").is_visible("Assign work")
+    expect not marco.open_desk().is_visible("Assign work")
 
-    tab = dana.client.open_tab("/")
-    tab.click("Assign work")
+    tab = dana.open_form()
     fill_in(tab, "Report", "Marco")
     tab.type("Count in", "Calendar days")
     tab.type("You need it by", "2027-03-03")
@@ -33,8 +23,7 @@ test "a director assigns work, and sees its deadline as they type" with scenario
     expect tab.is_visible("That would make it due on Sun, Feb 28, which has passed.")
 
     tab.type("You need it by", "2027-03-26")
-    expect tab.texts(css(".preview > *"))
-      == ["Fri, Mar 26 − 3 days for your review", "Due back on Tue, Mar 23"]
+    expect preview(tab) == ["Fri, Mar 26 − 3 days for your review", "Due back on Tue, Mar 23"]
     tab.click("Assign")
     expect tab.texts(css("h1")) == ["Report"]
     expect tab.texts(css(".sum strong")) == ["Fri, Mar 26", "Tue, Mar 23"]
@@ -46,8 +35,7 @@ test "review days are asked for with the first part, and kept for the next"
   play(() => {
     Line { sam, figures, .. } = calendar_line()
     _ = hire("Tom")
-    tab = sam.open(figures)
-    tab.click("Hand down a part")
+    tab = sam.open_form(figures)
     fill_in(tab, "North", "Tom")
     tab.type("Your review days", "5")
     expect tab.is_visible("Due back on Fri, Mar 12")
@@ -76,7 +64,7 @@ test "a late part can be given to someone else, who answers only for the days af
     tab.type("Your review days", "1")
     expect tab.is_visible("That day has passed, so it will start out 1 day late.")
     tab.type("Your review days", "2")
-    expect tab.texts(css(".preview > *")) == [
+    expect preview(tab) == [
       "Fri, Mar 19 − 2 days for your review",
       "Due back on Wed, Mar 17",
       "That day has passed, so it will start out 2 days late.",
@@ -99,9 +87,8 @@ test "there's no warning for a part that will be due today" with scenarios, test
   play(() => {
     Line { lena, budget, .. } = calendar_line()
     skip_days(16)
-    tab = lena.open(budget)
-    tab.click("Hand down a part")
-    expect tab.texts(css(".preview > *")).last() == "Due back on Wed, Mar 17"
+    tab = lena.open_form(budget)
+    expect preview(tab).last() == "Due back on Wed, Mar 17"
   })
 }
 
@@ -109,23 +96,19 @@ test "the people on offer leave out those above, and those who've left" with sce
   play(() => {
     Line { lena, budget, .. } = calendar_line()
     set_disabled(hire("tamara").id, true)
-    tab = lena.open(budget)
-    tab.click("Hand down a part")
+    tab = lena.open_form(budget)
     tab.type("Give it to", "a")
     expect tab.texts(role(:option))
       == ["Admin", "Sam 1 part in hand. Next: Figures, due Wed, Mar 17"]
   })
 }
 
-fn field_errors(tab: BrowserTab) -> List<Text> { tab.texts(css(".field-error")) }
-
 test "work goes to someone who was picked or named in full, and never to a guess"
     with scenarios, test_tabs {
   play(() => {
     Line { lena, budget, .. } = calendar_line()
     _ = hire("Samantha")
-    tab = lena.open(budget)
-    tab.click("Hand down a part")
+    tab = lena.open_form(budget)
     tab.type("Title", "Totals")
     tab.click("Hand down")
     expect field_errors(tab) == ["This is required."]
@@ -151,8 +134,7 @@ test "Escape closes the list of people, then takes back what was typed, and only
     with scenarios, test_tabs {
   play(() => {
     Line { lena, budget, .. } = calendar_line()
-    tab = lena.open(budget)
-    tab.click("Hand down a part")
+    tab = lena.open_form(budget)
     picked = each("", "Sam")
     if picked != "" { fill_in(tab, "Totals", picked) }
     tab.type("Give it to", "Ad")
@@ -168,8 +150,7 @@ test "Escape closes the list of people, then takes back what was typed, and only
 test "someone who leaves after they were picked is refused at the field" with scenarios, test_tabs {
   play(() => {
     Line { lena, sam, budget, .. } = calendar_line()
-    tab = lena.open(budget)
-    tab.click("Hand down a part")
+    tab = lena.open_form(budget)
     fill_in(tab, "Totals", "Sam")
     set_disabled(sam.id, true)
     test_tabs.wait(3s)

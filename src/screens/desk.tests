@@ -16,7 +16,7 @@ test "a manager's desk sorts their work into trays, most urgent first" with scen
   play(() => {
     Office { dana, marco, .. } = busy_office()
     _ = dana.assign(marco, "Staff survey", by_march(31, 1))
-    tab = marco.client.open_tab("/")
+    tab = marco.open_desk()
     expect tab.texts(css(".tray h2")) == ["To do 3", "To review 1", "Handed down 1", "Sent up 0"]
     expect tray(tab, "to_do") == [
       "Annual report | For Dana Whitfield · 0 of 2 parts accepted | 1 day left | Due Tue, Mar 23",
@@ -39,13 +39,13 @@ test "lost days are on the desks of those who lose or cause them, and no others"
   play(() => {
     Office { dana, sam, priya, .. } = busy_office()
     for person in [dana, sam] {
-      expect person.client.open_tab("/").texts(css(".squeeze strong")) == [
+      expect person.open_desk().texts(css(".squeeze strong")) == [
         "Marco Ruiz has lost 3 of 4 review days on “Annual report”",
         "Lena Okafor has lost 3 of 3 review days on “Annual report”",
       ]
     }
 
-    tab = priya.client.open_tab("/")
+    tab = priya.open_desk()
     expect tab.count(css(".squeeze")) == 0
     expect tab.texts(css(".tray a")) == ["Customer stories"]
       and tab.count(css(".tray-sent_up a")) == 1
@@ -55,7 +55,7 @@ test "lost days are on the desks of those who lose or cause them, and no others"
 test "a desk is clear before any work, and again once it's accepted" with scenarios, test_tabs {
   play(() => {
     (dana, marco) = (hire("Dana", :director), hire("Marco"))
-    tab = marco.client.open_tab("/")
+    tab = marco.open_desk()
     expect tab.is_visible("Your desk is clear")
 
     memo = dana.assign(marco, "Memo", by_march(2, 1))
@@ -63,7 +63,7 @@ test "a desk is clear before any work, and again once it's accepted" with scenar
     expect tray(tab, "to_do") == ["Memo | For Dana | Today | Due Mon, Mar 1"]
 
     marco.submit(memo)
-    expect dana.client.open_tab("/").texts(css(".tray-to_review a")) == ["Memo"]
+    expect dana.open_desk().texts(css(".tray-to_review a")) == ["Memo"]
     dana.accept(memo)
     test_tabs.wait(1s)
     expect tab.is_visible("Your desk is clear")
@@ -83,9 +83,9 @@ test "a returned part shows as late and still out, beside one that came in late"
     lena.accept(totals)
     lena.send_back(figures)
 
-    expect tray(sam.client.open_tab("/"), "to_do")
+    expect tray(sam.open_desk(), "to_do")
       == ["Figures | For Lena · Report | 2 days late | Due Wed, Mar 17"]
-    tab = lena.client.open_tab("/")
+    tab = lena.open_desk()
     expect tray(tab, "handed_down")
       == ["Figures | From Sam · Report | 2 days late | Due Wed, Mar 17"]
     expect tab.texts(css(".squeeze strong, .squeeze p")) == [

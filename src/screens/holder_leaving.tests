@@ -5,12 +5,9 @@ import /src/chains { Place }
 import /src/main { play }
 import /src/people
 import /src/reviewing
-import /src/team { by_march, hire, Line, set_disabled, Teammate, working_line }
+import /src/team { by_march, hire, Line, set_disabled, working_line }
 import /src/work_mail { news_for, settled }
-
-fn alerts(tab: BrowserTab) -> List<Text> { tab.texts(css(".alert")) }
-
-fn Teammate.desk(self) -> BrowserTab { @client.open_tab("/") }
+import ./steps { alerts }
 
 const advice = "Take it back and give it to someone else."
 
@@ -19,13 +16,13 @@ test "a part whose holder has left says so, until they're back or it's taken bac
   play(() => {
     Line { dana, marco, lena, sam, budget, figures, .. } = working_line()
     sam.submit(figures)
-    (desk, screen, danas) = (marco.desk(), marco.open(budget), dana.open(budget))
+    (desk, screen, danas) = (marco.open_desk(), marco.open(budget), dana.open(budget))
     since = settled()
     set_disabled(lena.id, true)
     wait(3s)
     notice = "Lena has left, so nobody can finish “Budget”."
     expect alerts(desk) == ["{notice} {advice}"] and alerts(screen) == ["{notice} {advice}"]
-    expect alerts(danas) == [notice] and alerts(dana.desk()).is_empty()
+    expect alerts(danas) == [notice] and dana.desk_alerts().is_empty()
     expect desk.attribute(css(".alert a"), "href") == "/work/{budget.chain_id}/{budget.number}"
     expect marco.refusal(Server.reviewing.accept(marco.sees(figures), ""))
       == "Only the person who handed this down can do that."
@@ -51,9 +48,9 @@ test "a result from someone who has left has no notice, until it's returned"
     Line { lena, sam, figures, .. } = working_line()
     sam.submit(figures)
     set_disabled(sam.id, true)
-    expect alerts(lena.desk()).is_empty()
+    expect lena.desk_alerts().is_empty()
     lena.send_back(figures)
-    for tab in [lena.desk(), lena.open(figures)] {
+    for tab in [lena.open_desk(), lena.open(figures)] {
       expect alerts(tab) == ["Sam has left, so nobody can finish “Figures”. {advice}"]
     }
   })
@@ -64,7 +61,7 @@ test "someone who is invited has only left once that's withdrawn" with scenarios
     dana = hire("Dana", :director)
     nina_id = dana.invite("Nina")
     _ = dana.assign_by_id(nina_id, "Memo", by_march(26, 3), :working_days)
-    desk = dana.desk()
+    desk = dana.open_desk()
     expect alerts(desk).is_empty()
     dana.send(Server.people.withdraw(nina_id))
     wait(3s)
@@ -72,7 +69,7 @@ test "someone who is invited has only left once that's withdrawn" with scenarios
 
     // Whoever takes her name doesn't get her work.
     _ = hire("Nina")
-    expect alerts(dana.desk()) == ["Nina has left, so nobody can finish “Memo”. {advice}"]
+    expect dana.desk_alerts() == ["Nina has left, so nobody can finish “Memo”. {advice}"]
   })
 }
 
@@ -80,7 +77,7 @@ test "work that's on nobody's desk gets no notice about a holder" with scenarios
   play(() => {
     Line { dana, marco, lena, sam, figures, .. } = working_line()
     for person in [dana, copy marco, sam] { set_disabled(person.id, true) }
-    desk = lena.desk()
+    desk = lena.open_desk()
     expect desk.is_visible("Your desk is clear") and alerts(desk).is_empty()
     expect alerts(lena.open(figures))
       == ["Dana and Marco have both left, so nobody can finish “Report”. It's on nobody's desk."]
@@ -157,7 +154,7 @@ test "whoever leaves, and at whatever stage, just the parts that are stuck say s
         }
       }
 
-      expect about_holders(reader.desk()) == on_desk
+      expect about_holders(reader.open_desk()) == on_desk
     }
   })
 }
@@ -169,7 +166,7 @@ test "the longest title and name stay inside the notice, even on a phone"
     id = dana.invite("N".repeat(100))
     _ = dana.assign_by_id(id, "W".repeat(120), by_march(26, 3))
     dana.send(Server.people.withdraw(id))
-    tab = dana.desk()
+    tab = dana.open_desk()
     tab.resize(320, 700)
     notice = tab.bounding_box(css(".alert"))
     expect notice.x + notice.width <= 320.0 and not tab.overflows_horizontally(css(".alert"))

@@ -2,8 +2,9 @@ import test_tabs { BrowserTab, css, wait }
 import server/scenarios { kill, start }
 import /src/main { play }
 import /src/outlines
-import /src/team { by_march, hire, Line, skip_days, Teammate, working_line }
+import /src/team { by_march, hire, Line, skip_days, working_line }
 import /src/work_mail { news_for, settled }
+import ./steps { preview }
 
 fn add(tab: BrowserTab, date: Str, name: Str) {
   tab.type("Date", date)
@@ -11,14 +12,13 @@ fn add(tab: BrowserTab, date: Str, name: Str) {
   tab.click("Add")
 }
 
-fn listed(tab: BrowserTab) -> List<Text> {
+fn table_cells(tab: BrowserTab) -> List<Text> {
   tab.texts(css("tbody tr > *")).filter(text => not text.is_empty())
 }
 
 test "an admin adds and removes holidays, and the others only see them" with scenarios, test_tabs {
   play(() => {
-    (omars, danas) =
-      (hire("omar", :admin).client.open_tab("/"), hire("dana", :director).client.open_tab("/"))
+    (omars, danas) = (hire("omar", :admin).open_desk(), hire("dana", :director).open_desk())
     for tab in [omars, danas] { tab.click("Holidays") }
     expect danas.is_visible("The office has no holidays yet.")
 
@@ -31,30 +31,22 @@ test "an admin adds and removes holidays, and the others only see them" with sce
     omars.click("Add a holiday")
     add(omars, "2026-12-25", "Christmas")
     wait(3s)
-    expect listed(danas) == ["Fri, Dec 25, 2026", "Christmas", "Fri, Mar 26, 2027", "Good Friday"]
+    expect table_cells(danas)
+      == ["Fri, Dec 25, 2026", "Christmas", "Fri, Mar 26, 2027", "Good Friday"]
     expect not danas.is_visible("Add a holiday") and danas.count(css("tbody button")) == 0
 
     omars.click("Remove Christmas, Fri, Dec 25, 2026")
     omars.click("Remove")
     wait(3s)
-    expect listed(danas) == ["Fri, Mar 26, 2027", "Good Friday"]
+    expect table_cells(danas) == ["Fri, Mar 26, 2027", "Good Friday"]
   })
 }
 
 const out_of_date = "The holidays of Report are out of date."
 
-fn messages(person: Teammate) -> List<Text> {
-  tab = person.client.open_tab("/")
-  texts = tab.texts(css(".alert"))
-  tab.close()
-  texts
-}
-
 fn differences(tab: BrowserTab) -> List<Text> {
   tab.texts(css("dialog li")).map(row => row.words().list().map(word => Text(word)).join(" "))
 }
-
-fn previewed(tab: BrowserTab) -> List<Text> { tab.texts(css(".preview strong")) }
 
 test "a director's desk says that holidays are out of date, until she takes them up"
     with scenarios, test_tabs {
@@ -64,18 +56,19 @@ test "a director's desk says that holidays are out of date, until she takes them
     _ = dana.assign(marco, "Memo", by_march(26, 3), :calendar_days)
     skip_days(1)
     omar.add_holiday(26, "Good Friday")
-    expect messages(dana) == [out_of_date]
-    for other in [copy marco, lena, sam, copy omar] { expect messages(other).is_empty() }
+    expect dana.desk_alerts() == [out_of_date]
+    for other in [copy marco, lena, sam, copy omar] { expect other.desk_alerts().is_empty() }
     expect marco.open(report).count(css(".alert")) == 0
 
-    tab = dana.client.open_tab("/")
+    tab = dana.open_desk()
     tab.click(css(".alert a"))
     tab.click("See what differs")
     expect differences(tab) == ["Good Friday Fri, Mar 26 Added"]
-    expect previewed(tab) == ["Due back on Mon, Mar 22"]
+    expect preview(tab)
+      == ["Fri, Mar 26 − 3 working days for your review", "Due back on Mon, Mar 22"]
     tab.click("Save")
     expect dana.deadlines(report) == [22, 16, 11] and tab.count(css("dialog, .alert")) == 0
-    expect messages(dana).is_empty()
+    expect dana.desk_alerts().is_empty()
     tab.close()
 
     omar.remove_holiday(26)
@@ -99,25 +92,27 @@ test "the desk leaves out a holiday that has begun or is after the final date, b
     omar.add_holiday(15, "Outing")
     omar.add_holiday(29, "Easter Monday")
     skip_days(12)
-    expect messages(dana) == [out_of_date]
+    expect dana.desk_alerts() == [out_of_date]
     skip_days(1)
-    expect messages(dana).is_empty()
+    expect dana.desk_alerts().is_empty()
 
     skip_days(1)
     tab = dana.open(report)
     tab.click("Change")
     expect differences(tab) == ["Easter Monday Mon, Mar 29 Added"]
     tab.type("You need it by", "2027-03-30")
-    expect previewed(tab) == ["Due back on Thu, Mar 25"]
+    expect preview(tab)
+      == ["Tue, Mar 30 − 3 working days for your review", "Due back on Thu, Mar 25"]
     is_taken_up = each(true, false)
     if is_taken_up {
       tab.click("Take up the office's current holidays")
-      expect previewed(tab) == ["Due back on Wed, Mar 24"]
+      expect preview(tab)
+        == ["Tue, Mar 30 − 3 working days for your review", "Due back on Wed, Mar 24"]
     }
 
     tab.click("Save")
     expect dana.deadlines(report) == if is_taken_up { [24, 18, 15] } else { [25, 19, 16] }
-    expect messages(dana).size == Int(not is_taken_up)
+    expect dana.desk_alerts().size == Int(not is_taken_up)
   })
 }
 
@@ -130,13 +125,13 @@ test "a holiday that only has a new name isn't out of date, but can still be tak
     omar.add_holiday(26, "Good Friday")
     dana.take_up(report, by_march(26, 3))
     omar.remove_holiday(26)
-    expect messages(dana) == [out_of_date]
+    expect dana.desk_alerts() == [out_of_date]
     omar.add_holiday(26, "Easter Friday")
-    expect messages(dana).is_empty()
+    expect dana.desk_alerts().is_empty()
 
     // A real difference isn't hidden by the new name beside it.
     omar.add_holiday(25, "Outing")
-    expect messages(dana) == [out_of_date]
+    expect dana.desk_alerts() == [out_of_date]
     omar.remove_holiday(25)
 
     since = settled()
@@ -164,9 +159,9 @@ test "the desk only mentions holidays while the director could take them up"
     report = dana.assign(marco, "Report", by_march(26, 3), :working_days)
     omar.add_holiday(26, "Good Friday")
     marco.submit(report)
-    expect messages(dana).is_empty()
+    expect dana.desk_alerts().is_empty()
     dana.send_back(report)
-    expect messages(dana) == [out_of_date]
+    expect dana.desk_alerts() == [out_of_date]
   })
 }
 

@@ -7,10 +7,7 @@ import /src/main { play }
 import /src/parts
 import /src/reviewing
 import /src/team { by_march, calendar_line, hire, Line, set_disabled, skip_days, Teammate }
-
-fn states_in_all_work(person: Teammate) -> List<Text> {
-  person.client.open_tab("/work").texts(css("tbody .badge"))
-}
+import ./steps { alerts }
 
 const will_clear =
   "Dana has left, so nobody can accept “Report”. Submitting it will clear it from everyone's desk."
@@ -21,18 +18,18 @@ test "work leaves desks once it's submitted to a director who has left, until th
     Line { dana, marco, lena, sam, report, budget, figures } = calendar_line()
     skip_days(9)
     set_disabled(dana.id, true)
-    (marcos, sams) = (marco.client.open_tab("/"), sam.open(figures))
+    (marcos, sams) = (marco.open_desk(), sam.open(figures))
     marcos.click(css(".tray-to_do a", text: "Report"))
     for tab in [marcos, sams] {
-      expect tab.texts(css(".alert")) == [will_clear]
+      expect alerts(tab) == [will_clear]
       tab.close()
     }
 
     skip_days(15)
     marco.take_back(budget)
-    watching = marco.client.open_tab("/")
+    watching = marco.open_desk()
     expect watching.is_visible("Dana has lost 2 of 3 review days on “Report”")
-    expect states_in_all_work(marco) == ["Running late"]
+    expect marco.states_in_all_work() == ["Running late"]
 
     tab = marco.open(report)
     tab.click("Submit result")
@@ -46,7 +43,7 @@ test "work leaves desks once it's submitted to a director who has left, until th
     expect watching.is_visible("Your desk is clear") and watching.count(css(".squeeze")) == 0
     for person in [copy marco, lena, sam] {
       expect person.send(Server.desk.mine()).chains.is_empty()
-      expect states_in_all_work(person) == ["Director has left"]
+      expect person.states_in_all_work() == ["Director has left"]
     }
 
     admin = signed_in("admin")
@@ -59,11 +56,11 @@ test "work leaves desks once it's submitted to a director who has left, until th
     set_disabled(dana.id, false)
     wait(1s)
     expect watching.texts(css(".tray-sent_up a")) == ["Report"] and tab.count(css(".alert")) == 0
-    expect states_in_all_work(marco) == ["In final review"]
+    expect marco.states_in_all_work() == ["In final review"]
     back = Teammate { ..dana, client: signed_in("dana") }
-    expect back.client.open_tab("/").texts(css(".tray-to_review a")) == ["Report"]
+    expect back.open_desk().texts(css(".tray-to_review a")) == ["Report"]
     back.accept(report)
-    expect states_in_all_work(marco) == ["Finished"]
+    expect marco.states_in_all_work() == ["Finished"]
   })
 }
 
@@ -83,8 +80,8 @@ test "work that was submitted before its director left goes too, and no other wo
     skip_days(9)
     kill()
     start([])
-    expect marco.client.open_tab("/").texts(css(".tray a")) == ["Survey"]
-    expect states_in_all_work(marco)
+    expect marco.open_desk().texts(css(".tray a")) == ["Survey"]
+    expect marco.states_in_all_work()
       == ["Past its final date", "Director has left", "Finished", "Taken back"]
     for over in [memo, photos] { expect marco.open(over).count(css(".alert")) == 0 }
   })
@@ -96,7 +93,7 @@ test "a part that's submitted to a manager who has left stays on desks, and nobo
     Line { marco, lena, sam, figures, .. } = calendar_line()
     sam.submit(figures)
     set_disabled(lena.id, true)
-    expect sam.client.open_tab("/").texts(css(".tray-sent_up a")) == ["Figures"]
+    expect sam.open_desk().texts(css(".tray-sent_up a")) == ["Figures"]
     expect sam.open(figures).count(css(".alert")) == 0
     expect marco.refusal(Server.reviewing.accept(marco.sees(figures), ""))
       == "Only the person who handed this down can do that."
@@ -110,26 +107,26 @@ test "work leaves desks while its director and its top part's holder have both l
     with scenarios, test_tabs {
   play(() => {
     Line { dana, marco, lena, sam, figures, .. } = calendar_line()
-    (deadlines, sams) = (sam.deadlines(figures), sam.client.open_tab("/"))
+    (deadlines, sams) = (sam.deadlines(figures), sam.open_desk())
     skip_days(9)
     set_disabled(marco.id, true)
-    expect states_in_all_work(sam) == ["On track"]
+    expect sam.states_in_all_work() == ["On track"]
     set_disabled(dana.id, true)
     wait(3s)
     for person in [lena, sam] {
-      expect person.client.open_tab("/").is_visible("Your desk is clear")
-      expect states_in_all_work(person) == ["Director has left"]
+      expect person.open_desk().is_visible("Your desk is clear")
+      expect person.states_in_all_work() == ["Director has left"]
     }
 
-    expect sam.open(figures).texts(css(".alert")) == [both_left]
+    expect alerts(sam.open(figures)) == [both_left]
 
-    (back, alerts) = each((copy marco, [Text(will_clear)].list()), (copy dana, List<Text>()))
+    (back, notices) = each((copy marco, [Text(will_clear)].list()), (copy dana, List<Text>()))
     set_disabled(back.id, false)
     wait(3s)
     expect sams.texts(css(".tray-to_do a")) == ["Figures"]
-    expect lena.client.open_tab("/").texts(css(".tray-to_do a")) == ["Budget"]
-    expect sam.open(figures).texts(css(".alert")) == alerts
-    expect sam.deadlines(figures) == deadlines and states_in_all_work(sam) == ["On track"]
+    expect lena.open_desk().texts(css(".tray-to_do a")) == ["Budget"]
+    expect alerts(sam.open(figures)) == notices
+    expect sam.deadlines(figures) == deadlines and sam.states_in_all_work() == ["On track"]
   })
 }
 
@@ -143,8 +140,8 @@ test "when both have left, submitted work stays off desks, and work that's over 
     marco.take_back(budget)
     marco.submit(report)
     for person in [copy dana, copy marco] { set_disabled(person.id, true) }
-    expect states_in_all_work(lena) == ["Director has left", "Taken back"]
-    expect lena.open(budget).texts(css(".alert")) == [both_left]
+    expect lena.states_in_all_work() == ["Director has left", "Taken back"]
+    expect alerts(lena.open(budget)) == [both_left]
     expect lena.open(draft).count(css(".alert")) == 0
 
     set_disabled(marco.id, false)

@@ -1,7 +1,7 @@
 // A form's field for review days, its preview and the deadline that it saves have to agree.
 import calls { Edit }
 import random
-import test_tabs { BrowserTab, css, wait }
+import test_tabs { BrowserTab, wait }
 import server/scenarios
 import /share/days
 import /share/outline { Outline }
@@ -11,9 +11,7 @@ import /src/main { play }
 import /src/outlines
 import /src/scheduling
 import /src/team { hire, Line, Teammate, working_line }
-import ./delegating { fill_in }
-
-fn preview(tab: BrowserTab) -> List<Text> { tab.texts(css(".preview > *")) }
+import ./steps { fill_in, preview }
 
 test "review days that another tab reserves, and gives up, don't change an open form"
     with scenarios, test_tabs {
@@ -21,8 +19,7 @@ test "review days that another tab reserves, and gives up, don't change an open 
     each((false, 2, "Wed, Mar 10", 10), (true, 4, "Mon, Mar 8", 8))
   play(() => {
     (Line { sam, figures, .. }, tom) = (working_line(), hire("Tom"))
-    tab = sam.open(figures)
-    tab.click("Hand down a part")
+    tab = sam.open_form(figures)
     fill_in(tab, "Charts", "Tom")
     if typed { tab.type("Your review days", "{count}") }
     other = sam.hand_down(figures, tom, "Tables", 5)
@@ -110,8 +107,7 @@ test "however its review days are written, work is assigned with just the previe
   entry = each(entries)
   play(() => {
     (dana, _) = (hire("Dana", :director), hire("Tom"))
-    tab = dana.client.open_tab("/")
-    tab.click("Assign work")
+    tab = dana.open_form()
     fill_in(tab, "Memo", "Tom")
     tab.type("You need it by", "2027-06-30")
     tab.type("Your review days", entry)

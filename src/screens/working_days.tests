@@ -1,28 +1,17 @@
 // What the screens say of work that's counted in working days.
-import test_tabs { BrowserTab, css, wait }
+import test_tabs { css, wait }
 import server/scenarios
 import /src/main { play }
 import /src/team { by_march, hire, Line, skip_days, Teammate, working_line }
-import ./delegating { fill_in }
+import ./steps { fill_in, preview }
 
-fn preview(tab: BrowserTab) -> List<Text> { tab.texts(css(".preview > *")) }
-
-// What their desk says, which is then closed so that days can pass.
-fn on_desk(person: Teammate, selector: Str) -> List<Text> {
-  tab = person.client.open_tab("/")
-  texts = tab.texts(css(selector))
-  tab.close()
-  texts
-}
-
-fn countdowns(person: Teammate) -> List<Text> { on_desk(person, ".when strong") }
+fn countdowns(person: Teammate) -> List<Text> { person.read_desk(".when strong") }
 
 test "work is in working days by default, and each form previews the deadline that's saved"
     with scenarios, test_tabs {
   play(() => {
     (dana, marco, lena, sam) = (hire("Dana", :director), hire("Marco"), hire("Lena"), hire("Sam"))
-    tab = dana.client.open_tab("/")
-    tab.click("Assign work")
+    tab = dana.open_form()
     fill_in(tab, "Report", "Marco")
     tab.type("You need it by", "2027-03-26")
     tab.type("Your review days", "3")
@@ -34,7 +23,7 @@ test "work is in working days by default, and each form previews the deadline th
       (marco, "Report", "Budget", "Lena", "4", "Wed, Mar 17"),
       (lena, "Budget", "Figures", "Sam", "3", "Fri, Mar 12"),
     ] {
-      theirs = asker.client.open_tab("/")
+      theirs = asker.open_desk()
       theirs.click(own)
       theirs.click("Hand down a part")
       fill_in(theirs, title, holder)
@@ -45,7 +34,7 @@ test "work is in working days by default, and each form previews the deadline th
     }
 
     expect countdowns(sam) == ["9 working days left"]
-    sams = sam.client.open_tab("/")
+    sams = sam.open_desk()
     sams.click("Figures")
     expect sams.texts(css(".sum strong, .sum .reserved > span")) == [
       "Fri, Mar 26", "− 3 working days to review", "Tue, Mar 23", "− 4 working days to review",
@@ -58,8 +47,7 @@ test "new work's preview follows the office's holidays, and later ones follow th
     with scenarios, test_tabs {
   play(() => {
     (dana, marco, omar) = (hire("Dana", :director), hire("Marco"), hire("Omar", :admin))
-    tab = dana.client.open_tab("/")
-    tab.click("Assign work")
+    tab = dana.open_form()
     fill_in(tab, "Report", "Marco")
     tab.type("You need it by", "2027-03-29")
     omar.add_holiday(26, "Good Friday")
@@ -89,15 +77,13 @@ test "work that's due on Friday is due now over the weekend, and late on Monday"
     skip_days(11)
     expect countdowns(sam) == ["Today"]
     skip_days(1)
-    expect countdowns(sam) == ["Due now"] and on_desk(lena, ".squeeze").is_empty()
+    expect countdowns(sam) == ["Due now"] and lena.read_desk(".squeeze").is_empty()
     expect countdowns(lena) == ["3 working days left", "Due now"]
-    all_work = lena.client.open_tab("/work")
-    expect all_work.texts(css("tbody .badge")) == ["On track"]
-    all_work.close()
+    expect lena.states_in_all_work() == ["On track"]
 
     skip_days(2)
     expect countdowns(sam) == ["1 working day late"]
-    expect on_desk(lena, ".squeeze strong, .squeeze p")
+    expect lena.desk_losses()
       == ["You've lost 1 of 3 review days on “Report”", "Figures, from Sam, is 1 working day late."]
   })
 }
@@ -141,7 +127,7 @@ test "a final date on a Sunday is due now from Friday, and passes by the date"
       skip_days(1)
     }
 
-    expect dana.client.open_tab("/work").texts(css("tbody .badge")) == ["Past its final date"]
+    expect dana.states_in_all_work() == ["Past its final date"]
   })
 }
 
@@ -151,7 +137,7 @@ test "a holder answers for the working days before a review and after it"
     Line { lena, sam, figures, .. } = working_line()
     skip_days(15)
     sam.submit(figures)
-    expect on_desk(lena, ".squeeze p") == ["Figures, from Sam, came in 2 working days late."]
+    expect lena.read_desk(".squeeze p") == ["Figures, from Sam, came in 2 working days late."]
     skip_days(3)
     tab = lena.open(figures)
     tab.click("Return")
@@ -159,7 +145,7 @@ test "a holder answers for the working days before a review and after it"
     tab.close()
     lena.send_back(figures)
     skip_days(4)
-    expect on_desk(lena, ".squeeze p").last()
+    expect lena.read_desk(".squeeze p").last()
       == "Figures is 7 working days late. Lena returned it on Fri, Mar 19. Sam answers for 4 of those days."
   })
 }

@@ -5,28 +5,24 @@ import /src/chains { Place }
 import /src/main { play }
 import /src/people
 import /src/team { by_march, hire, Line, set_disabled, skip_days, Teammate, working_line }
-import ./delegating { choose }
+import ./steps { names_and_lines, pick_holder }
 
 const figures_line = "1 part in hand. Next: Figures, due Fri, Mar 12"
 
-// Opens the form that hands down a part of `below`, or with none, the one that assigns work.
-fn Teammate.form(self, below: Place? = none) -> BrowserTab {
-  tab = if below is some(place) { @open(place) } else { @client.open_tab("/") }
-  tab.click(if below is none { "Assign work" } else { "Hand down a part" })
+// Their form, with the list under "Give it to" open.
+fn Teammate.open_list(self, below: Place? = none) -> BrowserTab {
+  tab = @open_form(below)
   tab.press_in("Give it to", "down")
   tab
 }
-
-// The names in the list, each followed by its line if it has one.
-fn listed(tab: BrowserTab) -> List<Text> { tab.texts(css("[role=option] .colleague > *")) }
 
 fn below_the_field(tab: BrowserTab) -> List<Text> { tab.texts(css("#chosen-workload")) }
 
 // What's listed for Sam in their form, which is then closed so that days can pass.
 fn Teammate.line_for_sam(self, below: Place? = none) -> Text? {
-  tab = @form(below)
+  tab = @open_list(below)
   tab.type("Give it to", "Sa")
-  row = listed(tab)
+  row = names_and_lines(tab)
   tab.close()
   expect row[0] == "Sam" and row.size <= 2
   row.get(1)
@@ -37,8 +33,8 @@ test "each name has a line, which isn't searched, and stays below the field once
   play(() => {
     dana = working_line().dana
     _ = hire("Tom")
-    tab = dana.form()
-    expect listed(tab) == [
+    tab = dana.open_list()
+    expect names_and_lines(tab) == [
       "Admin",
       "Lena",
       "1 part in hand. Next: Budget, due Wed, Mar 17",
@@ -50,11 +46,11 @@ test "each name has a line, which isn't searched, and stays below the field once
     ]
 
     tab.type("Give it to", "Figures")
-    expect listed(tab).is_empty() and below_the_field(tab).is_empty()
-    choose(tab, "Sam")
+    expect names_and_lines(tab).is_empty() and below_the_field(tab).is_empty()
+    pick_holder(tab, "Sam")
     tab.type("Title", "Memo")
     expect tab.value("Give it to") == "Sam" and below_the_field(tab) == [figures_line]
-    choose(tab, "Tom")
+    pick_holder(tab, "Tom")
     expect tab.value("Give it to") == "Tom" and below_the_field(tab).is_empty()
   })
 }
@@ -63,8 +59,8 @@ test "the line below the field is always that of whoever would get the work"
     with scenarios, test_tabs {
   play(() => {
     Line { dana, sam, figures, .. } = working_line()
-    tab = dana.form()
-    choose(tab, "Sam")
+    tab = dana.open_list()
+    pick_holder(tab, "Sam")
     tab.type("Give it to", "Len")
     expect below_the_field(tab).is_empty()
     tab.type("Give it to", "lena")
@@ -84,7 +80,7 @@ test "a tie goes by the alphabet, and a part that's taken back stops counting"
     Line { marco, lena, sam, report, budget, .. } = working_line()
     _ = hire("Tom")
     charts = lena.hand_down(budget, sam, "charts", 3)
-    expect listed(marco.form(report)) == [
+    expect names_and_lines(marco.open_list(report)) == [
       "Admin",
       "Lena",
       "1 part in hand. Next: Budget, due Wed, Mar 17",
@@ -112,8 +108,8 @@ test "a returned part is in hand again, and being late doesn't stop someone from
     expect dana.line_for_sam() == figures_line
 
     skip_days(3)
-    tab = dana.form()
-    choose(tab, "Sam")
+    tab = dana.open_list()
+    pick_holder(tab, "Sam")
     expect below_the_field(tab) == ["{figures_line}, 2 working days late"]
     tab.type("Title", "Memo")
     tab.type("You need it by", "2027-03-31")
@@ -157,8 +153,8 @@ test "work that the reader has no part in never reaches their browser" with scen
     (Line { dana, sam, .. }, omar) = (working_line(), hire("Omar", :admin))
     expect omar.line_for_sam() is none
     _ = omar.assign(sam, "Merger", by_march(5, 1))
-    tab = dana.form()
-    choose(tab, "Sam")
+    tab = dana.open_list()
+    pick_holder(tab, "Sam")
     expect below_the_field(tab) == [figures_line] and not tab.received_text().contains("Merger")
   })
 }
@@ -185,7 +181,7 @@ test "the longest title doesn't hide the date, even on a phone" with scenarios, 
       :working_days,
     )
     skip_days(18)
-    tab = dana.client.open_tab("/")
+    tab = dana.open_desk()
     tab.resize(320, 700)
     tab.click("Assign work")
     tab.type("Give it to", "Sam")
