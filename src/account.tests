@@ -81,3 +81,13 @@ test "nobody joins without the code that was mailed to their address" with scena
     expect anonymous().send(Server.account.sign_in("bo@example.com", "a-password")) fails _
   })
 }
+
+test "a visitor is only offered to sign in" with scenarios, test_tabs {
+  play(() => {
+    tab = open_tab("/")
+    expect tab.texts(css("button")) == ["Sign in"]
+    expect tab.is_visible("New here? Ask a director to invite you.")
+    reply = post_join("ann", none)
+    expect reply.status() == 403 and reply.contains("You need an invitation to join.")
+  })
+}

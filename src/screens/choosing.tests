@@ -143,6 +143,24 @@ test "the arrows pick anyone else, and part of a name goes to whoever is highlig
   })
 }
 
+test "the whole name of someone who isn't listed is only part of a name" with scenarios, test_tabs {
+  play(() => {
+    Line { sam, figures, .. } = working_line()
+    _ = (hire("Elena"), hire("Tom"))
+    tab = sam.open_form(figures)
+    tab.type("Title", "Totals")
+    tab.type("Give it to", "Lena")
+    expect listed_names(tab) == ["Elena"]
+    tab.press("tab")
+    tab.click("Hand down")
+    expect field_errors(tab) == ["Choose someone from the list."]
+
+    tab.type("Give it to", "Lena")
+    tab.press("enter")
+    expect tab.value("Give it to") == "Elena" and sam.deadlines(figures).size == 3
+  })
+}
+
 test "a space after a name still finds them, and stays for the next word"
     with scenarios, test_tabs {
   play(() => {

@@ -5,9 +5,9 @@ import /src/chains { Place }
 import /src/main { play }
 import /src/people
 import /src/reviewing
-import /src/team { by_march, hire, Line, set_disabled, working_line }
+import /src/team { by_march, hire, Line, set_disabled, skip_days, working_line }
 import /src/work_mail { news_for, settled }
-import ./steps { alerts }
+import ./steps { alerts, listed_names, names_and_lines, preview }
 
 const advice = "Take it back and give it to someone else."
 
@@ -85,6 +85,80 @@ test "work that's on nobody's desk gets no notice about a holder" with scenarios
     set_disabled(marco.id, false)
     wait(3s)
     expect alerts(desk) == ["Sam has left, so nobody can finish “Figures”. {advice}"]
+  })
+}
+
+test "when several people leave, each desk and screen has its own notices, in order"
+    with scenarios, test_tabs {
+  play(() => {
+    (Line { dana, marco, lena, sam, report, budget, figures }, tom) = (working_line(), hire("Tom"))
+    _ = marco.hand_down(report, tom, "Charts", 4)
+    for person in [lena, tom, dana] { set_disabled(person.id, true) }
+    about_dana = "Dana has left, so nobody can accept “Report”. Submitting it will clear it from everyone's desk."
+    about_lena = "Lena has left, so nobody can finish “Budget”. {advice}"
+    expect marco.desk_alerts()
+      == [about_lena, "Tom has left, so nobody can finish “Charts”. {advice}"]
+    expect alerts(marco.open(budget)) == [about_dana, about_lena]
+    expect alerts(sam.open(figures)) == [about_dana]
+    expect marco.states_in_all_work() == ["On track"]
+  })
+}
+
+test "someone who is invited has left while they're disabled" with scenarios, test_tabs {
+  play(() => {
+    dana = working_line().dana
+    nina_id = dana.invite("Nina")
+    _ = dana.assign_by_id(nina_id, "Memo", by_march(26, 3), :working_days)
+    set_disabled(nina_id, true)
+    expect dana.desk_alerts() == ["Nina has left, so nobody can finish “Memo”. {advice}"]
+    set_disabled(nina_id, false)
+    expect dana.desk_alerts().is_empty()
+  })
+}
+
+test "holidays are taken up as usual while a holder has left, who isn't offered more work"
+    with scenarios, test_tabs {
+  play(() => {
+    Line { dana, marco, report, .. } = working_line()
+    _ = (hire("Elena"), hire("Tom"))
+    set_disabled(marco.id, true)
+    hire("Omar", :admin).add_holiday(26, "Good Friday")
+    notice = "Marco has left, so nobody can finish “Report”. {advice}"
+    expect dana.desk_alerts() == [notice, "The holidays of Report are out of date."]
+    dana.take_up(report, by_march(26, 3))
+    expect dana.desk_alerts() == [notice] and dana.deadlines(report) == [22, 16, 11]
+
+    tab = dana.open_form()
+    tab.press_in("Give it to", "down")
+    expect listed_names(tab) == ["Admin", "Elena", "Lena", "Omar", "Sam", "Tom"]
+    expect names_and_lines(tab)[2..4] == ["Lena", "1 part in hand. Next: Budget, due Tue, Mar 16"]
+  })
+}
+
+test "a late part whose holder has left is taken back and given to someone else"
+    with scenarios, test_tabs {
+  play(() => {
+    Line { lena, sam, figures, .. } = working_line()
+    _ = (hire("Elena"), hire("Tom"))
+    skip_days(14)
+    set_disabled(sam.id, true)
+    expect lena.desk_alerts() == ["Sam has left, so nobody can finish “Figures”. {advice}"]
+    expect lena.desk_losses().first() == "You've lost 1 of 3 review days on “Report”"
+    lena.take_back(figures)
+    expect lena.desk_alerts().is_empty() and lena.desk_losses().is_empty()
+
+    tab = lena.open(figures)
+    tab.click("Give to someone else")
+    expect tab.value("Title") == "Figures" and tab.value("Your review days") == "3"
+    tab.type("Give it to", " tom ")
+    tab.press("enter")
+    expect preview(tab)[1..] == [
+      "Due back on Fri, Mar 12",
+      "That day has passed, so it will start out 1 working day late.",
+    ]
+    tab.click("Hand down")
+    expect lena.desk_losses().last()
+      == "Figures is 1 working day late. Lena handed it down on Mon, Mar 15. Tom answers for none of those days."
   })
 }
 
