@@ -7,7 +7,8 @@ import ./status { Status }
 pub data Level {
   name: Text,
   is_me: Bool,
-  due: Day,  // For the director, this is the final date.
+  has_left: Bool,  // leaving.stet says what follows from that.
+  due: Day,        // For the director, this is the final date.
   review_days: Int,
   has_delegated: Bool,  // Their review days mean nothing until they have.
   days_lost: Int,
@@ -20,7 +21,6 @@ pub data Card {
   parent: Size?,
   title: Text,
   holder: Level,
-  holder_has_left: Bool,  // They're disabled, or their invitation was withdrawn.
   handed_on: Day,
   returned_on: Day?,
   status: Status,
@@ -36,23 +36,7 @@ pub data Outline {
   today: Day,
   calendar: Calendar,
   director: Level,
-  director_has_left: Bool,
-  both_have_left: Bool,  // The director, and the holder of the top part.
   cards: List<Card>,
-}
-
-// Whether the work can only end with people who have left. It's then on nobody's desk.
-pub fn Outline.is_shelved(self) -> Bool {
-  match @cards[0].status {
-    :working | :returned => @both_have_left
-    :submitted(_) => @director_has_left
-    :accepted(_) | :taken_back => false
-  }
-}
-
-// Whether this part is waiting for a holder who has left, in work that's still on people's desks.
-pub fn Outline.is_stuck(self, card: Card) -> Bool {
-  card.holder_has_left and card.status.is_in_hand() and not @is_shelved()
 }
 
 // Whether the reader could take up a change to the days off, on or before the final date. A holiday

@@ -7,6 +7,7 @@ import ../share/calendars
 import ../share/calendars { Counting }
 import ../share/days
 import ../share/days { Day }
+import ../share/leaving
 import ./access
 import ./account
 import ./chains { Chain, Part, Place, Plan, ReviewDays, Title }
@@ -112,7 +113,7 @@ export mutation hand_down(
   }
 
   // `State.invariants` shows that the condition here is always met.
-  claim if succeeds and is_orderly((old db).chains.row(place.chain_id)) {
+  claim if succeeds and rules.is_orderly((old db).chains.row(place.chain_id)) {
     mornings.are_kept(old db, db, place.chain_id, days.at(old tx.now, zone))
   }
 
@@ -125,7 +126,7 @@ export mutation hand_down(
   chain.parts[place.number].review_days = review_days
   chain.parts.push(new_part(place.number, request, today))
   prove every other, part in earlier.parts {
-    if is_orderly(earlier) and part.status.is_in_hand() {
+    if rules.is_orderly(earlier) and part.status.is_in_hand() {
       deadlines.due(chain, other) == deadlines.due(earlier, other)
     }
   } by {
@@ -139,10 +140,6 @@ export mutation hand_down(
   below
 }
 
-spec fn is_orderly(chain: Chain?) -> Bool {
-  rules.submits_only_accepted_parts(chain) and rules.leaves_nobody_stranded(chain)
-}
-
 // A first part sets someone's review days, but then nothing else below them is being worked on.
 proof fn moves_no_work_in_hand(earlier: Chain, later: Chain, number: Size) {
   require number < earlier.parts.size <= later.parts.size and later.plan == earlier.plan
@@ -153,7 +150,7 @@ proof fn moves_no_work_in_hand(earlier: Chain, later: Chain, number: Size) {
   }
 
   decreases number
-  claim if is_orderly(earlier) and earlier.parts[number].status.is_in_hand() {
+  claim if rules.is_orderly(earlier) and earlier.parts[number].status.is_in_hand() {
     deadlines.due(later, number) == deadlines.due(earlier, number)
   }
 
@@ -225,7 +222,7 @@ fn check_fits(chain: Chain, parent: Size, holder_id: Str, review_days: ReviewDay
 }
 
 fn check_is_available(tx: Tx, holder_id: Str) {
-  if tx.members.get(holder_id)?.disabled != false {
+  if leaving.has_left(tx.members, holder_id) {
     fail calls.invalid("That person has no active account.", field: "holder_id")
   }
 }

@@ -4,6 +4,8 @@ import server/members { Members }
 import server/saved_state { Store }
 import ../share/days
 import ../share/days { Day }
+import ../share/leaving
+import ../share/leaving { is_gone }
 import ../share/outline { Outline }
 import ./access
 import ./outlines { outline_of }
@@ -39,14 +41,14 @@ pub fn desk_of(db: State, accounts: Members, user: User, now: Now, zone: ServerZ
       == (db.chains.row(id) is some(saved)
         and saved.has_in_it(user.id)
         and saved.is_unfinished()
-        and not (outlines.has_left(accounts, saved.director_id)
+        and not (is_gone(accounts, saved.director_id)
           and (saved.parts[0].status is :submitted(_)
-            or outlines.has_left(accounts, saved.parts[0].holder_id))))
+            or is_gone(accounts, saved.parts[0].holder_id))))
   }
 
   today = days.at(now, zone)
   chains = access.unfinished_chains(db, user)
     .map(((id, chain)) => outline_of(db, accounts, user, id, chain, today))
-    .filter(chain => not chain.is_shelved())
+    .filter(chain => not leaving.is_shelved(chain))
   Desk { today, may_assign: access.may_assign(user.role), chains }
 }

@@ -5,6 +5,8 @@ import server/members { Members }
 import server/saved_state { Store }
 import ../share/days
 import ../share/days { Day }
+import ../share/leaving
+import ../share/leaving { is_gone }
 import ../share/outline { Card, Level, Outline }
 import ./access
 import ./account
@@ -126,17 +128,18 @@ pub fn outline_of(
       == any part in chain.parts { part.parent == number and part.status is not :taken_back }
   }
 
-  claim result.director_has_left == has_left(accounts, chain.director_id)
-  claim result.both_have_left
-    == (has_left(accounts, chain.director_id) and has_left(accounts, chain.parts[0].holder_id))
+  claim result.director.has_left == is_gone(accounts, chain.director_id)
+  claim every number, part in chain.parts {
+    result.cards[number].holder.has_left == is_gone(accounts, part.holder_id)
+  }
 
   // A part is called stuck just when it's still to be done by someone with no account to sign in
   // to, unless the work is on nobody's desk.
   claim every number, part in chain.parts {
-    result.is_stuck(result.cards[number])
+    leaving.is_stuck(result, result.cards[number])
       == (part.status is :working | :returned
-        and (accounts.get(part.holder_id) is none or has_left(accounts, part.holder_id))
-        and not result.is_shelved())
+        and is_gone(accounts, part.holder_id)
+        and not leaving.is_shelved(result))
   }
 
   due = deadlines.of(chain)
@@ -151,8 +154,7 @@ pub fn outline_of(
       number,
       parent: part.parent,
       title: part.title,
-      holder: level_of(db, user, chain, late, number, due[number]),
-      holder_has_left: accounts.get(part.holder_id)?.disabled != false,
+      holder: level_of(db, accounts, user, chain, late, number, due[number]),
       handed_on: part.handed_on,
       returned_on: part.returned_on,
       status: part.status,
@@ -162,26 +164,8 @@ pub fn outline_of(
     }
   })
 
-  director = level_of(db, user, chain, late, none, chain.plan.needed_by.day_number())
-  Outline {
-    chain_id,
-    today,
-    calendar: chain.calendar,
-    director,
-    director_has_left: accounts.get(chain.director_id)?.disabled == true,
-    both_have_left: both_have_left(accounts, chain),
-    cards,
-  }
-}
-
-// Whether the director and the holder of the top part are both disabled.
-pub fn both_have_left(accounts: Members, chain: Chain) -> Bool {
-  accounts.get(chain.director_id)?.disabled == true
-    and accounts.get(chain.parts[0].holder_id)?.disabled == true
-}
-
-pub spec fn has_left(accounts: Members, person_id: Str) -> Bool {
-  accounts.get(person_id) is some(member) and member.disabled
+  director = level_of(db, accounts, user, chain, late, none, chain.plan.needed_by.day_number())
+  Outline { chain_id, today, calendar: chain.calendar, director, cards }
 }
 
 spec fn is_for(db: State, user: User, person_id: Str, shown: Level) -> Bool {
@@ -202,7 +186,15 @@ spec fn shows_loss(chain: Chain, cards: [Card], level: Size?, shown: Level) -> B
     }
 }
 
-fn level_of(db: State, user: User, chain: Chain, late: [Int], level: Size?, due: Day) -> Level {
+fn level_of(
+  db: State,
+  accounts: Members,
+  user: User,
+  chain: Chain,
+  late: [Int],
+  level: Size?,
+  due: Day,
+) -> Level {
   (person_id, review_days) = match level {
     some(number) => (chain.parts[number].holder_id, chain.parts[number].review_days)
     none => (chain.director_id, chain.plan.review_days)
@@ -211,6 +203,7 @@ fn level_of(db: State, user: User, chain: Chain, late: [Int], level: Size?, due:
   Level {
     name: account.name_of(db, person_id),
     is_me: person_id == user.id,
+    has_left: leaving.has_left(accounts, person_id),
     due,
     review_days,
     has_delegated: level.map(number => chain.has_delegated(number)) else true,

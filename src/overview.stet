@@ -3,6 +3,7 @@ import fields
 import time
 import server/backend { Now, Request, ServerZone, User }
 import ../share/days
+import ../share/leaving
 import ../share/outline { Outline }
 import ./access
 import ./outlines { outline_of }
@@ -75,7 +76,7 @@ fn health_of(chain: Outline) -> Health {
   match chain.cards[0].status {
     :accepted(_) => :finished
     :taken_back => :taken_back
-    _ if chain.is_shelved() => :director_left
+    _ if leaving.is_shelved(chain) => :director_left
     _ if chain.today > chain.director.due => :overdue
     :submitted(_) => :in_review
     _ if chain.cards.any(card => card.is_overdue()) => :running_late

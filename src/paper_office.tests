@@ -4,6 +4,7 @@ import calls { Edit }
 import random
 import server/scenarios { kill, move_clock, Reply, start, wait }
 import ../share/calendars { Counting }
+import ../share/leaving
 import ../share/outline { Level, Outline }
 import ./account { signed_in }
 import ./chains { Place }
@@ -256,7 +257,7 @@ fn Paper.compare(self, shown: Outline) {
     card = shown.cards[number]
     expect card.holder.name == sheet.holder.name and card.days_late == @days_late(number)
     expect card.own_days == @own_days(number)
-    expect shown.is_stuck(card) == (sheet.holder == @has_left and sheet.is_in_hand())
+    expect leaving.is_stuck(shown, card) == (sheet.holder == @has_left and sheet.is_in_hand())
     expect review_in(card.holder) == @review(number, sheet.due, sheet.review_days)
     expect sheet.stage == match card.status {
       :working => Stage.working

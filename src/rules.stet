@@ -56,6 +56,11 @@ pub fn leaves_nobody_stranded(found: Chain?) -> Bool {
   })
 }
 
+// `State.invariants` shows that every saved chain is like this.
+pub spec fn is_orderly(chain: Chain?) -> Bool {
+  submits_only_accepted_parts(chain) and leaves_nobody_stranded(chain)
+}
+
 // Otherwise a slow review would make its holder look late.
 pub fn acceptance_keeps_the_date(was: Chain?, now: Chain?) -> Bool {
   every number in 0..part_count(now) {

@@ -8,11 +8,13 @@ import server/saved_state { Store }
 import ../share/calendars { Counting }
 import ../share/days
 import ../share/days { Day }
+import ../share/leaving
+import ../share/leaving { is_gone }
 import ./access
 import ./chains { Chain }
 import ./deadlines
-import ./outlines { has_left }
 import ./review_time
+import ./rules
 import ./state { database, State }
 
 pub data HeldPart { holder_id: Text, title: Text, due: Day, days_late: Int, counting: Counting }
@@ -77,7 +79,10 @@ spec fn is_visible(db: State, accounts: Members, user: User, today: Int, held: H
 
 // Whether this is a part in hand, with the figures that `outline_of` gives its own screen.
 spec fn is_held_in(accounts: Members, chain: Chain, today: Int, held: HeldPart) -> Bool {
-  not (has_left(accounts, chain.director_id) and has_left(accounts, chain.parts[0].holder_id))
+  top = chain.parts[0]
+  not (chain.is_unfinished()
+      and is_gone(accounts, chain.director_id)
+      and (top.status is :submitted(_) or is_gone(accounts, top.holder_id)))
     and any number, part in chain.parts {
       part.status is :working | :returned
         and held.holder_id == part.holder_id
@@ -86,6 +91,18 @@ spec fn is_held_in(accounts: Members, chain: Chain, today: Int, held: HeldPart) 
         and held.days_late == review_time.lateness(chain.calendar, part.status, held.due, today)
         and (held.counting is :calendar_days) == (chain.calendar is :calendar_days)
     }
+}
+
+// So leaving out work that's submitted to a director who has left hides no part.
+pub proof fn submitted_work_has_nothing_in_hand(chain: Chain, number: Size) {
+  require rules.is_orderly(chain) and chain.parts[0].status is :submitted(_)
+  require number < chain.parts.size
+  decreases number
+  claim chain.parts[number].status is not :working | :returned
+
+  if chain.parts[number].parent is some(parent) {
+    submitted_work_has_nothing_in_hand(chain, parent)
+  }
 }
 
 fn all_held(chains: [(Text, Chain)], accounts: Members, today: Day) -> List<HeldPart> {
@@ -99,8 +116,11 @@ fn all_held(chains: [(Text, Chain)], accounts: Members, today: Day) -> List<Held
 fn held_in(accounts: Members, chain: Chain, today: Day) -> List<HeldPart> {
   claim every held: HeldPart { result.has(held) == is_held_in(accounts, chain, today, held) }
 
-  // Work that's submitted to a director who has left is off desks too, but has nothing in hand.
-  if outlines.both_have_left(accounts, chain) { return [] }
+  top = chain.parts[0]
+  director_has_left = leaving.has_left(accounts, chain.director_id)
+  holder_has_left = leaving.has_left(accounts, top.holder_id)
+  if leaving.shelves(top.status, director_has_left, holder_has_left) { return [] }
+
   due = deadlines.of(chain)
   var found = List<HeldPart>()
   for number, part in chain.parts {

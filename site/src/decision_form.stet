@@ -56,7 +56,7 @@ pub view DecisionDialog(
 fn consequence(decision: Decision, chain: Outline, card: Card) -> Text {
   days_past = chain.calendar.days_between(card.holder.due, chain.today)
   match decision {
-    :submit if card.parent is none and chain.director_has_left => "{chain.director.name} has left, so nobody can accept it. This clears it from everyone's desk."
+    :submit if card.parent is none and chain.director.has_left => "{chain.director.name} has left, so nobody can accept it. This clears it from everyone's desk."
     :submit => "It goes to {chain.asker(card).name}, who will accept it or return it."
     :accept if card.parent is none => "This finishes the whole piece of work."
     :accept => "Once you've accepted all of your parts, you can submit your own work."

@@ -6,7 +6,8 @@ import ../../share/outline { Level, Outline }
 import ../../src/desk
 import ../../src/holidays
 import ./delegating_forms { AssignDialog }
-import ./labels { HolderHasLeft, PartLink }
+import ./labels { PartLink }
+import ./leaving_notices { HolderHasLeft }
 import ./review_days { Squeeze }
 import ./shell { Shell }
 import ./trays { Tray, TrayCard }

@@ -1,6 +1,6 @@
 // Small pieces that several screens show.
 import ../../share/calendars { Calendar }
-import ../../share/outline { Card, Outline }
+import ../../share/outline { Card }
 import ../../share/status { Status }
 
 pub table status_name(state: Status) -> Str {
@@ -47,18 +47,4 @@ pub view PartLink(chain_id: Str, card: Card) {
   } else {
     <span>{card.title}</span>
   }
-}
-
-// Says that a part is stuck, and tells whoever handed it down what to do about it.
-pub view HolderHasLeft(chain: Outline, card: Card, links_to_part: Bool = false) {
-  if not chain.is_stuck(card) { return }
-
-  <div class="alert warning">
-    <span>
-      "{card.holder.name} has left, so nobody can finish “"
-      if links_to_part { <PartLink chain_id={chain.chain_id} card={card}/> } else { {card.title} }
-      "”."
-      if chain.asker(card).is_me { " Take it back and give it to someone else." }
-    </span>
-  </div>
 }

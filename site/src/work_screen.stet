@@ -11,7 +11,8 @@ import ./chain_section { ChainSection }
 import ./deadline_sum { DeadlineSum }
 import ./file_list { FileList }
 import ./history_list { History, Outcome }
-import ./labels { HolderHasLeft, OwnDays, PartLink, StatusBadges }
+import ./labels { OwnDays, PartLink, StatusBadges }
+import ./leaving_notices { DirectorHasLeft, HolderHasLeft }
 import ./shell { Shell }
 import ./work_actions { WorkActions }
 
@@ -70,27 +71,6 @@ view Breadcrumbs(chain: Outline, card: Card) {
       <Icon name={icons.chevron_right}/>
     }
   </p>
-}
-
-// Says why nobody will accept the work, and how to get it off people's desks.
-view DirectorHasLeft(chain: Outline) {
-  top = chain.cards[0]
-
-  if not chain.director_has_left or not top.status.is_outstanding() { return }
-
-  <div class="alert warning">
-    if chain.both_have_left {
-      "{chain.director.name} and {top.holder.name} have both left, so nobody can finish “{top.title}”. "
-      "It's on nobody's desk."
-    } else {
-      "{chain.director.name} has left, so nobody can accept “{top.title}”. "
-      if chain.is_shelved() {
-        "Submitting it has cleared it from everyone's desk."
-      } else {
-        "Submitting it will clear it from everyone's desk."
-      }
-    }
-  </div>
 }
 
 // What was asked for, and the latest that has come of it.

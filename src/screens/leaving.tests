@@ -5,6 +5,7 @@ import /src/account { signed_in }
 import /src/desk
 import /src/main { play }
 import /src/parts
+import /src/people
 import /src/reviewing
 import /src/team { by_march, calendar_line, hire, Line, set_disabled, skip_days, Teammate }
 import ./steps { alerts }
@@ -127,6 +128,21 @@ test "work leaves desks while its director and its top part's holder have both l
     expect lena.open_desk().texts(css(".tray-to_do a")) == ["Budget"]
     expect alerts(sam.open(figures)) == notices
     expect sam.deadlines(figures) == deadlines and sam.states_in_all_work() == ["On track"]
+  })
+}
+
+test "a director never leaves by a withdrawn invitation, and is told of a holder who did once she's back"
+    with scenarios, test_tabs {
+  play(() => {
+    (dana, admin) = (hire("Dana", :director), signed_in("admin"))
+    nina_id = dana.invite("Nina")
+    _ = dana.assign_by_id(nina_id, "Memo", by_march(26, 3))
+    set_disabled(dana.id, true)
+    expect admin.send(Server.people.withdraw(dana.id)) fails e and e.code == "in_use"
+    admin.send(Server.people.withdraw(nina_id))
+    set_disabled(dana.id, false)
+    expect Teammate { ..dana, client: signed_in("dana") }.desk_alerts()
+      == ["Nina has left, so nobody can finish “Memo”. Take it back and give it to someone else."]
   })
 }
 

@@ -120,7 +120,7 @@ async function fillAndTakeBack() {
 
   await call(admin, "people/withdraw", { id: sam.id });
   const { chains } = await call(manager, "desk/mine", {});
-  assert.deepEqual(chains.map((chain) => chain.cards.filter((card) => card.holder_has_left).length), [199, 199, 199]);
+  assert.deepEqual(chains.map((chain) => chain.cards.filter((card) => card.holder.has_left).length), [199, 199, 199]);
 
   const { version } = await call(admin, "parts/details", { place });
   await call(admin, "delegating/take_back", { seen: version, note: "" });
