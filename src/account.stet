@@ -1,9 +1,7 @@
-// Joining, signing in, and a user's own account.
+// Signing in, and a user's own account.
 import calls { Edit }
 import server/backend { Password, Session, Tx, User }
-import ../share/joining { anyone_may_join }
 import ../share/name_keys
-import ./account_mail
 import ./roles { Role }
 import ./state { database, State }
 
@@ -42,12 +40,9 @@ pub fn check_name_is_free(db: State, tx: Tx, user_id: Str, name: Str) {
 export query is_director(user: User) -> Bool { user.role >= Role.director.rank() }
 export query is_admin(user: User) -> Bool { user.role >= Role.admin.rank() }
 
-// The page calls this twice: the first call mails a code, and the second brings it. Without that, a
-// stranger could take someone's address, and be given their records by staff who go by it. The
-// function that's passed last runs in the transaction that adds the user. It can refuse them or
-// save rows.
+// People only join by invitation (people.invite). This tells that to anyone who calls it.
 export mutation join(
-  edit session: Session,
+  edit _session: Session,
   name: UserName,
   email: Text,
   password: Password,
@@ -55,11 +50,8 @@ export mutation join(
 ) by anyone {
   safe to repeat
 
-  if not anyone_may_join { fail calls.forbidden("You need an invitation to join.") }
-  account_mail.check_can_send()
-  backend.sign_up_with_code(edit session, email, password, code, database, (draft, user) => {
-    draft.state.names.insert(user.id, name)
-  })
+  _ = (name, email, password, code)  // A call has these names, so they can't begin with a _.
+  fail calls.forbidden("You need an invitation to join.")
 }
 
 export mutation sign_in(edit session: Session, email: Text, password: Password) by anyone {

@@ -45,7 +45,6 @@ pub fn add(edit router: backend.Router) {
   workloads.add_routes(edit router)
   router.stream("GET /files/:chain_id/:number/:id", attachments.send)
   backend.add_sign_out(edit router, database)
-  router.background(() => account_mail.send_codes(database))
   router.background(() => account_mail.send_links(database))
   router.background(() => work_mail.send_queued())
 }
