@@ -43,6 +43,8 @@ table has_room(event: Event, entries: Int) -> Bool {
 }
 
 pub fn record(edit db: State, edit tx: Tx, place: Place, event: Event, text: Note) {
+  claim if succeeds { is_added_to_by(old db, db, old tx.user_id) }
+
   entry = Entry { author_id: tx.user_id, at: tx.now, event, text }
   position = db.history.count_under(place.key())
   if not has_room(event, position) {

@@ -1,10 +1,16 @@
-// The rules about how a chain may change, which `State.rules` applies to every change. Each is
-// given a chain as it `was` and as it is `now`. They don't call the helpers that the mutations use,
-// since a mistake in one of those would then be in the rule too. `is_above` is the exception, as
-// it's proved.
+// The checks that `State.rules` applies to every change, by subject. Most are given a chain as it
+// `was` and as it is `now`, and a row is none before it's added or after it's removed. The checks
+// on chains don't call the helpers that the mutations use, since a mistake in one of those would
+// then be in the rule too. `is_above` is the exception, as it's proved.
+import server/members { Members }
+import server/private_rows { Private }
+import ../share/name_keys
 import ../share/status { Status }
-import ./chains { Chain }
-import ./state { Event }
+import ./chains { Chain, Place }
+import ./roles { Role }
+import ./state { Attachment, Entry, Event, State, UserName }
+
+// Progress: how a part is submitted, accepted, returned or taken back.
 
 pub fn only_asker_decides(was: Chain?, now: Chain?, user_id: Str) -> Bool {
   new = now else return true
@@ -85,8 +91,10 @@ table may_become(from: Status, to: Status) -> Bool {
   _                     | _                                        => false
 }
 
-pub fn is_started_by_director(was: Chain?, now: Chain?, user_id: Str, is_director: Bool) -> Bool {
-  was is not none or (is_director and now?.director_id == user_id)
+// Delegation: who asks whom, and for what.
+
+pub fn is_started_by_director(was: Chain?, now: Chain?, user_id: Str, rank: Int) -> Bool {
+  was is not none or (rank >= Role.director.rank() and now?.director_id == user_id)
 }
 
 pub fn nobody_asks_themselves(was: Chain?, now: Chain?) -> Bool {
@@ -120,6 +128,8 @@ pub fn keeps_its_people(was: Chain?, now: Chain?) -> Bool {
     }
 }
 
+// Dates: what a chain's deadlines are worked out from.
+
 pub fn only_own_dates_change(was: Chain?, now: Chain?, user_id: Str) -> Bool {
   (some(earlier), some(new)) = (was, now) else return true
   (new.plan == earlier.plan or new.director_id == user_id) and every number, part in earlier.parts {
@@ -137,18 +147,23 @@ pub fn only_director_changes_holidays(was: Chain?, now: Chain?, user_id: Str) ->
   new.calendar == earlier.calendar or (earlier.director_id == user_id and is_unsubmitted(was, 0))
 }
 
-pub fn is_unsubmitted(found: Chain?, number: Size) -> Bool {
-  status_in(found, number) is :working | :returned
+// History. These checks and those on files look inside private rows, so the claim in main.stet lets
+// nothing but `State.rules` call them.
+
+pub fn is_written_by(found: Private<Entry>?, user_id: Str) -> Bool {
+  row = found else return true
+  row.read(private_rows.read_as(row.owner))?.author_id == user_id
 }
 
-pub fn is_in_line(found: Chain?, number: Size, user_id: Str) -> Bool {
-  chain = found else return false
-  part = chain.parts.get(number) else return false
-  part.holder_id == user_id or chain.is_above(number, user_id)
+pub fn is_theirs_to_write(after: State, key: Str, found: Private<Entry>?, user_id: Str) -> Bool {
+  row = found else return true
+  entry = row.read(private_rows.read_as(key)) else return false
+  place = Place.from_key(key) else return false
+  could_have_done(after.chains.get(place.chain_id), place.number, user_id, entry.event)
 }
 
 // Whether this person could have done this to the part, given how the change leaves it.
-pub fn could_have_done(now: Chain?, number: Size, user_id: Str, event: Event) -> Bool {
+fn could_have_done(now: Chain?, number: Size, user_id: Str, event: Event) -> Bool {
   chain = now else return false
   part = chain.parts.get(number) else return false
   (by_asker, is_in_hand) = (is_asker(chain, number, user_id), is_unsubmitted(now, number))
@@ -161,6 +176,57 @@ pub fn could_have_done(now: Chain?, number: Size, user_id: Str, event: Event) ->
     :taken_back => chain.is_above(number, user_id) and part.status is :taken_back
     :rescheduled(_, _) => chain.is_above(number, user_id) and is_in_hand
   }
+}
+
+// Files.
+
+pub fn is_theirs_to_change(before: State, found: Private<Attachment>?, user_id: Str) -> Bool {
+  row = found else return true
+  file = row.read(private_rows.read_as(row.owner)) else return false
+  file.uploader_id == user_id
+    and is_unsubmitted(before.chains.get(file.place.chain_id), file.place.number)
+}
+
+pub fn is_filed_in_own_line(
+  before: State,
+  key: Str,
+  found: Private<Attachment>?,
+  user_id: Str,
+) -> Bool {
+  row = found else return true
+  file = row.read(private_rows.read_as(key)) else return false
+  key == file.place.key()
+    and is_in_line(before.chains.get(file.place.chain_id), file.place.number, user_id)
+}
+
+// Names.
+
+pub fn may_name(person_id: Str, user_id: Str, rank: Int) -> Bool {
+  person_id == user_id or rank >= Role.director.rank()
+}
+
+pub fn is_nobody_elses_name(
+  after: State,
+  accounts: Members,
+  person_id: Str,
+  name: UserName?,
+) -> Bool {
+  name_key = name_keys.of(name else return true)
+  accounts.list().items.all(other => {
+    other.id == person_id or after.names.get(other.id).map(it => name_keys.of(it)) != name_key
+  })
+}
+
+// What several subjects' checks share.
+
+fn is_unsubmitted(found: Chain?, number: Size) -> Bool {
+  status_in(found, number) is :working | :returned
+}
+
+fn is_in_line(found: Chain?, number: Size, user_id: Str) -> Bool {
+  chain = found else return false
+  part = chain.parts.get(number) else return false
+  part.holder_id == user_id or chain.is_above(number, user_id)
 }
 
 fn part_count(found: Chain?) -> Size { found?.parts.size else 0 }

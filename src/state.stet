@@ -3,11 +3,10 @@
 import server/backend_uploads { SavedFile }
 import server/members
 import server/private_rows { Private }
-import server/saved_state
+import server/saved_state { Tx }
 import server/store
 import ../share/calendars { HolidayDay, HolidayName }
 import ../share/days { Day }
-import ../share/name_keys
 import ./chains { Chain, Place }
 import ./roles { Role }
 import ./rules
@@ -103,210 +102,33 @@ pub State is saved_state.Stored {
   staff_role = Role.director.rank()  // The lowest rank for an export that takes `Staff`.
 
   // This runs after every change, whichever mutation, job or sign-up made it. If a rule is broken,
-  // nothing is saved. Each `proved require` has `stet prove` show that no change ever breaks one.
-  fn rules(before: State, after: State, edit tx: saved_state.Tx) {
-    State { names, chains, history, attachments, holidays } = after
+  // nothing is saved. Each subject's rules are below, and their checks are in rules.stet. Each
+  // `proved require` has `stet prove` show that no change ever breaks that rule.
+  fn rules(before: State, after: State, edit tx: Tx) {
+    // A new table won't compile until it's listed here, so give it rules too.
+    State { names: _, chains: _, history: _, attachments: _, holidays } = after
 
-    kept_deciding = tx.keeps_rule(
-      "only the person who handed a part down accepts or returns it",
-      chains.all_changes(
-        before.chains,
-        (_, was, now) => rules.only_asker_decides(was, now, tx.user_id),
-      ),
-    )
-    proved require kept_deciding
+    guard_progress(before, after, edit tx)
+    guard_delegation(before, after, edit tx)
+    guard_dates(before, after, edit tx)
+    guard_history(before, after, edit tx)
+    guard_files(before, after, edit tx)
+    guard_names(before, after, edit tx)
 
-    // `invariants` shows that this was true before the change.
-    kept_order = tx.keeps_rule(
-      "nobody submits work that has an unaccepted part",
-      chains.all_changes(before.chains, (_, was, now) => {
-        rules.submits_only_accepted_parts(now) or not rules.submits_only_accepted_parts(was)
-      }),
-    )
-    proved require kept_order
-
-    kept_submitting = tx.keeps_rule(
-      "only its holder submits a part",
-      chains.all_changes(
-        before.chains,
-        (_, was, now) => rules.only_holder_submits(was, now, tx.user_id),
-      ),
-    )
-    proved require kept_submitting
-
-    kept_steps = tx.keeps_rule(
-      "a part moves one step at a time",
-      chains.all_changes(before.chains, (_, was, now) => rules.moves_in_order(was, now)),
-    )
-    proved require kept_steps
-
-    kept_taking_back = tx.keeps_rule(
-      "a part is only taken back from above",
-      chains.all_changes(
-        before.chains,
-        (_, was, now) => rules.is_taken_back_from_above(was, now, tx.user_id),
-      ),
-    )
-    proved require kept_taking_back
-
-    kept_calling_off = tx.keeps_rule(
-      "taking a part back takes back what's unaccepted below it",
-      chains.all_changes(before.chains, (_, was, now) => {
-        rules.leaves_nobody_stranded(now) or not rules.leaves_nobody_stranded(was)
-      }),
-    )
-    proved require kept_calling_off
-
-    kept_delivery = tx.keeps_rule(
-      "accepting a result doesn't change its date",
-      chains.all_changes(before.chains, (_, was, now) => rules.acceptance_keeps_the_date(was, now)),
-    )
-    proved require kept_delivery
-
-    is_director = tx.role >= Role.director.rank()
-    only_own_name = names.all_changes(before.names, (member_id, _, _) => member_id == tx.user_id)
-    tx.guard_rule("only a director can set someone else's name", only_own_name or is_director)
-
-    names_differ = names.all_changes(before.names, (member_id, _, now) => {
-      name_key = name_keys.of(now else return true)
-      tx.members.list().items.all(other => {
-        other.id == member_id or names.get(other.id).map(it => name_keys.of(it)) != name_key
-      })
-    })
-
-    tx.guard_rule(
-      "nobody is given another account's name",
-      names_differ,
-      message: "That name is taken.",
-    )
-
-    kept_assigning = tx.keeps_rule(
-      "only a director assigns work, and in their own name",
-      chains.all_changes(
-        before.chains,
-        (_, was, now) => rules.is_started_by_director(was, now, tx.user_id, is_director),
-      ),
-    )
-    proved require kept_assigning
-
-    kept_reviewers = tx.keeps_rule(
-      "nobody is their own reviewer",
-      chains.all_changes(before.chains, (_, was, now) => rules.nobody_asks_themselves(was, now)),
-    )
-    proved require kept_reviewers
-
-    kept_handing_down = tx.keeps_rule(
-      "only its holder hands down parts of a piece of work",
-      chains.all_changes(
-        before.chains,
-        (_, was, now) => rules.only_holder_hands_down(was, now, tx.user_id),
-      ),
-    )
-    proved require kept_handing_down
-
-    kept_people = tx.keeps_rule(
-      "no part is deleted, and who asked whom never changes",
-      chains.all_changes(before.chains, (_, was, now) => rules.keeps_its_people(was, now)),
-    )
-    proved require kept_people
-
-    kept_dates = tx.keeps_rule(
-      "nobody changes someone else's review days or final date",
-      chains.all_changes(
-        before.chains,
-        (_, was, now) => rules.only_own_dates_change(was, now, tx.user_id),
-      ),
-    )
-    proved require kept_dates
-
-    kept_counting = tx.keeps_rule(
-      "work never changes between working days and calendar days",
-      chains.all_changes(before.chains, (_, was, now) => rules.keeps_its_counting(was, now)),
-    )
-    proved require kept_counting
-
-    kept_days_off = tx.keeps_rule(
-      "only its director changes the holidays of work, and only while it's being worked on",
-      chains.all_changes(
-        before.chains,
-        (_, was, now) => rules.only_director_changes_holidays(was, now, tx.user_id),
-      ),
-    )
-    proved require kept_days_off
-
-    kept_titles = tx.keeps_rule(
-      "only its asker retitles a part, and only while it's being worked on",
-      chains.all_changes(
-        before.chains,
-        (_, was, now) => rules.only_asker_retitles(was, now, tx.user_id),
-      ),
-    )
-    proved require kept_titles
-
-    kept_history =
-      tx.keeps_rule("history is never rewritten", history.all_old_rows(before.history, _ => false))
-    proved require kept_history
-
-    in_own_name = history.all_changes(before.history, (_, _, now) => {
-      row = now else return true
-      row.read(private_rows.read_as(row.owner))?.author_id == tx.user_id
-    })
-
-    kept_authors = tx.keeps_rule("nobody writes under another's name", in_own_name)
-    proved require kept_authors
-
-    // A part's brief and its result are lines of its history, so this is what protects them.
-    is_theirs_to_write = history.all_changes(before.history, (key, _, now) => {
-      row = now else return true
-      entry = row.read(private_rows.read_as(key.0)) else return false
-      place = Place.from_key(key.0) else return false
-      rules.could_have_done(chains.get(place.chain_id), place.number, tx.user_id, entry.event)
-    })
-
-    tx.guard_rule(
-      "a line of history is only written by someone who could do what it says",
-      is_theirs_to_write,
-    )
-
-    only_own_open_files = attachments.all_changes(before.attachments, (_, was, now) => {
-      [was, now].all(found => {
-        row = found else return true
-        row.read(private_rows.read_as(row.owner)) is some(file)
-          and file.uploader_id == tx.user_id
-          and rules.is_unsubmitted(before.chains.get(file.place.chain_id), file.place.number)
-      })
-    })
-
-    kept_files = tx.keeps_rule(
-      "people change only their own files, and only before a submission",
-      only_own_open_files,
-    )
-    proved require kept_files
-
-    // A part's files are found by their key, so the rule above relies on this one.
-    in_own_line = attachments.all_changes(before.attachments, (key, _, now) => {
-      row = now else return true
-      file = row.read(private_rows.read_as(key.0)) else return false
-      key.0 == file.place.key()
-        and rules.is_in_line(before.chains.get(file.place.chain_id), file.place.number, tx.user_id)
-    })
-
-    kept_filing =
-      tx.keeps_rule("a file goes on the part that it names, from someone in its line", in_own_line)
-    proved require kept_filing
-
-    kept_holidays = tx.keeps_rule(
+    // The office's holidays. These stay here, since Stet only asks each change to prove the rules
+    // above if this function has a `proved require` of its own.
+    admin_keeps_holidays = tx.keeps_rule(
       "only an admin changes the office's holidays",
       holidays.all_changes(before.holidays, (_, _, _) => tx.role >= Role.admin.rank()),
     )
-    proved require kept_holidays
+    proved require admin_keeps_holidays
 
-    kept_work = tx.keeps_rule(
+    holidays_change_no_work = tx.keeps_rule(
       "a change to the office's holidays changes no work",
       holidays.all_changes(before.holidays, (_, _, _) => false)
-        or chains.all_changes(before.chains, (_, _, _) => false),
+        or all_chains(before, after, (_, _) => false),
     )
-    proved require kept_work
+    proved require holidays_change_no_work
   }
 
   // A new release also tests this on all the rows that it starts with.
@@ -324,4 +146,183 @@ pub State is saved_state.Stored {
       after.chains.all_changes(before.chains, (_, _, now) => rules.leaves_nobody_stranded(now)),
     )
   }
+}
+
+// Whether each chain that changed passes `check`, as it was and as it is now.
+fn all_chains(before: State, after: State, check: fn(Chain?, Chain?) -> Bool) -> Bool {
+  after.chains.all_changes(before.chains, (_, was, now) => check(was, now))
+}
+
+// How a part is submitted, accepted, returned or taken back.
+fn guard_progress(before: State, after: State, edit tx: Tx) {
+  asker_decides = tx.keeps_rule(
+    "only the person who handed a part down accepts or returns it",
+    all_chains(before, after, (was, now) => rules.only_asker_decides(was, now, tx.user_id)),
+  )
+  proved require asker_decides
+
+  // `invariants` shows that this was true before the change.
+  parts_are_accepted_first = tx.keeps_rule(
+    "nobody submits work that has an unaccepted part",
+    all_chains(before, after, (was, now) => {
+      rules.submits_only_accepted_parts(now) or not rules.submits_only_accepted_parts(was)
+    }),
+  )
+  proved require parts_are_accepted_first
+
+  holder_submits = tx.keeps_rule(
+    "only its holder submits a part",
+    all_chains(before, after, (was, now) => rules.only_holder_submits(was, now, tx.user_id)),
+  )
+  proved require holder_submits
+
+  steps_are_in_order = tx.keeps_rule(
+    "a part moves one step at a time",
+    all_chains(before, after, (was, now) => rules.moves_in_order(was, now)),
+  )
+  proved require steps_are_in_order
+
+  taken_back_from_above = tx.keeps_rule(
+    "a part is only taken back from above",
+    all_chains(before, after, (was, now) => rules.is_taken_back_from_above(was, now, tx.user_id)),
+  )
+  proved require taken_back_from_above
+
+  nobody_is_stranded = tx.keeps_rule(
+    "taking a part back takes back what's unaccepted below it",
+    all_chains(before, after, (was, now) => {
+      rules.leaves_nobody_stranded(now) or not rules.leaves_nobody_stranded(was)
+    }),
+  )
+  proved require nobody_is_stranded
+
+  result_keeps_its_date = tx.keeps_rule(
+    "accepting a result doesn't change its date",
+    all_chains(before, after, (was, now) => rules.acceptance_keeps_the_date(was, now)),
+  )
+  proved require result_keeps_its_date
+}
+
+// Who asks whom, and for what.
+fn guard_delegation(before: State, after: State, edit tx: Tx) {
+  director_assigns = tx.keeps_rule(
+    "only a director assigns work, and in their own name",
+    all_chains(
+      before,
+      after,
+      (was, now) => rules.is_started_by_director(was, now, tx.user_id, tx.role),
+    ),
+  )
+  proved require director_assigns
+
+  reviewer_is_another = tx.keeps_rule(
+    "nobody is their own reviewer",
+    all_chains(before, after, (was, now) => rules.nobody_asks_themselves(was, now)),
+  )
+  proved require reviewer_is_another
+
+  holder_hands_down = tx.keeps_rule(
+    "only its holder hands down parts of a piece of work",
+    all_chains(before, after, (was, now) => rules.only_holder_hands_down(was, now, tx.user_id)),
+  )
+  proved require holder_hands_down
+
+  askers_and_holders_stay = tx.keeps_rule(
+    "no part is deleted, and who asked whom never changes",
+    all_chains(before, after, (was, now) => rules.keeps_its_people(was, now)),
+  )
+  proved require askers_and_holders_stay
+
+  asker_retitles = tx.keeps_rule(
+    "only its asker retitles a part, and only while it's being worked on",
+    all_chains(before, after, (was, now) => rules.only_asker_retitles(was, now, tx.user_id)),
+  )
+  proved require asker_retitles
+}
+
+// What a chain's deadlines are worked out from.
+fn guard_dates(before: State, after: State, edit tx: Tx) {
+  own_dates_only = tx.keeps_rule(
+    "nobody changes someone else's review days or final date",
+    all_chains(before, after, (was, now) => rules.only_own_dates_change(was, now, tx.user_id)),
+  )
+  proved require own_dates_only
+
+  kind_of_day_stays = tx.keeps_rule(
+    "work never changes between working days and calendar days",
+    all_chains(before, after, (was, now) => rules.keeps_its_counting(was, now)),
+  )
+  proved require kind_of_day_stays
+
+  director_takes_up_holidays = tx.keeps_rule(
+    "only its director changes the holidays of work, and only while it's being worked on",
+    all_chains(
+      before,
+      after,
+      (was, now) => rules.only_director_changes_holidays(was, now, tx.user_id),
+    ),
+  )
+  proved require director_takes_up_holidays
+}
+
+// A part's brief and its result are lines of its history, so these protect them too.
+fn guard_history(before: State, after: State, edit tx: Tx) {
+  history_only_grows = tx.keeps_rule(
+    "history is never rewritten",
+    after.history.all_old_rows(before.history, _ => false),
+  )
+  proved require history_only_grows
+
+  author_is_true = tx.keeps_rule(
+    "nobody writes under another's name",
+    after.history.all_changes(before.history, (_, _, now) => rules.is_written_by(now, tx.user_id)),
+  )
+  proved require author_is_true
+
+  tx.guard_rule(
+    "a line of history is only written by someone who could do what it says",
+    after.history.all_changes(
+      before.history,
+      (key, _, now) => rules.is_theirs_to_write(after, key.0, now, tx.user_id),
+    ),
+  )
+}
+
+// The files on a part.
+fn guard_files(before: State, after: State, edit tx: Tx) {
+  own_unsubmitted_files_only = tx.keeps_rule(
+    "people change only their own files, and only before a submission",
+    after.attachments.all_changes(before.attachments, (_, was, now) => {
+      rules.is_theirs_to_change(before, was, tx.user_id)
+        and rules.is_theirs_to_change(before, now, tx.user_id)
+    }),
+  )
+  proved require own_unsubmitted_files_only
+
+  // A part's files are found by their key, so the rule above relies on this one.
+  filed_in_own_line = tx.keeps_rule(
+    "a file goes on the part that it names, from someone in its line",
+    after.attachments.all_changes(
+      before.attachments,
+      (key, _, now) => rules.is_filed_in_own_line(before, key.0, now, tx.user_id),
+    ),
+  )
+  proved require filed_in_own_line
+}
+
+// People's names.
+fn guard_names(before: State, after: State, edit tx: Tx) {
+  tx.guard_rule(
+    "only a director can set someone else's name",
+    after.names.all_changes(before.names, (id, _, _) => rules.may_name(id, tx.user_id, tx.role)),
+  )
+
+  tx.guard_rule(
+    "nobody is given another account's name",
+    after.names.all_changes(
+      before.names,
+      (id, _, now) => rules.is_nobody_elses_name(after, tx.members, id, now),
+    ),
+    message: "That name is taken.",
+  )
 }

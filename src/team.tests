@@ -42,8 +42,8 @@ pub fn ask_by_id(holder_id: Str, title: Str) -> Request {
   Request { title, brief: "The brief for {title}", holder_id }
 }
 
-// `Server.FILE.NAME(…)` makes the call that the page would. This sends it and returns the result, or
-// fails as it would on the page. A client's `post_call` returns the whole reply.
+// `Server.FILE.NAME(…)` makes the call that the page would. This sends it and returns the result,
+// or fails as it would on the page. A client's `post_call` returns the whole reply.
 pub fn Teammate.send<T: Owned>(self, call: ExportCall<T>) -> T { @client.send(call) }
 
 // Sends a call that should be refused, and returns what the person is told.
