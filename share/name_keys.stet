@@ -8,8 +8,11 @@ pub fn of(name: Str) -> Text {
     if not is_invisible(character) { visible.push_char(character) }
   }
 
-  unicode.name_key(unicode.words(unicode.nfkc(visible)).join(" "))
+  unicode.name_key(single_spaced(unicode.nfkc(visible)))
 }
+
+// Has one plain space between words, and none around them.
+pub fn single_spaced(text: Str) -> Text { unicode.words(text).join(" ") }
 
 fn is_invisible(character: Char) -> Bool {
   is_control = character is '\u{0}'..='\u{1f}' | '\u{7f}'..='\u{9f}'

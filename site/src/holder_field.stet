@@ -1,13 +1,11 @@
 // The field that chooses who gets work, and shows what each person has in hand. It works like a
 // combobox.SearchableSelect, which can only draw a name in each row.
-import text_search
-import unicode
 import widgets/combobox
 import ../../share/days
-import ../../share/name_keys
 import ../../src/chains { Place }
 import ../../src/delegating { Colleague }
 import ../../src/workloads { Workloads }
+import ./holder_choice
 
 pub view HolderField(below: Place?) {
   var picked: Colleague? = none
@@ -17,11 +15,11 @@ pub view HolderField(below: Place?) {
 
   // Typing someone's whole name chooses them too.
   live chosen: Colleague? = match @typed {
-    some(text) => named(@colleagues else [], text)
+    some(text) => holder_choice.named(@colleagues else [], text)
     none => @picked
   }
 
-  live matches = listed(@colleagues else [], @typed else "", @chosen)
+  live matches = holder_choice.listed(@colleagues else [], @typed else "", @chosen)
   live text = @typed else @picked?.name else ""
 
   // The list takes the first Escape, to close. The next one takes back what was typed.
@@ -46,7 +44,11 @@ pub view HolderField(below: Place?) {
         no_options={if @colleagues is none { "" } else { nobody }}
         aria-describedby="chosen-workload"
         required
-        on.input={@typed = value.trim_start()}
+        on.input={
+          // A field with only spaces in it is then empty, and is called required, not a wrong name.
+          // A space at the end stays, since the next word may follow.
+          @typed = value.trim_start()
+        }
         on.pick={
           @picked = value
           @typed = none
@@ -65,25 +67,6 @@ pub view HolderField(below: Place?) {
     }
   </div>
 }
-
-// The person whose whole name this is. No two have the same key, so that goes first, but a key
-// doesn't pair the Turkish İ with i.
-fn named(people: [Colleague], typed: Str) -> Colleague? {
-  (key, words) = (name_keys.of(typed), single_spaced(typed))
-  if words.is_empty() { return none }
-  people.first_where(it => name_keys.of(it.name) == key)
-    else people.first_where(it => text_search.equals_no_case(single_spaced(it.name), words))
-}
-
-// Enter picks the first in the list, so that has to be whoever is already chosen.
-fn listed(people: [Colleague], typed: Str, chosen: Colleague?) -> List<Colleague> {
-  words = single_spaced(typed)
-  others = people.filter(it => it.id != chosen?.id)
-  people.filter(it => it.id == chosen?.id)
-    + others.filter(it => text_search.contains(single_spaced(it.name), words))
-}
-
-fn single_spaced(text: Str) -> Text { unicode.words(text).join(" ") }
 
 const nobody = "There's nobody to choose. A director can invite more people."
 

@@ -225,3 +225,13 @@ test "a field that's blank chooses nobody, even if someone's name is invisible"
     expect field_errors(tab) == ["Choose someone from the list."]
   })
 }
+
+test "a field with only spaces in it counts as empty" with scenarios, test_tabs {
+  play(() => {
+    tab = hire("Dana", :director).open_filled_form("Pay review")
+    tab.type("Give it to", "  ")
+    tab.press("tab")
+    tab.click("Assign")
+    expect tab.value("Give it to") == "" and field_errors(tab) == ["This is required."]
+  })
+}
