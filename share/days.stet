@@ -1,4 +1,5 @@
-// Deadlines are whole days, counted from January 1, 1970, so working one out is a subtraction.
+// A day is a whole number, counted from January 1, 1970. Some days are off, so use calendars.stet
+// to work out a deadline or count the days between two.
 import time
 import zone
 

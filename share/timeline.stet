@@ -101,16 +101,18 @@ pub fn legible(labels: [Label], edge: Int) -> List<Label> {
   kept
 }
 
-// Each run of days off.
-pub fn Scale.days_off(self, calendar: Calendar) -> List<Scale> {
+// An unbroken run of days off, such as a weekend.
+pub data DaysOff { first: Day, last: Day }
+
+pub fn Scale.days_off(self, calendar: Calendar) -> List<DaysOff> {
   if calendar is :calendar_days { return [] }
-  var runs = List<Scale>()
+  var runs = List<DaysOff>()
   for day in @first..=@last {
     if calendar.is_working(day) { continue }
     if runs.last()?.last == day - 1 {
       runs[runs.size - 1].last = day
     } else {
-      runs.push(Scale { first: day, last: day })
+      runs.push(DaysOff { first: day, last: day })
     }
   }
 

@@ -36,6 +36,9 @@ pub spec fn have_same_dates(one: Chain, other: Chain) -> Bool {
     }
 }
 
+// A mutation claims `mornings.are_kept`, which depends on every part's deadline. `due` is
+// recursive, so the prover can't see by itself that a new status or title moves none of them. A
+// mutation that makes such a change cites this to show it. It never runs.
 pub proof fn stay_the_same(one: Chain, other: Chain) {
   require have_same_dates(one, other)
   claim every number, _ in one.parts { due(one, number) == due(other, number) }

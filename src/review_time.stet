@@ -30,10 +30,8 @@ pub fn days_late(calendar: Calendar, status: Status, due: Day, today: Day) -> In
     (result > 0) == any day in due + 1..=today { calendars.works_on(calendar, day) }
   }
 
-  // Nobody who delivered on time is called late, however their deadline is moved afterward.
-  claim if status.delivery() is some(came) and came.day <= came.due_then { result == 0 }
-
-  // Nor is a result ever called later than it was on the day that it came in.
+  // A result is never called later than it was on the day that it came in. So nobody who delivered
+  // on time is called late, however their deadline is moved afterward.
   claim if status is :submitted(came) | :accepted(came) {
     result <= counted(calendar, came.due_then, came.day)
   }
@@ -101,10 +99,11 @@ pub fn causes(chain: Chain, late: [Int], level: Size?) -> List<Size> {
     result.has(number) == is_to_blame(chain, late, level, number)
   }
 
-  late_parts(chain, late, level).flat_map(number => stuck_at(chain, late, number))
+  late_parts(chain, late, level).flat_map(number => blamed_for(chain, late, number))
 }
 
-fn stuck_at(chain: Chain, late: [Int], number: Size) -> List<Size> {
+// The parts to blame for this late one: itself, or else those to blame for the ones that it awaits.
+fn blamed_for(chain: Chain, late: [Int], number: Size) -> List<Size> {
   require late.size == chain.parts.size and number < late.size
   decreases late.size - number
   claim terminates
@@ -123,19 +122,19 @@ fn stuck_at(chain: Chain, late: [Int], number: Size) -> List<Size> {
   awaited = late_parts(chain, late, number).filter(below => chain.parts[below].status.is_in_hand())
   if awaited.is_empty() { return [number] }
 
-  var stuck = List<Size>()
+  var blamed = List<Size>()
   for done, below in awaited {
     invariant every found: Size {
-      stuck.has(found)
+      blamed.has(found)
         == (not is_waiting(chain, late, found)
           and any i in 0..done { holds_up(chain, late, found, awaited[i]) })
     }
 
     // allow(deep-input): a chain has at most 200 parts.
-    stuck += stuck_at(chain, late, below)
+    blamed += blamed_for(chain, late, below)
   }
 
-  stuck
+  blamed
 }
 
 spec fn holds_up_a_part_of(chain: Chain, late: [Int], number: Size, top: Size) -> Bool {
@@ -144,7 +143,7 @@ spec fn holds_up_a_part_of(chain: Chain, late: [Int], number: Size, top: Size) -
   }
 }
 
-// `holds_up` climbs the chain and `stuck_at` descends it, so this says what the top step is.
+// `holds_up` climbs the chain and `blamed_for` descends it, so this says what the top step is.
 proof fn holds_up_from_above(chain: Chain, late: [Int], number: Size, top: Size) {
   decreases number
   claim holds_up(chain, late, number, top)

@@ -74,8 +74,7 @@ test "once a late part is in, the delay belongs to whoever has it" with scenario
   })
 }
 
-test "every branch that's stuck is blamed, once, and one that came in on time isn't"
-    with scenarios {
+test "every branch that's late is blamed, once, and one that came in on time isn't" with scenarios {
   play(() => {
     (line, tom) = (calendar_line(), hire("tom"))
     _ = line.marco.hand_down(line.report, tom, "Photos", 4)

@@ -8,7 +8,7 @@ import ../../share/days
 import ../../share/days { Day }
 import ../../share/outline { Card, Level, Outline }
 import ../../share/timeline
-import ../../share/timeline { Kind, Label, Scale, Span }
+import ../../share/timeline { DaysOff, Kind, Label, Scale, Span }
 import ./labels { OwnDays, status_name }
 
 pub view ChainTimeline(chain: Outline, selected: Size) {
@@ -92,13 +92,13 @@ fn item_of(chain: Outline, card: Card) -> tree_view.Item {
 fn card_for(chain: Outline, id: Str) -> Card? { chain.cards.get(try id.to_int()) }
 
 // The dates, the days off and the line for today, across all of the rows.
-view Calendar(scale: Scale, days_off: List<Scale>, today: Day) {
+view Calendar(scale: Scale, days_off: List<DaysOff>, today: Day) {
   <div class="calendar" aria-hidden="true">
     for run in days_off key run.first {
       <span
         class="placed off"
         style.--from={run.first - scale.first}
-        style.--length={run.day_count()}
+        style.--length={run.last - run.first + 1}
       ></span>
     }
     <Weeks key={(scale.first, scale.last)} scale={scale}/>

@@ -13,17 +13,17 @@ pub view DeadlinePreview(
 ) {
   <output class="preview">
     // A date field holds the year 2 while someone is still typing 2027.
-    if calendar is some(counting)
+    if calendar is some(work_calendar)
         and above is some(own)
         and own > 0
         and review_days is some(reserved) {
-      due = counting.deadline(own, reserved)
-      days_late = counting.days_between(due, today)
-      <span>"{days.label(own, today)} − {counting.count(reserved)} for your review"</span>
+      due = work_calendar.deadline(own, reserved)
+      days_late = work_calendar.days_between(due, today)
+      <span>"{days.label(own, today)} − {work_calendar.count(reserved)} for your review"</span>
       <strong>"Due back on {days.label(due, today)}"</strong>
       if days_late > 0 and may_start_late {
         <span class="danger">
-          "That day has passed, so it will start out {counting.count(days_late)} late."
+          "That day has passed, so it will start out {work_calendar.count(days_late)} late."
         </span>
       } else if due < today {
         <span class="danger">"That day has passed."</span>
