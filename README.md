@@ -10,11 +10,20 @@ Open http://127.0.0.1:8080, sign in, and invite your colleagues under People. Un
 
 `stet prove --thorough` and `stet test --thorough --scripts` check it. The tests need Node 22.15 or later, and a few need Chromium.
 
-## Two limits
-
-Everyone is an invited colleague, so the app trusts them in two ways.
-- **There's no quota.** One chain can hold about 2 GB of comments, which are kept in memory, and 40 GB of files. Each comment sends mail, and a director can start any number of chains.
-- **Look-alike names in other alphabets are accepted.** With a Cyrillic "а", someone could pose as a colleague in the list of people to give work to.
+## Limits
+- Nobody is mailed when work becomes late, or when a file is attached.
+- The line under a name in "Give it to" counts only the chains that its reader is in, so a busy person can look free.
+- The whole name of someone who isn't listed there is treated as part of a name. If Lena is above you or has left, typing "Lena" and pressing Enter picks Elena.
+- Someone who hasn't accepted their invitation is offered like anyone else, and is mailed the titles of their work.
+- "Give to someone else" keeps the title and the brief, but leaves the files behind. For a top part, its form goes back to working days.
+- When a title is reworded, the old one isn't kept.
+- A holiday can't always be taken up. It's too late once the day has begun, and if it would move a deadline into the past, the director has to put off their dates too.
+- Lateness can show against someone who didn't cause it. A result that waits for review can look late on its holder's desk, or come back already overdue. Once a late result is in, the blame moves up to its reviewer.
+- A chain has at most 200 parts, counting those taken back, and a part has at most 20 files of 10 MB each.
+- A part takes no more comments or rewordings once its history has 500 lines. From 1,000, it can't be returned, and while it's being worked on, no change of dates can move its deadline. It can still be submitted, accepted or taken back.
+- Colleagues are trusted. There's no quota, so one chain can hold about 2 GB of comments in memory and 40 GB of files. A name that only looks like another, as with a Cyrillic "а", is accepted. A director can enable a member whom an admin disabled.
+- On a phone, a very long name can hide the date below it in "Give it to", and a very long word can make the page scroll sideways. A name in Arabic or Hebrew can scramble the words beside it on a desk.
+- Searching Holidays finds "Mar 26", but not "Fri, Mar 26, 2027".
 
 ## What's proved, and what's only tested
 
