@@ -1,14 +1,21 @@
 # Passed Down the Line
 
-A delegation tracker. A director assigns work, whoever holds it can hand parts further down, and each of them reserves some days to review what comes back. The app works out every deadline, draws the chain as a map and a timeline, and shows whose review days a late part is eating. Work is counted in working days, which skip weekends and the office's holidays, or else in calendar days. A holder answers only for the late days that began with the part overdue in their hands. Whoever is choosing who gets work sees what each person has in hand, in the chains that the chooser is in. Results go back up with their files and comments, and are accepted or returned one level at a time. NOTES.md has the rules.
+This is a web app for an office where work is handed down several levels. A director assigns a piece of work, and whoever holds it can hand parts of it further down. The work and all of its parts make up a *chain*. Each person who hands something down reserves some days to review what comes back, so each deadline is earlier than the one above it. Results go back up, and are accepted or returned one level at a time.
 
-## Starting it
+The app works out every deadline, draws the chain as a map and a timeline, and shows whose review days a late part is eating. A chain counts working days, unless its director chooses calendar days. Working days skip weekends, and the days that an admin lists under Holidays. New work gets the holidays that are listed then, and only gets later changes if its director *takes them up*. NOTES.md has the detailed rules.
+
+## Trying it
+Start the server from this folder. It saves its data in data/.
 
     ADMIN_EMAIL=you@example.com ADMIN_PASSWORD='a long password' stet run
 
-Open http://127.0.0.1:8080, sign in, and invite your colleagues under People. Until mail is set up, their links are printed in the terminal. List the office's days off under Holidays. Then press "Assign work" on your desk. Any admin can demote or disable another.
+You'll play three people in turn. To change who you are, choose "Sign out" in the menu at the top right.
 
-`stet prove --thorough` and `stet test --thorough --scripts` check it. The tests need Node 22.15 or later, and a few need Chromium.
+1. **Invite people,** since nobody can join by themselves. Open http://127.0.0.1:8080, and sign in with that address and password. You're called Admin, and can do all that a director can. Under People, press "Invite someone" to invite Marco at marco@example.com, and again for Lena at lena@example.com. Mail isn't set up, so their links are printed in the terminal. Open each link, and choose a password.
+2. **Assign work.** As Admin, press "Assign work" on your desk. Give it the title Report, and give it to Marco. Say that you need it by March 26, 2038, which is a Friday, and reserve 3 review days. Leave it in working days. The form says "Due back on Tue, Mar 23, 2038". Press "Assign".
+3. **Hand a part down.** As Marco, open Report from your desk, and press "Hand down a part". Give it the title Budget, give it to Lena, and reserve 4 review days. The weekend doesn't count, so the form says "Due back on Wed, Mar 17, 2038". Press "Hand down". Marco can't submit Report now until he has accepted Budget.
+4. **Send a result up.** As Lena, open Budget, press "Submit result", write a note, and press "Submit".
+5. **Accept it back up.** As Marco, open Budget, and press "Accept" and then "Accept it". Then open Report, and submit it as Lena did. As Admin, open Report and accept it. All work now lists it as "Finished".
 
 ## Limits
 - Nobody is mailed when work becomes late, or when a file is attached.
@@ -26,59 +33,39 @@ Open http://127.0.0.1:8080, sign in, and invite your colleagues under People. Un
 - Searching Holidays finds "Mar 26", but not "Fri, Mar 26, 2027".
 
 ## What's proved, and what's only tested
+`stet prove --thorough` checks the proofs, and `stet test --thorough --scripts` runs the tests. The tests need Node 22.15 or later, and a few need Chromium.
 
-**Proved of every change that the server saves,** even by a route that's added later, and checked again as it runs:
-- Only the person who handed a part down accepts or returns it, and only after its holder has submitted it. Accepting a result doesn't change its date. Nobody gives work to themselves.
-- Below work that's submitted, accepted or taken back, every part has been accepted, or else taken back.
-- Only a director or an admin assigns work, only a part's holder hands parts of it down, and a part is only taken back from above.
-- Nobody changes someone else's review days or final date. Only a part's asker changes its title, and only while it's being worked on.
-- Only an admin adds or removes a holiday, and no work changes when they do. Only its director changes the holidays that a piece of work has, and only while it's being worked on. It never changes between working days and calendar days.
-- No part is deleted, and who asked whom never changes. No line of history is edited, removed, or written under another's name.
-- People add and remove only their own files, and only while the part is being worked on. Only its holder and those above them add one.
+**The three rules of SPEC.md are proved.**
+1. Only the person who handed a part down can accept it.
+2. Nobody can submit work while a part that they handed down is still waiting to be accepted.
+3. Each deadline is exactly the one above it, minus the review days reserved there.
 
-**Proved of the chain that's sent to a part's screen and to the desk.** Drawing it, choosing which notices to show, and summing it up in the table of all work, are only tested.
-- It's a chain that the person is in, with its titles, worked out from what's saved at the time of the request.
-- The desk gets all of the person's unfinished chains and no others, with one exception. It leaves out a chain whose director is disabled, if its top part is submitted or that part's holder is disabled too.
-- Each deadline is exactly the one above it minus the review days saved there, and is earlier than it. In working-day work, it's a working day with just that many after it, up to and including the deadline above. That goes by the work's own holidays, and never by the office's list.
-- Each part is exactly as many days late as NOTES.md says. A result is never called later than it was when it came in. When a day off begins, no part gets any later, and nobody answers for it.
-- Its holder answers for exactly those of its late days that are held against them, and never for more days than it's late. A working day is held against them if it begins with the part in their hands and overdue, and not otherwise.
-- Someone loses as many review days as their most delayed part is late, up to all that they reserved. The loss is sent under their name, and the page is told exactly who has handed parts down.
-- The parts that are blamed are exactly the late ones that hold that person up and aren't waiting for another. Their order, and that none is listed twice, is only tested.
-- A part counts as stuck exactly when it's in progress or returned, its holder is disabled or no longer has an account, and its work is still on desks. The deadlines and counts of days above are the same whoever has left. That withdrawing an invitation removes the account, and who is shown the notice, are only tested.
-- The part that the table of all work picks for a holder is one of their own, and an unfinished one if they have any.
+The first two are proved of every change that the server saves, even by a route that's added later. The third is proved of the deadlines that the server sends to a desk and to a part's screen, in both kinds of day.
 
-**Proved of what's sent for the lines under "Give it to".** The number of parts, and that it leaves out other people's chains, are only tested. So are which title wins a tie, the wording, and who is listed and in what order.
-- A line's next part is one that its person has in hand, in an unfinished chain that the reader is in. A chain doesn't count if its director and its top part's holder have both left.
-- That part's title, deadline and days late are those that its own screen is sent.
-- Everyone with a part in hand in those chains has a line, and none of their parts there is due before the one that it names.
+**These are proved of every saved change too.**
+- Only a director or an admin assigns work. Only a part's holder submits it or hands parts of it down. Only whoever handed it down returns or retitles it, and it's only taken back from above.
+- Nobody changes someone else's review days or final date. Only an admin changes the office's holidays, and no work changes when they do.
+- No part is deleted, and who asked whom never changes. No line of history is edited, removed or written under another's name.
+- People add and remove only their own files, and only while the part is being worked on.
 
-**Proved of the steps that the app has today,** so a new mutation needs claims of its own:
-- Work never goes to a disabled account, or back up its own line. It can go to someone who hasn't accepted their invitation. New work is never assigned with a deadline that has passed.
-- New work is in working days or calendar days, as was asked, and in working days it starts with the office's days off. Taking up the list makes its days off after today the same as the office's. No step changes whether today or an earlier day is a day off. The holidays' names, and the differences that the form lists, are only tested.
-- A new holiday is refused if its sender isn't an admin, it's on a weekend or a listed date, or there are 500 already, and otherwise it's added. The limits on its year and its name, and removing one, are only tested.
-- A result is dated by the day in the server's time zone, and saved with the deadline that it had then. A return is dated in the same way.
-- No day is held against the holder of a new part, even one that starts out late. No step, such as a return or a new deadline, changes which past days are held against anyone, unless it takes their part back. This assumes that the office's date never goes backward, and says nothing of the steps that an earlier release saved.
-- Rescheduling, which includes taking up holidays, never brings a part that's being worked on, even a returned one, forward to a day that has passed. A part whose result is in can be moved to such a day, and then returned. Telling its holder of a move is only tested.
+**These are proved of what the server sends and does today.**
+- A desk or a part's screen is only sent chains that its reader is in. Only a part's holder and the people above them can open its history and files.
+- The days late, lost and answered for that those screens are sent follow NOTES.md. So do the parts that are blamed, the parts that are stuck because someone has left, and which chains are on a desk.
+- The next part in a line under "Give it to" is that person's earliest in hand, among the chains on the reader's desk.
+- Work never goes to someone who has left, or back up its own line. New work is never assigned with a deadline that has passed.
+- No step changes whether a past day was a day off, or was held against a part's holder, unless it takes the part back. This assumes that the office's date never goes backward.
 
-**Proved about who may see and do what:**
-- The permission check for a part lets in exactly the people that NOTES.md names, at exactly the stages that it names, so it refuses no fair request either. That each route asks it for the right action is only tested, apart from the rules above.
-- Queries and mutations can only look inside a part's history and files through one function, which refuses anyone but its holder, the director, and the holders of the parts that it came from.
-- For anyone else, what's in a part's history and files makes no difference to the chain that they're sent, their desk, what they're told that people have in hand, which file a download finds, or their refusal when they open that part, list its files or decide on it. That it doesn't show anywhere else, as in another part's history, the table of all work or a mail, is only tested.
+**Three rules are checked on every change, but not proved.** Only a director or an admin sets someone else's name. Nobody is given another account's name. A line of history is only written by someone who could do what it says.
 
-**Proved of the page's check for old holidays:** it calls them out of date exactly when the work and the office disagree on whether a day is off, after today and up to the final date. So a new name alone never counts. It only does so for a reader whom the server marks as able to change the dates, and that mark is only tested.
+**Count everything else as only tested.** That includes what the screens show and do, whom a form chooses, the table of all work, mail, accounts and invitations. It also includes that a permitted request goes through and saves what was entered, that outsiders can't tell that a chain exists, and which day is today or a weekend. The tests compare the server with a plain model over weeks of random work, and try people acting at once, lost replies, crashes and restarts.
 
-**Proved of the timeline's choice of dates,** given where each one begins and ends: none passes the right edge or runs into the one before, and none is left out for any other reason. Measuring them, and hiding the rest, are only tested.
-
-**Checked on every change, but not proved:** only a director or an admin sets someone else's name, and nobody is given another account's name. A line of history, such as a brief, a result or a comment, is only written by someone who could do what it says.
-
-**Only tested:** that a request which is permitted then goes through, that the dates, review days and words which are saved are those that were entered, that outsiders can't tell that a chain exists, which day is today, which days are Saturdays and Sundays, the limits on parts, files and history, that each step is recorded in the history, which names count as the same, mail, accounts and invitations, and all that the screens show and do, including which person a form chooses, previews, countdowns, badges and the desk's message about holidays. The tests compare the server with a plain model over weeks of random work, in both kinds of day, while people leave and come back. They also include midnight in three time zones, screens that are behind, people acting at once, lost replies, crashes and restarts.
-
-The proofs trust Stet's libraries, such as its store and its sign-in. They say nothing of a call that panics or runs out of memory, or of how long a reply takes.
+The proofs trust Stet's libraries, such as its store and its sign-in. They say nothing of a call that panics or runs out of memory.
 
 ## Finding your way
-- src/ is the server. Start with chains.stet, deadlines.stet, review_time.stet and own_days.stet. state.stet and rules.stet hold the rules, access.stet says who may do what, and privacy.stet and mornings.stet have the proofs about secrets and about a holder's own days. workloads.stet works out what people have in hand. paper_office.tests is the plain model.
-- site/src/ is the page, which starts in app.stet. share/ is what both of them use, where calendars.stet has the sums on working days, and name_keys.stet says which names are the same.
-- src/screens/ tests the page against the real server. Its office.tests also sets the scene for screenshots, with `stet eval src/main.stet`.
+- src/ is the server. Start with chains.stet, deadlines.stet, review_time.stet and own_days.stet. The rules for every change are in state.stet, by subject, and their checks are in rules.stet. access.stet says who may do what, and privacy.stet and mornings.stet hold only proofs.
+- site/src/ is the page, which starts in app.stet.
+- share/ is what both of them use. There, calendars.stet counts working days, leaving.stet says who has left and what follows, and name_keys.stet says which names are the same.
+- Most tests are beside their code, and src/paper_office.tests is the plain model. src/screens/ tests the page against the real server, and its readme.tests plays the example above. Its office.tests sets the scene for screenshots, with `stet eval src/main.stet`.
 
 The page uses Stet's look, data table, tree view, uploads, dialogs, toasts, tabs, menus, tooltips and combobox. The timeline is a tree view, but the map isn't, since that only draws indented rows, and the map has a column of cards for each level. "Give it to" is a plain Combobox and not a SearchableSelect, which can't draw a second line under a name.
 
@@ -90,5 +77,5 @@ For a hosting service, run `stet release --verify --target x86_64-linux-gnu` and
 - STET_BEHIND_PROXY=https says that a proxy in front of it handles TLS. With no proxy, as on a local network, set it to `none`. Passwords and cookies then travel unencrypted.
 - DATA is the folder that it saves in, which has to be on a disk that lasts. After the first start, set DATA_THERE=1, so that it won't start empty if that disk is missing. Back it up with `out/backup --from FOLDER --to NEW_FOLDER`, and never with cp.
 - TZ is the office's time zone, such as Europe/Lisbon. Work becomes late at midnight there.
-- ADMIN_EMAIL and ADMIN_PASSWORD add an admin. Use an address that's yours, since its mail can reset the password. If no admin can sign in, a new address adds another.
+- ADMIN_EMAIL and ADMIN_PASSWORD add an admin. Use an address that's yours, since its mail can reset the password. If no admin can sign in, a new address adds another. Any admin can demote or disable another.
 - SMTP is the mail relay's HOST:PORT, and SMTP_LOGIN is user:password@HOST if it needs a login. MAIL_FROM is the sender's address, and SITE_URL is where a mail's links lead.
